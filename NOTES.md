@@ -1,0 +1,17 @@
+# Notes
+
+## Open questions about the spec
+- **What is a row?** The spec doesn't say. Here the file is UTF-8 CSV with a header, a region column and an amount column. A block is a run of neighboring rows from one region, so a large file has to be grouped by region, at least roughly.
+- **What is "uncertainty"?** Here it's the margin of an approximate 95% confidence interval. With one block of a region counted there's a total, but its margin is "unknown".
+- **Is "drawn order" for each region, or for the whole file?** Here it's the whole file's, which is stricter: one slow block holds back every block that was drawn after it.
+- **Who may see a file?** Here, anyone who holds one of the operator's tokens. Only its sender may add to it or drop it.
+
+## What must always hold
+1. Blocks enter an estimate only in the order that they were drawn, and each enters once. The order in which they arrive changes no estimate.
+2. I'm never shown an overall estimate while a region is unsampled.
+3. When the last block has arrived, each total is exact to the cent and its uncertainty is zero. Until a total is exact, its uncertainty is never zero.
+4. Blocks are drawn at random within each region, and large regions whose amounts vary most get more turns.
+5. The file that I get is the one that was listed, byte for byte, and I never get part of one as if it were whole.
+6. A block that the server has confirmed is never lost, and nobody else can spoil my upload.
+
+## Other rules
