@@ -1,0 +1,70 @@
+// What a sender says about a file before it sends any rows. The file is the header followed by the
+// blocks, in the order that they're listed.
+import csv
+import server/store
+import ./refusal { Refusal }
+
+// These limits protect the server. Together they allow a file of 1.6 TB.
+pub const max_blocks = 100_000
+pub const max_regions = 1_000
+pub const max_block_size = 16 << 20
+pub const max_header_size = 64 << 10
+pub const max_region_name_size = 200
+
+pub type BlockSize = Int where 1 <= it <= max_block_size
+pub type RowCount = Int where 1 <= it <= max_block_size
+pub type RegionName = Text where is_region_name(it)
+
+// A name ends a line of the protocol, so it may have spaces but no control characters.
+fn is_region_name(text: Str) -> Bool {
+  text.size <= max_region_name_size and text.bytes.all(c => c >= ' ' and c != 0x7f)
+}
+
+// `region` is a position in the listing's `regions`.
+pub data Block { region: Size, rows: RowCount, size: BlockSize, sha256: [u8; 32] }
+
+// The two columns that matter, counting from 0, and how many cells each row has.
+pub data Columns { region: Size, amount: Size, count: Size }
+  where region < count and amount < count and region != amount
+
+pub type Listing {
+  pub readonly header: Text,
+  pub readonly columns: Columns,
+  pub readonly regions: List<RegionName> = [],  // In the order that they first appear.
+  pub readonly blocks: List<Block> = [],
+}
+
+pub Listing is store.Row
+
+pub fn Listing.new(header: Str, region_column: Size, amount_column: Size) -> Listing {
+  // A second row in the header would be delivered without being counted.
+  rows = csv.rows(header, ',') catch _ { fail Refusal.header }
+  [names] = rows[..] else fail Refusal.header
+  if not header.ends_with("\n") { fail Refusal.header }
+
+  count = names.size
+  if region_column >= count or amount_column >= count or region_column == amount_column {
+    fail Refusal.columns
+  }
+
+  Listing { header, columns: Columns { region: region_column, amount: amount_column, count } }
+}
+
+pub fn Listing.add_block(
+  edit self,
+  region_name: RegionName,
+  rows: RowCount,
+  size: BlockSize,
+  sha256: [u8; 32],
+) {
+  is_new_region = not @regions.has(region_name)
+  if is_new_region and @regions.size >= max_regions { fail Refusal.too_many_regions }
+  if @blocks.size >= max_blocks { fail Refusal.too_many_blocks }
+
+  if is_new_region { @regions.push(region_name) }
+  region = @regions.find(region_name) else panic("the region is listed by now")
+  @blocks.push(Block { region, rows, size, sha256 })
+}
+
+// The size of the whole file, in bytes.
+pub fn Listing.file_size(self) -> Int { @header.size + @blocks.sum(block => block.size) }

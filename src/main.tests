@@ -1,0 +1,66 @@
+// These tests run the real main on a simulated network, disk and clock.
+import codec
+import sha256
+import server/scenarios { power_loss, start, write_bytes }
+
+with scenarios
+
+fn with_server(scenario: fn()) {
+  scenarios.run(main, settings: ["serve", "--listen", "127.0.0.1:8090"], scenario)
+}
+
+// Sends text on the named connection, which stays open, and returns what comes back.
+fn send(connection: Str, text: Str) -> Text {
+  write_bytes(connection, text, 5s).bytes().utf8_lossy()
+}
+
+fn error_code(reply: Str) -> Text {
+  reply.strip_prefix("ERR ")?.cut(' ').0 else "none in {reply}"
+}
+
+const header = "region,amount\n"
+
+fn hash(text: Str) -> Text { codec.hex(sha256.sha256(text)) }
+
+fn upload_request(name: Str, blocks: [Text]) -> Text {
+  var request = "UPLOAD {name} 0 1 {header.size} {blocks.size}\n{header}"
+  for block in blocks {
+    request.add("{block.lines().size} {block.size} {hash(block)} {block.cut(',').0}\n")
+  }
+
+  request
+}
+
+test "a listing is kept, and can be repeated but not replaced" {
+  with_server(() => {
+    expect send("ann", upload_request("f", ["North East,1\n"])) == "OK\n"
+    power_loss()
+    start([])
+    expect send("again", upload_request("f", ["North East,1\n"])) == "OK\n"
+    expect error_code(send("again", upload_request("f", ["North East,2\n"]))) == "exists"
+  })
+}
+
+test "a malformed request closes the connection, and the lines after it aren't run" {
+  with_server(() => {
+    start_of_one = "UPLOAD f 0 1 {header.size} 1\n{header}"
+    for i, (request, code) in [
+      ("HELLO\n", "syntax"),
+      ("{"x".repeat(600)}\n", "syntax"),
+      ("UPLOAD ../f 0 1 4 0\na,b\n", "syntax"),
+      ("UPLOAD f 0 1 65537 0\n", "syntax"),
+      ("UPLOAD f 0 1 4 100001\n", "too_many_blocks"),
+      ("UPLOAD f 0 2 4 0\na,b\n", "columns"),
+      ("UPLOAD f 0 1 3 0\na,b", "header"),
+      ("{start_of_one}0 5 {hash("")} North\n", "syntax"),
+      ("{start_of_one}1 16777217 {hash("")} North\n", "syntax"),
+      ("{start_of_one}1 5 abcd North\n", "syntax"),
+      ("{start_of_one}1 5 {hash("")}\n", "syntax"),
+      ("{start_of_one}1 5 {hash("")} No\u{1b}rth\n", "syntax"),
+    ] {
+      reply = write_bytes("client-{i}", request + upload_request("g", []), 5s)
+      expect error_code(reply.bytes().utf8_lossy()) == code
+      expect reply.bytes().utf8_lossy().lines().size == 1 and reply.is_closed()
+    }
+  })
+}

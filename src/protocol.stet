@@ -1,0 +1,73 @@
+// Parses the lines that clients send. README.md describes the protocol.
+import codec
+import ./listing { BlockSize, Listing, RegionName, RowCount }
+import ./refusal { Refusal }
+
+pub const max_line_size = 512
+
+pub type UploadName = Text where is_upload_name(it), "has to be 1 to 100 letters, digits or . _ -"
+
+fn is_upload_name(text: Str) -> Bool {
+  1 <= text.size <= 100
+    and text.bytes.all(c => c.is_letter() or c.is_digit() or c is '.' | '_' | '-')
+}
+
+// The line that begins a listing. The header's bytes follow it, and then a line for each block.
+pub data ListingStart { region_column: Size, amount_column: Size, header_size: Size, blocks: Size }
+
+pub type Request = upload(name: UploadName, start: ListingStart)
+
+pub fn parse_request(line: [u8]) -> Request {
+  text = line.utf8() else fail Refusal.syntax
+  match text.split(' ').list()[..] {
+    ["UPLOAD", name, region_column, amount_column, header_size, blocks] => :upload(
+      parse_name(name),
+      parse_listing_start(region_column, amount_column, header_size, blocks),
+    )
+    else => fail Refusal.syntax
+  }
+}
+
+fn parse_listing_start(region: Str, amount: Str, header_size: Str, blocks: Str) -> ListingStart {
+  start = ListingStart {
+    region_column: parse_number(region),
+    amount_column: parse_number(amount),
+    header_size: parse_number(header_size),
+    blocks: parse_number(blocks),
+  }
+
+  if start.header_size > listing.max_header_size { fail Refusal.syntax }
+  if start.blocks > listing.max_blocks { fail Refusal.too_many_blocks }
+  start
+}
+
+// Adds the block that a line "ROWS SIZE SHA256 REGION" describes.
+pub fn add_block_line(edit listed: Listing, line: [u8]) {
+  text = line.utf8() else fail Refusal.syntax
+  [rows, size, hash, _, ..] = text.split(' ').list()[..] else fail Refusal.syntax
+  region = text[rows.size + size.size + hash.size + 3..]
+  listed.add_block(
+    RegionName.of(region) else fail Refusal.syntax,
+    RowCount.of(parse_number(rows)) else fail Refusal.syntax,
+    parse_block_size(size),
+    parse_hash(hash),
+  )
+}
+
+fn parse_name(word: Str) -> UploadName { UploadName.of(word) else fail Refusal.syntax }
+
+fn parse_number(word: Str) -> Size {
+  Size.of(word.parse_digits(10) else fail Refusal.syntax) else fail Refusal.syntax
+}
+
+fn parse_block_size(word: Str) -> BlockSize {
+  BlockSize.of(parse_number(word)) else fail Refusal.syntax
+}
+
+fn parse_hash(word: Str) -> [u8; 32] {
+  bytes = codec.from_hex(word) else fail Refusal.syntax
+  if bytes.size != 32 { fail Refusal.syntax }
+  var hash: [u8; 32] = [0; 32]
+  for i, byte in bytes { hash[i] = byte }
+  hash
+}
