@@ -15,3 +15,4 @@
 6. A block that the server has confirmed is never lost, and nobody else can spoil my upload.
 
 ## Other rules
+- Any `ERR` closes the connection. A client has 10 seconds to sign in, and may then be silent for 10 minutes between requests, or a minute inside one. One request may take an hour to arrive.

@@ -2,13 +2,14 @@ import cli
 import net
 import system
 import tasks
+import server/config
 import server/listener
 import server/saved_state
 import ./state { database }
 import ./talk
 
 // Uploads a spending file as a growing random sample, with estimates along the way.
-type Command = serve(Serve)  // run the server
+type Command = serve(Serve)  // run the server, for the NAME:TOKEN pairs in TOKENS
 
 Command is cli.Cli
 
@@ -19,6 +20,7 @@ data Serve {
 
 fn serve(address: net.Address, data: Path) {
   system.private_file_modes()  // so that this machine's other users can't read what it saves
+  tokens = config.tokens_from_env("TOKENS")
   with saved_state.Store = database.open_in(data, saved_state.Options {}) {
     database.upkeep().run(() => {
       has_listened = listener.serve(
@@ -26,7 +28,7 @@ fn serve(address: net.Address, data: Path) {
         address.port,
         talk.options,
         port => Console.line("listening on {address.line_with_port(port)}"),
-        connection => talk.handle_connection(edit connection),
+        connection => talk.handle_connection(edit connection, tokens),
         talk.send_goodbye,
       )
       if not has_listened { tasks.quit(1) }

@@ -1,17 +1,28 @@
 // These tests run the real main on a simulated network, disk and clock.
 import codec
 import sha256
-import server/scenarios { power_loss, start, write_bytes }
+import server/scenarios { close, power_loss, start, write_bytes }
 
 with scenarios
 
 fn with_server(scenario: fn()) {
-  scenarios.run(main, settings: ["serve", "--listen", "127.0.0.1:8090"], scenario)
+  tokens = "TOKENS=ann:{token_of("ann")},bob:{token_of("bob")}"
+  scenarios.run(main, settings: ["serve", "--listen", "127.0.0.1:8090", tokens], scenario)
 }
+
+fn token_of(user: Str) -> Text { "the-long-token-of-{user}" }
 
 // Sends text on the named connection, which stays open, and returns what comes back.
 fn send(connection: Str, text: Str) -> Text {
   write_bytes(connection, text, 5s).bytes().utf8_lossy()
+}
+
+// Sends a request on a new connection, and returns all that comes after the reply to signing in.
+fn ask(request: Str, user: Str = "ann") -> Text {
+  connection = "{user}-{Random.below(1 << 40)}"
+  replies = send(connection, "SIGNIN {token_of(user)}\n{request}")
+  close(connection)
+  replies.trim_prefix("OK\n")
 }
 
 fn error_code(reply: Str) -> Text {
@@ -33,11 +44,12 @@ fn upload_request(name: Str, blocks: [Text]) -> Text {
 
 test "a listing is kept, and can be repeated but not replaced" {
   with_server(() => {
-    expect send("ann", upload_request("f", ["North East,1\n"])) == "OK\n"
+    expect ask(upload_request("f", ["North East,1\n"])) == "OK\n"
     power_loss()
     start([])
-    expect send("again", upload_request("f", ["North East,1\n"])) == "OK\n"
-    expect error_code(send("again", upload_request("f", ["North East,2\n"]))) == "exists"
+    expect ask(upload_request("f", ["North East,1\n"])) == "OK\n"
+    expect error_code(ask(upload_request("f", ["North East,2\n"]))) == "exists"
+    expect error_code(ask(upload_request("f", ["North East,1\n"]), "bob")) == "exists"
   })
 }
 
@@ -58,9 +70,19 @@ test "a malformed request closes the connection, and the lines after it aren't r
       ("{start_of_one}1 5 {hash("")}\n", "syntax"),
       ("{start_of_one}1 5 {hash("")} No\u{1b}rth\n", "syntax"),
     ] {
+      expect send("client-{i}", "SIGNIN {token_of("ann")}\n") == "OK\n"
       reply = write_bytes("client-{i}", request + upload_request("g", []), 5s)
       expect error_code(reply.bytes().utf8_lossy()) == code
       expect reply.bytes().utf8_lossy().lines().size == 1 and reply.is_closed()
     }
+  })
+}
+
+test "nothing is done for a client without a valid token" {
+  with_server(() => {
+    first_line = each("", "SIGNIN\n", "SIGNIN \n", "SIGNIN {token_of("eve")}\n")
+    reply = write_bytes("eve", first_line + upload_request("f", []), 5s)
+    expect error_code(reply.bytes().utf8_lossy()) == "token" and reply.is_closed()
+    expect ask(upload_request("f", ["North,1\n"])) == "OK\n"
   })
 }

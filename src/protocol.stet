@@ -17,6 +17,11 @@ pub data ListingStart { region_column: Size, amount_column: Size, header_size: S
 
 pub type Request = upload(name: UploadName, start: ListingStart)
 
+// Returns the token in a connection's first line.
+pub fn parse_sign_in(line: [u8]) -> Str {
+  line.utf8()?.strip_prefix("SIGNIN ") else fail Refusal.token
+}
+
 pub fn parse_request(line: [u8]) -> Request {
   text = line.utf8() else fail Refusal.syntax
   match text.split(' ').list()[..] {

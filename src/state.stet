@@ -5,9 +5,23 @@ import ./listing { Listing }
 import ./protocol { UploadName }
 import ./refusal { Refusal }
 
-data Upload { listing: Listing }
+// Each sender's quota.
+const max_uploads = 100
+const max_bytes = 2 << 40
 
-pub type State { uploads: store.Table<UploadName, Upload> = store.Table() }
+// `sender` is the name that goes with a token.
+data Upload { sender: Text, listing: Listing }
+
+data UploadIndexes { sender: store.Index<Text> }
+
+UploadIndexes is store.Indexes<UploadName, Upload> {
+  fn add_keys(edit self, _name: UploadName, upload: Upload) { @sender.add(upload.sender) }
+}
+
+pub type State {
+  uploads: store.Table<UploadName, Upload, store.InMemory, UploadIndexes> = store.Table(),
+}
+
 pub State is store.Tables
 
 pub const database = saved_state.Database<State>.new()
@@ -24,11 +38,19 @@ pub State is saved_state.Stored {
 }
 
 // Repeating a listing changes nothing, so that a sender can resume.
-pub fn State.begin(edit self, name: UploadName, listing: Listing) {
-  if @uploads.read(name, upload => upload.listing == listing) is some(is_repeat) {
+pub fn State.begin(edit self, sender: Str, name: UploadName, listing: Listing) {
+  if @uploads.read(name, upload => upload.sender == sender and upload.listing == listing)
+      is some(is_repeat) {
     if is_repeat { return }
     fail Refusal.exists
   }
 
-  @uploads.insert(name, Upload { listing })
+  @check_quota(sender, listing.file_size())
+  @uploads.insert(name, Upload { sender, listing })
+}
+
+fn State.check_quota(self, sender: Str, new_bytes: Int) {
+  names = @uploads.all_with_key(it => it.sender, sender).keys()
+  sizes = names.filter_map(name => @uploads.read(name, upload => upload.listing.file_size()))
+  if names.size >= max_uploads or sizes.sum() + new_bytes > max_bytes { fail Refusal.quota }
 }

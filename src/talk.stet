@@ -2,6 +2,8 @@
 import error
 import net
 import tasks
+import server/auth_throttle
+import server/config
 import server/listener { Connection }
 import server/rules
 import ./listing { Listing }
@@ -9,40 +11,63 @@ import ./protocol { ListingStart, max_line_size, Request }
 import ./refusal { Refusal }
 import ./state { database }
 
+const signed_in_idle_timeout = 10m
+
 pub const options: listener.Options = listener.Options {
-  idle_timeout: 10m,
+  idle_timeout: 10s,
+  request_read_timeout: 1h,
   read_timeout: 1m,
   shutdown_timeout: 4s,
   limits: tasks.Limits { cpu: :per_slice(10s), memory: 256 << 20 },
 }
 
 // Any error closes the connection, since what follows it may be a body and not a request.
-pub fn handle_connection(edit connection: Connection) {
-  serve_requests(edit connection) catch e {
+pub fn handle_connection(edit connection: Connection, tokens: config.Tokens) {
+  serve_requests(edit connection, tokens) catch e {
     match e {
       listener.EndReason(reason) => fail reason
-      Refusal(refusal) => connection.send("ERR {refusal.name} {refusal.message}\n")
+      Refusal(refusal) => connection.send(refusal.reply())
       error.Error(failure) => {
         Log.line("can't save a change: {failure}")
-        connection.send("ERR down the server can't use its disk, so try again later\n")
+        connection.send(Refusal.down.reply())
       }
     }
   }
 }
 
-fn serve_requests(edit connection: Connection) {
+fn serve_requests(edit connection: Connection, tokens: config.Tokens) {
+  user = sign_in(edit connection, tokens)
   loop {
     connection.mark_idle()  // A shutdown doesn't wait for a connection that is between requests.
     request = protocol.parse_request(connection.read_line(max_line_size))
-    respond(edit connection, request)
+    respond(edit connection, user, request)
   }
 }
 
-fn respond(edit connection: Connection, request: Request) {
+// Returns the name that goes with the client's token.
+fn sign_in(edit connection: Connection, tokens: config.Tokens) -> Text {
+  connection.mark_idle()
+  line = connection.read_line(max_line_size)
+  user = match auth_throttle.verify_token_text(
+    connection.socket,
+    protocol.parse_sign_in(line),
+    tokens,
+  ) {
+    :valid(name) => name
+    :invalid => fail Refusal.token
+    :try_later => fail Refusal.down
+  }
+
+  connection.idle_timeout = signed_in_idle_timeout
+  connection.send("OK\n")
+  user
+}
+
+fn respond(edit connection: Connection, user: Str, request: Request) {
   match request {
     :upload(name, start) => {
       listed = read_listing(edit connection, start)
-      database.change(rules.no_caller(), (state, _) => state.begin(name, listed))
+      database.change(rules.no_caller(), (state, _) => state.begin(user, name, listed))
       connection.send("OK\n")
     }
   }
@@ -60,8 +85,8 @@ fn read_listing(edit connection: Connection, start: ListingStart) -> Listing {
 
 pub fn send_goodbye(socket: net.Conn, reason: listener.EndReason) {
   match reason {
-    :full => _ = Net.write(socket, "ERR down the server is busy, so try again later\n")
-    :too_long => _ = Net.write(socket, "ERR syntax that line is too long\n")
+    :full => _ = Net.write(socket, Refusal.down.reply())
+    :too_long => _ = Net.write(socket, Refusal.syntax.reply())
     :draining | :idle | :stopped(_) | :closed | :aborted => {}
   }
 }
