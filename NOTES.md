@@ -16,3 +16,4 @@
 
 ## Other rules
 - Any `ERR` closes the connection. A client has 10 seconds to sign in, and may then be silent for 10 minutes between requests, or a minute inside one. One request may take an hour to arrive.
+- An estimated total is rounded to the nearest cent, with ties to even. A margin is rounded up, and is at least a cent until its total is exact.
