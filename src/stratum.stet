@@ -1,0 +1,44 @@
+// One region's progress. A block's rank is its place in the region's drawn order, counting from 0.
+import server/store
+import ./estimate { Estimate, Extent }
+import ./sample { Sample, Tally }
+
+pub type Stratum {
+  pub readonly whole: Extent,
+  pub readonly counted: Sample = Sample.empty(),
+
+  // The blocks that are drawn but not counted, by rank. One that hasn't arrived is none.
+  pub readonly pending: List<Tally?> = [],
+} where counted.blocks + pending.size <= whole.blocks
+
+pub Stratum is store.Row
+
+pub fn Stratum.new(whole: Extent) -> Stratum { Stratum { whole } }
+
+pub fn Stratum.drawn(self) -> Size { @counted.blocks + @pending.size }
+pub fn Stratum.can_draw(self) -> Bool { @drawn() < @whole.blocks }
+pub fn Stratum.estimate(self) -> Estimate? { estimate.of_region(@counted, @whole) }
+
+// Whether this block has been drawn and hasn't arrived.
+pub fn Stratum.awaits(self, rank: Size) -> Bool {
+  @counted.blocks <= rank < @drawn() and @pending[rank - @counted.blocks] is none
+}
+
+pub fn Stratum.draw(edit self) {
+  require @can_draw()
+
+  @pending.push(none)
+}
+
+// Keeps a block until it's counted. One that isn't awaited, such as a repeat, is ignored.
+pub fn Stratum.hold(edit self, rank: Size, tally: Tally) {
+  if @awaits(rank) { @pending[rank - @counted.blocks] = tally }
+}
+
+// Counts the next block in the region's order, and returns false if that hasn't arrived.
+pub fn Stratum.count_next(edit self) -> Bool {
+  some(some(tally)) = @pending.first() else return false
+  _ = @pending.remove(0)
+  @counted = @counted.with_block(tally)
+  true
+}
