@@ -1,8 +1,9 @@
 // Decides which region gets the next turn.
 import ./stratum { Stratum }
 
-// Every region gets this many turns before any gets more, since a margin takes two blocks.
-const opening_turns = 2
+// Every region gets this many turns before any gets more. With fewer blocks, a region's spread is
+// too uncertain to steer by, and its margin swamps the overall one.
+const opening_turns = 5
 
 // One turn in this many goes by size alone. Otherwise a region whose first blocks happened to look
 // alike would be left until the end, with a margin that's too narrow.

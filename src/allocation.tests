@@ -26,13 +26,13 @@ fn share_of_second(first: Region, second: Region) -> Int {
   turns_of([first, second], 400).count(region => region == 1)
 }
 
-test "every region gets one turn and then another, the largest first" {
+test "the opening turns go round the regions, the largest first" {
   regions = [
-    Region { blocks: 2, swing: 0 },
+    Region { blocks: 9, swing: 0 },
     Region { blocks: 900, swing: 900 },
     Region { blocks: 1, swing: 0 },
   ]
-  expect turns_of(regions, 6) == [1, 0, 2, 1, 0, 1]
+  expect turns_of(regions, 13) == [1, 0, 2, 1, 0, 1, 0, 1, 0, 1, 0, 1, 1]
 }
 
 test "turns go by size times variation" {

@@ -25,7 +25,11 @@ pub fn of_region(sample: Sample, whole: Extent) -> Estimate? {
   // Blocks differ in size, so take whichever share is larger.
   unseen = 1.0 - min(F64(sample.blocks) / F64(whole.blocks), F64(sample.rows) / F64(whole.rows))
   standard_error = F64(whole.rows) * spread * (unseen / F64(sample.blocks)).sqrt()
-  Estimate { total, margin: inexact_margin(t_quantile(sample.blocks - 1) * standard_error) }
+
+  // The textbook's blocks - 1 degrees of freedom suit a bell curve. Spending is skewed, so that its
+  // spread is harder to measure, and in trials those margins missed too often.
+  degrees_of_freedom = sample.blocks.ceil_div(3)
+  Estimate { total, margin: inexact_margin(t_quantile(degrees_of_freedom) * standard_error) }
 }
 
 // Regions are sampled independently, so their margins add as squares.

@@ -13,8 +13,9 @@ test "an unsampled region has no estimate, and one block gives no margin" {
   expect estimate_of([[100, 100, 101]], 3, 10) == Estimate { total: 1003, margin: none }
 }
 
-// The standard deviation is 1,000, so the margin is 4.303 * 12 * 1,000 * sqrt(0.75 / 3).
-expect estimate_of([[1_000], [2_000], [3_000]], 12, 12) == known(24_000, 25_818)
+// The standard deviation is 1,000, so the margin is 4.303 * 16 * 1,000 * sqrt(0.75 / 4), or
+// 29,812.06.
+expect estimate_of([[1_500], [1_500], [1_500], [3_500]], 16, 16) == known(32_000, 29_813)
 
 test "a block counts for as many rows as it has" {
   expect estimate_of([[100], [500, 500, 500]], 5, 10)?.total == 4_000
