@@ -2,6 +2,7 @@
 // blocks, in the order that they're listed.
 import csv
 import server/store
+import ./estimate { Extent }
 import ./refusal { Refusal }
 
 // These limits protect the server. Together they allow a file of 1.6 TB.
@@ -68,3 +69,14 @@ pub fn Listing.add_block(
 
 // The size of the whole file, in bytes.
 pub fn Listing.file_size(self) -> Int { @header.size + @blocks.sum(block => block.size) }
+
+// How many blocks and rows each region has.
+pub fn Listing.extents(self) -> List<Extent> {
+  var extents = List.filled(@regions.size, Extent { blocks: 0, rows: 0 })
+  for block in @blocks {
+    extents[block.region].blocks += 1
+    extents[block.region].rows += block.rows
+  }
+
+  extents
+}

@@ -16,6 +16,7 @@ test "a region's blocks needn't be neighbors" {
   for region in ["North", "South", "North"] { add(edit listing, region) }
   expect listing.regions == ["North", "South"]
   expect listing.blocks.map(block => block.region) == [0, 1, 0]
+  expect listing.extents() == [Extent { blocks: 2, rows: 2 }, Extent { blocks: 1, rows: 1 }]
   expect listing.file_size() == 34
 }
 

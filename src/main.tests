@@ -44,10 +44,10 @@ fn upload_request(name: Str, blocks: [Text]) -> Text {
 
 test "a listing is kept, and can be repeated but not replaced" {
   with_server(() => {
-    expect ask(upload_request("f", ["North East,1\n"])) == "OK\n"
+    expect ask(upload_request("f", ["North East,1\n"])) == "WANT 0\n"
     power_loss()
     start([])
-    expect ask(upload_request("f", ["North East,1\n"])) == "OK\n"
+    expect ask(upload_request("f", ["North East,1\n"])) == "WANT 0\n"
     expect error_code(ask(upload_request("f", ["North East,2\n"]))) == "exists"
     expect error_code(ask(upload_request("f", ["North East,1\n"]), "bob")) == "exists"
   })
@@ -83,6 +83,33 @@ test "nothing is done for a client without a valid token" {
     first_line = each("", "SIGNIN\n", "SIGNIN \n", "SIGNIN {token_of("eve")}\n")
     reply = write_bytes("eve", first_line + upload_request("f", []), 5s)
     expect error_code(reply.bytes().utf8_lossy()) == "token" and reply.is_closed()
-    expect ask(upload_request("f", ["North,1\n"])) == "OK\n"
+    expect ask(upload_request("f", ["North,1\n"])) == "WANT 0\n"
+  })
+}
+
+// Blocks of one row each. The first half are from the north, and block i is worth i dollars.
+fn numbered_blocks(count: Size) -> List<Text> {
+  List.filled_by(count, i => "{if i < count / 2 { "North" } else { "South" }},{i}\n")
+}
+
+// Returns the blocks in a WANT reply.
+fn wanted(reply: Str) -> List<Int> {
+  expect reply == "DONE\n" or reply.starts_with("WANT ")
+  reply.words().filter_map(word => word.to_int())
+}
+
+test "blocks are drawn at random from every region, and listing again doesn't draw again" {
+  with_server(() => {
+    blocks = numbered_blocks(100)
+    reply = ask(upload_request("f", blocks))
+    expect Set.of(wanted(reply)).size == 16
+    expect wanted(reply).count(block => block < 50) == 8
+    expect ask(upload_request("g", blocks)) != reply
+
+    power_loss()
+    start([])
+    expect ask(upload_request("f", blocks)) == reply and ask("NEXT f\n") == reply
+    expect error_code(ask("NEXT f\n", "bob")) == "not_yours"
+    expect error_code(ask("NEXT h\n")) == "missing"
   })
 }

@@ -1,4 +1,4 @@
-// Parses the lines that clients send. README.md describes the protocol.
+// Parses the lines that clients send, and words the replies. README.md describes the protocol.
 import codec
 import ./listing { BlockSize, Listing, RegionName, RowCount }
 import ./refusal { Refusal }
@@ -15,7 +15,7 @@ fn is_upload_name(text: Str) -> Bool {
 // The line that begins a listing. The header's bytes follow it, and then a line for each block.
 pub data ListingStart { region_column: Size, amount_column: Size, header_size: Size, blocks: Size }
 
-pub type Request = upload(name: UploadName, start: ListingStart)
+pub type Request = upload(name: UploadName, start: ListingStart) | next(name: UploadName)
 
 // Returns the token in a connection's first line.
 pub fn parse_sign_in(line: [u8]) -> Str {
@@ -29,6 +29,7 @@ pub fn parse_request(line: [u8]) -> Request {
       parse_name(name),
       parse_listing_start(region_column, amount_column, header_size, blocks),
     )
+    ["NEXT", name] => :next(parse_name(name))
     else => fail Refusal.syntax
   }
 }
@@ -75,4 +76,9 @@ fn parse_hash(word: Str) -> [u8; 32] {
   var hash: [u8; 32] = [0; 32]
   for i, byte in bytes { hash[i] = byte }
   hash
+}
+
+// Asks for these blocks. None is wanted once all have arrived.
+pub fn want_reply(blocks: [Size]) -> Text {
+  if blocks.is_empty() { "DONE\n" } else { "WANT {blocks.map(block => "{block}").join(" ")}\n" }
 }

@@ -7,6 +7,8 @@ pub table Refusal  | message: Str {
   too_many_regions | "a file can have at most 1,000 regions"
   too_many_blocks  | "a file can have at most 100,000 blocks"
   exists           | "another upload has that name"
+  missing          | "no upload has that name"
+  not_yours        | "that upload is another sender's"
   quota            | "you have too many uploads, or too many bytes in them, so drop one first"
   down             | "the server is busy or can't use its disk, so try again later"
 }

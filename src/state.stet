@@ -1,16 +1,19 @@
 // The stored data, and the changes that requests make to it. Nothing here waits.
 import server/saved_state
 import server/store
+import ./deck { Deck }
 import ./listing { Listing }
 import ./protocol { UploadName }
 import ./refusal { Refusal }
+import ./survey { Survey }
 
 // Each sender's quota.
 const max_uploads = 100
 const max_bytes = 2 << 40
 
-// `sender` is the name that goes with a token.
-data Upload { sender: Text, listing: Listing }
+// What never changes about an upload. It's kept apart from its survey, which is written again for
+// every block. `sender` is the name that goes with a token.
+data Upload { sender: Text, listing: Listing, deck: Deck }
 
 data UploadIndexes { sender: store.Index<Text> }
 
@@ -20,6 +23,7 @@ UploadIndexes is store.Indexes<UploadName, Upload> {
 
 pub type State {
   uploads: store.Table<UploadName, Upload, store.InMemory, UploadIndexes> = store.Table(),
+  surveys: store.Table<UploadName, Survey> = store.Table(),
 }
 
 pub State is store.Tables
@@ -33,12 +37,12 @@ pub State is saved_state.Stored {
       before.uploads,
       (_, earlier, later) => earlier is none or later is none,
     )
-    tx.guard_rule("a listing is never edited", listings_are_fixed)
+    tx.guard_rule("a listing and its deck are never edited", listings_are_fixed)
   }
 }
 
-// Repeating a listing changes nothing, so that a sender can resume.
-pub fn State.begin(edit self, sender: Str, name: UploadName, listing: Listing) {
+// Repeating a listing changes nothing, so that a sender can resume, but can't ask for a new draw.
+pub fn State.begin(edit self, sender: Str, name: UploadName, listing: Listing, seed: u64) {
   if @uploads.read(name, upload => upload.sender == sender and upload.listing == listing)
       is some(is_repeat) {
     if is_repeat { return }
@@ -46,11 +50,32 @@ pub fn State.begin(edit self, sender: Str, name: UploadName, listing: Listing) {
   }
 
   @check_quota(sender, listing.file_size())
-  @uploads.insert(name, Upload { sender, listing })
+  @uploads.insert(name, Upload { sender, listing, deck: Deck.shuffled(listing, seed) })
+  @surveys.insert(name, Survey(listing.extents()))
 }
 
 fn State.check_quota(self, sender: Str, new_bytes: Int) {
   names = @uploads.all_with_key(it => it.sender, sender).keys()
   sizes = names.filter_map(name => @uploads.read(name, upload => upload.listing.file_size()))
   if names.size >= max_uploads or sizes.sum() + new_bytes > max_bytes { fail Refusal.quota }
+}
+
+// An upload can take megabytes, so it's lent to `look` and not returned.
+fn State.read_upload<T: Owned>(self, name: UploadName, look: fn(Upload) -> T fails Refusal) -> T {
+  @uploads.read(name, look) else fail Refusal.missing
+}
+
+fn State.survey(self, name: UploadName) -> Survey { @surveys.get(name) else fail Refusal.missing }
+
+fn Upload.check_sender(self, user: Str) {
+  if @sender != user { fail Refusal.not_yours }
+}
+
+// Returns the blocks that have been drawn and haven't arrived, in the order drawn.
+pub fn State.wanted(self, user: Str, name: UploadName) -> List<Size> {
+  turns = @survey(name).awaited()
+  @read_upload(name, upload => {
+    upload.check_sender(user)
+    turns.map(turn => upload.deck.block_at(turn))
+  })
 }

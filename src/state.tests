@@ -6,15 +6,15 @@ fn listing_of(blocks: Int) -> Listing {
 
 test "each sender may have 100 uploads" {
   var state = State {}
-  for i in 0..100 { state.begin("ann", "{i}", listing_of(1)) }
-  expect state.begin("ann", "more", listing_of(1)) fails Refusal.quota
-  state.begin("ann", "0", listing_of(1))
-  state.begin("bob", "more", listing_of(1))
+  for i in 0..100 { state.begin("ann", "{i}", listing_of(1), 0) }
+  expect state.begin("ann", "more", listing_of(1), 0) fails Refusal.quota
+  state.begin("ann", "0", listing_of(1), 0)
+  state.begin("bob", "more", listing_of(1), 0)
 }
 
 test "each sender may list 2 TiB" {
   var state = State {}
-  state.begin("ann", "first", listing_of(100_000))
-  expect state.begin("ann", "second", listing_of(31_072)) fails Refusal.quota
-  state.begin("ann", "second", listing_of(31_071))
+  state.begin("ann", "first", listing_of(100_000), 0)
+  expect state.begin("ann", "second", listing_of(31_072), 0) fails Refusal.quota
+  state.begin("ann", "second", listing_of(31_071), 0)
 }

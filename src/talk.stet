@@ -7,7 +7,7 @@ import server/config
 import server/listener { Connection }
 import server/rules
 import ./listing { Listing }
-import ./protocol { ListingStart, max_line_size, Request }
+import ./protocol { ListingStart, max_line_size, Request, UploadName }
 import ./refusal { Refusal }
 import ./state { database }
 
@@ -67,10 +67,17 @@ fn respond(edit connection: Connection, user: Str, request: Request) {
   match request {
     :upload(name, start) => {
       listed = read_listing(edit connection, start)
-      database.change(rules.no_caller(), (state, _) => state.begin(user, name, listed))
-      connection.send("OK\n")
+      seed = Random.bytes(8).load_le64(0)
+      database.change(rules.no_caller(), (state, _) => state.begin(user, name, listed, seed))
+      send_wanted(edit connection, user, name)
     }
+    :next(name) => send_wanted(edit connection, user, name)
   }
+}
+
+fn send_wanted(edit connection: Connection, user: Str, name: UploadName) {
+  connection.send(protocol.want_reply(database.state().wanted(user, name)))
+  connection.flush()  // The sender may be waiting for this, even if more of its blocks are here.
 }
 
 fn read_listing(edit connection: Connection, start: ListingStart) -> Listing {
