@@ -1,6 +1,7 @@
 // What a sender says about a file before it sends any rows. The file is the header followed by the
 // blocks, in the order that they're listed.
 import csv
+import sha256
 import server/store
 import ./estimate { Extent }
 import ./refusal { Refusal }
@@ -23,6 +24,10 @@ fn is_region_name(text: Str) -> Bool {
 
 // `region` is a position in the listing's `regions`.
 pub data Block { region: Size, rows: RowCount, size: BlockSize, sha256: [u8; 32] }
+
+pub fn Block.is_of(self, bytes: [u8]) -> Bool {
+  bytes.size == @size and sha256.sha256(bytes) == @sha256
+}
 
 // The two columns that matter, counting from 0, and how many cells each row has.
 pub data Columns { region: Size, amount: Size, count: Size }

@@ -10,6 +10,11 @@ pub table Refusal  | message: Str {
   missing          | "no upload has that name"
   not_yours        | "that upload is another sender's"
   quota            | "you have too many uploads, or too many bytes in them, so drop one first"
+  checksum         | "the block doesn't have the size and SHA-256 that were listed"
+  csv              | "a block has to be whole rows of UTF-8 CSV, each with as many cells as the header"
+  amount           | "an amount has to be a plain number of whole cents, such as -1234.50"
+  region           | "a row isn't from the block's region"
+  row_count        | "the block doesn't have the number of rows that was listed"
   down             | "the server is busy or can't use its disk, so try again later"
 }
 
