@@ -5,6 +5,7 @@ import tasks
 import server/config
 import server/listener
 import server/saved_state
+import ./block_files { BlockFiles }
 import ./state { database }
 import ./talk
 
@@ -21,6 +22,7 @@ data Serve {
 fn serve(address: net.Address, data: Path) {
   system.private_file_modes()  // so that this machine's other users can't read what it saves
   tokens = config.tokens_from_env("TOKENS")
+  files = BlockFiles.inside(data)
   with saved_state.Store = database.open_in(data, saved_state.Options {}) {
     database.upkeep().run(() => {
       has_listened = listener.serve(
@@ -28,7 +30,7 @@ fn serve(address: net.Address, data: Path) {
         address.port,
         talk.options,
         port => Console.line("listening on {address.line_with_port(port)}"),
-        connection => talk.handle_connection(edit connection, tokens),
+        connection => talk.handle_connection(edit connection, tokens, files),
         talk.send_goodbye,
       )
       if not has_listened { tasks.quit(1) }

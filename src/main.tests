@@ -1,7 +1,7 @@
 // These tests run the real main on a simulated network, disk and clock.
 import codec
 import sha256
-import server/scenarios { close, power_loss, start, write_bytes }
+import server/scenarios { close, power_loss, set_disk_fault, start, write_bytes }
 
 with scenarios
 
@@ -111,5 +111,58 @@ test "blocks are drawn at random from every region, and listing again doesn't dr
     expect ask(upload_request("f", blocks)) == reply and ask("NEXT f\n") == reply
     expect error_code(ask("NEXT f\n", "bob")) == "not_yours"
     expect error_code(ask("NEXT h\n")) == "missing"
+  })
+}
+
+fn put_request(name: Str, number: Int, block: Str) -> Text {
+  "PUT {name} {number} {block.size}\n{block}"
+}
+
+fn put(blocks: [Text], number: Int) -> Text { ask(put_request("f", number, blocks[number])) }
+
+// Sends whatever the upload "f" still wants.
+fn finish(blocks: [Text]) {
+  while wanted(ask("NEXT f\n")).first() is some(number) { _ = wanted(put(blocks, number)) }
+}
+
+test "each block that's counted brings a request for one more, until all have arrived" {
+  with_server(() => {
+    blocks = numbered_blocks(18)
+    first = wanted(ask(upload_request("f", blocks)))
+    expect wanted(put(blocks, first[1])) == [first[0]] + first[2..]
+
+    later = wanted(put(blocks, first[0]))
+    expect later[..14] == first[2..] and Set.of(first + later).size == 18
+    finish(blocks)
+    expect put(blocks, 0) == "DONE\n" and ask(upload_request("f", blocks)) == "DONE\n"
+  })
+}
+
+test "a block is refused unless it's drawn, intact and from the upload's sender" {
+  with_server(() => {
+    blocks = numbered_blocks(17)
+    reply = ask(upload_request("f", blocks))
+    drawn = wanted(reply)[0]
+    undrawn = List.filled_by(17, i => i).filter(number => not wanted(reply).has(number))[0]
+    expect error_code(put(blocks, undrawn)) == "not_drawn"
+    expect error_code(ask(put_request("f", 17, blocks[0]))) == "not_drawn"
+    expect error_code(ask(put_request("f", drawn, blocks[undrawn]))) == "checksum"
+    expect error_code(ask(put_request("f", drawn, blocks[drawn]), "bob")) == "not_yours"
+    expect error_code(ask(put_request("g", drawn, blocks[drawn]))) == "missing"
+    expect error_code(ask("PUT f {drawn} 16777217\n")) == "syntax"
+    expect ask("PUT f {drawn} {blocks[drawn].size}\n{blocks[drawn][..3]}") == ""
+    expect ask("NEXT f\n") == reply
+  })
+}
+
+test "a block that can't be saved is still wanted" {
+  with_server(() => {
+    blocks = numbered_blocks(1)
+    expect ask(upload_request("f", blocks)) == "WANT 0\n"
+    set_disk_fault(:full)
+    expect error_code(put(blocks, 0)) == "down"
+    expect ask("NEXT f\n") == "WANT 0\n"
+    set_disk_fault(:ok)
+    expect put(blocks, 0) == "DONE\n"
   })
 }

@@ -15,7 +15,10 @@ fn is_upload_name(text: Str) -> Bool {
 // The line that begins a listing. The header's bytes follow it, and then a line for each block.
 pub data ListingStart { region_column: Size, amount_column: Size, header_size: Size, blocks: Size }
 
-pub type Request = upload(name: UploadName, start: ListingStart) | next(name: UploadName)
+pub type Request =
+  | upload(name: UploadName, start: ListingStart)
+  | next(name: UploadName)
+  | put(name: UploadName, block: Size, size: BlockSize)
 
 // Returns the token in a connection's first line.
 pub fn parse_sign_in(line: [u8]) -> Str {
@@ -30,6 +33,8 @@ pub fn parse_request(line: [u8]) -> Request {
       parse_listing_start(region_column, amount_column, header_size, blocks),
     )
     ["NEXT", name] => :next(parse_name(name))
+    ["PUT", name, block, size] =>
+      :put(parse_name(name), parse_number(block), parse_block_size(size))
     else => fail Refusal.syntax
   }
 }

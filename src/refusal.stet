@@ -10,6 +10,7 @@ pub table Refusal  | message: Str {
   missing          | "no upload has that name"
   not_yours        | "that upload is another sender's"
   quota            | "you have too many uploads, or too many bytes in them, so drop one first"
+  not_drawn        | "that block hasn't been asked for"
   checksum         | "the block doesn't have the size and SHA-256 that were listed"
   csv              | "a block has to be whole rows of UTF-8 CSV, each with as many cells as the header"
   amount           | "an amount has to be a plain number of whole cents, such as -1234.50"

@@ -1,11 +1,14 @@
 // The stored data, and the changes that requests make to it. Nothing here waits.
 import server/saved_state
 import server/store
+import ./block_files { UploadId }
+import ./checking { Expected }
 import ./deck { Deck }
 import ./listing { Listing }
 import ./protocol { UploadName }
 import ./refusal { Refusal }
-import ./survey { Survey }
+import ./sample { Tally }
+import ./survey { Survey, Turn }
 
 // Each sender's quota.
 const max_uploads = 100
@@ -13,7 +16,7 @@ const max_bytes = 2 << 40
 
 // What never changes about an upload. It's kept apart from its survey, which is written again for
 // every block. `sender` is the name that goes with a token.
-data Upload { sender: Text, listing: Listing, deck: Deck }
+data Upload { id: UploadId, sender: Text, listing: Listing, deck: Deck }
 
 data UploadIndexes { sender: store.Index<Text> }
 
@@ -41,17 +44,26 @@ pub State is saved_state.Stored {
   }
 }
 
-// Repeating a listing changes nothing, so that a sender can resume, but can't ask for a new draw.
-pub fn State.begin(edit self, sender: Str, name: UploadName, listing: Listing, seed: u64) {
+// Returns false for a repeat, which changes nothing. So a sender can resume, but can't ask for a
+// new draw.
+pub fn State.begin(
+  edit self,
+  sender: Str,
+  name: UploadName,
+  listing: Listing,
+  id: UploadId,
+  seed: u64,
+) -> Bool {
   if @uploads.read(name, upload => upload.sender == sender and upload.listing == listing)
       is some(is_repeat) {
-    if is_repeat { return }
+    if is_repeat { return false }
     fail Refusal.exists
   }
 
   @check_quota(sender, listing.file_size())
-  @uploads.insert(name, Upload { sender, listing, deck: Deck.shuffled(listing, seed) })
+  @uploads.insert(name, Upload { id, sender, listing, deck: Deck.shuffled(listing, seed) })
   @surveys.insert(name, Survey(listing.extents()))
+  true
 }
 
 fn State.check_quota(self, sender: Str, new_bytes: Int) {
@@ -78,4 +90,37 @@ pub fn State.wanted(self, user: Str, name: UploadName) -> List<Size> {
     upload.check_sender(user)
     turns.map(turn => upload.deck.block_at(turn))
   })
+}
+
+// Where a block that has been drawn belongs, and what it has to hold.
+pub type Slot { pub readonly upload: UploadId, pub readonly expected: Expected, turn: Turn }
+
+pub fn State.slot(self, user: Str, name: UploadName, number: Size) -> Slot {
+  slot = @read_upload(name, upload => {
+    upload.check_sender(user)
+    listed = upload.listing
+    block = listed.blocks.get(number) else fail Refusal.not_drawn
+    Slot {
+      upload: upload.id,
+      expected: Expected {
+        block,
+        region: listed.regions[block.region],
+        columns: listed.columns,
+        ends_file: number == listed.blocks.size - 1,
+      },
+      turn: upload.deck.turn_of(block.region, number),
+    }
+  })
+
+  if not @survey(name).is_drawn(slot.turn) { fail Refusal.not_drawn }
+  slot
+}
+
+pub fn State.receive(edit self, name: UploadName, slot: Slot, tally: Tally) {
+  // The name may have passed to another upload while the block was being saved.
+  if @read_upload(name, upload => upload.id) != slot.upload { fail Refusal.missing }
+
+  var progress = @survey(name)
+  progress.receive(slot.turn, tally)
+  @surveys.put(name, progress)
 }

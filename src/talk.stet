@@ -1,15 +1,17 @@
 // Handles one connection. A write gets its reply only once it's safely on disk.
 import error
+import io
 import net
 import tasks
 import server/auth_throttle
 import server/config
 import server/listener { Connection }
-import server/rules
+import ./block_files { BlockFiles }
 import ./listing { Listing }
 import ./protocol { ListingStart, max_line_size, Request, UploadName }
 import ./refusal { Refusal }
 import ./state { database }
+import ./uploading
 
 const signed_in_idle_timeout = 10m
 
@@ -22,25 +24,25 @@ pub const options: listener.Options = listener.Options {
 }
 
 // Any error closes the connection, since what follows it may be a body and not a request.
-pub fn handle_connection(edit connection: Connection, tokens: config.Tokens) {
-  serve_requests(edit connection, tokens) catch e {
+pub fn handle_connection(edit connection: Connection, tokens: config.Tokens, files: BlockFiles) {
+  serve_requests(edit connection, tokens, files) catch e {
     match e {
       listener.EndReason(reason) => fail reason
       Refusal(refusal) => connection.send(refusal.reply())
-      error.Error(failure) => {
-        Log.line("can't save a change: {failure}")
+      error.Error(_) | io.Error(_) => {
+        Log.line("can't use the disk: {e}")
         connection.send(Refusal.down.reply())
       }
     }
   }
 }
 
-fn serve_requests(edit connection: Connection, tokens: config.Tokens) {
+fn serve_requests(edit connection: Connection, tokens: config.Tokens, files: BlockFiles) {
   user = sign_in(edit connection, tokens)
   loop {
     connection.mark_idle()  // A shutdown doesn't wait for a connection that is between requests.
     request = protocol.parse_request(connection.read_line(max_line_size))
-    respond(edit connection, user, request)
+    respond(edit connection, files, user, request)
   }
 }
 
@@ -63,15 +65,17 @@ fn sign_in(edit connection: Connection, tokens: config.Tokens) -> Text {
   user
 }
 
-fn respond(edit connection: Connection, user: Str, request: Request) {
+fn respond(edit connection: Connection, files: BlockFiles, user: Str, request: Request) {
   match request {
     :upload(name, start) => {
-      listed = read_listing(edit connection, start)
-      seed = Random.bytes(8).load_le64(0)
-      database.change(rules.no_caller(), (state, _) => state.begin(user, name, listed, seed))
+      uploading.begin(files, user, name, read_listing(edit connection, start))
       send_wanted(edit connection, user, name)
     }
     :next(name) => send_wanted(edit connection, user, name)
+    :put(name, block, size) => {
+      uploading.put(files, user, name, block, connection.read_exact(size))
+      send_wanted(edit connection, user, name)
+    }
   }
 }
 

@@ -1,0 +1,26 @@
+// Keeps each block's bytes in a file of its own, in a folder for its upload.
+import codec
+import io
+
+// Names an upload's folder. Unlike the upload's name, it's never used again.
+pub type UploadId = distinct Text
+
+pub fn new_upload_id() -> UploadId { UploadId(codec.hex(Random.bytes(16))) }
+
+pub type BlockFiles { root: Path }
+
+pub fn BlockFiles.inside(data: Path) -> BlockFiles { BlockFiles { root: "{data}/blocks" } }
+
+fn BlockFiles.folder(self, id: UploadId) -> Path { "{@root}/{Text(id)}" }
+fn BlockFiles.file(self, id: UploadId, block: Size) -> Path { "{@folder(id)}/{block}" }
+
+pub fn BlockFiles.make_folder(self, id: UploadId) { io.make_folders(@folder(id)) }
+
+pub fn BlockFiles.save(self, id: UploadId, block: Size, bytes: [u8]) {
+  io.save(@file(id, block), bytes)
+}
+
+// A failure is only logged, since it costs nothing but space.
+pub fn BlockFiles.discard(self, id: UploadId) {
+  io.remove_tree(@folder(id)) catch e { Log.line("can't remove an upload's blocks: {e}") }
+}

@@ -1,0 +1,33 @@
+// The requests that write. Files are always saved before the change that refers to them, so a crash
+// can leave a spare file but not a missing one.
+import cores
+import server/rules
+import ./block_files { BlockFiles }
+import ./checking
+import ./listing { Listing }
+import ./protocol { UploadName }
+import ./refusal { Refusal }
+import ./state { database }
+
+pub fn begin(files: BlockFiles, user: Str, name: UploadName, listed: Listing) {
+  id = block_files.new_upload_id()
+  seed = Random.bytes(8).load_le64(0)
+  files.make_folder(id)
+  is_new = database.change(
+    rules.no_caller(),
+    (state, _) => state.begin(user, name, listed, id, seed),
+  ) catch Refusal(refusal) {
+    files.discard(id)
+    fail refusal
+  }
+
+  if not is_new { files.discard(id) }
+}
+
+// A block that has already arrived is saved again, which mends its file if that was damaged.
+pub fn put(files: BlockFiles, user: Str, name: UploadName, block: Size, bytes: [u8]) {
+  slot = database.state().slot(user, name, block)
+  tally = cores.compute(() => checking.check_block(bytes, slot.expected)) else fail Refusal.down
+  files.save(slot.upload, block, bytes)
+  database.change(rules.no_caller(), (state, _) => state.receive(name, slot, tally))
+}
