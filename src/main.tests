@@ -1,7 +1,10 @@
 // These tests run the real main on a simulated network, disk and clock.
 import codec
 import sha256
-import server/scenarios { close, power_loss, set_disk_fault, start, write_bytes }
+import tasks
+import server/scenarios {
+  checkpoint, close, power_loss, send_sigterm, set_disk_fault, start, wait, write_bytes,
+}
 
 with scenarios
 
@@ -164,5 +167,96 @@ test "a block that can't be saved is still wanted" {
     expect ask("NEXT f\n") == "WANT 0\n"
     set_disk_fault(:ok)
     expect put(blocks, 0) == "DONE\n"
+  })
+}
+
+fn estimates() -> List<Text> { ask("ESTIMATE f\n", "bob").lines().map(line => Text(line)) }
+
+test "estimates grow in drawn order, have no overall figure until every region is in, and end exact" {
+  with_server(() => {
+    north: List<Text> = [
+      "North,1.00\nNorth,3.01\n", "North,3.01\nNorth,1\n", "North,0\nNorth,4.01\n",
+    ]
+    blocks = north + ["South West,-0.05\n"]
+    order = wanted(ask(upload_request("f", blocks)))
+    nothing_yet: List<Text> = [
+      "REGION 0/3 0/6 unknown unknown North",
+      "REGION 0/1 0/1 unknown unknown South West",
+      "OVERALL 0/4 0/7 unknown unknown",
+    ]
+    expect estimates() == nothing_yet
+
+    // The third block arrives first, and has to wait.
+    _ = put(blocks, order[2])
+    expect estimates() == nothing_yet
+
+    _ = put(blocks, order[0])
+    expect estimates() == [
+      "REGION 1/3 2/6 12.03 unknown North",
+      "REGION 0/1 0/1 unknown unknown South West",
+      "OVERALL 1/4 2/7 unknown unknown",
+    ]
+
+    _ = put(blocks, order[1])
+    expect estimates()[1] == "REGION 1/1 1/1 -0.05 0.00 South West"
+    expect estimates()[2] is "OVERALL 3/4 5/7 11.98 25.54" | "OVERALL 3/4 5/7 11.98 40.31"
+
+    expect put(blocks, order[3]) == "DONE\n"
+    expect estimates() == [
+      "REGION 3/3 6/6 12.03 0.00 North",
+      "REGION 1/1 1/1 -0.05 0.00 South West",
+      "OVERALL 4/4 7/7 11.98 0.00",
+    ]
+  })
+}
+
+test "a watcher gets each new estimate, however long the upload stalls" {
+  with_server(() => {
+    blocks: List<Text> = ["North,2\n", "North,2\n"]
+    order = wanted(ask(upload_request("f", blocks)))
+    first_report = ask("ESTIMATE f\n")
+    expect send("bob", "SIGNIN {token_of("bob")}\nWATCH f\n") == "OK\n{first_report}"
+
+    wait(40s)
+    expect send("bob", "") == first_report
+    wait(11m)
+    expect send("bob", "").ends_with(first_report)
+
+    _ = put(blocks, order[0])
+    wait(1s)
+    expect send("bob", "")
+      .ends_with("REGION 1/2 1/2 4.00 unknown North\nOVERALL 1/2 1/2 4.00 unknown\n")
+    _ = put(blocks, order[1])
+    wait(1s)
+    expect send("bob", "") == "REGION 2/2 2/2 4.00 0.00 North\nOVERALL 2/2 2/2 4.00 0.00\nDONE\n"
+  })
+}
+
+test "a shutdown doesn't wait for a watcher or an idle client" {
+  with_server(() => {
+    _ = send("ann", "SIGNIN {token_of("ann")}\n{upload_request("f", numbered_blocks(2))}")
+    expect send("bob", "SIGNIN {token_of("bob")}\nWATCH f\n").contains("OVERALL")
+    since = checkpoint()
+    send_sigterm()
+    expect since.exit_codes() == [0] and checkpoint().at - since.at < 2_000
+  })
+}
+
+// `simulate` runs this many times, with the server's tasks in different orders.
+test "blocks that are sent at once, some of them twice, are each counted once" {
+  with_server(() => {
+    blocks = numbered_blocks(4)
+    _ = ask(upload_request("f", blocks))
+    simulate(only: [], () => {
+      for reply in tasks.map([0, 1, 2, 3, 1, 3], number => put(blocks, number)) {
+        _ = wanted(reply)
+      }
+    })
+
+    expect estimates() == [
+      "REGION 2/2 2/2 1.00 0.00 North",
+      "REGION 2/2 2/2 5.00 0.00 South",
+      "OVERALL 4/4 4/4 6.00 0.00",
+    ]
   })
 }

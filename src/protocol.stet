@@ -19,6 +19,8 @@ pub type Request =
   | upload(name: UploadName, start: ListingStart)
   | next(name: UploadName)
   | put(name: UploadName, block: Size, size: BlockSize)
+  | estimate(name: UploadName)
+  | watch(name: UploadName)
 
 // Returns the token in a connection's first line.
 pub fn parse_sign_in(line: [u8]) -> Str {
@@ -35,6 +37,8 @@ pub fn parse_request(line: [u8]) -> Request {
     ["NEXT", name] => :next(parse_name(name))
     ["PUT", name, block, size] =>
       :put(parse_name(name), parse_number(block), parse_block_size(size))
+    ["ESTIMATE", name] => :estimate(parse_name(name))
+    ["WATCH", name] => :watch(parse_name(name))
     else => fail Refusal.syntax
   }
 }

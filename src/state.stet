@@ -7,6 +7,7 @@ import ./deck { Deck }
 import ./listing { Listing }
 import ./protocol { UploadName }
 import ./refusal { Refusal }
+import ./report
 import ./sample { Tally }
 import ./survey { Survey, Turn }
 
@@ -77,6 +78,10 @@ fn State.read_upload<T: Owned>(self, name: UploadName, look: fn(Upload) -> T fai
   @uploads.read(name, look) else fail Refusal.missing
 }
 
+pub fn State.upload_id(self, name: UploadName) -> UploadId {
+  @read_upload(name, upload => upload.id)
+}
+
 fn State.survey(self, name: UploadName) -> Survey { @surveys.get(name) else fail Refusal.missing }
 
 fn Upload.check_sender(self, user: Str) {
@@ -118,9 +123,27 @@ pub fn State.slot(self, user: Str, name: UploadName, number: Size) -> Slot {
 
 pub fn State.receive(edit self, name: UploadName, slot: Slot, tally: Tally) {
   // The name may have passed to another upload while the block was being saved.
-  if @read_upload(name, upload => upload.id) != slot.upload { fail Refusal.missing }
+  if @upload_id(name) != slot.upload { fail Refusal.missing }
 
   var progress = @survey(name)
   progress.receive(slot.turn, tally)
   @surveys.put(name, progress)
+}
+
+// An upload at one moment.
+pub data Status { upload: UploadId, report: Text, counted_blocks: Int, is_complete: Bool }
+
+pub fn State.status(self, name: UploadName) -> Status {
+  progress = @survey(name)
+  @read_upload(name, upload => Status {
+    upload: upload.id,
+    report: report.text(upload.listing.regions, progress),
+    counted_blocks: progress.counted_blocks(),
+    is_complete: progress.is_complete(),
+  })
+}
+
+// Returns none if there's no such upload.
+pub fn State.counted_blocks(self, name: UploadName) -> Int? {
+  @surveys.read(name, progress => progress.counted_blocks())
 }

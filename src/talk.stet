@@ -12,6 +12,7 @@ import ./protocol { ListingStart, max_line_size, Request, UploadName }
 import ./refusal { Refusal }
 import ./state { database }
 import ./uploading
+import ./watching
 
 const signed_in_idle_timeout = 10m
 
@@ -76,6 +77,8 @@ fn respond(edit connection: Connection, files: BlockFiles, user: Str, request: R
       uploading.put(files, user, name, block, connection.read_exact(size))
       send_wanted(edit connection, user, name)
     }
+    :estimate(name) => connection.send(database.state().status(name).report)
+    :watch(name) => watching.watch(edit connection, name)
   }
 }
 
