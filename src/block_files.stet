@@ -1,6 +1,7 @@
 // Keeps each block's bytes in a file of its own, in a folder for its upload.
 import codec
 import io
+import ./listing { Block }
 
 // Names an upload's folder. Unlike the upload's name, it's never used again.
 pub type UploadId = distinct Text
@@ -18,6 +19,18 @@ pub fn BlockFiles.make_folder(self, id: UploadId) { io.make_folders(@folder(id))
 
 pub fn BlockFiles.save(self, id: UploadId, block: Size, bytes: [u8]) {
   io.save(@file(id, block), bytes)
+}
+
+// Returns none if the file is missing, or isn't the block that was listed.
+pub fn BlockFiles.read(self, id: UploadId, number: Size, block: Block) -> List<u8>? {
+  claim if succeeds and result is some(found) { block.is_of(found) }
+
+  bytes = io.read(@file(id, number), block.size) catch e {
+    if e.reason is :missing | :too_large { return none }
+    fail e
+  }
+
+  if block.is_of(bytes) { bytes } else { none }
 }
 
 // A failure is only logged, since it costs nothing but space.

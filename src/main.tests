@@ -3,7 +3,8 @@ import codec
 import sha256
 import tasks
 import server/scenarios {
-  checkpoint, close, power_loss, send_sigterm, set_disk_fault, start, wait, write_bytes,
+  checkpoint, close, main_host, power_loss, remove_file, send_sigterm, set_disk_fault, start, wait,
+  write_bytes, write_file,
 }
 
 with scenarios
@@ -258,5 +259,81 @@ test "blocks that are sent at once, some of them twice, are each counted once" {
       "REGION 2/2 2/2 5.00 0.00 South",
       "OVERALL 4/4 4/4 6.00 0.00",
     ]
+  })
+}
+
+fn delivery_of(blocks: [Text]) -> Text {
+  file = header + blocks.join("")
+  parts = blocks.map(block => "PART {block.size}\n{block}").join("")
+  "FILE {file.size}\nPART {header.size}\n{header}{parts}END {hash(file)}\n"
+}
+
+// The paths of the blocks on the server's disk.
+fn saved_blocks() -> List<Text> {
+  main_host().edit_disk(disk => disk.files.keys()).filter(path => path.contains("data/blocks/"))
+}
+
+test "the file is delivered in its own order, and only once it's complete" {
+  with_server(() => {
+    blocks = numbered_blocks(5) + ["North,\"7\"\r\n", "South,8"]
+    _ = ask(upload_request("f", blocks))
+    for number in 1..7 { _ = wanted(put(blocks, number)) }
+    expect error_code(ask("FETCH f\n", "bob")) == "incomplete"
+
+    // A reporter can ask for both at once.
+    _ = send("bob", "SIGNIN {token_of("bob")}\nWATCH f\nFETCH f\n")
+    expect put(blocks, 0) == "DONE\n"
+    wait(1s)
+    expect send("bob", "").ends_with("OVERALL 7/7 7/7 25.00 0.00\nDONE\n{delivery_of(blocks)}")
+  })
+}
+
+test "a file with only a header is complete at once" {
+  with_server(() => {
+    expect ask(upload_request("f", [])) == "DONE\n"
+    expect estimates() == ["OVERALL 0/0 0/0 0.00 0.00"]
+    expect ask("FETCH f\n") == delivery_of([])
+  })
+}
+
+test "a damaged block is never delivered, and sending it again mends it" {
+  with_server(() => {
+    blocks: List<Text> = ["North,1\n"]
+    _ = ask(upload_request("f", blocks))
+    finish(blocks)
+    path = saved_blocks()[0]
+    match each(0..4) {
+      0 => write_file(path, "North,9\n")
+      1 => write_file(path, "North")
+      2 => write_file(path, "North,1\nNorth,9\n")
+      else => remove_file(path)
+    }
+
+    before_the_block = "FILE 22\nPART 14\n{header}"
+    expect error_code(ask("FETCH f\n").trim_prefix(before_the_block)) == "damaged"
+    expect put(blocks, 0) == "DONE\n"
+    expect ask("FETCH f\n") == delivery_of(blocks)
+  })
+}
+
+// This runs many times, with a crash, a power loss, a full disk or a failed sync at each write.
+test "whatever fails, a confirmed block is kept, and the upload can finish exactly" {
+  set_time_limit(120s)
+  with_server(() => {
+    blocks = numbered_blocks(2)
+    confirmed = simulate(() => {
+      _ = ask(upload_request("f", blocks))
+      [0, 1].filter(number => {
+        reply = put(blocks, number)
+        reply.starts_with("WANT ") or reply == "DONE\n"
+      })
+    })
+
+    expect wanted(ask(upload_request("f", blocks))).all(number => not confirmed.has(number))
+    finish(blocks)
+    power_loss()
+    start([])
+    expect estimates().last() == "OVERALL 2/2 2/2 1.00 0.00"
+    expect ask("FETCH f\n") == delivery_of(blocks)
   })
 }

@@ -21,6 +21,7 @@ pub type Request =
   | put(name: UploadName, block: Size, size: BlockSize)
   | estimate(name: UploadName)
   | watch(name: UploadName)
+  | fetch(name: UploadName)
 
 // Returns the token in a connection's first line.
 pub fn parse_sign_in(line: [u8]) -> Str {
@@ -39,6 +40,7 @@ pub fn parse_request(line: [u8]) -> Request {
       :put(parse_name(name), parse_number(block), parse_block_size(size))
     ["ESTIMATE", name] => :estimate(parse_name(name))
     ["WATCH", name] => :watch(parse_name(name))
+    ["FETCH", name] => :fetch(parse_name(name))
     else => fail Refusal.syntax
   }
 }

@@ -16,6 +16,8 @@ pub table Refusal  | message: Str {
   amount           | "an amount has to be a plain number of whole cents, such as -1234.50"
   region           | "a row isn't from the block's region"
   row_count        | "the block doesn't have the number of rows that was listed"
+  incomplete       | "some blocks haven't arrived yet"
+  damaged          | "a block has been damaged on the server's disk, so the file has to be sent again"
   down             | "the server is busy or can't use its disk, so try again later"
 }
 

@@ -147,3 +147,8 @@ pub fn State.status(self, name: UploadName) -> Status {
 pub fn State.counted_blocks(self, name: UploadName) -> Int? {
   @surveys.read(name, progress => progress.counted_blocks())
 }
+
+pub fn State.complete_file(self, name: UploadName) -> (UploadId, Listing) {
+  if not @survey(name).is_complete() { fail Refusal.incomplete }
+  @read_upload(name, upload => (upload.id, upload.listing))
+}

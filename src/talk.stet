@@ -7,6 +7,7 @@ import server/auth_throttle
 import server/config
 import server/listener { Connection }
 import ./block_files { BlockFiles }
+import ./delivery
 import ./listing { Listing }
 import ./protocol { ListingStart, max_line_size, Request, UploadName }
 import ./refusal { Refusal }
@@ -79,6 +80,7 @@ fn respond(edit connection: Connection, files: BlockFiles, user: Str, request: R
     }
     :estimate(name) => connection.send(database.state().status(name).report)
     :watch(name) => watching.watch(edit connection, name)
+    :fetch(name) => delivery.deliver(edit connection, files, name)
   }
 }
 
