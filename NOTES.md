@@ -20,3 +20,4 @@
 - An amount is a plain decimal number that fits in 64 bits of cents, and may be negative. One that's blank, has a currency sign or a comma, or holds a fraction of a cent is refused, never skipped or rounded. Blank lines aren't rows.
 - Regions are compared byte for byte, so "North" and "north " differ. An empty region is a region like any other.
 - A block that wasn't asked for is refused. A block that matches its listed hash but has a bad row can never be accepted, so its upload has to be dropped and listed again.
+- An upload is kept until its sender drops it, whether or not it was finished.

@@ -37,3 +37,15 @@ pub fn BlockFiles.read(self, id: UploadId, number: Size, block: Block) -> List<u
 pub fn BlockFiles.discard(self, id: UploadId) {
   io.remove_tree(@folder(id)) catch e { Log.line("can't remove an upload's blocks: {e}") }
 }
+
+// Removes what a crash left behind. No upload may be starting meanwhile.
+pub fn BlockFiles.keep_only(self, in_use: Set<UploadId>) {
+  names = io.list_names(@root) catch e {
+    if e.reason is :missing { return }
+    fail e
+  }
+
+  for name in names {
+    if not in_use.has(UploadId(name)) { @discard(UploadId(name)) }
+  }
+}

@@ -24,6 +24,7 @@ fn serve(address: net.Address, data: Path) {
   tokens = config.tokens_from_env("TOKENS")
   files = BlockFiles.inside(data)
   with saved_state.Store = database.open_in(data, saved_state.Options {}) {
+    files.keep_only(database.state().upload_ids())
     database.upkeep().run(() => {
       has_listened = listener.serve(
         address.host,

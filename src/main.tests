@@ -337,3 +337,43 @@ test "whatever fails, a confirmed block is kept, and the upload can finish exact
     expect ask("FETCH f\n") == delivery_of(blocks)
   })
 }
+
+test "only its sender can drop an upload, which frees its name and its files and ends its watchers" {
+  with_server(() => {
+    blocks = numbered_blocks(2)
+    _ = ask(upload_request("f", blocks))
+    _ = put(blocks, 0)
+    _ = send("watcher", "SIGNIN {token_of("bob")}\nWATCH f\n")
+    expect error_code(ask("DROP f\n", "bob")) == "not_yours" and saved_blocks().size == 1
+
+    expect ask("DROP f\n") == "OK\n" and saved_blocks().is_empty()
+    expect error_code(send("watcher", "")) == "missing"
+    expect error_code(ask("DROP f\n")) == "missing"
+    expect ask(upload_request("f", ["East,1\n"]), "bob") == "WANT 0\n"
+  })
+}
+
+test "whatever fails, an upload is dropped whole or not at all, and a restart clears what's left" {
+  with_server(() => {
+    blocks = numbered_blocks(2)
+    _ = ask(upload_request("f", blocks))
+    finish(blocks)
+    reply = simulate(() => ask("DROP f\n"))
+
+    power_loss()
+    start([])
+    fetched = ask("FETCH f\n")
+    was_dropped = error_code(fetched) == "missing" and saved_blocks().is_empty()
+    expect was_dropped or (fetched == delivery_of(blocks) and reply != "OK\n")
+  })
+}
+
+test "when two senders list the same name at once, only one gets it" {
+  with_server(() => {
+    replies = simulate(only: [], () => {
+      tasks.map(["ann", "bob"], user => ask(upload_request("f", ["North,1\n"]), user))
+    })
+
+    expect replies.sorted() == ["ERR exists another upload has that name\n", "WANT 0\n"]
+  })
+}

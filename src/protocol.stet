@@ -22,6 +22,7 @@ pub type Request =
   | estimate(name: UploadName)
   | watch(name: UploadName)
   | fetch(name: UploadName)
+  | drop(name: UploadName)
 
 // Returns the token in a connection's first line.
 pub fn parse_sign_in(line: [u8]) -> Str {
@@ -41,6 +42,7 @@ pub fn parse_request(line: [u8]) -> Request {
     ["ESTIMATE", name] => :estimate(parse_name(name))
     ["WATCH", name] => :watch(parse_name(name))
     ["FETCH", name] => :fetch(parse_name(name))
+    ["DROP", name] => :drop(parse_name(name))
     else => fail Refusal.syntax
   }
 }

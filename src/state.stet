@@ -152,3 +152,16 @@ pub fn State.complete_file(self, name: UploadName) -> (UploadId, Listing) {
   if not @survey(name).is_complete() { fail Refusal.incomplete }
   @read_upload(name, upload => (upload.id, upload.listing))
 }
+
+// Returns the id that the upload had.
+pub fn State.remove(edit self, user: Str, name: UploadName) -> UploadId {
+  @read_upload(name, upload => upload.check_sender(user))
+  id = @upload_id(name)
+  @uploads.remove(name)
+  @surveys.remove(name)
+  id
+}
+
+pub fn State.upload_ids(self) -> Set<UploadId> {
+  Set.of(@uploads.all().keys().filter_map(name => @uploads.read(name, upload => upload.id)))
+}

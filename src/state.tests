@@ -18,3 +18,12 @@ test "each sender may list 2 TiB" {
   expect state.add("ann", "second", 31_072) fails Refusal.quota
   state.add("ann", "second", 31_071)
 }
+
+test "a block of a dropped upload isn't counted in a new one of the same name" {
+  var state = State {}
+  state.add("ann", "f", 1)
+  slot = state.slot("ann", "f", 0)
+  _ = state.remove("ann", "f")
+  state.add("ann", "f", 2)
+  expect state.receive("f", slot, Tally.of([5])) fails Refusal.missing
+}

@@ -81,6 +81,10 @@ fn respond(edit connection: Connection, files: BlockFiles, user: Str, request: R
     :estimate(name) => connection.send(database.state().status(name).report)
     :watch(name) => watching.watch(edit connection, name)
     :fetch(name) => delivery.deliver(edit connection, files, name)
+    :drop(name) => {
+      uploading.drop(files, user, name)
+      connection.send("OK\n")
+    }
   }
 }
 

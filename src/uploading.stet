@@ -31,3 +31,8 @@ pub fn put(files: BlockFiles, user: Str, name: UploadName, block: Size, bytes: [
   files.save(slot.upload, block, bytes)
   database.change(rules.no_caller(), (state, _) => state.receive(name, slot, tally))
 }
+
+pub fn drop(files: BlockFiles, user: Str, name: UploadName) {
+  id = database.change(rules.no_caller(), (state, _) => state.remove(user, name))
+  files.discard(id)
+}
