@@ -7,7 +7,7 @@ import ./sample { Tally }
 
 type Amount = Decimal(2)
 
-const byte_order_mark = "\u{feff}"
+pub const byte_order_mark = "\u{feff}"
 
 // All that the listing says about one block.
 pub data Expected { block: Block, region: RegionName, columns: Columns, ends_file: Bool }

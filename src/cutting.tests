@@ -1,0 +1,89 @@
+import ./checking { Expected }
+
+fn cut(file: Str, block_size: BlockSize = 1_000) -> Listing {
+  var cutter = Cutter(ColumnNames { region: "region", amount: "amount" }, block_size), rest = file
+  while not rest.is_empty() {
+    size = (rest.find('\n') else rest.size - 1) + 1
+    cutter.add_line(rest[..size])
+    rest = rest[size..]
+  }
+
+  cutter.finish()
+}
+
+test "a block ends where its region does, or where it would grow too large" {
+  listed = cut("amount,region\n1,a\n2,a\n3,a\n4,b\n1234567890,b\n5,a\n", 8)
+  expect listed.regions == ["a", "b"] and listed.columns.region == 1
+  expect listed.blocks.map(block => (block.region, block.rows, block.size))
+    == [(0, 2, 8), (0, 1, 4), (1, 1, 4), (1, 1, 13), (0, 1, 4)]
+}
+
+test "a bad file is refused with the line that's at fault" {
+  (file, line) = each(
+    ("", 1),
+    ("region,cost\n", 1),
+    ("region,amount,amount\n", 1),
+    ("region,amount\na,1\n\na,$2\n", 4),
+    ("region,amount\na,1\na,1,000\n", 3),
+    ("region,amount\na,1\n\"a,1\na,2\n", 3),
+    ("region,amount\n\"a\nb\",1\n", 2),
+    ("region,amount\na,1\n\u{feff}a,1\n", 3),
+  )
+  found = cut(file) catch e {
+    expect e.line == line
+    return
+  }
+
+  panic("{found.blocks.size} blocks were listed")
+}
+
+test "a file whose regions keep changing is refused with advice" {
+  _ = cut("region,amount\n" + "a,1\nb,1\n".repeat(50_001)) catch e {
+    expect e.problem.contains("sort it by region")
+    return
+  }
+
+  panic("it was listed")
+}
+
+data Row { region: Bool, note: Text, cents: i32, ends_in_crlf: Bool, has_blank_line: Bool }
+
+test "the blocks cover the file, the server accepts each, and they add up" (
+  rows: List<Row>,
+  size: u8,
+  has_mark: Bool,
+  is_trimmed: Bool,
+) {
+  var file = "{if has_mark { "\u{feff}" } else { "" }}note,region,amount\n"
+  for row in rows {
+    file.add("\"{row.note.replace("\"", "\"\"")}\",{row.region},{row.cents}e-2")
+    file.add(
+      (if row.ends_in_crlf { "\r\n" } else { "\n" }).repeat(if row.has_blank_line { 2 } else { 1 })
+    )
+  }
+
+  if is_trimmed and not rows.is_empty() { file = file.trim_end() } else { file.add("\n") }
+
+  listed = cut(file, Int(size) + 1)
+  expect listed.file_size() == file.size and file.starts_with(listed.header)
+  var at = listed.header.size, total: i128 = 0
+  for block in listed.blocks {
+    region = listed.regions[block.region]
+    expected = Expected {
+      block,
+      region,
+      columns: listed.columns,
+      ends_file: at + block.size == file.size,
+    }
+
+    total += checking.check_block(file.bytes[at..at + block.size], expected).cents
+    at += block.size
+  }
+
+  expect total == rows.sum(row => Int(row.cents))
+}
+
+test "the usual block size leaves room in the listing for a file of any size up to 800 GB" {
+  size = each(0, 1 << 20, 1 << 30, 60 << 30, 800_000_000_000)
+  expect size / usual_block_size(size) <= 50_000
+}
