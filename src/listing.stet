@@ -75,6 +75,17 @@ pub fn Listing.add_block(
 // The size of the whole file, in bytes.
 pub fn Listing.file_size(self) -> Int { @header.size + @blocks.sum(block => block.size) }
 
+// Where each block begins in the file.
+pub fn Listing.offsets(self) -> List<Int> {
+  var offsets = List<Int>(), at = @header.size
+  for block in @blocks {
+    offsets.push(at)
+    at += block.size
+  }
+
+  offsets
+}
+
 // How many blocks and rows each region has.
 pub fn Listing.extents(self) -> List<Extent> {
   var extents = List.filled(@regions.size, Extent { blocks: 0, rows: 0 })

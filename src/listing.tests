@@ -17,7 +17,7 @@ test "a region's blocks needn't be neighbors" {
   expect listing.regions == ["North", "South"]
   expect listing.blocks.map(block => block.region) == [0, 1, 0]
   expect listing.extents() == [Extent { blocks: 2, rows: 2 }, Extent { blocks: 1, rows: 1 }]
-  expect listing.file_size() == 34
+  expect listing.file_size() == 34 and listing.offsets() == [4, 14, 24]
 }
 
 test "a listing has at most 1,000 regions and 100,000 blocks" {

@@ -1,22 +1,38 @@
 import cli
 import net
+import settings
 import system
 import tasks
 import server/config
 import server/listener
 import server/saved_state
 import ./block_files { BlockFiles }
+import ./client { Server }
+import ./cutting { ColumnNames }
+import ./listing { BlockSize }
+import ./protocol { UploadName }
+import ./sender
 import ./state { database }
 import ./talk
 
 // Uploads a spending file as a growing random sample, with estimates along the way.
-type Command = serve(Serve)  // run the server, for the NAME:TOKEN pairs in TOKENS
+type Command =
+  | serve(Serve)                  // run the server, for the NAME:TOKEN pairs in TOKENS
+  | send(name: UploadName, Send)  // upload a CSV file or resume it, signing in with TOKEN
 
 Command is cli.Cli
 
 data Serve {
   listen: net.Address,  // where clients connect
   data: cli.File?,      // the folder that holds the uploads (data by default)
+}
+
+data Send {
+  server: settings.Peer,           // the server's HOST:PORT
+  file: cli.File,                  // a CSV file with a header, grouped by region
+  region_column: Text = "region",  // the name of the column of regions
+  amount_column: Text = "amount",  // the name of the column of amounts
+  block_bytes: BlockSize?,         // how large to make the blocks (by default, to suit the file)
 }
 
 fn serve(address: net.Address, data: Path) {
@@ -42,5 +58,9 @@ fn serve(address: net.Address, data: Path) {
 fn main() {
   match cli.read<Command>("fairsample") {
     :serve(options) => serve(options.listen, options.data?.path() else "data")
+    :send(name, options) => {
+      columns = ColumnNames { region: options.region_column, amount: options.amount_column }
+      sender.send(Server(options.server), name, options.file.path(), columns, options.block_bytes)
+    }
   }
 }

@@ -3,15 +3,19 @@ import codec
 import sha256
 import tasks
 import server/scenarios {
-  checkpoint, close, main_host, power_loss, remove_file, send_sigterm, set_disk_fault, start, wait,
-  write_bytes, write_file,
+  becomes_true, checkpoint, close, host, CommandResult, kill, main_host, run_command, power_loss,
+  remove_file, send_sigterm, set_disk_fault, start, wait, write_bytes, write_file,
 }
 
 with scenarios
 
 fn with_server(scenario: fn()) {
   tokens = "TOKENS=ann:{token_of("ann")},bob:{token_of("bob")}"
-  scenarios.run(main, settings: ["serve", "--listen", "127.0.0.1:8090", tokens], scenario)
+  scenarios.run(
+    main,
+    settings: ["serve", "--listen", "0.0.0.0:8090", tokens, "TOKEN={token_of("ann")}"],
+    scenario,
+  )
 }
 
 fn token_of(user: Str) -> Text { "the-long-token-of-{user}" }
@@ -375,5 +379,69 @@ test "when two senders list the same name at once, only one gets it" {
     })
 
     expect replies.sorted() == ["ERR exists another upload has that name\n", "WANT 0\n"]
+  })
+}
+
+// ## The client's commands
+
+const at_server = "--server 127.0.0.1:8090"
+
+test "send uploads a file, and has nothing to do if it's run again" {
+  with_server(() => {
+    write_file("in.csv", "cost,area\n1.50,North\n2,North\n-1,South\n")
+    command = "send f {at_server} --file in.csv --region-column area --amount-column cost"
+    for _ in 0..2 {
+      expect run_command(command)
+        == CommandResult { stdout: "listed 2 blocks in 2 regions\nthe server has every block\n" }
+      expect estimates().last() == "OVERALL 2/2 3/3 2.50 0.00"
+    }
+
+    write_file("in.csv", "cost,area\n1,North\n")
+    result = run_command(command)
+    expect result.exit_code == 1 and result.stderr.contains("another upload has that name")
+  })
+}
+
+test "send lists nothing if a row is bad" {
+  with_server(() => {
+    write_file("in.csv", "{header}North,1\nNorth,1.005\n")
+    result = run_command("send f {at_server} --file in.csv")
+    expect result.exit_code == 1 and result.stderr.contains("line 3")
+    expect error_code(ask("ESTIMATE f\n")) == "missing"
+  })
+}
+
+// Starts to send 40 blocks from another machine to a server with a slow disk, and returns once it
+// has a few.
+fn start_slow_send() -> scenarios.HostProcess {
+  host("laptop").write_file("in.csv", header + numbered_blocks(40).join(""))
+  set_disk_fault(:slow(100ms))
+  sending = host("laptop").start_command(
+    "TOKEN={token_of("ann")} send f --server {main_host().address()}:8090 --file in.csv --block-bytes 1"
+  )
+  expect becomes_true(1m, () => saved_blocks().size > 3)
+  sending
+}
+
+test "send carries on after the server restarts" {
+  with_server(() => {
+    sending = start_slow_send()
+    kill()
+    wait(10s)
+    start([])
+    expect sending.wait_for_exit(5m) == 0 and sending.stderr().contains("lost the connection")
+    expect ask("FETCH f\n") == delivery_of(numbered_blocks(40))
+  })
+}
+
+test "send stops if its file changes" {
+  with_server(() => {
+    sending = start_slow_send()
+    host("laptop").edit_disk(disk => {
+      if edit disk.files.get("in.csv") is some(bytes) { bytes.reverse() }
+    })
+
+    expect sending.wait_for_exit(5m) == 1 and sending.stderr().contains("has changed")
+    expect error_code(ask("FETCH f\n")) == "incomplete"
   })
 }

@@ -1,4 +1,4 @@
-// Parses the lines that clients send, and words the replies. README.md describes the protocol.
+// Reads and writes the protocol's lines. README.md describes them.
 import codec
 import ./listing { BlockSize, Listing, RegionName, RowCount }
 import ./refusal { Refusal }
@@ -60,6 +60,20 @@ fn parse_listing_start(region: Str, amount: Str, header_size: Str, blocks: Str) 
   start
 }
 
+pub fn upload_request(name: UploadName, listed: Listing) -> Text {
+  columns = listed.columns
+  var request =
+    "UPLOAD {name} {columns.region} {columns.amount} {listed.header.size} {listed.blocks.size}\n"
+  request.add(listed.header)
+  for block in listed.blocks {
+    request.add(
+      "{block.rows} {block.size} {codec.hex(block.sha256)} {listed.regions[block.region]}\n"
+    )
+  }
+
+  request
+}
+
 // Adds the block that a line "ROWS SIZE SHA256 REGION" describes.
 pub fn add_block_line(edit listed: Listing, line: [u8]) {
   text = line.utf8() else fail Refusal.syntax
@@ -94,4 +108,14 @@ fn parse_hash(word: Str) -> [u8; 32] {
 // Asks for these blocks. None is wanted once all have arrived.
 pub fn want_reply(blocks: [Size]) -> Text {
   if blocks.is_empty() { "DONE\n" } else { "WANT {blocks.map(block => "{block}").join(" ")}\n" }
+}
+
+pub fn parse_want_reply(line: Str) -> List<Size>? {
+  var blocks = List<Size>()
+  if line == "DONE" { return blocks }
+  for word in (try line.strip_prefix("WANT ")).split(' ') {
+    blocks.push(try Size.of(try word.parse_digits(10)))
+  }
+
+  blocks
 }

@@ -1,0 +1,60 @@
+// Lists a file, and then sends its blocks as the server asks for them.
+import io
+import streams
+import server/listener { Connection }
+import ./client { Failure, Server }
+import ./cutting { ColumnNames, Cutter }
+import ./listing { BlockSize, Listing }
+import ./protocol { UploadName }
+
+pub data FileChanged {}
+
+pub FileChanged is Shown {
+  fn text(self) -> LogLine { "the file has changed since it was listed" }
+}
+
+pub fn send(
+  server: Server,
+  name: UploadName,
+  path: Path,
+  columns: ColumnNames,
+  block_size: BlockSize?,
+) {
+  file = io.open(path)
+  listed = list_file(file, columns, block_size else cutting.usual_block_size(file.size()))
+  blocks = listed.blocks.size.with_noun("block", "blocks")
+  Console.print("listed {blocks} in {listed.regions.size.with_noun("region", "regions")}")
+
+  server.call(connection => {
+    connection.send(protocol.upload_request(name, listed))
+    send_blocks(edit connection, name, file, listed)
+  })
+
+  Console.print("the server has every block")
+}
+
+fn list_file(file: io.File, columns: ColumnNames, block_size: BlockSize) -> Listing {
+  var cutter = Cutter(columns, block_size)
+  var lines = streams.LineReader.new_fail_fast(listing.max_block_size)
+  while file.next_line(edit lines) { cutter.add_line(lines.line_with_ending()) }
+  cutter.finish()
+}
+
+// Each reply names all the blocks that are still wanted, including those that are on their way.
+fn send_blocks(edit connection: Connection, name: UploadName, file: io.File, listed: Listing) {
+  offsets = listed.offsets()
+  var sent = Set<Size>()
+  loop {
+    wanted = protocol.parse_want_reply(client.read_reply(edit connection)) else fail Failure.garbled
+    if wanted.is_empty() { return }
+
+    for number in wanted {
+      block = listed.blocks.get(number) else fail Failure.garbled
+      if not sent.add(number) { continue }
+      bytes = file.read_exact(offsets[number], block.size) else fail FileChanged {}
+      if not block.is_of(bytes) { fail FileChanged {} }
+      connection.send("PUT {name} {number} {bytes.size}\n")
+      connection.send(bytes)
+    }
+  }
+}
