@@ -25,7 +25,7 @@ pub Failure is Shown {
       :no_token => "set TOKEN to your token for the server"
       :refused(reply) => "the server refused: {reply}"
       :unreachable => "gave up on the server, so run this again to resume"
-      :garbled => "the server's reply makes no sense"
+      :garbled => "what came from the server is garbled"
     }
   }
 }

@@ -11,14 +11,17 @@ import ./client { Server }
 import ./cutting { ColumnNames }
 import ./listing { BlockSize }
 import ./protocol { UploadName }
+import ./reporter
 import ./sender
 import ./state { database }
 import ./talk
 
 // Uploads a spending file as a growing random sample, with estimates along the way.
 type Command =
-  | serve(Serve)                  // run the server, for the NAME:TOKEN pairs in TOKENS
-  | send(name: UploadName, Send)  // upload a CSV file or resume it, signing in with TOKEN
+  | serve(Serve)                    // run the server, for the NAME:TOKEN pairs in TOKENS
+  | send(name: UploadName, Send)    // upload a CSV file or resume it, signing in with TOKEN
+  | watch(name: UploadName, Watch)  // show an upload's estimates until they're exact
+  | drop(name: UploadName, Drop)    // remove an upload of yours from the server
 
 Command is cli.Cli
 
@@ -33,6 +36,15 @@ data Send {
   region_column: Text = "region",  // the name of the column of regions
   amount_column: Text = "amount",  // the name of the column of amounts
   block_bytes: BlockSize?,         // how large to make the blocks (by default, to suit the file)
+}
+
+data Watch {
+  server: settings.Peer,  // the server's HOST:PORT
+  out: cli.File?,         // where to save the file once it's complete
+}
+
+data Drop {
+  server: settings.Peer,  // the server's HOST:PORT
 }
 
 fn serve(address: net.Address, data: Path) {
@@ -62,5 +74,11 @@ fn main() {
       columns = ColumnNames { region: options.region_column, amount: options.amount_column }
       sender.send(Server(options.server), name, options.file.path(), columns, options.block_bytes)
     }
+    :watch(name, options) => {
+      server = Server(options.server)
+      reporter.watch(server, name)
+      if options.out?.path() is some(out) { reporter.fetch(server, name, out) }
+    }
+    :drop(name, options) => sender.drop(Server(options.server), name)
   }
 }

@@ -4,7 +4,8 @@ import sha256
 import tasks
 import server/scenarios {
   becomes_true, checkpoint, close, host, CommandResult, kill, main_host, run_command, power_loss,
-  remove_file, send_sigterm, set_disk_fault, start, wait, write_bytes, write_file,
+  read_file, start_command, listen_at, remove_file, send_sigterm, set_disk_fault, start, wait,
+  write_bytes, write_file,
 }
 
 with scenarios
@@ -443,5 +444,68 @@ test "send stops if its file changes" {
 
     expect sending.wait_for_exit(5m) == 1 and sending.stderr().contains("has changed")
     expect error_code(ask("FETCH f\n")) == "incomplete"
+  })
+}
+
+test "watch shows the estimates until they're exact, and then saves the file" {
+  with_server(() => {
+    blocks: List<Text> = ["North East,1000.25\n", ",-2000\n"]
+    _ = ask(upload_request("f", blocks))
+    _ = put(blocks, 0)
+    watching = start_command("watch f {at_server} --out out.csv")
+    wait(1m)
+    expect read_file("out.csv") is none
+    _ = put(blocks, 1)
+
+    file = header + blocks.join("")
+    expect watching.wait_for_exit(1m) == 0 and read_file("out.csv") == file
+    expect watching.stdout() == """
+      region      rows counted     total  margin (95%)
+      North East           1/1  1,000.25         exact
+      (blank)              0/1   unknown       unknown
+      overall              1/2   unknown       unknown
+
+      region      rows counted      total  margin (95%)
+      North East           1/1   1,000.25         exact
+      (blank)              1/1  -2,000.00         exact
+      overall              2/2    -999.75         exact
+
+      saved the file, whose SHA-256 is {hash(file)}
+
+      """
+  })
+}
+
+test "watch saves nothing if the file is damaged on the server" {
+  with_server(() => {
+    blocks = numbered_blocks(2)
+    _ = ask(upload_request("f", blocks))
+    finish(blocks)
+    write_file(saved_blocks()[1], "South,7\n")
+    result = run_command("watch f {at_server} --out out.csv")
+    expect result.exit_code == 1
+      and result.stderr.contains("damaged")
+      and read_file("out.csv") is none
+  })
+}
+
+// After `listen_at`, the test plays the server.
+test "watch saves nothing if the file is damaged on its way" {
+  with_server(() => {
+    listen_at("first", 9000)
+    watching = start_command("watch f --server 127.0.0.1:9000 --out out.csv")
+    _ = send("first", "OK\nOVERALL 1/1 1/1 1.00 0.00\nDONE\n")
+    close("first")
+    _ = send("first", "OK\n" + delivery_of(["North,1\n"]).replace("North,1", "North,7"))
+    expect watching.wait_for_exit(1m) == 1 and watching.stderr().contains("garbled")
+    expect read_file("out.csv") is none
+  })
+}
+
+test "drop removes an upload" {
+  with_server(() => {
+    _ = ask(upload_request("f", []))
+    expect run_command("drop f {at_server}") == CommandResult {}
+    expect run_command("watch f {at_server}").stderr.contains("no upload has that name")
   })
 }

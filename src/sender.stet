@@ -33,6 +33,13 @@ pub fn send(
   Console.print("the server has every block")
 }
 
+pub fn drop(server: Server, name: UploadName) {
+  server.call(connection => {
+    connection.send("DROP {name}\n")
+    client.expect_reply(edit connection, "OK")
+  })
+}
+
 fn list_file(file: io.File, columns: ColumnNames, block_size: BlockSize) -> Listing {
   var cutter = Cutter(columns, block_size)
   var lines = streams.LineReader.new_fail_fast(listing.max_block_size)

@@ -1,0 +1,105 @@
+// Shows an upload's estimates as they improve, and then saves the file.
+import codec
+import io
+import sha256 { Sha256 }
+import unicode
+import server/listener { Connection }
+import ./client { Failure, Server }
+import ./listing { BlockSize }
+import ./protocol { UploadName }
+
+// One line of a report, with its figures as the server wrote them.
+data Line { label: Text, counted_blocks: Size, blocks: Size, rows: Text, total: Text, margin: Text }
+
+pub fn watch(server: Server, name: UploadName) {
+  server.call(connection => {
+    connection.send("WATCH {name}\n")
+    var last_shown: Size? = none
+    loop {
+      lines = read_report(edit connection)
+      overall = lines[lines.size - 1]
+      if is_worth_showing(overall, last_shown) {
+        Console.print(table_of(lines))
+        last_shown = overall.counted_blocks
+      }
+
+      if overall.counted_blocks == overall.blocks {
+        return client.expect_reply(edit connection, "DONE")
+      }
+    }
+  })
+}
+
+// Reports can come several times a second for hours. One is shown when the sample has grown by
+// half, or by a tenth of the file.
+fn is_worth_showing(overall: Line, last_shown: Size?) -> Bool {
+  before = last_shown else return true
+  growth = overall.counted_blocks - before
+  overall.counted_blocks == overall.blocks or growth > min(before / 2, overall.blocks / 10)
+}
+
+// The last line is the overall one.
+fn read_report(edit connection: Connection) -> List<Line> {
+  var lines = List<Line>()
+  while lines.size <= listing.max_regions {
+    reply = client.read_reply(edit connection)
+    [kind, blocks, rows, total, margin, ..] = reply.split(' ').list()[..] else fail Failure.garbled
+    [counted, all] =
+      blocks.split('/').filter_map(word => Size.of(try word.to_int()))[..] else fail Failure.garbled
+    region = reply.split(' ').list()[5..].join(" ")
+    label = if kind == "OVERALL" {
+      "overall"
+    } else if region.is_empty() {
+      "(blank)"
+    } else {
+      region[..]
+    }
+
+    lines.push(Line { label, counted_blocks: counted, blocks: all, rows, total, margin })
+    if kind == "OVERALL" { return lines }
+  }
+
+  fail Failure.garbled
+}
+
+fn table_of(lines: [Line]) -> Text {
+  var rows: List<List<Text>> = [["region", "rows counted", "total", "margin (95%)"]]
+  for line in lines {
+    margin = if line.margin == "0.00" { "exact" } else { line.margin.with_commas() }
+    rows.push([line.label, line.rows, line.total.with_commas(), margin])
+  }
+
+  unicode.format_table(rows, [:left, :right, :right, :right])
+}
+
+// The file appears only once all of it has arrived and been checked.
+pub fn fetch(server: Server, name: UploadName, out: Path) {
+  var hash = ""
+  server.call(connection => {
+    connection.send("FETCH {name}\n")
+    io.save_with(out, add => { hash = read_file(edit connection, add) })
+  })
+
+  Console.print("saved the file, whose SHA-256 is {hash}")
+}
+
+// Returns the file's hash.
+fn read_file(edit connection: Connection, add: fn([u8]) fails io.Error) -> Text {
+  var bytes_left = read_number(edit connection, "FILE "), hash = Sha256.new()
+  while bytes_left > 0 {
+    size = BlockSize.of(read_number(edit connection, "PART ")) else fail Failure.garbled
+    part = connection.read_exact(size)
+    hash.add(part)
+    add(part)
+    bytes_left -= size
+  }
+
+  digest = codec.hex(hash.digest())
+  client.expect_reply(edit connection, "END {digest}")
+  digest
+}
+
+fn read_number(edit connection: Connection, prefix: Str) -> Int {
+  client.read_reply(edit connection).strip_prefix(prefix)?.parse_digits(10)
+    else fail Failure.garbled
+}
