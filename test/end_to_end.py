@@ -1,0 +1,167 @@
+#!/usr/bin/env python3
+"""Runs the built server and its commands on real sockets and files, at the largest sizes that are
+quick. Python's csv, decimal and hashlib say what the answers should be."""
+import csv
+import decimal
+import filecmp
+import hashlib
+import os
+import random
+import socket
+import subprocess
+import time
+
+PROGRAM, PORT = os.environ["PROGRAM"], int(os.environ["PORT"])
+ADDRESS = f"127.0.0.1:{PORT}"
+TOKEN = "a-token-just-for-this-test"
+ENV = dict(os.environ, TOKENS=f"ann:{TOKEN}", TOKEN=TOKEN)
+HEADER = b"region,amount\n"
+
+
+def start_server():
+    server = subprocess.Popen([PROGRAM, "serve", "--listen", ADDRESS], env=ENV, stdout=subprocess.PIPE)
+    assert server.stdout.readline().startswith(b"listening")
+    return server
+
+
+def start_command(*words):
+    return subprocess.Popen([PROGRAM, *words, "--server", ADDRESS], env=ENV, stdout=subprocess.DEVNULL)
+
+
+class Client:
+    def __init__(self):
+        self.stream = socket.create_connection(("127.0.0.1", PORT), timeout=60).makefile("rwb")
+        assert self.ask(f"SIGNIN {TOKEN}") == "OK"
+
+    def ask(self, line, body=b""):
+        self.stream.write(line.encode() + b"\n" + body)
+        self.stream.flush()
+        return self.line()
+
+    def line(self):
+        return self.stream.readline().decode().removesuffix("\n")
+
+    def upload(self, name, blocks):
+        lines = [
+            b"%d %d %s %s\n"
+            % (block.count(b"\n"), len(block), hashlib.sha256(block).hexdigest().encode(), block.split(b",", 1)[0])
+            for block in blocks
+        ]
+        return self.ask(f"UPLOAD {name} 0 1 {len(HEADER)} {len(blocks)}", HEADER + b"".join(lines))
+
+    def put(self, name, number, block):
+        return self.ask(f"PUT {name} {number} {len(block)}", block)
+
+    def estimate(self, name):
+        """Returns each line's words, or none if there's no such upload."""
+        lines = [self.ask(f"ESTIMATE {name}")]
+        if lines[0].startswith("ERR missing"):
+            return None
+        while not lines[-1].startswith("OVERALL"):
+            assert lines[-1].startswith("REGION"), lines[-1]
+            lines.append(self.line())
+        return [line.split(" ", 5) for line in lines]
+
+
+def write_spending(path):
+    rng = random.Random(1)
+    with open(path, "w", newline="", encoding="utf-8") as file:
+        writer = csv.writer(file)
+        writer.writerow(["payee", "region", "amount"])
+        for region, rows, scale in [("North", 90_000, 4), ("Côte, Sud", 40_000, 8), ("West", 70_000, 6), ("Isle", 3, 2)]:
+            for _ in range(rows):
+                cents = int(rng.lognormvariate(scale, 1) * 100) * rng.choice([1] * 19 + [-1])
+                payee = rng.choice(["Acme", 'The "Best", Ltd', "two\nlines"])
+                writer.writerow([payee, region, decimal.Decimal(cents).scaleb(-2)])
+
+
+def true_totals(path):
+    totals = {}
+    with open(path, newline="", encoding="utf-8") as file:
+        for row in csv.DictReader(file):
+            totals[row["region"]] = totals.get(row["region"], 0) + decimal.Decimal(row["amount"])
+    return totals
+
+
+def check_upload_that_is_cut_off():
+    global server
+    write_spending("spending.csv")
+    senders = [start_command("send", "spending", "--file", "spending.csv") for _ in range(2)]
+    children.extend(senders)
+    deadline = time.monotonic() + 60
+    while (report := Client().estimate("spending")) is None or report[-1][3] == "unknown":
+        assert time.monotonic() < deadline
+        time.sleep(0.01)
+
+    server.kill()
+    server.wait()
+    server = start_server()
+    watcher = start_command("watch", "spending", "--out", "copy.csv")
+    children.append(watcher)
+    assert [child.wait(120) for child in [*senders, watcher]] == [0, 0, 0]
+    assert filecmp.cmp("spending.csv", "copy.csv", shallow=False)
+
+    totals = true_totals("spending.csv")
+    *regions, overall = Client().estimate("spending")
+    assert {words[5]: words[3:5] for words in regions} == {name: [str(total), "0.00"] for name, total in totals.items()}
+    assert overall[2:] == ["200003/200003", str(sum(totals.values())), "0.00"]
+
+
+def check_largest_blocks():
+    rows = (16 << 20) // 4
+    blocks = [b"a,7\n" * rows, b"b," + b"0" * ((16 << 20) - 4) + b"1\n"]
+    client = Client()
+    assert client.upload("wide", blocks) == "WANT 0 1"
+    assert [client.put("wide", i, block) for i, block in enumerate(blocks)] == ["WANT 1", "DONE"]
+    assert client.estimate("wide")[-1][3:] == [f"{7 * rows + 1}.00", "0.00"]
+
+    children.append(start_command("watch", "wide", "--out", "wide.csv"))
+    assert children[-1].wait(60) == 0
+    with open("wide.csv", "rb") as file:
+        assert file.read() == HEADER + b"".join(blocks)
+
+    commas = b"a" + b"," * ((16 << 20) - 2) + b"\n"
+    assert client.upload("commas", [commas]) == "WANT 0"
+    assert client.put("commas", 0, commas).startswith("ERR csv")
+
+
+def check_largest_listing():
+    blocks = [b"%0200d,%d\n" % (i % 1_000, i) for i in range(100_000)]
+    client = Client()
+    reply = client.upload("long", blocks)
+    for _ in range(50):
+        number = int(reply.split()[1])
+        reply = client.put("long", number, blocks[number])
+
+    report = client.estimate("long")
+    assert len(report) == 1_001 and report[-1][1:] == ["50/100000", "50/100000", "unknown", "unknown"]
+    assert client.ask("DROP long") == "OK"
+
+
+def check_many_watchers():
+    sender = Client()
+    assert sender.upload("news", [b"a,5\n"]) == "WANT 0"
+    watchers = [Client() for _ in range(100)]
+    for watcher in watchers:
+        assert watcher.ask("WATCH news") == "REGION 0/1 0/1 unknown unknown a"
+
+    assert sender.put("news", 0, b"a,5\n") == "DONE"
+    for watcher in watchers:
+        while (line := watcher.line()) != "OVERALL 1/1 1/1 5.00 0.00":
+            assert line.startswith(("REGION", "OVERALL"))
+        assert watcher.line() == "DONE"
+
+
+children = []
+server = start_server()
+try:
+    for check in [check_upload_that_is_cut_off, check_largest_blocks, check_largest_listing, check_many_watchers]:
+        began = time.monotonic()
+        check()
+        print(f"{check.__name__}: {time.monotonic() - began:.1f} s")
+
+    server.terminate()
+    assert server.wait(10) == 0
+finally:
+    for child in [server, *children]:
+        child.kill()
