@@ -17,7 +17,28 @@ pub fn Stratum.new(whole: Extent) -> Stratum { Stratum { whole } }
 
 pub fn Stratum.drawn(self) -> Size { @counted.blocks + @pending.size }
 pub fn Stratum.can_draw(self) -> Bool { @drawn() < @whole.blocks }
-pub fn Stratum.estimate(self) -> Estimate? { estimate.of_region(@counted, @whole) }
+
+pub fn Stratum.estimate(self) -> Estimate? {
+  claim (result is none) == (@counted.blocks == 0)
+  claim if result is some(found) { (found.margin == 0) == (@counted.blocks == @whole.blocks) }
+  claim every cents: [i128] {
+    if @agrees_with(cents) and result is some(found) and found.margin == 0 {
+      found.total == cents.sum()
+    }
+  }
+
+  estimate.of_region(@counted, @whole)
+}
+
+// Whether this fits a region whose blocks, in their drawn order, are worth these amounts. What's
+// counted is then the first few of them, each once.
+pub spec fn Stratum.agrees_with(self, cents: [i128]) -> Bool {
+  cents.size == @whole.blocks
+    and @counted.cents == cents[..@counted.blocks].sum()
+    and every i, held in @pending {
+      if held is some(tally) { tally.cents == cents[@counted.blocks + i] }
+    }
+}
 
 // Whether this block has been drawn and hasn't arrived.
 pub fn Stratum.awaits(self, rank: Size) -> Bool {
@@ -26,17 +47,28 @@ pub fn Stratum.awaits(self, rank: Size) -> Bool {
 
 pub fn Stratum.draw(edit self) {
   require @can_draw()
+  claim every cents: [i128] {
+    if (old self).agrees_with(cents) { @agrees_with(cents) }
+  }
 
   @pending.push(none)
 }
 
 // Keeps a block until it's counted. One that isn't awaited, such as a repeat, is ignored.
 pub fn Stratum.hold(edit self, rank: Size, tally: Tally) {
+  claim every cents: [i128] {
+    if (old self).agrees_with(cents) and cents.get(rank) == tally.cents { @agrees_with(cents) }
+  }
+
   if @awaits(rank) { @pending[rank - @counted.blocks] = tally }
 }
 
 // Counts the next block in the region's order, and returns false if that hasn't arrived.
 pub fn Stratum.count_next(edit self) -> Bool {
+  claim every cents: [i128] {
+    if (old self).agrees_with(cents) { @agrees_with(cents) }
+  }
+
   some(some(tally)) = @pending.first() else return false
   _ = @pending.remove(0)
   @counted = @counted.with_block(tally)

@@ -21,13 +21,30 @@ pub type Survey {
 
 pub Survey is store.Row
 
+// `file` has the cents in each region's blocks, in their drawn order.
+spec fn Survey.agrees_with(self, file: [List<i128>]) -> Bool {
+  file.size == @strata.size
+    and every region, stratum in @strata { stratum.agrees_with(file[region]) }
+}
+
 pub fn Survey.new(regions: [Extent]) -> Survey {
+  claim every file: [List<i128>] {
+    if file.size == regions.size
+        and (every region, whole in regions { file[region].size == whole.blocks }) {
+      result.agrees_with(file)
+    }
+  }
+
   var survey = Survey { strata: regions.map(whole => Stratum(whole)) }
   for _ in 0..line_length { survey.draw() }
   survey
 }
 
 fn Survey.draw(edit self) {
+  claim every file: [List<i128>] {
+    if (old self).agrees_with(file) { @agrees_with(file) }
+  }
+
   region = allocation.next_region(@strata) else return
   @strata[region].draw()
   @line.push(region)
@@ -35,6 +52,10 @@ fn Survey.draw(edit self) {
 
 // Returns false if the block at the front of the line hasn't arrived.
 fn Survey.count_front(edit self) -> Bool {
+  claim every file: [List<i128>] {
+    if (old self).agrees_with(file) { @agrees_with(file) }
+  }
+
   region = @line.first() else return false
   if not @strata[region].count_next() { return false }
   _ = @line.remove(0)
@@ -46,6 +67,14 @@ pub fn Survey.is_drawn(self, turn: Turn) -> Bool { turn.rank < @strata[turn.regi
 // A block that has already arrived changes nothing.
 pub fn Survey.receive(edit self, turn: Turn, tally: Tally) {
   require turn.region < @strata.size and @is_drawn(turn)
+
+  // **Each block once.** In whatever order blocks arrive, and however often, a region's count is of
+  // its first few blocks.
+  claim every file: [List<i128>] {
+    if (old self).agrees_with(file) and file[turn.region].get(turn.rank) == tally.cents {
+      @agrees_with(file)
+    }
+  }
 
   @strata[turn.region].hold(turn.rank, tally)
   while @count_front() { @draw() }
@@ -69,5 +98,17 @@ pub fn Survey.is_complete(self) -> Bool {
 }
 
 pub fn Survey.overall(self) -> Estimate? {
+  // **No early overall.** There's an overall estimate exactly when every region has been sampled.
+  claim (result is none) == @strata.any(stratum => stratum.counted.blocks == 0)
+
+  // **Exact at the end.** Its margin is zero exactly when every block is counted, and it's then the
+  // sum of them all.
+  claim if result is some(found) { (found.margin == 0) == @is_complete() }
+  claim every file: [List<i128>] {
+    if @agrees_with(file) and @is_complete() and result is some(found) {
+      found.total == file.sum(cents => cents.sum())
+    }
+  }
+
   estimate.overall(@strata.map(stratum => stratum.estimate()))
 }
