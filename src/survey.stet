@@ -18,6 +18,12 @@ pub type Survey {
   pub readonly strata: List<Stratum>,
   line: List<Size> = [],  // The region of each pending block, in the order drawn.
 }
+  claim every region in @line { region < @strata.size }
+
+  // allow(slow-guard): The line is never longer than line_length.
+  claim every region, stratum in @strata {
+    stratum.pending.size == @line.count(each => each == region)
+  }
 
 pub Survey is store.Row
 
@@ -27,7 +33,30 @@ spec fn Survey.agrees_with(self, file: [List<i128>]) -> Bool {
     and every region, stratum in @strata { stratum.agrees_with(file[region]) }
 }
 
+// Whether just the first `count` blocks in `before`'s line have been counted since, and the others
+// have kept their places.
+spec fn Survey.has_advanced(self, before: Survey, count: Int) -> Bool {
+  0 <= count <= before.line.size
+    and @strata.size == before.strata.size
+    and @line.size >= before.line.size - count
+    and @line[..before.line.size - count] == before.line[count..]
+    and every region, stratum in @strata {
+      stratum.counted.blocks
+        == before.strata[region].counted.blocks + before.line[..count].count(each => each == region)
+    }
+}
+
+// Whether the only thing that holds the survey up is a block that hasn't arrived.
+spec fn Survey.is_caught_up(self) -> Bool {
+  if @line.first() is some(region) {
+    @strata[region].awaits(@strata[region].counted.blocks)
+  } else {
+    @is_complete()
+  }
+}
+
 pub fn Survey.new(regions: [Extent]) -> Survey {
+  claim result.is_caught_up()
   claim every file: [List<i128>] {
     if file.size == regions.size
         and (every region, whole in regions { file[region].size == whole.blocks }) {
@@ -36,11 +65,21 @@ pub fn Survey.new(regions: [Extent]) -> Survey {
   }
 
   var survey = Survey { strata: regions.map(whole => Stratum(whole)) }
-  for _ in 0..line_length { survey.draw() }
+  for drawn in 0..line_length {
+    invariant every stratum in survey.strata {
+      every held in stratum.pending { held is none }
+    }
+
+    invariant drawn == 0 or not survey.line.is_empty() or survey.is_complete()
+
+    survey.draw()
+  }
+
   survey
 }
 
 fn Survey.draw(edit self) {
+  claim not @line.is_empty() or @is_complete()
   claim every file: [List<i128>] {
     if (old self).agrees_with(file) { @agrees_with(file) }
   }
@@ -76,8 +115,30 @@ pub fn Survey.receive(edit self, turn: Turn, tally: Tally) {
     }
   }
 
+  // **Drawn order.** Blocks are counted only from the front of the line, and as soon as they can
+  // be.
+  claim any count in 0..=old @line.size { @has_advanced(old self, count) }
+  claim if (old self).is_caught_up() { @is_caught_up() }
+
+  spec var count = 0
   @strata[turn.region].hold(turn.rank, tally)
-  while @count_front() { @draw() }
+  while @count_front() {
+    invariant @has_advanced(old self, count)
+
+    // Blocks that are drawn here haven't arrived, so counting stops before it reaches them.
+    invariant every region, stratum in @strata {
+      every i, held in stratum.pending {
+        if stratum.counted.blocks + i >= (old self).strata[region].drawn() { held is none }
+      }
+    }
+
+    invariant if (old self).is_caught_up() { not @line.is_empty() or @is_complete() }
+
+    @draw()
+    spec count += 1
+  }
+
+  prove @has_advanced(old self, count)
 }
 
 // Returns the turns whose blocks haven't arrived, in the order drawn.
