@@ -84,6 +84,10 @@ pub fn State.upload_id(self, name: UploadName) -> UploadId {
 
 fn State.survey(self, name: UploadName) -> Survey { @surveys.get(name) else fail Refusal.missing }
 
+spec fn State.is_sender(self, user: Str, name: UploadName) -> Bool {
+  @uploads.row(name) is some(upload) and upload.sender == user
+}
+
 fn Upload.check_sender(self, user: Str) {
   if @sender != user { fail Refusal.not_yours }
 }
@@ -101,6 +105,8 @@ pub fn State.wanted(self, user: Str, name: UploadName) -> List<Size> {
 pub type Slot { pub readonly upload: UploadId, pub readonly expected: Expected, turn: Turn }
 
 pub fn State.slot(self, user: Str, name: UploadName, number: Size) -> Slot {
+  claim if succeeds { @is_sender(user, name) }
+
   slot = @read_upload(name, upload => {
     upload.check_sender(user)
     listed = upload.listing
@@ -149,12 +155,18 @@ pub fn State.counted_blocks(self, name: UploadName) -> Int? {
 }
 
 pub fn State.complete_file(self, name: UploadName) -> (UploadId, Listing) {
+  claim if succeeds {
+    @surveys.row(name) is some(progress) and progress.is_complete()
+  }
+
   if not @survey(name).is_complete() { fail Refusal.incomplete }
   @read_upload(name, upload => (upload.id, upload.listing))
 }
 
 // Returns the id that the upload had.
 pub fn State.remove(edit self, user: Str, name: UploadName) -> UploadId {
+  claim if succeeds { (old self).is_sender(user, name) }
+
   @read_upload(name, upload => upload.check_sender(user))
   id = @upload_id(name)
   @uploads.remove(name)

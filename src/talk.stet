@@ -40,6 +40,10 @@ pub fn handle_connection(edit connection: Connection, tokens: config.Tokens, fil
 }
 
 fn serve_requests(edit connection: Connection, tokens: config.Tokens, files: BlockFiles) {
+  claim before respond(_, _, name, _) {
+    any sign_in returned signed_in { name == signed_in }
+  }
+
   user = sign_in(edit connection, tokens)
   loop {
     connection.mark_idle()  // A shutdown doesn't wait for a connection that is between requests.

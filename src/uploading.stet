@@ -2,6 +2,7 @@
 // can leave a spare file but not a missing one.
 import cores
 import server/rules
+import server/saved_state
 import ./block_files { BlockFiles }
 import ./checking
 import ./listing { Listing }
@@ -26,6 +27,12 @@ pub fn begin(files: BlockFiles, user: Str, name: UploadName, listed: Listing) {
 
 // A block that has already arrived is saved again, which mends its file if that was damaged.
 pub fn put(files: BlockFiles, user: Str, name: UploadName, block: Size, bytes: [u8]) {
+  // A block is saved only if it's the one that was listed, and is counted only once it's saved.
+  claim before BlockFiles.save(_, _, _, saved) { checking.check_block(saved, _) returned _ }
+  claim before saved_state.Database.change(_, _, _) {
+    BlockFiles.save(_, _, block, bytes) returned _
+  }
+
   slot = database.state().slot(user, name, block)
   tally = cores.compute(() => checking.check_block(bytes, slot.expected)) else fail Refusal.down
   files.save(slot.upload, block, bytes)
