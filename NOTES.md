@@ -15,7 +15,7 @@
 6. A block that the server has confirmed is never lost, and nobody else can spoil my upload.
 
 ## Other rules
-- Any `ERR` closes the connection. A client has 10 seconds to sign in, and may then be silent for 10 minutes between requests, or a minute inside one. One request may take an hour to arrive.
+- Any `ERR` closes the connection. A client has 10 seconds to begin signing in, and may then be silent for 10 minutes between requests, or a minute inside one. One request may take an hour to arrive.
 - An estimated total is rounded to the nearest cent, with ties to even. A margin is rounded up, and is at least a cent until its total is exact.
 - An amount is a plain decimal number that fits in 64 bits of cents, and may be negative. One that's blank, has a currency sign or a comma, or holds a fraction of a cent is refused, never skipped or rounded. Blank lines aren't rows.
 - Regions are compared byte for byte, so "North" and "north " differ. An empty region is a region like any other.

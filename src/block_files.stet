@@ -7,7 +7,9 @@ import ./listing { Block }
 // Names an upload's folder. Unlike the upload's name, it's never used again.
 pub type UploadId = distinct Text
 
-pub fn new_upload_id() -> UploadId { UploadId(codec.hex(Random.bytes(16))) }
+const id_size = 16
+
+pub fn new_upload_id() -> UploadId { UploadId(codec.hex(Random.bytes(id_size))) }
 
 pub type BlockFiles { root: Path }
 
@@ -47,6 +49,7 @@ pub fn BlockFiles.keep_only(self, in_use: Set<UploadId>) {
   }
 
   for name in names {
-    if not in_use.has(UploadId(name)) { @discard(UploadId(name)) }
+    is_ours = codec.from_hex(name)?.size == id_size
+    if is_ours and not in_use.has(UploadId(name)) { @discard(UploadId(name)) }
   }
 }

@@ -70,7 +70,11 @@ fn Server.reconnect(self, edit retries: backoff.Backoff) -> net.Conn {
 pub fn read_reply(edit connection: Connection) -> Text {
   line = connection.read_line(protocol.max_line_size).into_text() else fail Failure.garbled
   reason = line.strip_prefix("ERR ") else return line
-  if reason.cut(' ').0 == Refusal.down.name { fail EndReason.closed }
+  if reason.cut(' ').0 == Refusal.down.name {
+    Log.line("the server says: {reason}")
+    fail EndReason.closed
+  }
+
   fail Failure.refused(reason)
 }
 

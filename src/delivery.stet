@@ -16,8 +16,7 @@ pub fn deliver(edit connection: Connection, files: BlockFiles, name: UploadName)
   for number, block in listed.blocks {
     connection.reserve_memory(2 * block.size)
     bytes = files.read(id, number, block) else {
-      // The files also go missing if the upload is dropped meanwhile.
-      if database.state().upload_id(name) != id { fail Refusal.missing }
+      database.state().check_not_dropped(name, id)  // That would have removed its files.
       Log.line("block {number} of {name} is damaged")
       fail Refusal.damaged
     }

@@ -3,8 +3,8 @@ import codec
 import sha256
 import tasks
 import server/scenarios {
-  becomes_true, checkpoint, close, host, CommandResult, kill, main_host, run_command, power_loss,
-  read_file, start_command, listen_at, remove_file, send_sigterm, set_disk_fault, start, wait,
+  becomes_true, checkpoint, close, CommandResult, host, kill, listen_at, main_host, power_loss,
+  read_file, remove_file, run_command, send_sigterm, set_disk_fault, start, start_command, wait,
   write_bytes, write_file,
 }
 
@@ -370,6 +370,35 @@ test "whatever fails, an upload is dropped whole or not at all, and a restart cl
     fetched = ask("FETCH f\n")
     was_dropped = error_code(fetched) == "missing" and saved_blocks().is_empty()
     expect was_dropped or (fetched == delivery_of(blocks) and reply != "OK\n")
+  })
+}
+
+// A sender that's told "down" would try again, and so bring the upload back.
+test "a block that's sent while its upload is dropped is taken, or refused as missing" {
+  with_server(() => {
+    blocks = numbered_blocks(1)
+    _ = ask(upload_request("f", blocks))
+    set_disk_fault(:slow(100ms))
+    delay = each(0ms, 50ms, 150ms, 250ms)
+    (dropped, reply) = tasks.all(
+      () => ask("DROP f\n"),
+      () => {
+        wait(delay)
+        put(blocks, 0)
+      },
+    )
+    expect dropped == "OK\n" and (reply == "DONE\n" or error_code(reply) == "missing")
+    expect saved_blocks().is_empty()
+  })
+}
+
+test "a restart removes spare blocks, and nothing else" {
+  with_server(() => {
+    write_file("data/blocks/{"0f".repeat(16)}/0", "North,1\n")
+    write_file("data/blocks/notes.txt", "the operator's")
+    send_sigterm()
+    start([])
+    expect saved_blocks().size == 1 and read_file("data/blocks/notes.txt") == "the operator's"
   })
 }
 

@@ -82,6 +82,11 @@ pub fn State.upload_id(self, name: UploadName) -> UploadId {
   @read_upload(name, upload => upload.id)
 }
 
+// During any wait, an upload may be dropped, and its name may pass to another.
+pub fn State.check_not_dropped(self, name: UploadName, id: UploadId) {
+  if @upload_id(name) != id { fail Refusal.missing }
+}
+
 fn State.survey(self, name: UploadName) -> Survey { @surveys.get(name) else fail Refusal.missing }
 
 spec fn State.is_sender(self, user: Str, name: UploadName) -> Bool {
@@ -128,21 +133,18 @@ pub fn State.slot(self, user: Str, name: UploadName, number: Size) -> Slot {
 }
 
 pub fn State.receive(edit self, name: UploadName, slot: Slot, tally: Tally) {
-  // The name may have passed to another upload while the block was being saved.
-  if @upload_id(name) != slot.upload { fail Refusal.missing }
-
+  @check_not_dropped(name, slot.upload)
   var progress = @survey(name)
   progress.receive(slot.turn, tally)
   @surveys.put(name, progress)
 }
 
 // An upload at one moment.
-pub data Status { upload: UploadId, report: Text, counted_blocks: Int, is_complete: Bool }
+pub data Status { report: Text, counted_blocks: Int, is_complete: Bool }
 
 pub fn State.status(self, name: UploadName) -> Status {
   progress = @survey(name)
   @read_upload(name, upload => Status {
-    upload: upload.id,
     report: report.text(upload.listing.regions, progress),
     counted_blocks: progress.counted_blocks(),
     is_complete: progress.is_complete(),

@@ -22,6 +22,7 @@ pub const options: listener.Options = listener.Options {
   request_read_timeout: 1h,
   read_timeout: 1m,
   shutdown_timeout: 4s,
+  memory_per_connection: 4 << 20,  // For a usual block. Larger reads wait until there's room.
   limits: tasks.Limits { cpu: :per_slice(10s), memory: 256 << 20 },
 }
 

@@ -35,7 +35,11 @@ pub fn put(files: BlockFiles, user: Str, name: UploadName, block: Size, bytes: [
 
   slot = database.state().slot(user, name, block)
   tally = cores.compute(() => checking.check_block(bytes, slot.expected)) else fail Refusal.down
-  files.save(slot.upload, block, bytes)
+  files.save(slot.upload, block, bytes) catch e {
+    database.state().check_not_dropped(name, slot.upload)  // That would have removed its folder.
+    fail e
+  }
+
   database.change(rules.no_caller(), (state, _) => state.receive(name, slot, tally))
 }
 

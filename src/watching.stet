@@ -2,7 +2,6 @@
 import tasks
 import server/listener { Connection, EndReason }
 import ./protocol { UploadName }
-import ./refusal { Refusal }
 import ./state { database }
 
 const shortest_pause = 250ms
@@ -14,8 +13,8 @@ const longest_pause = 30s
 pub fn watch(edit connection: Connection, name: UploadName) {
   id = database.state().upload_id(name)
   loop {
+    database.state().check_not_dropped(name, id)
     latest = database.state().status(name)
-    if latest.upload != id { fail Refusal.missing }
     connection.send(latest.report)
     if latest.is_complete { return connection.send("DONE\n") }
 
