@@ -15,7 +15,7 @@ const steady_time = 1m
 
 pub type Failure =
   | no_token
-  | refused(reply: Text)
+  | refused(reason: Text)
   | unreachable
   | garbled  // The server's reply doesn't follow the protocol.
 
@@ -23,7 +23,7 @@ pub Failure is Shown {
   fn text(self) -> LogLine {
     match self {
       :no_token => "set TOKEN to your token for the server"
-      :refused(reply) => "the server refused: {reply}"
+      :refused(reason) => "the server refused: {reason}"
       :unreachable => "gave up on the server, so run this again to resume"
       :garbled => "what came from the server is garbled"
     }
@@ -69,8 +69,9 @@ fn Server.reconnect(self, edit retries: backoff.Backoff) -> net.Conn {
 // Reads a line that isn't an error. A server that's down counts as a lost connection.
 pub fn read_reply(edit connection: Connection) -> Text {
   line = connection.read_line(protocol.max_line_size).into_text() else fail Failure.garbled
-  reason = line.strip_prefix("ERR ") else return line
-  if reason.cut(' ').0 == Refusal.down.name {
+  (code, message) = (line.strip_prefix("ERR ") else return line).cut(' ')
+  reason = message else code
+  if code == Refusal.down.name {
     Log.line("the server says: {reason}")
     fail EndReason.closed
   }
