@@ -18,7 +18,12 @@ pub fn BlockFiles.inside(data: Path) -> BlockFiles { BlockFiles { root: "{data}/
 fn BlockFiles.folder(self, id: UploadId) -> Path { "{@root}/{Text(id)}" }
 fn BlockFiles.file(self, id: UploadId, block: Size) -> Path { "{@folder(id)}/{block}" }
 
-pub fn BlockFiles.make_folder(self, id: UploadId) { io.make_folders(@folder(id)) }
+pub fn BlockFiles.make_folder(self, id: UploadId) {
+  // The root needs its own call. If an interrupted one left it unsynced, the next wouldn't mend
+  // that.
+  io.make_folders(@root)
+  io.make_folders(@folder(id))
+}
 
 pub fn BlockFiles.save(self, id: UploadId, block: Size, bytes: [u8]) {
   io.save(@file(id, block), bytes)
