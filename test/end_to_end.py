@@ -86,8 +86,7 @@ def true_totals(path):
 def check_upload_that_is_cut_off():
     global server
     write_spending("spending.csv")
-    senders = [start_command("send", "spending", "--file", "spending.csv") for _ in range(2)]
-    children.extend(senders)
+    children.append(start_command("send", "spending", "--file", "spending.csv"))
     deadline = time.monotonic() + 60
     while (report := Client().estimate("spending")) is None or report[-1][3] == "unknown":
         assert time.monotonic() < deadline
@@ -96,9 +95,11 @@ def check_upload_that_is_cut_off():
     server.kill()
     server.wait()
     server = start_server()
-    watcher = start_command("watch", "spending", "--out", "copy.csv")
-    children.append(watcher)
-    assert [child.wait(120) for child in [*senders, watcher]] == [0, 0, 0]
+
+    # The first sender reconnects by itself, and then races a second one.
+    children.append(start_command("send", "spending", "--file", "spending.csv"))
+    children.append(start_command("watch", "spending", "--out", "copy.csv"))
+    assert [child.wait(120) for child in children] == [0, 0, 0]
     assert filecmp.cmp("spending.csv", "copy.csv", shallow=False)
 
     totals = true_totals("spending.csv")
