@@ -2,10 +2,9 @@
 import csv
 import sha256
 import ./listing { Block, Columns, RegionName }
+import ./money
 import ./refusal { Refusal }
 import ./sample { Tally }
-
-type Amount = Decimal(2)
 
 pub const byte_order_mark = "\u{feff}"
 
@@ -42,6 +41,5 @@ pub fn check_block(bytes: [u8], expected: Expected) -> Tally {
 // A row with the wrong number of cells is refused, since its amount may be in another column.
 pub fn cents_in(row: [Text], columns: Columns) -> Int {
   if row.size != columns.count { fail Refusal.csv }
-  amount = Amount.read(row[columns.amount]) else fail Refusal.amount
-  amount.units
+  money.cents_of(row[columns.amount]) else fail Refusal.amount
 }

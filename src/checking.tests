@@ -1,3 +1,5 @@
+type Amount = Decimal(2)
+
 fn expected_for(bytes: [u8], rows: listing.RowCount) -> Expected {
   Expected {
     block: Block { region: 0, rows, size: bytes.size, sha256: sha256.sha256(bytes) },
@@ -32,7 +34,7 @@ test "a block has to hold what its listing says" {
 }
 
 test "an amount is never rounded or guessed" {
-  amount = each("", "1.005", "$5", " 5", "\"1,000\"", "NaN", "92233720368547758.08")
+  amount = each("", "1.005", "$5", " 5", "\"1,000\"", "NaN", "1e3", "92233720368547758.08")
   expect check("North,,{amount}\n", 1) fails Refusal.amount
 }
 

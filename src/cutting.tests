@@ -24,6 +24,7 @@ test "a bad file is refused with the line that's at fault" {
     ("region,cost\n", 1),
     ("region,amount,amount\n", 1),
     ("region,amount\na,1\n\na,$2\n", 4),
+    ("region,amount\na,1\na,1.23457E+11\n", 3),
     ("region,amount\na,1\na,1,000\n", 3),
     ("region,amount\na,1\n\"a,1\na,2\n", 3),
     ("region,amount\n\"a\nb\",1\n", 2),
@@ -46,6 +47,8 @@ test "a file whose regions keep changing is refused with advice" {
   panic("it was listed")
 }
 
+type Amount = Decimal(2)
+
 data Row { region: Bool, note: Text, cents: i32, ends_in_crlf: Bool, has_blank_line: Bool }
 
 test "the blocks cover the file, the server accepts each, and they add up" (
@@ -56,7 +59,7 @@ test "the blocks cover the file, the server accepts each, and they add up" (
 ) {
   var file = "{if has_mark { "\u{feff}" } else { "" }}note,region,amount\n"
   for row in rows {
-    file.add("\"{row.note.replace("\"", "\"\"")}\",{row.region},{row.cents}e-2")
+    file.add("\"{row.note.replace("\"", "\"\"")}\",{row.region},{Amount.units(row.cents)}")
     file.add(
       (if row.ends_in_crlf { "\r\n" } else { "\n" }).repeat(if row.has_blank_line { 2 } else { 1 })
     )
