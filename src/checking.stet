@@ -11,12 +11,49 @@ pub const byte_order_mark = "\u{feff}"
 // All that the listing says about one block.
 pub data Expected { block: Block, region: RegionName, columns: Columns, ends_file: Bool }
 
-pub fn check_block(bytes: [u8], expected: Expected) -> Tally {
-  claim if succeeds {
-    bytes.size == expected.block.size and sha256.sha256(bytes) == expected.block.sha256
-  }
+// Whether these bytes are the block that was listed, and each of its rows has an amount. `table_of`
+// is the CSV library's definition of a text's rows and cells.
+spec fn Expected.describes(self, bytes: [u8]) -> Bool {
+  rows = csv.table_of(bytes, ',')
+  bytes.size == @block.size
+    and sha256.sha256(bytes) == @block.sha256
+    and rows.size == @block.rows
+    and every row in rows { @allows(row) }
+}
 
-  claim if succeeds { result.rows == expected.block.rows }
+spec fn Expected.allows(self, row: [List<u8>]) -> Bool {
+  row.size == @columns.count
+    and row[@columns.region] == @region
+    and amount_in(row, @columns) is not none
+}
+
+// The size is tested only because a proof's cells, unlike real ones, can be of any size.
+spec fn amount_in(row: [List<u8>], columns: Columns) -> Int? {
+  cell = try row.get(columns.amount)
+  if cell.size <= Size.max_items() { money.cents_of(cell) } else { none }
+}
+
+// Whether these bytes are the block that was listed, and `tally` adds up their rows.
+pub spec fn Expected.adds_up(self, bytes: [u8], tally: Tally) -> Bool {
+  rows = csv.table_of(bytes, ',')
+  @describes(bytes)
+    and tally.rows == rows.size
+    and tally.cents == rows.sum(row => amount_in(row, @columns) else 0)
+}
+
+pub fn check_block(bytes: [u8], expected: Expected) -> Tally {
+  // **To the cent.** A block's cents are the sum of its rows' amounts, with none left out.
+  claim if succeeds { expected.adds_up(bytes, result) }
+
+  // A block that is as listed, and is whole rows of UTF-8 CSV, is never refused.
+  spec is_csv = csv.is_table(bytes, ',', expected.columns.count)
+  claim if expected.describes(bytes)
+      and is_csv
+      and bytes.utf8() is not none
+      and (bytes.ends_with("\n") or expected.ends_file)
+      and not bytes.starts_with(byte_order_mark) {
+    succeeds
+  }
 
   if not expected.block.is_of(bytes) { fail Refusal.checksum }
   text = bytes.utf8() else fail Refusal.csv
@@ -29,9 +66,24 @@ pub fn check_block(bytes: [u8], expected: Expected) -> Tally {
 
   var rows = csv.reader(text, ','), amounts = List<Int>()
   rows.max_cells = expected.columns.count
+  spec var done: [List<List<u8>>] = []
+  spec table = csv.table_of(bytes, ',')
+  spec var left = table
   while (rows.next() catch _ { fail Refusal.csv }) {
+    invariant rows.separator_byte() == ',' and not rows.is_exact()
+    invariant table == done + left and left == csv.table_of(rows.remaining(), ',')
+    invariant not rows.has_failed()
+      and rows.names.is_empty()
+      and rows.max_cells == expected.columns.count
+    invariant if is_csv { csv.is_table(rows.remaining(), ',', expected.columns.count) }
+    invariant amounts.size == done.size
+    invariant every row in done { expected.allows(row) }
+    invariant amounts.sum() == done.sum(row => amount_in(row, expected.columns) else 0)
+
     amounts.push(cents_in(rows.row, expected.columns))
     if rows.row[expected.columns.region] != expected.region { fail Refusal.region }
+    spec done += [left[0]]
+    spec left = left[1..]
   }
 
   if amounts.size != expected.block.rows { fail Refusal.row_count }
