@@ -86,10 +86,35 @@ pub fn Listing.offsets(self) -> List<Int> {
   offsets
 }
 
+// The numbers of a region's blocks, among the first `count` in the file.
+pub spec fn Listing.blocks_in(self, region: Int, count: Int) -> [Int] {
+  range_list(0, count).filter(number => @blocks.get(number)?.region == region)
+}
+
+// What those blocks add up to, if `cents` has what each of the file's blocks is worth.
+pub spec fn Listing.sum_in(self, region: Int, cents: [i128], count: Int) -> Int {
+  @blocks_in(region, count).sum(number => cents.get(number) else 0)
+}
+
+// Whether these are the numbers of blocks and rows that were listed for a region.
+pub spec fn Listing.has_extent(self, region: Int, extent: Extent) -> Bool {
+  extent.blocks == @blocks.count(block => block.region == region)
+    and extent.rows == @blocks.sum(block => if block.region == region { block.rows } else { 0 })
+}
+
 // How many blocks and rows each region has.
 pub fn Listing.extents(self) -> List<Extent> {
+  claim result.size == @regions.size
+  claim every region, extent in result { @has_extent(region, extent) }
+
   var extents = List.filled(@regions.size, Extent { blocks: 0, rows: 0 })
-  for block in @blocks {
+  for done, block in @blocks {
+    invariant every region, extent in extents {
+      extent.blocks == @blocks[..done].count(each => each.region == region)
+        and extent.rows
+          == @blocks[..done].sum(each => if each.region == region { each.rows } else { 0 })
+    }
+
     extents[block.region].blocks += 1
     extents[block.region].rows += block.rows
   }
