@@ -1,5 +1,5 @@
-// Decides which region gets the next turn.
-import ./stratum { Stratum }
+// Decides which region gets the next turn. It isn't told which blocks have arrived early.
+import ./stratum { Standing }
 
 // Every region gets this many turns before any gets more. With fewer blocks, a region's spread is
 // too uncertain to steer by, and its margin swamps the overall one.
@@ -10,15 +10,32 @@ const opening_turns = 5
 const turns_per_size_turn = 4
 
 // Returns none when every block has been drawn.
-pub fn next_region(strata: [Stratum]) -> Size? {
-  claim (result is none) == strata.all(stratum => not stratum.can_draw())
-  claim if result is some(region) { region < strata.size and strata[region].can_draw() }
+pub fn next_region(regions: [Standing]) -> Size? {
+  claim (result is none) == regions.all(standing => not standing.can_draw())
+  claim if result is some(region) { region < regions.size and regions[region].can_draw() }
 
-  is_size_turn = strata.sum(stratum => stratum.drawn()) % turns_per_size_turn == 0
+  // No region gets ahead in the opening turns, so each is sampled before any is sampled twice.
+  claim if result is some(region) {
+    every other in regions {
+      if other.can_draw() and other.drawn < opening_turns { regions[region].drawn <= other.drawn }
+    }
+  }
+
+  is_size_turn = regions.sum(standing => standing.drawn) % turns_per_size_turn == 0
   var best: Size? = none, best_priority = (0, 0.0, 0.0)
-  for region, stratum in strata {
-    if not stratum.can_draw() { continue }
-    candidate = priority(stratum, is_size_turn)
+  for region, standing in regions {
+    invariant if best is some(chosen) {
+      chosen < region and best_priority.0 == max(opening_turns - regions[chosen].drawn, 0)
+    }
+
+    invariant every other in regions[..region] {
+      if other.can_draw() {
+        best is not none and opening_turns - other.drawn <= best_priority.0
+      }
+    }
+
+    if not standing.can_draw() { continue }
+    candidate = priority(standing, is_size_turn)
     if best is none or candidate > best_priority {
       best = region
       best_priority = candidate
@@ -29,16 +46,16 @@ pub fn next_region(strata: [Stratum]) -> Size? {
 }
 
 // Later parts only break ties.
-fn priority(stratum: Stratum, is_size_turn: Bool) -> (Int, F64, F64) {
-  turns = F64(stratum.drawn())
-  rows = F64(stratum.whole.rows)
-  opening_turns_left = max(opening_turns - stratum.drawn(), 0)
+fn priority(standing: Standing, is_size_turn: Bool) -> (Int, F64, F64) {
+  turns = F64(standing.drawn)
+  rows = F64(standing.whole.rows)
+  opening_turns_left = max(opening_turns - standing.drawn, 0)
   by_size = rows / (turns + 0.5)
   if opening_turns_left > 0 or is_size_turn { return (opening_turns_left, 0.0, by_size) }
 
   // This is Neyman's allocation, a turn at a time. One more block lowers the variance of the
   // overall total by the square of `gain`.
-  spread = stratum.counted.spread() else return (0, 0.0, by_size)
+  spread = standing.counted.spread() else return (0, 0.0, by_size)
   gain = rows * spread / (turns * (turns + 1.0)).sqrt()
   (0, gain, by_size)
 }

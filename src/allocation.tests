@@ -1,5 +1,6 @@
 import ./estimate { Extent }
 import ./sample { Tally }
+import ./stratum { Stratum }
 
 // Each block has one row, and a region's amounts swing around 1,000 by the same distance.
 data Region { blocks: Size, swing: Int }
@@ -8,7 +9,7 @@ data Region { blocks: Size, swing: Int }
 fn turns_of(regions: [Region], count: Size) -> List<Size> {
   var strata = regions.map(region => Stratum(Extent { blocks: region.blocks, rows: region.blocks }))
   var turns = List<Size>()
-  while turns.size < count and next_region(strata) is some(region) {
+  while turns.size < count and next_region(strata.map(each => each.standing())) is some(region) {
     edit stratum = strata[region]
     rank = stratum.drawn()
     swing = if rank % 2 == 0 { regions[region].swing } else { -regions[region].swing }

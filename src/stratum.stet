@@ -18,6 +18,15 @@ pub fn Stratum.new(whole: Extent) -> Stratum { Stratum { whole } }
 pub fn Stratum.drawn(self) -> Size { @counted.blocks + @pending.size }
 pub fn Stratum.can_draw(self) -> Bool { @drawn() < @whole.blocks }
 
+// All that's known of a region, apart from which of its pending blocks have arrived.
+pub data Standing { whole: Extent, counted: Sample, drawn: Size }
+
+pub fn Stratum.standing(self) -> Standing {
+  Standing { whole: @whole, counted: @counted, drawn: @drawn() }
+}
+
+pub fn Standing.can_draw(self) -> Bool { @drawn < @whole.blocks }
+
 pub fn Stratum.estimate(self) -> Estimate? {
   claim (result is none) == (@counted.blocks == 0)
   claim if result is some(found) { (found.margin == 0) == (@counted.blocks == @whole.blocks) }

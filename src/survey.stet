@@ -84,7 +84,7 @@ fn Survey.draw(edit self) {
     if (old self).agrees_with(file) { @agrees_with(file) }
   }
 
-  region = allocation.next_region(@strata) else return
+  region = allocation.next_region(@strata.map(stratum => stratum.standing())) else return
   @strata[region].draw()
   @line.push(region)
 }
