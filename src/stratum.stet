@@ -54,6 +54,9 @@ pub fn Stratum.awaits(self, rank: Size) -> Bool {
   @counted.blocks <= rank < @drawn() and @pending[rank - @counted.blocks] is none
 }
 
+// Whether this block is counted, or is being kept until it can be.
+pub spec fn Stratum.has(self, rank: Size) -> Bool { rank < @drawn() and not @awaits(rank) }
+
 pub fn Stratum.draw(edit self) {
   require @can_draw()
   claim every cents: [i128] {

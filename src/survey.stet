@@ -47,7 +47,7 @@ spec fn Survey.has_advanced(self, before: Survey, count: Int) -> Bool {
 }
 
 // Whether the only thing that holds the survey up is a block that hasn't arrived.
-spec fn Survey.is_caught_up(self) -> Bool {
+pub spec fn Survey.is_caught_up(self) -> Bool {
   if @line.first() is some(region) {
     @strata[region].awaits(@strata[region].counted.blocks)
   } else {
@@ -55,8 +55,13 @@ spec fn Survey.is_caught_up(self) -> Bool {
   }
 }
 
+pub spec fn Survey.has_arrived(self, turn: Turn) -> Bool {
+  @strata.get(turn.region) is some(stratum) and stratum.has(turn.rank)
+}
+
 pub fn Survey.new(regions: [Extent]) -> Survey {
   claim result.is_caught_up()
+  claim every turn: Turn { not result.has_arrived(turn) }
   claim every file: [List<i128>] {
     if file.size == regions.size
         and (every region, whole in regions { file[region].size == whole.blocks }) {
@@ -80,6 +85,7 @@ pub fn Survey.new(regions: [Extent]) -> Survey {
 
 fn Survey.draw(edit self) {
   claim not @line.is_empty() or @is_complete()
+  claim every turn: Turn { @has_arrived(turn) == (old self).has_arrived(turn) }
   claim every file: [List<i128>] {
     if (old self).agrees_with(file) { @agrees_with(file) }
   }
@@ -91,6 +97,7 @@ fn Survey.draw(edit self) {
 
 // Returns false if the block at the front of the line hasn't arrived.
 fn Survey.count_front(edit self) -> Bool {
+  claim every turn: Turn { @has_arrived(turn) == (old self).has_arrived(turn) }
   claim every file: [List<i128>] {
     if (old self).agrees_with(file) { @agrees_with(file) }
   }
@@ -120,10 +127,18 @@ pub fn Survey.receive(edit self, turn: Turn, tally: Tally) {
   claim any count in 0..=old @line.size { @has_advanced(old self, count) }
   claim if (old self).is_caught_up() { @is_caught_up() }
 
+  // **Nothing lost.** This block is kept, and so is each one that came before it.
+  claim every other: Turn {
+    @has_arrived(other) == (other == turn or (old self).has_arrived(other))
+  }
+
   spec var count = 0
   @strata[turn.region].hold(turn.rank, tally)
   while @count_front() {
     invariant @has_advanced(old self, count)
+    invariant every other: Turn {
+      @has_arrived(other) == (other == turn or (old self).has_arrived(other))
+    }
 
     // Blocks that are drawn here haven't arrived, so counting stops before it reaches them.
     invariant every region, stratum in @strata {
@@ -143,8 +158,17 @@ pub fn Survey.receive(edit self, turn: Turn, tally: Tally) {
 
 // Returns the turns whose blocks haven't arrived, in the order drawn.
 pub fn Survey.awaited(self) -> List<Turn> {
+  claim every turn in result {
+    turn.region < @strata.size and @is_drawn(turn) and not @has_arrived(turn)
+  }
+
+  // **No stall.** Some block is asked for until the last has been counted.
+  claim if @is_caught_up() { result.is_empty() == @is_complete() }
+
   var turns = List<Turn>()
   for place, region in @line {
+    invariant if @is_caught_up() and place > 0 { not turns.is_empty() }
+
     rank = @strata[region].counted.blocks + @line[..place].count(earlier => earlier == region)
     if @strata[region].awaits(rank) { turns.push(Turn { region, rank }) }
   }
