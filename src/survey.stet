@@ -5,6 +5,7 @@
 import server/store
 import ./allocation
 import ./estimate { Estimate, Extent }
+import ./in_order { Stage }
 import ./sample { Tally }
 import ./stratum { Stratum }
 
@@ -59,8 +60,30 @@ pub spec fn Survey.has_arrived(self, turn: Turn) -> Bool {
   @strata.get(turn.region) is some(stratum) and stratum.has(turn.rank)
 }
 
+spec fn Survey.stage(self) -> Stage {
+  Stage { regions: @strata.map(stratum => stratum.standing()), line: @line }
+}
+
+// Whether the blocks that have arrived early are this file's.
+spec fn Survey.holds_only(self, file: [List<Tally>]) -> Bool {
+  every region, stratum in @strata {
+    every i, held in stratum.pending {
+      if held is not none {
+        identical(file.get(region)?.get(stratum.counted.blocks + i), held)
+      }
+    }
+  }
+}
+
+// Whether this stands just as it would if the blocks that it has counted had arrived in order.
+pub spec fn Survey.follows(self, regions: [Extent], file: [List<Tally>]) -> Bool {
+  count = @strata.sum(stratum => stratum.counted.blocks)
+  @holds_only(file) and identical(@stage(), in_order.stage(regions, file, count))
+}
+
 pub fn Survey.new(regions: [Extent]) -> Survey {
   claim result.is_caught_up()
+  claim every file: [List<Tally>] { result.follows(regions, file) }
   claim every turn: Turn { not result.has_arrived(turn) }
   claim every file: [List<i128>] {
     if file.size == regions.size
@@ -75,16 +98,25 @@ pub fn Survey.new(regions: [Extent]) -> Survey {
       every held in stratum.pending { held is none }
     }
 
+    invariant every stratum in survey.strata { stratum.counted.blocks == 0 }
     invariant drawn == 0 or not survey.line.is_empty() or survey.is_complete()
+    invariant identical(survey.stage(), in_order.opening(regions, drawn))
 
     survey.draw()
   }
 
+  prove survey.strata.sum(stratum => stratum.counted.blocks) == 0
+  prove identical(survey.stage(), in_order.opening(regions, line_length))
   survey
 }
 
 fn Survey.draw(edit self) {
   claim not @line.is_empty() or @is_complete()
+  claim identical(@stage(), (old self).stage().after_draw())
+  claim every file: [List<Tally>] {
+    if (old self).holds_only(file) { @holds_only(file) }
+  }
+
   claim every turn: Turn { @has_arrived(turn) == (old self).has_arrived(turn) }
   claim every file: [List<i128>] {
     if (old self).agrees_with(file) { @agrees_with(file) }
@@ -97,6 +129,13 @@ fn Survey.draw(edit self) {
 
 // Returns false if the block at the front of the line hasn't arrived.
 fn Survey.count_front(edit self) -> Bool {
+  claim every file: [List<Tally>] {
+    if result and (old self).holds_only(file) {
+      @holds_only(file) and identical(@stage(), (old self).stage().after_count(file))
+    }
+  }
+
+  claim result or identical(self, old self)
   claim every turn: Turn { @has_arrived(turn) == (old self).has_arrived(turn) }
   claim every file: [List<i128>] {
     if (old self).agrees_with(file) { @agrees_with(file) }
@@ -127,6 +166,16 @@ pub fn Survey.receive(edit self, turn: Turn, tally: Tally) {
   claim any count in 0..=old @line.size { @has_advanced(old self, count) }
   claim if (old self).is_caught_up() { @is_caught_up() }
 
+  // **Any order.** The draws and the samples are those that arrival in order would have given.
+  claim every regions: [Extent] {
+    every file: [List<Tally>] {
+      if (old self).follows(regions, file)
+          and identical(file.get(turn.region)?.get(turn.rank), some(tally)) {
+        @follows(regions, file)
+      }
+    }
+  }
+
   // **Nothing lost.** This block is kept, and so is each one that came before it.
   claim every other: Turn {
     @has_arrived(other) == (other == turn or (old self).has_arrived(other))
@@ -136,6 +185,15 @@ pub fn Survey.receive(edit self, turn: Turn, tally: Tally) {
   @strata[turn.region].hold(turn.rank, tally)
   while @count_front() {
     invariant @has_advanced(old self, count)
+    invariant every regions: [Extent] {
+      every file: [List<Tally>] {
+        if (old self).follows(regions, file)
+            and identical(file.get(turn.region)?.get(turn.rank), some(tally)) {
+          @follows(regions, file)
+        }
+      }
+    }
+
     invariant every other: Turn {
       @has_arrived(other) == (other == turn or (old self).has_arrived(other))
     }
@@ -196,4 +254,26 @@ pub fn Survey.overall(self) -> Estimate? {
   }
 
   estimate.overall(@strata.map(stratum => stratum.estimate()))
+}
+
+// Two surveys of one file that have counted as many blocks give the same estimates, and have drawn
+// the same blocks, however those arrived. `new` and `receive` claim that a survey follows its file.
+pub proof fn arrival_changes_nothing(a: Survey, b: Survey, regions: [Extent], file: [List<Tally>]) {
+  require a.follows(regions, file), b.follows(regions, file)
+  require a.strata.sum(each => each.counted.blocks) == b.strata.sum(each => each.counted.blocks)
+  claim a.line == b.line and a.strata.size == b.strata.size
+  claim every region, stratum in a.strata {
+    stratum.drawn() == b.strata[region].drawn()
+      and stratum.estimate() == b.strata[region].estimate()
+  }
+
+  claim if a.overall() returns first and b.overall() returns second { first == second }
+
+  prove every region, stratum in a.strata {
+    identical(stratum.standing(), b.strata[region].standing())
+  } by {
+    prove identical(a.stage().regions[region], b.stage().regions[region])
+  }
+
+  prove identical(a.strata.map(each => each.estimate()), b.strata.map(each => each.estimate()))
 }
