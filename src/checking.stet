@@ -41,7 +41,21 @@ pub spec fn Expected.adds_up(self, bytes: [u8], tally: Tally) -> Bool {
     and tally.cents == rows.sum(row => amount_in(row, @columns) else 0)
 }
 
-pub fn check_block(bytes: [u8], expected: Expected) -> Tally {
+// A block that has passed its check. Only these can be counted.
+pub type Checked {
+  pub readonly expected: Expected,
+  pub readonly tally: Tally,
+  pub readonly bytes: ProofOnly<List<u8>>,
+}
+  claim @expected.adds_up(@bytes, @tally)
+
+pub fn Checked.new(bytes: [u8], expected: Expected) -> Checked {
+  claim if succeeds { result.bytes == bytes and result.expected == expected }
+
+  Checked { expected, tally: check_block(bytes, expected), bytes: proof_only(bytes) }
+}
+
+fn check_block(bytes: [u8], expected: Expected) -> Tally {
   // **To the cent.** A block's cents are the sum of its rows' amounts, with none left out.
   claim if succeeds { expected.adds_up(bytes, result) }
 

@@ -1,4 +1,4 @@
-import ./checking { Expected }
+import ./checking { Checked, Expected }
 
 fn cut(file: Str, block_size: BlockSize = 1_000) -> Listing {
   var cutter = Cutter(ColumnNames { region: "region", amount: "amount" }, block_size), rest = file
@@ -79,7 +79,7 @@ test "the blocks cover the file, the server accepts each, and they add up" (
       ends_file: at + block.size == file.size,
     }
 
-    total += checking.check_block(file.bytes[at..at + block.size], expected).cents
+    total += Checked(file.bytes[at..at + block.size], expected).tally.cents
     at += block.size
   }
 

@@ -40,10 +40,17 @@ pub fn Deck.shuffled(listed: Listing, seed: u64) -> Deck {
   Deck { orders }
 }
 
-pub fn Deck.block_at(self, turn: Turn) -> Size { @orders[turn.region][turn.rank] }
+pub fn Deck.block_at(self, turn: Turn) -> Size {
+  claim @block_of(turn) == result
+
+  @orders[turn.region][turn.rank]
+}
+
+// The same for claims. It's none if there's no such turn.
+pub spec fn Deck.block_of(self, turn: Turn) -> Size? { @orders.get(turn.region)?.get(turn.rank) }
 
 pub fn Deck.turn_of(self, region: Size, block: Size) -> Turn {
-  claim result.region == region and @block_at(result) == block
+  claim result.region == region and @block_of(result) == block
 
   Turn {
     region,

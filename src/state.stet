@@ -2,13 +2,12 @@
 import server/saved_state
 import server/store
 import ./block_files { UploadId }
-import ./checking { Expected }
+import ./checking { Checked, Expected }
 import ./deck { Deck }
 import ./listing { Listing }
 import ./protocol { UploadName }
 import ./refusal { Refusal }
 import ./report
-import ./sample { Tally }
 import ./survey { Survey, Turn }
 
 // Each sender's quota.
@@ -106,11 +105,31 @@ pub fn State.wanted(self, user: Str, name: UploadName) -> List<Size> {
   })
 }
 
+// Whether `expected` is all that the listing says about this block.
+spec fn Upload.lists(self, number: Int, expected: Expected) -> Bool {
+  @listing.blocks.get(number) == expected.block
+    and @listing.regions.get(expected.block.region) == expected.region
+    and expected.columns == @listing.columns
+    and expected.ends_file == (number == @listing.blocks.size - 1)
+}
+
 // Where a block that has been drawn belongs, and what it has to hold.
-pub type Slot { pub readonly upload: UploadId, pub readonly expected: Expected, turn: Turn }
+pub type Slot {
+  pub readonly upload: UploadId,
+  pub readonly number: Size,
+  pub readonly expected: Expected,
+  turn: Turn,
+}
 
 pub fn State.slot(self, user: Str, name: UploadName, number: Size) -> Slot {
   claim if succeeds { @is_sender(user, name) }
+  claim if succeeds {
+    @uploads.row(name) is some(upload)
+      and result.upload == upload.id
+      and result.number == number
+      and upload.lists(number, result.expected)
+      and upload.deck.block_of(result.turn) == number
+  }
 
   slot = @read_upload(name, upload => {
     upload.check_sender(user)
@@ -118,6 +137,7 @@ pub fn State.slot(self, user: Str, name: UploadName, number: Size) -> Slot {
     block = listed.blocks.get(number) else fail Refusal.not_drawn
     Slot {
       upload: upload.id,
+      number,
       expected: Expected {
         block,
         region: listed.regions[block.region],
@@ -128,14 +148,28 @@ pub fn State.slot(self, user: Str, name: UploadName, number: Size) -> Slot {
     }
   })
 
-  if not @survey(name).is_drawn(slot.turn) { fail Refusal.not_drawn }
+  is_drawn = @surveys.read(name, progress => progress.is_drawn(slot.turn))
+  if not (is_drawn else fail Refusal.missing) { fail Refusal.not_drawn }
   slot
 }
 
-pub fn State.receive(edit self, name: UploadName, slot: Slot, tally: Tally) {
+// The slot was found before the block was checked and saved, so it's looked up again.
+pub fn State.receive(edit self, user: Str, name: UploadName, slot: Slot, block: Checked) {
+  require block.expected == slot.expected
+  claim if succeeds { (old self).is_sender(user, name) }
+  claim if succeeds {
+    @uploads.row(name) is some(upload)
+      and upload.id == slot.upload
+      and upload.lists(slot.number, block.expected)
+      and upload.deck.block_of(slot.turn) == slot.number
+      and @surveys.row(name) is some(progress)
+      and progress.has_arrived(slot.turn)
+  }
+
   @check_not_dropped(name, slot.upload)
+  if @slot(user, name, slot.number) != slot { panic("an upload's listing and deck never change") }
   var progress = @survey(name)
-  progress.receive(slot.turn, tally)
+  progress.receive(slot.turn, block.tally)
   @surveys.put(name, progress)
 }
 

@@ -1,3 +1,5 @@
+import sha256
+
 fn State.add(edit self, sender: Str, name: UploadName, blocks: Int) {
   var listed = Listing("a,b\n", 0, 1)
   for _ in 0..blocks { listed.add_block("North", 1, 16 << 20, [0; 32]) }
@@ -19,11 +21,29 @@ test "each sender may list 2 TiB" {
   state.add("ann", "second", 31_071)
 }
 
+const only_block = "North,5\n"
+
+// Lists ann's file "f" of one block, and returns that block as it is just before it's counted.
+fn State.add_and_check(edit self) -> (Slot, Checked) {
+  var listed = Listing("a,b\n", 0, 1)
+  listed.add_block("North", 1, only_block.size, sha256.sha256(only_block))
+  _ = @begin("ann", "f", listed, UploadId("first"), 0)
+  slot = @slot("ann", "f", 0)
+  (slot, Checked(only_block, slot.expected))
+}
+
 test "a block of a dropped upload isn't counted in a new one of the same name" {
   var state = State {}
-  state.add("ann", "f", 1)
-  slot = state.slot("ann", "f", 0)
+  (slot, block) = state.add_and_check()
   _ = state.remove("ann", "f")
   state.add("ann", "f", 2)
-  expect state.receive("f", slot, Tally.of([5])) fails Refusal.missing
+  expect state.receive("ann", "f", slot, block) fails Refusal.missing
+}
+
+test "a checked block is counted only for its sender" {
+  var state = State {}
+  (slot, block) = state.add_and_check()
+  expect state.receive("bob", "f", slot, block) fails Refusal.not_yours
+  state.receive("ann", "f", slot, block)
+  expect state.status("f").is_complete
 }

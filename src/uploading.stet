@@ -4,11 +4,11 @@ import cores
 import server/rules
 import server/saved_state
 import ./block_files { BlockFiles }
-import ./checking
+import ./checking { Checked }
 import ./listing { Listing }
 import ./protocol { UploadName }
 import ./refusal { Refusal }
-import ./state { database }
+import ./state { database, State }
 
 pub fn begin(files: BlockFiles, user: Str, name: UploadName, listed: Listing) {
   id = block_files.new_upload_id()
@@ -27,20 +27,38 @@ pub fn begin(files: BlockFiles, user: Str, name: UploadName, listed: Listing) {
 
 // A block that has already arrived is saved again, which mends its file if that was damaged.
 pub fn put(files: BlockFiles, user: Str, name: UploadName, block: Size, bytes: [u8]) {
-  // A block is saved only if it's the one that was listed, and is counted only once it's saved.
-  claim before BlockFiles.save(_, _, _, saved) { checking.check_block(saved, _) returned _ }
+  // A block is saved only if it's the one that was listed, and under its own upload and number.
+  claim before BlockFiles.save(_, id, number, saved) {
+    any State.slot(_, sender, asked, wanted) returned slot {
+      sender == user
+        and asked == name
+        and wanted == block
+        and number == block
+        and id == slot.upload
+        and saved == bytes
+        and Checked.new(saved, slot.expected) returned _
+    }
+  }
+
+  // It's counted only once it's saved, and the request succeeds only once it has been.
   claim before saved_state.Database.change(_, _, _) {
     BlockFiles.save(_, _, block, bytes) returned _
   }
 
+  claim before State.receive(_, sender, asked, slot, counted) {
+    sender == user and asked == name and slot.number == block and counted.bytes == bytes
+  }
+
+  claim if succeeds { saved_state.Database.change returned _ }
+
   slot = database.state().slot(user, name, block)
-  tally = cores.compute(() => checking.check_block(bytes, slot.expected)) else fail Refusal.down
+  checked = cores.compute(() => Checked(bytes, slot.expected)) else fail Refusal.down
   files.save(slot.upload, block, bytes) catch e {
     database.state().check_not_dropped(name, slot.upload)  // That would have removed its folder.
     fail e
   }
 
-  database.change(rules.no_caller(), (state, _) => state.receive(name, slot, tally))
+  database.change(rules.no_caller(), (state, _) => state.receive(user, name, slot, checked))
 }
 
 pub fn drop(files: BlockFiles, user: Str, name: UploadName) {
