@@ -1,4 +1,6 @@
 // The stored data, and the changes that requests make to it. Nothing here waits.
+part state_rules
+
 import server/saved_state
 import server/store
 import ./block_files { UploadId }
@@ -40,7 +42,14 @@ pub State is saved_state.Stored {
       before.uploads,
       (_, earlier, later) => earlier is none or later is none,
     )
-    tx.guard_rule("a listing and its deck are never edited", listings_are_fixed)
+    kept_listings = tx.keeps_rule("a listing and its deck are never edited", listings_are_fixed)
+    proved require kept_listings
+
+    // These are only proved, so they cost a change nothing.
+    if not tx.skips_proof {
+      proved require if before.is_valid() { after.is_valid() }
+      proved require if before.is_valid() { after.has_only_received(before) }
+    }
   }
 }
 
@@ -168,9 +177,7 @@ pub fn State.receive(edit self, user: Str, name: UploadName, slot: Slot, block: 
 
   @check_not_dropped(name, slot.upload)
   if @slot(user, name, slot.number) != slot { panic("an upload's listing and deck never change") }
-  var progress = @survey(name)
-  progress.receive(slot.turn, block.tally)
-  @surveys.put(name, progress)
+  @surveys.put(name, @survey(name).with_block(slot.turn, block.tally))
 }
 
 // An upload at one moment.

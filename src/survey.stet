@@ -83,6 +83,7 @@ pub spec fn Survey.follows(self, regions: [Extent], file: [List<Tally>]) -> Bool
 
 pub fn Survey.new(regions: [Extent]) -> Survey {
   claim result.is_caught_up()
+  claim result.strata.map(stratum => stratum.whole) == regions
   claim every file: [List<Tally>] { result.follows(regions, file) }
   claim every turn: Turn { not result.has_arrived(turn) }
   claim every file: [List<i128>] {
@@ -165,6 +166,7 @@ pub fn Survey.receive(edit self, turn: Turn, tally: Tally) {
   // be.
   claim any count in 0..=old @line.size { @has_advanced(old self, count) }
   claim if (old self).is_caught_up() { @is_caught_up() }
+  claim every region, stratum in @strata { stratum.whole == (old self).strata[region].whole }
 
   // **Any order.** The draws and the samples are those that arrival in order would have given.
   claim every regions: [Extent] {
@@ -212,6 +214,12 @@ pub fn Survey.receive(edit self, turn: Turn, tally: Tally) {
   }
 
   prove @has_advanced(old self, count)
+}
+
+// `receive` as a function, which a claim can call.
+pub fn Survey.with_block(take self, turn: Turn, tally: Tally) -> Survey {
+  @receive(turn, tally)
+  self
 }
 
 // Returns the turns whose blocks haven't arrived, in the order drawn.
