@@ -112,3 +112,20 @@ proof fn regions_add_up(listed: Listing, cents: [i128], count: Int) {
     )
   }
 }
+
+pub proof fn no_block_has_two_turns(deck: Deck, listed: Listing, a: Turn, b: Turn) {
+  require deck.deals(listed), deck.block_of(a) is not none
+  claim deck.block_of(a) is some(number) and listed.blocks.get(number)?.region == a.region
+  claim if deck.block_of(a) == deck.block_of(b) { a == b }
+}
+
+pub proof fn each_block_has_a_turn(deck: Deck, listed: Listing, number: Int) {
+  require deck.deals(listed), 0 <= number < listed.blocks.size
+  claim any turn: Turn { deck.block_of(turn) == number }
+
+  region = listed.blocks[number].region
+  prove listed.blocks_in(region, listed.blocks.size).has(number)
+  if deck.orders[region].find_where(each => each == number) is some(rank) {
+    prove deck.block_of(Turn { region, rank }) == number
+  }
+}

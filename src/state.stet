@@ -1,5 +1,5 @@
 // The stored data, and the changes that requests make to it. Nothing here waits.
-part state_rules
+part state_rules, state_totals
 
 import server/saved_state
 import server/store
@@ -70,8 +70,11 @@ pub fn State.begin(
   }
 
   @check_quota(sender, listing.file_size())
-  @uploads.insert(name, Upload { id, sender, listing, deck: Deck.shuffled(listing, seed) })
-  @surveys.insert(name, Survey(listing.extents()))
+  upload = Upload { id, sender, listing, deck: Deck.shuffled(listing, seed) }
+  progress = Survey(listing.extents())
+  proof new_survey_is_backed(upload, progress)
+  @uploads.insert(name, upload)
+  @surveys.insert(name, progress)
   true
 }
 
@@ -177,7 +180,15 @@ pub fn State.receive(edit self, user: Str, name: UploadName, slot: Slot, block: 
 
   @check_not_dropped(name, slot.upload)
   if @slot(user, name, slot.number) != slot { panic("an upload's listing and deck never change") }
-  @surveys.put(name, @survey(name).with_block(slot.turn, block.tally))
+  progress = @survey(name).with_block(slot.turn, block.tally)
+  proof if @uploads.row(name) is some(upload)
+      and @surveys.row(name) is some(earlier)
+      and upload.fits(earlier)
+      and upload.backs(earlier) {
+    stays_backed(upload, earlier, progress, slot.turn, slot.number, block)
+  }
+
+  @surveys.put(name, progress)
 }
 
 // An upload at one moment.

@@ -5,7 +5,7 @@ part of state
 spec fn State.is_valid(self) -> Bool {
   every name: UploadName {
     match (@uploads.row(name), @surveys.row(name)) {
-      (some(upload), some(progress)) => upload.fits(progress)
+      (some(upload), some(progress)) => upload.fits(progress) and upload.backs(progress)
       (none, none) => true
       else => false
     }
@@ -19,7 +19,9 @@ spec fn Upload.fits(self, progress: Survey) -> Bool {
   opaque
   @deck.deals(@listing)
     and progress.strata.size == @listing.regions.size
-    and (every region, stratum in progress.strata { @listing.has_extent(region, stratum.whole) })
+    and (every region, stratum in progress.strata {
+      @listing.has_extent(region, stratum.whole) and stratum.whole.blocks > 0
+    })
     and progress.is_caught_up()
 }
 

@@ -69,7 +69,10 @@ pub fn Stratum.draw(edit self) {
 // Keeps a block until it's counted. One that isn't awaited, such as a repeat, is ignored.
 pub fn Stratum.hold(edit self, rank: Size, tally: Tally) {
   claim every cents: [i128] {
-    if (old self).agrees_with(cents) and cents.get(rank) == tally.cents { @agrees_with(cents) }
+    if (old self).agrees_with(cents)
+        and (not (old self).awaits(rank) or cents.get(rank) == tally.cents) {
+      @agrees_with(cents)
+    }
   }
 
   if @awaits(rank) { @pending[rank - @counted.blocks] = tally }

@@ -29,7 +29,7 @@ pub type Survey {
 pub Survey is store.Row
 
 // `file` has the cents in each region's blocks, in their drawn order.
-spec fn Survey.agrees_with(self, file: [List<i128>]) -> Bool {
+pub spec fn Survey.agrees_with(self, file: [List<i128>]) -> Bool {
   file.size == @strata.size
     and every region, stratum in @strata { stratum.agrees_with(file[region]) }
 }
@@ -82,6 +82,7 @@ pub spec fn Survey.follows(self, regions: [Extent], file: [List<Tally>]) -> Bool
 }
 
 pub fn Survey.new(regions: [Extent]) -> Survey {
+  require regions.all(whole => whole.blocks > 0)
   claim result.is_caught_up()
   claim result.strata.map(stratum => stratum.whole) == regions
   claim every file: [List<Tally>] { result.follows(regions, file) }
@@ -157,7 +158,8 @@ pub fn Survey.receive(edit self, turn: Turn, tally: Tally) {
   // **Each block once.** In whatever order blocks arrive, and however often, a region's count is of
   // its first few blocks.
   claim every file: [List<i128>] {
-    if (old self).agrees_with(file) and file[turn.region].get(turn.rank) == tally.cents {
+    if (old self).agrees_with(file)
+        and ((old self).has_arrived(turn) or file[turn.region].get(turn.rank) == tally.cents) {
       @agrees_with(file)
     }
   }
@@ -284,4 +286,27 @@ pub proof fn arrival_changes_nothing(a: Survey, b: Survey, regions: [Extent], fi
   }
 
   prove identical(a.strata.map(each => each.estimate()), b.strata.map(each => each.estimate()))
+}
+
+// What a block is worth makes no difference to a survey until it arrives.
+pub proof fn only_arrivals_matter(survey: Survey, file: [List<i128>], other: [List<i128>]) {
+  require survey.agrees_with(file), other.size == file.size
+  require every region, cents in file { other[region].size == cents.size }
+  require every turn: Turn {
+    if survey.has_arrived(turn) {
+      other[turn.region][turn.rank] == file[turn.region][turn.rank]
+    }
+  }
+
+  claim survey.agrees_with(other)
+
+  prove every region, stratum in survey.strata { stratum.agrees_with(other[region]) } by {
+    prove every rank in 0..stratum.drawn() {
+      if stratum.has(rank) { other[region][rank] == file[region][rank] }
+    } by {
+      prove survey.has_arrived(Turn { region, rank })
+    }
+
+    prove other[region][..stratum.counted.blocks] == file[region][..stratum.counted.blocks]
+  }
 }
