@@ -1,16 +1,65 @@
 // Words an upload's estimates for the protocol: a line for each region, and then one for them all.
 import ./estimate { Estimate }
 import ./listing { RegionName }
+import ./stratum { Stratum }
 import ./survey { Survey }
+
+// How a line shows an estimate: its total and its margin, each to the cent or else as unknown.
+spec fn shown(found: Estimate?) -> [u8] {
+  shown_cents(found?.total) + " " + shown_cents(found?.margin)
+}
+
+spec fn shown_cents(cents: i128?) -> [u8] {
+  if cents is some(known) { fixed_point_text(known, 2) } else { "unknown" }
+}
+
+spec fn share(counted: Int, all: Int) -> [u8] {
+  signed_decimal(counted) + "/" + signed_decimal(all)
+}
+
+spec fn region_line(name: [u8], stratum: Stratum, found: Estimate?) -> [u8] {
+  blocks = share(stratum.counted.blocks, stratum.whole.blocks)
+  rows = share(stratum.counted.rows, stratum.whole.rows)
+  "REGION " + blocks + " " + rows + " " + shown(found) + " " + name + "\n"
+}
+
+spec fn overall_line(strata: [Stratum], found: Estimate?) -> [u8] {
+  blocks = share(strata.sum(each => each.counted.blocks), strata.sum(each => each.whole.blocks))
+  rows = share(strata.sum(each => each.counted.rows), strata.sum(each => each.whole.rows))
+  "OVERALL " + blocks + " " + rows + " " + shown(found) + "\n"
+}
+
+spec fn region_lines(
+  regions: [RegionName],
+  strata: [Stratum],
+  found: [Estimate?],
+  count: Int,
+) -> [u8] {
+  if not 0 < count <= min(regions.size, min(strata.size, found.size)) { return [] }
+  region_lines(regions, strata, found, count - 1)
+    + region_line(regions[count - 1], strata[count - 1], found[count - 1])
+}
 
 pub fn text(regions: [RegionName], progress: Survey) -> Text {
   require regions.size == progress.strata.size
 
+  // Each region's line has its own name and estimate, and the last line has the overall one.
+  claim result
+    == region_lines(
+      regions,
+      progress.strata,
+      progress.strata.map(each => each.estimate()),
+      regions.size,
+    ) + overall_line(progress.strata, progress.overall())
+
+  estimates = progress.strata.map(stratum => stratum.estimate())
   var lines = ""
   for i, stratum in progress.strata {
+    invariant lines == region_lines(regions, progress.strata, estimates, i)
+
     blocks = "{stratum.counted.blocks}/{stratum.whole.blocks}"
     rows = "{stratum.counted.rows}/{stratum.whole.rows}"
-    lines.add("REGION {blocks} {rows} {figures(stratum.estimate())} {regions[i]}\n")
+    lines.add("REGION {blocks} {rows} {figures(estimates[i])} {regions[i]}\n")
   }
 
   strata = progress.strata
@@ -20,11 +69,15 @@ pub fn text(regions: [RegionName], progress: Survey) -> Text {
 }
 
 fn figures(found: Estimate?) -> Text {
+  claim result == shown(found)
+
   Estimate { total, margin } = found else return "unknown unknown"
   "{amount(total)} {if margin is some(cents) { amount(cents) } else { "unknown" }}"
 }
 
 // A total can be too large for a Decimal.
 fn amount(cents: i128) -> Text {
+  claim result == fixed_point_text(cents, 2)
+
   "{if cents < 0 { "-" } else { "" }}{cents.abs() / 100}.{Int(cents.abs() % 100).zero_pad(2)}"
 }

@@ -110,6 +110,11 @@ fn Upload.check_sender(self, user: Str) {
 
 // Returns the blocks that have been drawn and haven't arrived, in the order drawn.
 pub fn State.wanted(self, user: Str, name: UploadName) -> List<Size> {
+  // A sender is told that it's done exactly when every block is counted.
+  claim if succeeds and @is_valid() {
+    @surveys.row(name) is some(progress) and result.is_empty() == progress.is_complete()
+  }
+
   turns = @survey(name).awaited()
   @read_upload(name, upload => {
     upload.check_sender(user)
@@ -195,6 +200,15 @@ pub fn State.receive(edit self, user: Str, name: UploadName, slot: Slot, block: 
 pub data Status { report: Text, counted_blocks: Int, is_complete: Bool }
 
 pub fn State.status(self, name: UploadName) -> Status {
+  claim succeeds == (@uploads.row(name) is not none and @surveys.row(name) is not none)
+  claim if succeeds {
+    @uploads.row(name) is some(upload)
+      and @surveys.row(name) is some(progress)
+      and upload.listing.regions.size == progress.strata.size
+      and result.report == report.text(upload.listing.regions, progress)
+      and result.is_complete == progress.is_complete()
+  }
+
   progress = @survey(name)
   @read_upload(name, upload => Status {
     report: report.text(upload.listing.regions, progress),

@@ -11,7 +11,7 @@ import ./delivery
 import ./listing { Listing }
 import ./protocol { ListingStart, max_line_size, Request, UploadName }
 import ./refusal { Refusal }
-import ./state { database }
+import ./state { database, State }
 import ./uploading
 import ./watching
 
@@ -83,7 +83,7 @@ fn respond(edit connection: Connection, files: BlockFiles, user: Str, request: R
       uploading.put(files, user, name, block, connection.read_exact(size))
       send_wanted(edit connection, user, name)
     }
-    :estimate(name) => connection.send(database.state().status(name).report)
+    :estimate(name) => send_report(edit connection, name)
     :watch(name) => watching.watch(edit connection, name)
     :fetch(name) => delivery.deliver(edit connection, files, name)
     :drop(name) => {
@@ -91,6 +91,14 @@ fn respond(edit connection: Connection, files: BlockFiles, user: Str, request: R
       connection.send("OK\n")
     }
   }
+}
+
+fn send_report(edit connection: Connection, name: UploadName) {
+  claim before Connection.send(_, bytes) {
+    last State.status(_, asked) returned latest and asked == name and bytes == latest.report
+  }
+
+  connection.send(database.state().status(name).report)
 }
 
 fn send_wanted(edit connection: Connection, user: Str, name: UploadName) {

@@ -2,7 +2,7 @@
 import tasks
 import server/listener { Connection, EndReason }
 import ./protocol { UploadName }
-import ./state { database }
+import ./state { database, State }
 
 const shortest_pause = 250ms
 
@@ -11,6 +11,13 @@ const longest_pause = 30s
 
 // A client that reads slowly skips to the latest report.
 pub fn watch(edit connection: Connection, name: UploadName) {
+  // A watcher gets only this upload's reports, and DONE only after the exact one.
+  claim before Connection.send(_, bytes) {
+    last State.status(_, asked) returned latest
+      and asked == name
+      and (bytes == latest.report or (bytes == "DONE\n" and latest.is_complete))
+  }
+
   id = database.state().upload_id(name)
   loop {
     database.state().check_not_dropped(name, id)
