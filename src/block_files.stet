@@ -1,7 +1,6 @@
 // Keeps each block's bytes in a file of its own, in a folder for its upload.
 import codec
 import io
-import sha256
 import ./listing { Block }
 
 // Names an upload's folder. Unlike the upload's name, it's never used again.
@@ -31,7 +30,7 @@ pub fn BlockFiles.save(self, id: UploadId, block: Size, bytes: [u8]) {
 
 // Returns none if the file is missing, or isn't the block that was listed.
 pub fn BlockFiles.read(self, id: UploadId, number: Size, block: Block) -> List<u8>? {
-  claim if succeeds and result is some(found) { sha256.sha256(found) == block.sha256 }
+  claim if succeeds and result is some(found) { block.matches(found) }
 
   bytes = io.read(@file(id, number), block.size) catch e {
     if e.reason is :missing | :too_large { return none }

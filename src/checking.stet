@@ -1,6 +1,5 @@
 // Checks a block's bytes against the listing, and adds up its amounts.
 import csv
-import sha256
 import ./listing { Block, Columns, RegionName }
 import ./money
 import ./refusal { Refusal }
@@ -15,10 +14,7 @@ pub data Expected { block: Block, region: RegionName, columns: Columns, ends_fil
 // is the CSV library's definition of a text's rows and cells.
 spec fn Expected.describes(self, bytes: [u8]) -> Bool {
   rows = csv.table_of(bytes, ',')
-  bytes.size == @block.size
-    and sha256.sha256(bytes) == @block.sha256
-    and rows.size == @block.rows
-    and every row in rows { @allows(row) }
+  @block.matches(bytes) and rows.size == @block.rows and every row in rows { @allows(row) }
 }
 
 spec fn Expected.allows(self, row: [List<u8>]) -> Bool {

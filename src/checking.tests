@@ -1,3 +1,5 @@
+import sha256
+
 type Amount = Decimal(2)
 
 fn expected_for(bytes: [u8], rows: listing.RowCount) -> Expected {

@@ -25,6 +25,10 @@ fn is_region_name(text: Str) -> Bool {
 // `region` is a position in the listing's `regions`.
 pub data Block { region: Size, rows: RowCount, size: BlockSize, sha256: [u8; 32] }
 
+pub spec fn Block.matches(self, bytes: [u8]) -> Bool {
+  bytes.size == @size and sha256.sha256(bytes) == @sha256
+}
+
 pub fn Block.is_of(self, bytes: [u8]) -> Bool {
   bytes.size == @size and sha256.sha256(bytes) == @sha256
 }

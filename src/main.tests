@@ -531,6 +531,25 @@ test "watch saves nothing if the file is damaged on its way" {
   })
 }
 
+test "watch saves no part of a file whose delivery is cut off, and then fetches all of it again" {
+  with_server(() => {
+    blocks: List<Text> = ["North,1\n", "South,2\n"]
+    delivery = delivery_of(blocks)
+    cut_at = each(0, "FILE 30\nPART 14\n".size + 3, delivery.size - 72, delivery.size - 69)
+    listen_at("server", 9000)
+    watching = start_command("watch f --server 127.0.0.1:9000 --out out.csv")
+    _ = send("server", "OK\nOVERALL 2/2 2/2 3.00 0.00\nDONE\n")
+    close("server")
+    _ = send("server", "OK\n" + delivery[..cut_at])
+    close("server")
+    wait(5s)
+    expect read_file("out.csv") is none
+
+    _ = send("server", "OK\n" + delivery)
+    expect watching.wait_for_exit(1m) == 0 and read_file("out.csv") == header + blocks.join("")
+  })
+}
+
 test "drop removes an upload" {
   with_server(() => {
     _ = ask(upload_request("f", []))

@@ -227,6 +227,10 @@ pub fn State.complete_file(self, name: UploadName) -> (UploadId, Listing) {
     @surveys.row(name) is some(progress) and progress.is_complete()
   }
 
+  claim if succeeds {
+    @uploads.row(name) is some(upload) and result == (upload.id, upload.listing)
+  }
+
   if not @survey(name).is_complete() { fail Refusal.incomplete }
   @read_upload(name, upload => (upload.id, upload.listing))
 }
