@@ -25,6 +25,10 @@ pub fn BlockFiles.make_folder(self, id: UploadId) {
 }
 
 pub fn BlockFiles.save(self, id: UploadId, block: Size, bytes: [u8]) {
+  claim if succeeds {
+    any io.save(_, saved, _) returned _ { saved == bytes }
+  }
+
   io.save(@file(id, block), bytes)
 }
 
@@ -47,6 +51,8 @@ pub fn BlockFiles.discard(self, id: UploadId) {
 
 // Removes what a crash left behind. No upload may be starting meanwhile.
 pub fn BlockFiles.keep_only(self, in_use: Set<UploadId>) {
+  claim before BlockFiles.discard(_, id) { not in_use.has(id) }
+
   names = io.list_names(@root) catch e {
     if e.reason is :missing { return }
     fail e

@@ -13,7 +13,7 @@ import ./listing { BlockSize }
 import ./protocol { UploadName }
 import ./reporter
 import ./sender
-import ./state { database }
+import ./state { database, State }
 import ./talk
 
 // Uploads a spending file as a growing random sample, with estimates along the way.
@@ -48,6 +48,9 @@ data Drop {
 }
 
 fn serve(address: net.Address, data: Path) {
+  // At startup, no stored upload's files are taken for leftovers.
+  claim before BlockFiles.keep_only(_, in_use) { State.upload_ids returned in_use }
+
   system.private_file_modes()  // so that this machine's other users can't read what it saves
   tokens = config.tokens_from_env("TOKENS")
   files = BlockFiles.inside(data)

@@ -63,6 +63,12 @@ pub fn State.begin(
   id: UploadId,
   seed: u64,
 ) -> Bool {
+  claim @leaves_others(old self, name)
+  claim if (old @uploads).row(name) is not none { identical(self, old self) }
+  claim if succeeds {
+    @uploads.row(name) is some(upload) and upload.sender == sender and upload.listing == listing
+  }
+
   if @uploads.read(name, upload => upload.sender == sender and upload.listing == listing)
       is some(is_repeat) {
     if is_repeat { return false }
@@ -102,6 +108,10 @@ fn State.survey(self, name: UploadName) -> Survey { @surveys.get(name) else fail
 
 spec fn State.is_sender(self, user: Str, name: UploadName) -> Bool {
   @uploads.row(name) is some(upload) and upload.sender == user
+}
+
+spec fn State.leaves_others(self, before: State, name: UploadName) -> Bool {
+  @uploads.differs_only_at(before.uploads, name) and @surveys.differs_only_at(before.surveys, name)
 }
 
 fn Upload.check_sender(self, user: Str) {
@@ -174,6 +184,7 @@ pub fn State.slot(self, user: Str, name: UploadName, number: Size) -> Slot {
 pub fn State.receive(edit self, user: Str, name: UploadName, slot: Slot, block: Checked) {
   require block.expected == slot.expected
   claim if succeeds { (old self).is_sender(user, name) }
+  claim @leaves_others(old self, name)
   claim if succeeds {
     @uploads.row(name) is some(upload)
       and upload.id == slot.upload
@@ -237,7 +248,11 @@ pub fn State.complete_file(self, name: UploadName) -> (UploadId, Listing) {
 
 // Returns the id that the upload had.
 pub fn State.remove(edit self, user: Str, name: UploadName) -> UploadId {
-  claim if succeeds { (old self).is_sender(user, name) }
+  claim if succeeds {
+    (old self).is_sender(user, name) and result == (old @uploads).row(name)?.id
+  }
+
+  claim @leaves_others(old self, name)
 
   @read_upload(name, upload => upload.check_sender(user))
   id = @upload_id(name)
@@ -247,5 +262,9 @@ pub fn State.remove(edit self, user: Str, name: UploadName) -> UploadId {
 }
 
 pub fn State.upload_ids(self) -> Set<UploadId> {
+  claim every name: UploadName {
+    if @uploads.row(name) is some(upload) { result.has(upload.id) }
+  }
+
   Set.of(@uploads.all().keys().filter_map(name => @uploads.read(name, upload => upload.id)))
 }

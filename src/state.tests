@@ -47,3 +47,22 @@ test "a checked block is counted only for its sender" {
   state.receive("ann", "f", slot, block)
   expect state.status("f").is_complete
 }
+
+// Returns whether the rules allow this change to a state that has ann's upload "f".
+fn allows(change: fn(edit State)) -> Bool {
+  var before = State {}
+  before.add("ann", "f", 9)
+  var after = copy before, tx = saved_state.fake_tx("", Moment.epoch())
+  change(edit after)
+  saved_state.run_rules(before, after, edit tx)
+  tx.broken_rule is none
+}
+
+test "the store refuses a new shuffle or a new sender for an upload, but lets it be dropped" {
+  expect not allows(state => {
+    _ = state.uploads.update("f", upload => upload.deck = Deck.shuffled(upload.listing, 1))
+  })
+
+  expect not allows(state => _ = state.uploads.update("f", upload => upload.sender = "bob"))
+  expect allows(state => _ = state.remove("ann", "f"))
+}

@@ -45,6 +45,11 @@ fn serve_requests(edit connection: Connection, tokens: config.Tokens, files: Blo
     any sign_in returned signed_in { name == signed_in }
   }
 
+  // An upload is listed, added to or dropped only under the name that signed in.
+  claim before State.begin(_, sender, _, _, _, _) { sign_in returned sender }
+  claim before State.receive(_, sender, _, _, _) { sign_in returned sender }
+  claim before State.remove(_, sender, _) { sign_in returned sender }
+
   user = sign_in(edit connection, tokens)
   loop {
     connection.mark_idle()  // A shutdown doesn't wait for a connection that is between requests.

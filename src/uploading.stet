@@ -3,7 +3,7 @@
 import cores
 import server/rules
 import server/saved_state
-import ./block_files { BlockFiles }
+import ./block_files { BlockFiles, UploadId }
 import ./checking { Checked }
 import ./listing { Listing }
 import ./protocol { UploadName }
@@ -11,6 +11,12 @@ import ./refusal { Refusal }
 import ./state { database, State }
 
 pub fn begin(files: BlockFiles, user: Str, name: UploadName, listed: Listing) {
+  // Only the new folder can be removed, and not once the store has said that it's in use.
+  claim before BlockFiles.discard(_, spare) {
+    block_files.new_upload_id returned spare
+      and not saved_state.Database<State>.change<Bool> returned true
+  }
+
   id = block_files.new_upload_id()
   seed = Random.bytes(8).load_le64(0)
   files.make_folder(id)
@@ -62,6 +68,11 @@ pub fn put(files: BlockFiles, user: Str, name: UploadName, block: Size, bytes: [
 }
 
 pub fn drop(files: BlockFiles, user: Str, name: UploadName) {
+  // An upload's files are removed only once it has been.
+  claim before BlockFiles.discard(_, id) {
+    saved_state.Database<State>.change<UploadId> returned id
+  }
+
   id = database.change(rules.no_caller(), (state, _) => state.remove(user, name))
   files.discard(id)
 }
