@@ -7,8 +7,14 @@ import server/scenarios {
   read_file, remove_file, run_command, send_sigterm, set_disk_fault, start, start_command, wait,
   write_bytes, write_file,
 }
+import ./estimate { Extent }
+import ./report
+import ./sample { Tally }
+import ./survey { Survey }
 
 with scenarios
+
+type Amount = Decimal(2)
 
 fn with_server(scenario: fn()) {
   tokens = "TOKENS=ann:{token_of("ann")},bob:{token_of("bob")}"
@@ -213,6 +219,96 @@ test "estimates grow in drawn order, have no overall figure until every region i
       "REGION 1/1 1/1 -0.05 0.00 South West",
       "OVERALL 4/4 7/7 11.98 0.00",
     ]
+  })
+}
+
+// Each number picks one of the blocks that are wanted, or one of those that have been sent.
+type Step = send(u8) | repeat(u8) | crash | lose_power | restart
+type Steps = List<Step> where it.size <= 24
+
+const three_regions: List<listing.RegionName> = ["North", "South", "West"]
+
+// The amounts in block `number`, in cents. The regions differ in size and in how much they vary.
+fn amounts_of(number: Int) -> List<Int> {
+  List.filled_by(
+    number % 4 + 1,
+    row => (number * 37 + row * 11) % 101 * 7.pow(region_of(number)) - 20,
+  )
+}
+
+fn region_of(number: Int) -> Size {
+  if number < 14 { 0 } else if number < 24 { 1 } else { 2 }
+}
+
+// Returns the report after each block, for a server that never stops and gets each block in turn.
+// It fails the test unless that server would have drawn the same regions as `drawn` has.
+fn reports_in_order(drawn: [Int]) -> List<Text> {
+  var progress = Survey(List.filled_by(3, region => {
+    numbers = drawn.filter(number => region_of(number) == region)
+    Extent { blocks: numbers.size, rows: numbers.sum(number => amounts_of(number).size) }
+  }))
+
+  var reports: List<Text> = [report.text(three_regions, progress)]
+  for number in drawn {
+    turn = progress.awaited()[0]
+    expect turn.region == region_of(number)
+    progress.receive(turn, Tally.of(amounts_of(number)))
+    reports.push(report.text(three_regions, progress))
+  }
+
+  reports
+}
+
+test "however blocks arrive, repeat or meet a restart, the reports are those of arrival in order" (
+  steps: Steps,
+) {
+  set_time_limit(120s)
+  with_server(() => {
+    blocks = List.filled_by(32, number => {
+      region = three_regions[region_of(number)]
+      amounts_of(number).map(cents => "{region},{Amount.units(cents)}\n").join("")
+    })
+
+    var drawn = wanted(ask(upload_request("f", blocks))), sent = List<Int>()
+    var seen = List<(Size, Text)>()  // How many blocks should be counted, and what was reported.
+
+    // After the generated steps, whichever block was drawn last comes first.
+    for at in 0..steps.size + blocks.size {
+      waiting = drawn.filter(number => not sent.has(number))
+      if waiting.is_empty() { break }
+      match steps.get(at) else :send(u8(waiting.size - 1)) {
+        :send(pick) => {
+          sent.push(waiting[Int(pick) % waiting.size])
+          _ = wanted(put(blocks, sent[sent.size - 1]))
+        }
+        :repeat(pick) => if not sent.is_empty() {
+          _ = wanted(put(blocks, sent[Int(pick) % sent.size]))
+        }
+        :crash => {
+          kill()
+          start([])
+        }
+        :lose_power => {
+          power_loss()
+          start([])
+        }
+        :restart => {
+          send_sigterm()
+          start([])
+        }
+      }
+
+      now_wanted = wanted(ask("NEXT f\n"))
+      for number in now_wanted { drawn.push_unique(number) }
+      expect now_wanted == drawn.filter(number => not sent.has(number))
+      seen.push(
+        (drawn.find_where(number => not sent.has(number)) else drawn.size, ask("ESTIMATE f\n"))
+      )
+    }
+
+    expect drawn.size == blocks.size and ask("FETCH f\n") == delivery_of(blocks)
+    expected = reports_in_order(drawn)
+    for (counted, reported) in seen { expect reported == expected[counted] }
   })
 }
 
