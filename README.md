@@ -33,9 +33,22 @@ TOKENS holds `name:token` pairs, with commas between them. Any token may read an
 - **Draws.** Each region's blocks are shuffled once. Every region gets five turns. After that, three turns in four go where they would narrow the overall margin most (Neyman's allocation), and the fourth goes by rows alone.
 - **Order.** Up to 16 drawn blocks wait in one line. Only the front one can be counted, and then one more is drawn. So the order of arrival changes neither the draws nor the estimates.
 - **Totals.** A region's total is its sample's mean amount times its rows. There's none until a block is counted, and no margin until two are.
-- **Margins** are approximate 95% intervals, from how much whole blocks differ. They're widened for skewed amounts, and very wide at first.
+- **Margins** aim at 95% confidence, from how much whole blocks differ. They're widened for mild skew, and very wide at first.
 
-**An estimate can't see a huge payment that hasn't been drawn.** If a few rows hold much of a region's money, its total will usually run low and its margin will be too narrow, until they arrive. Giving turns by variation also pulls early totals slightly low on skewed amounts, by about a tenth of the margin in trials. And 95% is for one look, not for every look in a long watch. Only an exact total is certain.
+**The 95% holds only for mildly skewed amounts, in rows that aren't sorted by amount.** An estimate can't see a huge payment that hasn't been drawn. If a few rows hold much of a region's money, its total usually runs low and its margin is too narrow, until they arrive. Such a region also seems to vary less, and so gets fewer turns. Sorting by amount makes this much worse, because it puts the largest payments in one block, so send a file in some other order if you can.
+
+These trials have 10 regions, each with 200 blocks of 200 lognormal amounts. Each row is 20 files, uploaded 50 times each, with one look when a quarter of the blocks were counted. The largest 1% of payments hold about 9% of the money at sigma 1, 37% at sigma 2 and 57% at sigma 2.5.
+
+| Sigma | Rows in a region | The overall margin held the truth | In the worst file | Mean error of the total | Median margin |
+|-|-|-:|-:|-:|-:|
+| 1 | in random order | 97% | 94% | 0.0% | 0.8% |
+| 2 | in random order | 91% | 80% | -0.8% | 3.4% |
+| 2.5 | in random order | 78% | 54% | -3.1% | 6.1% |
+| 1 | sorted by amount | 85% | 78% | -3.1% | 9.1% |
+| 2 | sorted by amount | 38% | 30% | -21.9% | 17.9% |
+| 2.5 | sorted by amount | 24% | 16% | -37.1% | 18.7% |
+
+These say nothing of a single region's margin, of real spending, or of every look in a long watch. Only an exact total is certain.
 
 ## The protocol
 A line is words with single spaces between them. Amounts have two decimal places. Blocks and columns count from 0.
@@ -86,6 +99,6 @@ These say nothing of a call that panics, and they take the store's library on tr
 - Reading amounts from CSV, matching a block to its entry in the listing and its turn, and wording the figures in a report.
 - That each request passes the right user, block and listing to the functions above, and that they accept what they should.
 - That the shuffle is fair, that turns follow size and variation, and that the order of arrival changes no later draw.
-- The estimates and margins before the end. On simulated skewed spending, the margins hold the true total at least 93% of the time.
+- The estimates and margins before the end. One test measures the table above. Another has one mildly skewed file (sigma about 1, unsorted, in 4 regions and 400 small blocks), whose overall margin holds the truth at least 93% of the time after 12, 40, 80 and 200 blocks.
 - That confirmed blocks survive crashes, power losses and full disks, and that clients can act at the same time.
 - That the delivered file is the one that was sent, and all of `send`, `watch` and `drop`. test/end_to_end.py checks the built program against Python's own totals.

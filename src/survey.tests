@@ -89,7 +89,7 @@ test "a file with no rows is complete at once" {
   expect survey.is_complete() and survey.overall() == Estimate { total: 0, margin: 0 }
 }
 
-test "the true total is within the margin about 95% of the time" {
+test "on mildly skewed amounts, the true total is within the margin about 95% of the time" {
   var rng = random.new(2027)
   var file = random_file(edit rng, [200, 100, 60, 40])
   truth = true_total(file)
@@ -112,4 +112,63 @@ test "the true total is within the margin about 95% of the time" {
   // A region whose first blocks run low also seems to vary less, and so is corrected later. That
   // comes with giving turns by variation, but it has to stay small beside the margin.
   expect error.abs() < margins / 6
+}
+
+// ## What README.md says of the margins
+
+// Ten regions, each with 200 blocks of 200 lognormal amounts whose median is $100.
+fn lognormal_file(edit rng: random.Rng, sigma: F64, is_sorted: Bool) -> File {
+  var file = File()
+  for _ in 0..10 {
+    var amounts = List<Int>()
+    for _ in 0..40_000 {
+      amounts.push((10_000.0 * (sigma * rng.normal()).exp()).to_int() else panic("too large"))
+    }
+
+    if is_sorted { amounts.sort_by_int(amount => amount) }
+    file.push(amounts.chunks(200).map(block => Tally.of(block)))
+  }
+
+  file
+}
+
+// Uploads each of 20 files 50 times, and looks when a quarter of its blocks are counted. Returns
+// percentages: how often the overall margin held the truth, the same for the file that did worst,
+// the total's mean error, and the median margin.
+fn trial(sigma: F64, is_sorted: Bool) -> Text {
+  var rng = random.new(2027), hits = List.filled(20, 0), error = 0.0, margins = List<F64>()
+  for number in 0..hits.size {
+    var file = lognormal_file(edit rng, sigma, is_sorted)
+    truth = true_total(file)
+    for _ in 0..50 {
+      for edit blocks in file { rng.shuffle(edit blocks) }
+      var survey = survey_of(file)
+      for _ in 0..500 { survey.deliver(file, survey.awaited()[0]) }
+      found = survey.overall() else panic("every region is sampled")
+      margin = found.margin else panic("every region has two blocks")
+      if (found.total - truth).abs() <= margin { hits[number] += 1 }
+      error += 100.0 * F64(found.total - truth) / F64(truth)
+      margins.push(100.0 * F64(margin) / F64(truth))
+    }
+  }
+
+  uploads = margins.size
+  held = (100.0 * F64(hits.sum()) / F64(uploads)).to_fixed(0)
+  held_least = 2 * hits.sorted()[0]
+  median_margin = margins.sorted_by(margin => margin)[uploads / 2]
+  "{held} {held_least} {(error / F64(uploads)).to_fixed(1)} {median_margin.to_fixed(1)}"
+}
+
+// These are measurements and not targets. If a change moves them, put the new ones in README.md.
+test "the margins do as well, and as badly, as README.md's table says" {
+  set_time_limit(120s)
+  (sigma, is_sorted, published) = each(
+    (1.0, false, "97 94 -0.0 0.8"),
+    (2.0, false, "91 80 -0.8 3.4"),
+    (2.5, false, "78 54 -3.1 6.1"),
+    (1.0, true, "85 78 -3.1 9.1"),
+    (2.0, true, "38 30 -21.9 17.9"),
+    (2.5, true, "24 16 -37.1 18.7"),
+  )
+  expect trial(sigma, is_sorted) == published
 }
