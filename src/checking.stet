@@ -86,7 +86,6 @@ fn check_block(bytes: [u8], expected: Expected) -> Tally {
       and rows.names.is_empty()
       and rows.max_cells == expected.columns.count
     invariant if is_csv { csv.is_table(rows.remaining(), ',', expected.columns.count) }
-    invariant amounts.size == done.size
     invariant every row in done { expected.allows(row) }
     invariant amounts.sum() == done.sum(row => amount_in(row, expected.columns) else 0)
 

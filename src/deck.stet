@@ -30,12 +30,7 @@ pub fn Deck.shuffled(listed: Listing, seed: u64) -> Deck {
     orders[block.region].push(number)
   }
 
-  spec unshuffled = orders
-  for edit order in orders {
-    invariant every region, each in orders { is_permutation(each, unshuffled[region]) }
-
-    rng.shuffle(edit order)
-  }
+  for edit order in orders { rng.shuffle(edit order) }
 
   Deck { orders }
 }
@@ -58,7 +53,9 @@ pub fn Deck.turn_of(self, region: Size, block: Size) -> Turn {
   }
 }
 
-// Rearranges something about each block, from the file's order to each region's drawn order.
+// ## Proofs about the deck
+
+// Rearranges what each block is worth, from the file's order to each region's drawn order.
 pub spec fn Deck.arrange(self, cents: [i128]) -> [List<i128>] {
   @orders.map(order => order.map(number => cents.get(number) else 0))
 }

@@ -112,13 +112,7 @@ pub fn Listing.extents(self) -> List<Extent> {
   claim every region, extent in result { @has_extent(region, extent) }
 
   var extents = List.filled(@regions.size, Extent { blocks: 0, rows: 0 })
-  for done, block in @blocks {
-    invariant every region, extent in extents {
-      extent.blocks == @blocks[..done].count(each => each.region == region)
-        and extent.rows
-          == @blocks[..done].sum(each => if each.region == region { each.rows } else { 0 })
-    }
-
+  for block in @blocks {
     extents[block.region].blocks += 1
     extents[block.region].rows += block.rows
   }

@@ -1,7 +1,7 @@
 // What's proved of the stored data, for every change that any request can make.
 part of state
 
-// Each upload has its survey, and each survey its upload.
+// Each upload has a survey that matches it, and no survey is left without its upload.
 spec fn State.is_valid(self) -> Bool {
   every name: UploadName {
     match (@uploads.row(name), @surveys.row(name)) {

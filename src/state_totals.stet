@@ -61,10 +61,13 @@ spec fn Upload.accounts_for(self, progress: Survey, cents: [i128]) -> Bool {
     }
 }
 
+// This is true of every stored upload, as part of `State.is_valid`.
 spec fn Upload.backs(self, progress: Survey) -> Bool {
   opaque
   any cents: [i128] { @accounts_for(progress, cents) }
 }
+
+// ## Steps of the proof
 
 proof fn is_backed_by(upload: Upload, progress: Survey, cents: [i128]) {
   require upload.accounts_for(progress, cents), cents.size <= Size.max_items()
@@ -97,9 +100,7 @@ proof fn stays_backed(
   prove every cents: [i128] {
     if upload.accounts_for(earlier, cents) { upload.backs(later) }
   } by {
-    if earlier.has_arrived(turn) {
-      is_backed_by(upload, later, cents)
-    } else {
+    if not earlier.has_arrived(turn) {
       known = cents.with_item_at(number, block.tally.cents)
       prove every other: Turn {
         if earlier.has_arrived(other) { upload.deck.block_of(other) != number }
@@ -108,8 +109,6 @@ proof fn stays_backed(
       }
 
       survey.only_arrivals_matter(earlier, upload.deck.arrange(cents), upload.deck.arrange(known))
-      prove upload.is_worth(number, block.tally.cents)
-      prove later.agrees_with(upload.deck.arrange(known))
       is_backed_by(upload, later, known)
     }
   }
@@ -132,6 +131,4 @@ proof fn adds_up_exactly(upload: Upload, progress: Survey, cents: [i128]) {
       upload.deck.block_of(turn) is not none and progress.has_arrived(turn)
     }
   }
-
-  prove progress.is_complete()
 }

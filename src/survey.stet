@@ -100,15 +100,12 @@ pub fn Survey.new(regions: [Extent]) -> Survey {
       every held in stratum.pending { held is none }
     }
 
-    invariant every stratum in survey.strata { stratum.counted.blocks == 0 }
     invariant drawn == 0 or not survey.line.is_empty() or survey.is_complete()
     invariant identical(survey.stage(), in_order.opening(regions, drawn))
 
     survey.draw()
   }
 
-  prove survey.strata.sum(stratum => stratum.counted.blocks) == 0
-  prove identical(survey.stage(), in_order.opening(regions, line_length))
   survey
 }
 
@@ -306,7 +303,5 @@ pub proof fn only_arrivals_matter(survey: Survey, file: [List<i128>], other: [Li
     } by {
       prove survey.has_arrived(Turn { region, rank })
     }
-
-    prove other[region][..stratum.counted.blocks] == file[region][..stratum.counted.blocks]
   }
 }
