@@ -107,6 +107,8 @@ fn parse_hash(word: Str) -> [u8; 32] {
 
 // Asks for these blocks. None is wanted once all have arrived.
 pub fn want_reply(blocks: [Size]) -> Text {
+  claim (result == "DONE\n") == blocks.is_empty()
+
   if blocks.is_empty() { "DONE\n" } else { "WANT {blocks.map(block => "{block}").join(" ")}\n" }
 }
 

@@ -107,6 +107,12 @@ fn send_report(edit connection: Connection, name: UploadName) {
 }
 
 fn send_wanted(edit connection: Connection, user: Str, name: UploadName) {
+  claim before Connection.send(_, bytes) {
+    last State.wanted(_, _, asked) returned blocks
+      and asked == name
+      and (bytes == "DONE\n") == blocks.is_empty()
+  }
+
   connection.send(protocol.want_reply(database.state().wanted(user, name)))
   connection.flush()  // The sender may be waiting for this, even if more of its blocks are here.
 }

@@ -55,7 +55,9 @@ pub fn put(files: BlockFiles, user: Str, name: UploadName, block: Size, bytes: [
     sender == user and asked == name and slot.number == block and counted.bytes == bytes
   }
 
-  claim if succeeds { saved_state.Database.change returned _ }
+  claim if succeeds {
+    saved_state.Database.change returned _ and State.receive returned _
+  }
 
   slot = database.state().slot(user, name, block)
   checked = cores.compute(() => Checked(bytes, slot.expected)) else fail Refusal.down
@@ -71,6 +73,7 @@ pub fn drop(files: BlockFiles, user: Str, name: UploadName) {
   // An upload's files are removed only once it has been.
   claim before BlockFiles.discard(_, id) {
     saved_state.Database<State>.change<UploadId> returned id
+      and State.remove(_, user, name) returned id
   }
 
   id = database.change(rules.no_caller(), (state, _) => state.remove(user, name))
