@@ -601,6 +601,29 @@ test "watch shows the estimates until they're exact, and then saves the file" {
   })
 }
 
+// Blocks that are all alike have the narrowest margin that there is.
+test "watch doesn't call a total exact while its margin is a cent" {
+  with_server(() => {
+    blocks: List<Text> = ["North,2\n", "North,2\n", "North,2\n"]
+    for number in wanted(ask(upload_request("f", blocks)))[..2] { _ = put(blocks, number) }
+    watching = start_command("watch f {at_server}")
+    wait(1s)
+    finish(blocks)
+    expect watching.wait_for_exit(1m) == 0
+    expect watching.stdout() == """
+      region   rows counted  total  margin (95%)
+      North             2/3   6.00          0.01
+      overall           2/3   6.00          0.01
+
+      region   rows counted  total  margin (95%)
+      North             3/3   6.00         exact
+      overall           3/3   6.00         exact
+
+
+      """
+  })
+}
+
 test "watch saves nothing if the file is damaged on the server" {
   with_server(() => {
     blocks = numbered_blocks(2)

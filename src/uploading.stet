@@ -11,24 +11,29 @@ import ./refusal { Refusal }
 import ./state { database, State }
 
 pub fn begin(files: BlockFiles, user: Str, name: UploadName, listed: Listing) {
-  // Only the new folder can be removed, and not once the store has said that it's in use.
+  // Only the new folder can be removed, and only if the listing was a repeat or was refused. After
+  // any other failure it may have been saved, and then its blocks need that folder.
   claim before BlockFiles.discard(_, spare) {
     block_files.new_upload_id returned spare
-      and not saved_state.Database<State>.change<Bool> returned true
+      and (save_listing returned false or save_listing failed Refusal(_))
   }
 
   id = block_files.new_upload_id()
-  seed = Random.bytes(8).load_le64(0)
   files.make_folder(id)
-  is_new = database.change(
-    rules.no_caller(),
-    (state, _) => state.begin(user, name, listed, id, seed),
-  ) catch Refusal(refusal) {
+  is_new = save_listing(user, name, listed, id) catch Refusal(refusal) {
     files.discard(id)
     fail refusal
   }
 
   if not is_new { files.discard(id) }
+}
+
+// Returns false for a repeat.
+fn save_listing(user: Str, name: UploadName, listed: Listing, id: UploadId) -> Bool {
+  claim if succeeds { State.begin(_, user, name, listed, id, _) returned result }
+
+  seed = Random.bytes(8).load_le64(0)
+  database.change(rules.no_caller(), (state, _) => state.begin(user, name, listed, id, seed))
 }
 
 // A block that has already arrived is saved again, which mends its file if that was damaged.
