@@ -18,7 +18,7 @@
 ## Other rules
 - Any `ERR` closes the connection. A client has 10 seconds to begin signing in, and may then be silent for 10 minutes between requests, or a minute inside one. One request may take an hour to arrive.
 - An estimated total is rounded to the nearest cent, with ties to even. A margin is rounded up, and is at least a cent until its total is exact.
-- An amount is a plain decimal number that fits in 64 bits of cents, and may be negative. One that's blank, has a currency sign, a comma or an exponent (as in `1.23457E+11`), or holds a fraction of a cent is refused, never skipped or rounded. Blank lines aren't rows.
+- An amount is a plain decimal number that fits in 64 bits of cents, and may have a sign. Its point may come first or last, and zeros may follow its cents. One that's blank, has a currency sign, a comma or an exponent (as in `1.23457E+11`), or holds a fraction of a cent is refused, never skipped or rounded. Blank lines aren't rows.
 - Regions are compared byte for byte, so "North" and "north " differ. An empty region is a region like any other.
 - A block that wasn't asked for is refused. A block that matches its listed hash but has a bad row can never be accepted, so its upload has to be dropped and listed again.
 - An upload is kept until its sender drops it, whether or not it was finished.

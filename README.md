@@ -82,23 +82,42 @@ In a report, `blocks` and `rows` read as `counted/all`, and a figure that can't 
 A name is up to 100 letters, digits, dots, dashes and underscores. A file can have 100,000 blocks of up to 16 MiB, 1,000 regions with names of up to 200 bytes, and a header of 64 KiB. Each sender can keep 100 uploads and 2 TiB.
 
 ## What's proved
-In the sampling (src/survey.stet and the modules that it uses):
-- Blocks are counted only from the front of the line that they were drawn into, and as soon as they can be.
-- However blocks arrive or repeat, the cents counted for a region are the sum of its first blocks in drawn order, each once.
-- There's an overall estimate exactly when every region has a counted block.
-- A margin is zero exactly when all the blocks behind it are counted, and its total is then exactly their sum.
+**Exact totals** (src/checking.stet, src/state_totals.stet)
+- A block passes its check only if it has its listed size, hash, rows and region, and its cents are then the sum of its rows' amounts. A block that is as listed, and is whole rows of UTF-8 CSV with valid amounts, always passes.
+- An amount has only digits, signs and points, so never an exponent. One that's written as a report would write it, such as `-12.50`, is read at its exact value. The value of other spellings, such as `12.5`, is left to the standard library and to tests.
+- The shuffle gives each listed block one turn, in its own region.
+- Once every block has arrived, each region's total and the overall one are the sums of the amounts in blocks that have the listed hashes. Their margins are zero, and no margin is zero before all the blocks behind it are counted.
 
-In the server:
-- The check of a block passes only if it has the size, hash and number of rows that the check was given. A block is saved only after that check, and counted only after it's saved.
-- Reading a block back from disk never gives bytes without the hash that was asked for.
-- No request is run before sign-in. The stored state gives a block its place, or drops an upload, only under its sender's name, and gives out a file's listing for delivery only when every block is counted.
+**Drawn order** (src/survey.stet, src/state_rules.stet)
+- Blocks are counted only from the front of the line that they were drawn into, as soon as they can be, and each once. None that has arrived is forgotten.
+- Given the same blocks and the same shuffle, the order of arrival and any repeats change no draw, total or margin.
+- There's an overall estimate exactly when every region has a counted block. No region gets ahead of another that has blocks left, until that one has had five turns.
+- Whatever a request does, a stored survey matches its listing, and changes only by receiving a checked block for the turn that it was dealt. A listing, its shuffle and its sender are never edited.
 
-These say nothing of a call that panics, and they take the store's library on trust. That a listing and its shuffle are never edited is checked on every change.
+**Replies** (src/report.stet, src/delivery.stet)
+- A report shows each region's own counts and estimate beside its name, and the overall ones on its OVERALL line, to the cent. A sender is told `DONE` exactly when every block is counted, and a watcher only after an exact report.
+- A file is delivered only when every block is counted. What's sent is the listed header and then each block, in order and with its listed size and hash, and `END` comes only after them all.
+
+**Keeping an upload** (src/uploading.stet, src/talk.stet)
+- A block is checked, then saved under its upload's id and its number, and then recorded in the store, before its PUT succeeds.
+- No request is run before sign-in. Only an upload's sender can add to it or drop it, and listing its name again changes nothing. None of those changes another upload's stored rows.
+- DROP removes an upload's files only after the store has dropped it. UPLOAD removes only its own new folder, after a repeat or a refusal, and startup spares every stored upload's.
+
+**Where the proofs stop**
+- They say nothing of a call that panics, and they take Stet's libraries on trust, including the store and the definition of CSV.
+- "The listed block" means bytes with the listed SHA-256. That no other bytes have it is assumed, and so is that two uploads never get the same random id.
+- The rules about stored data are proved of a new store and of each change. Rows that an earlier version saved aren't checked against them, so a total that was counted then may include amounts with exponents.
+- They don't show that a request which is added later checks who is asking.
+
+## What's checked as it runs
+- Each block's hash, when it arrives and again when it's read from disk. The proofs above show that those checks are always made.
+- That a listing and its shuffle are never edited, on every change, as well as being proved.
+- That `watch --out` has all of a file, with the hash that follows `END`, before it saves it. That check is only tested.
 
 ## What's only tested
-- Reading amounts from CSV, matching a block to its entry in the listing and its turn, and wording the figures in a report.
-- That each request passes the right user, block and listing to the functions above, and that they accept what they should.
-- That the shuffle is fair, that turns follow size and variation, and that the order of arrival changes no later draw.
+- Reading requests and listings, matching a token to its name, the block numbers in a `WANT` line, the hash after `END`, and the paths of blocks' files.
+- That valid requests are accepted, apart from the check of a block, and that a block which wasn't asked for is refused.
+- That the shuffle is fair, and that later turns follow size and variation.
 - The estimates and margins before the end. One test measures the table above. Another has one mildly skewed file (sigma about 1, unsorted, in 4 regions and 400 small blocks), whose overall margin holds the truth at least 93% of the time after 12, 40, 80 and 200 blocks.
-- That confirmed blocks survive crashes, power losses and full disks, and that clients can act at the same time.
-- That the delivered file is the one that was sent, and all of `send`, `watch` and `drop`. test/end_to_end.py checks the built program against Python's own totals.
+- That confirmed blocks survive crashes, power losses and full disks, that a restart changes no report, and that clients can act at the same time.
+- All of `send`, `watch` and `drop`, including that the listing is true to the sender's file. test/end_to_end.py checks the built program against Python's own totals.
