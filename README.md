@@ -83,7 +83,7 @@ A name is up to 100 letters, digits, dots, dashes and underscores. A file can ha
 
 ## What's proved
 **Exact totals** (src/checking.stet, src/state_totals.stet)
-- A block passes its check only if it has its listed size, hash, rows and region, and its cents are then the sum of its rows' amounts. A block that is as listed, and is whole rows of UTF-8 CSV with valid amounts, always passes.
+- A block passes its check only if it has its listed size, hash, rows and region, and its cents are then the sum of its rows' amounts. A block that is as listed, and is whole rows of UTF-8 CSV with valid amounts and no byte-order mark, always passes.
 - An amount has only digits, signs and points, so never an exponent. One that's written as a report would write it, such as `-12.50`, is read at its exact value. The value of other spellings, such as `12.5`, is left to the standard library and to tests.
 - The shuffle gives each listed block one turn, in its own region.
 - Once every block has arrived, each region's total and the overall one are the sums of the amounts in blocks that have the listed hashes. Their margins are zero, and no margin is zero before all the blocks behind it are counted.
@@ -91,11 +91,11 @@ A name is up to 100 letters, digits, dots, dashes and underscores. A file can ha
 **Drawn order** (src/survey.stet, src/state_rules.stet)
 - Blocks are counted only from the front of the line that they were drawn into, as soon as they can be, and each once. None that has arrived is forgotten.
 - Given the same blocks and the same shuffle, the order of arrival and any repeats change no draw, total or margin.
-- There's an overall estimate exactly when every region has a counted block. No region gets ahead of another that has blocks left, until that one has had five turns.
+- There's an overall estimate exactly when every region has a counted block. While a region with blocks left has had fewer than five turns, no turn goes to one that has had more than it.
 - Whatever a request does, a stored survey matches its listing, and changes only by receiving a checked block for the turn that it was dealt. A listing, its shuffle and its sender are never edited.
 
 **Replies** (src/report.stet, src/delivery.stet)
-- A report shows each region's own counts and estimate beside its name, and the overall ones on its OVERALL line, to the cent. A sender is told `DONE` exactly when every block is counted, and a watcher only after an exact report.
+- A report shows each region's own counts and estimate beside its name, and the overall ones on its OVERALL line, to the cent. A sender is told `DONE` exactly when every block is counted, and a watcher never before then.
 - A file is delivered only when every block is counted. What's sent is the listed header and then each block, in order and with its listed size and hash, and `END` comes only after them all.
 
 **Keeping an upload** (src/uploading.stet, src/talk.stet)
@@ -115,7 +115,7 @@ A name is up to 100 letters, digits, dots, dashes and underscores. A file can ha
 - That `watch --out` has all of a file, with the hash that follows `END`, before it saves it. That check is only tested.
 
 ## What's only tested
-- Reading requests and listings, matching a token to its name, the block numbers in a `WANT` line, the hash after `END`, and the paths of blocks' files.
+- Reading requests and listings and passing them to the right function, matching a token to its name, the block numbers in a `WANT` line, the hash after `END`, and the paths of blocks' files.
 - That valid requests are accepted, apart from the check of a block, and that a block which wasn't asked for is refused.
 - That the shuffle is fair, and that later turns follow size and variation.
 - The estimates and margins before the end. One test measures the table above. Another has one mildly skewed file (sigma about 1, unsorted, in 4 regions and 400 small blocks), whose overall margin holds the truth at least 93% of the time after 12, 40, 80 and 200 blocks.
