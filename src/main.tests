@@ -676,3 +676,48 @@ test "drop removes an upload" {
     expect run_command("watch f {at_server}").stderr.contains("no upload has that name")
   })
 }
+
+// ## Commands whose connection is lost
+
+test "send doesn't bring back an upload that was dropped while it was away" {
+  with_server(() => {
+    sending = start_slow_send()
+    kill()
+    wait(30s)
+    set_disk_fault(:ok)
+    start([])
+    expect ask("DROP f\n") == "OK\n"
+    expect sending.wait_for_exit(5m) == 1
+    expect error_code(ask("ESTIMATE f\n")) == "missing"
+  })
+}
+
+test "watch doesn't go on to another upload that has taken the name" {
+  with_server(() => {
+    _ = ask(upload_request("f", numbered_blocks(2)))
+    watching = host("laptop").start_command(
+      "TOKEN={token_of("bob")} watch f --server {main_host().address()}:8090 --out out.csv"
+    )
+    wait(1s)
+    kill()
+    wait(30s)
+    start([])
+    expect ask("DROP f\n{upload_request("f", [])}") == "OK\nDONE\n"
+    expect watching.wait_for_exit(5m) == 1 and host("laptop").read_file("out.csv") is none
+  })
+}
+
+test "drop succeeds if the server stops before it can reply" {
+  with_server(() => {
+    _ = ask(upload_request("f", numbered_blocks(1)))
+    set_disk_fault(:slow(1s))
+    dropping = host("laptop")
+      .start_command("TOKEN={token_of("ann")} drop f --server {main_host().address()}:8090")
+    wait(500ms)
+    kill()
+    set_disk_fault(:ok)
+    start([])
+    expect error_code(ask("ESTIMATE f\n")) == "missing"
+    expect dropping.wait_for_exit(5m) == 0
+  })
+}
