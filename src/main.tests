@@ -721,3 +721,113 @@ test "drop succeeds if the server stops before it can reply" {
     expect dropping.wait_for_exit(5m) == 0
   })
 }
+
+// Passes a command's requests from port 9000 to the server, and the replies back. Returns true once
+// `turns` requests and replies have been passed, and false if the command ends first.
+fn relay(command: scenarios.HostProcess, turns: Int) -> Bool {
+  var reply = ""
+  for turn in 0..turns by 2 {
+    request = write_bytes("command", reply, 5s)
+    if command.exit_code() is not none { return false }
+    if turn + 1 == turns { break }
+    if request.is_closed() {
+      close("server")
+      reply = ""
+    } else {
+      reply = write_bytes("server", request.bytes(), 5s).bytes().utf8_lossy()
+    }
+  }
+
+  true
+}
+
+// Runs a command whose connection is cut after any one of its requests or replies, and calls
+// `meanwhile` before it can connect again.
+fn run_with_a_cut(arguments: Str, meanwhile: fn()) -> CommandResult {
+  listen_at("command", 9000)
+  command = start_command("{arguments} --server 127.0.0.1:9000")
+  if relay(command, each(2..12)) {
+    close("command")
+    close("server")
+    meanwhile()
+    wait(1s)
+    _ = relay(command, 100)
+  }
+
+  exit_code = command.wait_for_exit(1s) else panic("the command hasn't ended")
+  CommandResult { exit_code, stdout: command.stdout(), stderr: command.stderr() }
+}
+
+// What happens to the upload "f" while a command is away.
+type Fate = kept | dropped | replaced
+
+const replacement: List<Text> = ["East,999\n"]
+
+fn list_replacement() {
+  _ = ask(upload_request("f", replacement))
+  finish(replacement)
+}
+
+fn bring_about(fate: Fate) {
+  if fate is not :kept { expect ask("DROP f\n") == "OK\n" }
+  if fate is :replaced { list_replacement() }
+}
+
+// Whether the name "f" has this file, or else what its fate left there.
+fn has_met(fate: Fate, blocks: [Text]) -> Bool {
+  fetched = ask("FETCH f\n")
+  match fate {
+    :kept => fetched == delivery_of(blocks)
+    :dropped => error_code(fetched) == "missing"
+    :replaced => fetched == delivery_of(replacement)
+  }
+}
+
+test "wherever send is cut off, it finishes its own upload or else fails and changes nothing" {
+  with_server(() => {
+    blocks = numbered_blocks(18)
+    write_file("in.csv", header + blocks.join(""))
+    var fate = Fate.kept
+    result = run_with_a_cut("send f --file in.csv --block-bytes 1", () => {
+      if not saved_blocks().is_empty() { fate = each(Fate.all) }
+      bring_about(fate)
+    })
+
+    expect has_met(fate, blocks) and result.exit_code == if fate is :kept { 0 } else { 1 }
+  })
+}
+
+test "wherever watch is cut off, the totals that it shows and the file that it saves are one upload's" {
+  with_server(() => {
+    blocks: List<Text> = ["North,111\n"]
+    _ = ask(upload_request("f", blocks))
+    finish(blocks)
+    var fate = Fate.kept
+    result = run_with_a_cut("watch f --out out.csv", () => {
+      fate = each(Fate.all)
+      bring_about(fate)
+    })
+
+    // One that had heard nothing before the cut may begin with the replacement.
+    shown = if result.stdout.contains("999.00") { replacement } else { blocks }
+    expect not (result.stdout.contains("111.00") and result.stdout.contains("999.00"))
+    expect read_file("out.csv")
+      == if result.exit_code == 0 { header + shown.join("") } else { none }
+    expect result.exit_code == 0 or fate is not :kept
+  })
+}
+
+test "wherever drop is cut off, it removes one upload and succeeds" {
+  with_server(() => {
+    _ = ask(upload_request("f", []))
+    var fate = Fate.dropped
+    result = run_with_a_cut("drop f", () => {
+      if has_met(:dropped, []) and each(true, false) {
+        fate = :replaced
+        list_replacement()
+      }
+    })
+
+    expect has_met(fate, []) and result.exit_code == 0
+  })
+}
