@@ -25,7 +25,7 @@ Build it with `stet build`, which writes tmp/main. The same program is the serve
     West      931338/1000000  1,000,361,378.40    537,757.54
     overall  1375978/5500000  1,180,183,147.18    973,270.96
 
-The file is UTF-8 CSV with a header, grouped by region. `--region-column` and `--amount-column` name its columns. `send` and `watch` reconnect by themselves, and running `send` again resumes.
+The file is UTF-8 CSV with a header, grouped by region. `--region-column` and `--amount-column` name its columns. The commands reconnect by themselves, and keep to the upload that they began with. Running `send` again resumes.
 
 TOKENS holds `name:token` pairs, with commas between them. Any token may read any upload. There's no TLS, so use a tunnel on a network that you don't trust. The data folder has the store and, in blocks/, the files' bytes, so a backup needs both.
 
@@ -57,14 +57,15 @@ A line is words with single spaces between them. Amounts have two decimal places
 |-|-|
 | `SIGNIN token`, first | `OK` |
 | `UPLOAD name region_column amount_column header_size blocks`, then the header's bytes, then a line `rows size sha256 region` for each block in the file's order | `WANT block…`, with the drawn blocks that haven't arrived, or `DONE` |
-| `PUT name block size`, then the block's bytes | The same, once the block is on disk |
-| `NEXT name` | The same |
+| `ID name` | `ID id`, which no later upload of that name will have |
+| `PUT name block size`, then the block's bytes | What UPLOAD would, once the block is on disk |
+| `NEXT name` | What UPLOAD would |
 | `ESTIMATE name` | A report: `REGION blocks rows total margin region` for each region, and then `OVERALL blocks rows total margin` |
 | `WATCH name` | A report now, when it changes (four a second at most) and every 30 seconds, and `DONE` after the exact one |
 | `FETCH name`, once it's complete | `FILE size`, then `PART size` and its bytes for the header and each block, and then `END sha256` |
 | `DROP name` | `OK` |
 
-In a report, `blocks` and `rows` read as `counted/all`, and a figure that can't be given yet is `unknown`. Requests can be pipelined, and UPLOAD and PUT are safe to repeat. Any reply line may instead be `ERR code message`, and src/refusal.stet lists the codes. After `ERR down`, try again later.
+In a report, `blocks` and `rows` read as `counted/all`, and a figure that can't be given yet is `unknown`. In any request but UPLOAD and ID, `name@id` can stand for `name`, and gets `ERR missing` once that upload has been dropped. Requests can be pipelined, and UPLOAD and PUT are safe to repeat. Any reply line may instead be `ERR code message`, and src/refusal.stet lists the codes. After `ERR down`, try again later.
 
     > SIGNIN …
     < OK

@@ -10,6 +10,10 @@ const id_size = 16
 
 pub fn new_upload_id() -> UploadId { UploadId(codec.hex(Random.bytes(id_size))) }
 
+pub fn parse_upload_id(text: Str) -> UploadId? {
+  if codec.from_hex(text)?.size == id_size { UploadId(text) } else { none }
+}
+
 pub type BlockFiles { root: Path }
 
 pub fn BlockFiles.inside(data: Path) -> BlockFiles { BlockFiles { root: "{data}/blocks" } }
@@ -59,7 +63,6 @@ pub fn BlockFiles.keep_only(self, in_use: Set<UploadId>) {
   }
 
   for name in names {
-    is_ours = codec.from_hex(name)?.size == id_size
-    if is_ours and not in_use.has(UploadId(name)) { @discard(UploadId(name)) }
+    if parse_upload_id(name) is some(id) and not in_use.has(id) { @discard(id) }
   }
 }

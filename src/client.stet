@@ -4,7 +4,9 @@ import error
 import net
 import settings
 import server/listener { Connection, EndReason }
-import ./protocol
+import ./block_files { UploadId }
+import ./listing { Listing }
+import ./protocol { Target, UploadName }
 import ./refusal { Refusal }
 
 const patience = 5m
@@ -15,7 +17,7 @@ const steady_time = 1m
 
 pub type Failure =
   | no_token
-  | refused(reason: Text)
+  | refused(code: Text, reason: Text)
   | unreachable
   | garbled  // The server's reply doesn't follow the protocol.
 
@@ -23,7 +25,7 @@ pub Failure is Shown {
   fn text(self) -> LogLine {
     match self {
       :no_token => "set TOKEN to your token for the server"
-      :refused(reason) => "the server refused: {reason}"
+      :refused(_, reason) => "the server refused: {reason}"
       :unreachable => "gave up on the server, so run this again to resume"
       :garbled => "what came from the server is garbled"
     }
@@ -36,9 +38,16 @@ pub fn Server.new(peer: settings.Peer) -> Server {
   Server { peer, token: settings.secret("TOKEN") else fail Failure.no_token }
 }
 
-// Runs `work` on a connection that has signed in, and again on a new one each time that's lost. If
+// Finds the upload with this name, after listing it if there's a listing, and runs `work` for it.
+// Each time that the connection is lost, `work` runs again on a new one, for that same upload. If
 // the first connection can't be made, the address is probably wrong, so that isn't tried again.
-pub fn Server.call<E>(self, work: fn(edit Connection) fails E | EndReason | Failure) {
+pub fn Server.call<E>(
+  self,
+  name: UploadName,
+  listed: Listing? = none,
+  work: fn(edit Connection, Target) fails E | EndReason | Failure,
+) {
+  var target = Target { name, id: none }
   var retries = backoff.Backoff.new(max_attempts, first_delay: 1s, max_delay: 30s)
   var socket = net.connect(@peer.host, @peer.port)
   loop {
@@ -47,7 +56,8 @@ pub fn Server.call<E>(self, work: fn(edit Connection) fails E | EndReason | Fail
     {
       connection.send("SIGNIN {@token.expose()}\n")
       expect_reply(edit connection, "OK")
-      work(edit connection)
+      if target.id is none { target.id = find_id(edit connection, name, listed) }
+      work(edit connection, target)
       return
     } catch EndReason(_) {
       Log.line("lost the connection, and will try again")
@@ -56,6 +66,15 @@ pub fn Server.call<E>(self, work: fn(edit Connection) fails E | EndReason | Fail
     if Clock.monotonic() - began >= steady_time { retries.reset() }
     socket = @reconnect(edit retries)
   }
+}
+
+// Both requests go out before either reply is read, so that the id is the listed upload's.
+fn find_id(edit connection: Connection, name: UploadName, listed: Listing?) -> UploadId {
+  upload = listed.map(listing => protocol.upload_request(name, listing))
+  connection.send("{upload else ""}ID {name}\n")
+  if upload is not none { _ = read_reply(edit connection) }
+  id = read_reply(edit connection).strip_prefix("ID ") else fail Failure.garbled
+  block_files.parse_upload_id(id) else fail Failure.garbled
 }
 
 fn Server.reconnect(self, edit retries: backoff.Backoff) -> net.Conn {
@@ -76,7 +95,7 @@ pub fn read_reply(edit connection: Connection) -> Text {
     fail EndReason.closed
   }
 
-  fail Failure.refused(reason)
+  fail Failure.refused(code, reason)
 }
 
 pub fn expect_reply(edit connection: Connection, expected: Str) {

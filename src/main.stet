@@ -77,11 +77,7 @@ fn main() {
       columns = ColumnNames { region: options.region_column, amount: options.amount_column }
       sender.send(Server(options.server), name, options.file.path(), columns, options.block_bytes)
     }
-    :watch(name, options) => {
-      server = Server(options.server)
-      reporter.watch(server, name)
-      if options.out?.path() is some(out) { reporter.fetch(server, name, out) }
-    }
+    :watch(name, options) => reporter.watch(Server(options.server), name, options.out?.path())
     :drop(name, options) => sender.drop(Server(options.server), name)
   }
 }

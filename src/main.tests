@@ -454,6 +454,25 @@ test "only its sender can drop an upload, which frees its name and its files and
   })
 }
 
+test "a request that gives an id reaches that upload, and never a later one of the same name" {
+  with_server(() => {
+    blocks = numbered_blocks(1)
+    _ = ask(upload_request("f", blocks))
+    first = "f@{ask("ID f\n", "bob").trim_prefix("ID ").trim()}"
+    expect ask(put_request(first, 0, blocks[0])) == "DONE\n" and ask("DROP {first}\n") == "OK\n"
+    expect error_code(ask("ID f\n")) == "missing"
+
+    expect ask(upload_request("f", blocks)) == "WANT 0\n"
+    for word in ["NEXT", "ESTIMATE", "WATCH", "FETCH", "DROP"] {
+      expect error_code(ask("{word} {first}\n")) == "missing"
+      expect error_code(ask("{word} f@\n")) == "syntax"
+    }
+
+    expect error_code(ask(put_request(first, 0, blocks[0]))) == "missing"
+    expect ask("NEXT f\n") == "WANT 0\n"
+  })
+}
+
 test "whatever fails, an upload is dropped whole or not at all, and a restart clears what's left" {
   with_server(() => {
     blocks = numbered_blocks(2)
@@ -637,12 +656,14 @@ test "watch saves nothing if the file is damaged on the server" {
   })
 }
 
+const signed_in_and_found = "OK\nID {"0f".repeat(16)}\n"
+
 // After `listen_at`, the test plays the server.
 test "watch saves nothing if the file is damaged on its way" {
   with_server(() => {
     listen_at("first", 9000)
     watching = start_command("watch f --server 127.0.0.1:9000 --out out.csv")
-    _ = send("first", "OK\nOVERALL 1/1 1/1 1.00 0.00\nDONE\n")
+    _ = send("first", "{signed_in_and_found}OVERALL 1/1 1/1 1.00 0.00\nDONE\n")
     close("first")
     _ = send("first", "OK\n" + delivery_of(["North,1\n"]).replace("North,1", "North,7"))
     expect watching.wait_for_exit(1m) == 1 and watching.stderr().contains("garbled")
@@ -657,7 +678,7 @@ test "watch saves no part of a file whose delivery is cut off, and then fetches 
     cut_at = each(0, "FILE 30\nPART 14\n".size + 3, delivery.size - 72, delivery.size - 69)
     listen_at("server", 9000)
     watching = start_command("watch f --server 127.0.0.1:9000 --out out.csv")
-    _ = send("server", "OK\nOVERALL 2/2 2/2 3.00 0.00\nDONE\n")
+    _ = send("server", "{signed_in_and_found}OVERALL 2/2 2/2 3.00 0.00\nDONE\n")
     close("server")
     _ = send("server", "OK\n" + delivery[..cut_at])
     close("server")
@@ -672,7 +693,10 @@ test "watch saves no part of a file whose delivery is cut off, and then fetches 
 test "drop removes an upload" {
   with_server(() => {
     _ = ask(upload_request("f", []))
+    expect run_command("TOKEN={token_of("bob")} drop f {at_server}").stderr
+      .contains("another sender's")
     expect run_command("drop f {at_server}") == CommandResult {}
+    expect run_command("drop f {at_server}").exit_code == 1
     expect run_command("watch f {at_server}").stderr.contains("no upload has that name")
   })
 }

@@ -1,5 +1,6 @@
 // Reads and writes the protocol's lines. README.md describes them.
 import codec
+import ./block_files { UploadId }
 import ./listing { BlockSize, Listing, RegionName, RowCount }
 import ./refusal { Refusal }
 
@@ -12,17 +13,26 @@ fn is_upload_name(text: Str) -> Bool {
     and text.bytes.all(c => c.is_letter() or c.is_digit() or c is '.' | '_' | '-')
 }
 
+// The upload that a request is about. A name passes to another upload once the first is dropped, so
+// a client that means one in particular gives its id too.
+pub data Target { name: UploadName, id: UploadId? }
+
+pub fn Target.word(self) -> Text {
+  if @id is some(id) { "{@name}@{Text(id)}" } else { @name }
+}
+
 // The line that begins a listing. The header's bytes follow it, and then a line for each block.
 pub data ListingStart { region_column: Size, amount_column: Size, header_size: Size, blocks: Size }
 
 pub type Request =
   | upload(name: UploadName, start: ListingStart)
-  | next(name: UploadName)
-  | put(name: UploadName, block: Size, size: BlockSize)
-  | estimate(name: UploadName)
-  | watch(name: UploadName)
-  | fetch(name: UploadName)
-  | drop(name: UploadName)
+  | id(name: UploadName)
+  | next(target: Target)
+  | put(target: Target, block: Size, size: BlockSize)
+  | estimate(target: Target)
+  | watch(target: Target)
+  | fetch(target: Target)
+  | drop(target: Target)
 
 // Returns the token in a connection's first line.
 pub fn parse_sign_in(line: [u8]) -> Str {
@@ -36,13 +46,14 @@ pub fn parse_request(line: [u8]) -> Request {
       parse_name(name),
       parse_listing_start(region_column, amount_column, header_size, blocks),
     )
-    ["NEXT", name] => :next(parse_name(name))
-    ["PUT", name, block, size] =>
-      :put(parse_name(name), parse_number(block), parse_block_size(size))
-    ["ESTIMATE", name] => :estimate(parse_name(name))
-    ["WATCH", name] => :watch(parse_name(name))
-    ["FETCH", name] => :fetch(parse_name(name))
-    ["DROP", name] => :drop(parse_name(name))
+    ["ID", name] => :id(parse_name(name))
+    ["NEXT", target] => :next(parse_target(target))
+    ["PUT", target, block, size] =>
+      :put(parse_target(target), parse_number(block), parse_block_size(size))
+    ["ESTIMATE", target] => :estimate(parse_target(target))
+    ["WATCH", target] => :watch(parse_target(target))
+    ["FETCH", target] => :fetch(parse_target(target))
+    ["DROP", target] => :drop(parse_target(target))
     else => fail Refusal.syntax
   }
 }
@@ -88,6 +99,12 @@ pub fn add_block_line(edit listed: Listing, line: [u8]) {
 }
 
 fn parse_name(word: Str) -> UploadName { UploadName.of(word) else fail Refusal.syntax }
+
+fn parse_target(word: Str) -> Target {
+  (name, rest) = word.cut('@')
+  id = rest else return Target { name: parse_name(name), id: none }
+  Target { name: parse_name(name), id: block_files.parse_upload_id(id) else fail Refusal.syntax }
+}
 
 fn parse_number(word: Str) -> Size {
   Size.of(word.parse_digits(10) else fail Refusal.syntax) else fail Refusal.syntax

@@ -7,7 +7,7 @@ pub table Refusal  | message: Str {
   too_many_regions | "a file can have at most 1,000 regions"
   too_many_blocks  | "a file can have at most 100,000 blocks"
   exists           | "another upload has that name"
-  missing          | "no upload has that name"
+  missing          | "no upload has that name, or the one that had it was dropped"
   not_yours        | "that upload is another sender's"
   quota            | "you have too many uploads, or too many bytes in them, so drop one first"
   not_drawn        | "that block hasn't been asked for"

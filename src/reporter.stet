@@ -6,28 +6,35 @@ import unicode
 import server/listener { Connection }
 import ./client { Failure, Server }
 import ./listing { BlockSize }
-import ./protocol { UploadName }
+import ./protocol { Target, UploadName }
 
 // One line of a report, with its figures as the server wrote them.
 data Line { label: Text, counted_blocks: Size, blocks: Size, rows: Text, total: Text, margin: Text }
 
-pub fn watch(server: Server, name: UploadName) {
-  server.call(connection => {
-    connection.send("WATCH {name}\n")
-    var last_shown: Size? = none
-    loop {
-      lines = read_report(edit connection)
-      overall = lines[lines.size - 1]
-      if is_worth_showing(overall, last_shown) {
-        Console.print(table_of(lines))
-        last_shown = overall.counted_blocks
-      }
-
-      if overall.counted_blocks == overall.blocks {
-        return client.expect_reply(edit connection, "DONE")
-      }
-    }
+pub fn watch(server: Server, name: UploadName, out: Path?) {
+  var is_exact = false
+  server.call(name, work: (connection, target) => {
+    if not is_exact { show_reports(edit connection, target) }
+    is_exact = true
+    if out is some(path) { fetch(edit connection, target, path) }
   })
+}
+
+fn show_reports(edit connection: Connection, target: Target) {
+  connection.send("WATCH {target.word()}\n")
+  var last_shown: Size? = none
+  loop {
+    lines = read_report(edit connection)
+    overall = lines[lines.size - 1]
+    if is_worth_showing(overall, last_shown) {
+      Console.print(table_of(lines))
+      last_shown = overall.counted_blocks
+    }
+
+    if overall.counted_blocks == overall.blocks {
+      return client.expect_reply(edit connection, "DONE")
+    }
+  }
 }
 
 // Reports can come several times a second for hours. One is shown when the sample has grown by
@@ -73,13 +80,10 @@ fn table_of(lines: [Line]) -> Text {
 }
 
 // The file appears only once all of it has arrived and been checked.
-pub fn fetch(server: Server, name: UploadName, out: Path) {
+fn fetch(edit connection: Connection, target: Target, out: Path) {
   var hash = ""
-  server.call(connection => {
-    connection.send("FETCH {name}\n")
-    io.save_with(out, add => { hash = read_file(edit connection, add) })
-  })
-
+  connection.send("FETCH {target.word()}\n")
+  io.save_with(out, add => { hash = read_file(edit connection, add) })
   Console.print("saved the file, whose SHA-256 is {hash}")
 }
 

@@ -5,7 +5,8 @@ import server/listener { Connection }
 import ./client { Failure, Server }
 import ./cutting { ColumnNames, Cutter }
 import ./listing { BlockSize, Listing }
-import ./protocol { UploadName }
+import ./protocol { Target, UploadName }
+import ./refusal { Refusal }
 
 pub data FileChanged {}
 
@@ -25,18 +26,21 @@ pub fn send(
   blocks = listed.blocks.size.with_noun("block", "blocks")
   Console.print("listed {blocks} in {listed.regions.size.with_noun("region", "regions")}")
 
-  server.call(connection => {
-    connection.send(protocol.upload_request(name, listed))
-    send_blocks(edit connection, name, file, listed)
-  })
-
+  server.call(
+    name,
+    listed,
+    (connection, target) => send_blocks(edit connection, target, file, listed),
+  )
   Console.print("the server has every block")
 }
 
 pub fn drop(server: Server, name: UploadName) {
-  server.call(connection => {
-    connection.send("DROP {name}\n")
-    client.expect_reply(edit connection, "OK")
+  server.call(name, work: (connection, target) => {
+    connection.send("DROP {target.word()}\n")
+    client.expect_reply(edit connection, "OK") catch Failure.refused(code, reason) {
+      // The upload was there when it was found, so an earlier try may have dropped it.
+      if code != Refusal.missing.name { fail Failure.refused(code, reason) }
+    }
   })
 }
 
@@ -48,7 +52,8 @@ fn list_file(file: io.File, columns: ColumnNames, block_size: BlockSize) -> List
 }
 
 // Each reply names all the blocks that are still wanted, including those that are on their way.
-fn send_blocks(edit connection: Connection, name: UploadName, file: io.File, listed: Listing) {
+fn send_blocks(edit connection: Connection, target: Target, file: io.File, listed: Listing) {
+  connection.send("NEXT {target.word()}\n")
   offsets = listed.offsets()
   var sent = Set<Size>()
   loop {
@@ -60,7 +65,7 @@ fn send_blocks(edit connection: Connection, name: UploadName, file: io.File, lis
       if not sent.add(number) { continue }
       bytes = file.read_exact(offsets[number], block.size) else fail FileChanged {}
       if not block.is_of(bytes) { fail FileChanged {} }
-      connection.send("PUT {name} {number} {bytes.size}\n")
+      connection.send("PUT {target.word()} {number} {bytes.size}\n")
       connection.send(bytes)
     }
   }

@@ -7,7 +7,7 @@ import ./block_files { UploadId }
 import ./checking { Checked, Expected }
 import ./deck { Deck }
 import ./listing { Listing }
-import ./protocol { UploadName }
+import ./protocol { Target, UploadName }
 import ./refusal { Refusal }
 import ./report
 import ./survey { Survey, Turn }
@@ -102,6 +102,19 @@ pub fn State.upload_id(self, name: UploadName) -> UploadId {
 // During any wait, an upload may be dropped, and its name may pass to another.
 pub fn State.check_not_dropped(self, name: UploadName, id: UploadId) {
   if @upload_id(name) != id { fail Refusal.missing }
+}
+
+// Returns the name to look a target up by. It's good until the next wait.
+pub fn State.resolve(self, target: Target) -> UploadName {
+  claim if succeeds { result == target.name and @has_target(target) }
+
+  if target.id is some(id) { @check_not_dropped(target.name, id) }
+  target.name
+}
+
+// Whether the upload with the target's name has its id, if it gives one.
+spec fn State.has_target(self, target: Target) -> Bool {
+  target.id is none or @uploads.row(target.name)?.id == target.id
 }
 
 fn State.survey(self, name: UploadName) -> Survey { @surveys.get(name) else fail Refusal.missing }
@@ -247,13 +260,16 @@ pub fn State.complete_file(self, name: UploadName) -> (UploadId, Listing) {
 }
 
 // Returns the id that the upload had.
-pub fn State.remove(edit self, user: Str, name: UploadName) -> UploadId {
+pub fn State.remove(edit self, user: Str, target: Target) -> UploadId {
   claim if succeeds {
-    (old self).is_sender(user, name) and result == (old @uploads).row(name)?.id
+    (old self).is_sender(user, target.name)
+      and (old self).has_target(target)
+      and result == (old @uploads).row(target.name)?.id
   }
 
-  claim @leaves_others(old self, name)
+  claim @leaves_others(old self, target.name)
 
+  name = @resolve(target)
   @read_upload(name, upload => upload.check_sender(user))
   id = @upload_id(name)
   @uploads.remove(name)

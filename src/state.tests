@@ -35,7 +35,7 @@ fn State.add_and_check(edit self) -> (Slot, Checked) {
 test "a block of a dropped upload isn't counted in a new one of the same name" {
   var state = State {}
   (slot, block) = state.add_and_check()
-  _ = state.remove("ann", "f")
+  _ = state.remove("ann", Target { name: "f", id: none })
   state.add("ann", "f", 2)
   expect state.receive("ann", "f", slot, block) fails Refusal.missing
 }
@@ -64,5 +64,5 @@ test "the store refuses a new shuffle or a new sender for an upload, but lets it
   })
 
   expect not allows(state => _ = state.uploads.update("f", upload => upload.sender = "bob"))
-  expect allows(state => _ = state.remove("ann", "f"))
+  expect allows(state => _ = state.remove("ann", Target { name: "f", id: none }))
 }

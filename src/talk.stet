@@ -9,7 +9,7 @@ import server/listener { Connection }
 import ./block_files { BlockFiles }
 import ./delivery
 import ./listing { Listing }
-import ./protocol { ListingStart, max_line_size, Request, UploadName }
+import ./protocol { ListingStart, max_line_size, Request, Target, UploadName }
 import ./refusal { Refusal }
 import ./state { database, State }
 import ./uploading
@@ -83,20 +83,24 @@ fn respond(edit connection: Connection, files: BlockFiles, user: Str, request: R
       uploading.begin(files, user, name, read_listing(edit connection, start))
       send_wanted(edit connection, user, name)
     }
-    :next(name) => send_wanted(edit connection, user, name)
-    :put(name, block, size) => {
-      uploading.put(files, user, name, block, connection.read_exact(size))
-      send_wanted(edit connection, user, name)
+    :id(name) => connection.send("ID {Text(database.state().upload_id(name))}\n")
+    :next(target) => send_wanted(edit connection, user, resolve(target))
+    :put(target, block, size) => {
+      bytes = connection.read_exact(size)
+      uploading.put(files, user, resolve(target), block, bytes)
+      send_wanted(edit connection, user, resolve(target))
     }
-    :estimate(name) => send_report(edit connection, name)
-    :watch(name) => watching.watch(edit connection, name)
-    :fetch(name) => delivery.deliver(edit connection, files, name)
-    :drop(name) => {
-      uploading.drop(files, user, name)
+    :estimate(target) => send_report(edit connection, resolve(target))
+    :watch(target) => watching.watch(edit connection, resolve(target))
+    :fetch(target) => delivery.deliver(edit connection, files, resolve(target))
+    :drop(target) => {
+      uploading.drop(files, user, target)
       connection.send("OK\n")
     }
   }
 }
+
+fn resolve(target: Target) -> UploadName { database.state().resolve(target) }
 
 fn send_report(edit connection: Connection, name: UploadName) {
   claim before Connection.send(_, bytes) {

@@ -6,7 +6,7 @@ import server/saved_state
 import ./block_files { BlockFiles, UploadId }
 import ./checking { Checked }
 import ./listing { Listing }
-import ./protocol { UploadName }
+import ./protocol { Target, UploadName }
 import ./refusal { Refusal }
 import ./state { database, State }
 
@@ -74,13 +74,13 @@ pub fn put(files: BlockFiles, user: Str, name: UploadName, block: Size, bytes: [
   database.change(rules.no_caller(), (state, _) => state.receive(user, name, slot, checked))
 }
 
-pub fn drop(files: BlockFiles, user: Str, name: UploadName) {
+pub fn drop(files: BlockFiles, user: Str, target: Target) {
   // An upload's files are removed only once it has been.
   claim before BlockFiles.discard(_, id) {
     saved_state.Database<State>.change<UploadId> returned id
-      and State.remove(_, user, name) returned id
+      and State.remove(_, user, target) returned id
   }
 
-  id = database.change(rules.no_caller(), (state, _) => state.remove(user, name))
+  id = database.change(rules.no_caller(), (state, _) => state.remove(user, target))
   files.discard(id)
 }
