@@ -153,10 +153,44 @@ def check_many_watchers():
         assert watcher.line() == "DONE"
 
 
+def refused_midway(file, block_bytes, replies, refusal):
+    """Plays a server that refuses `send` partway through a long request, and then closes without
+    reading the rest, as the real one does on a slow link. Returns the first thing that `send` says."""
+    with open("refused.csv", "wb") as out:
+        out.write(file)
+    with socket.create_server(("127.0.0.1", 0)) as listener:
+        listener.settimeout(60)
+        listener.setsockopt(socket.SOL_SOCKET, socket.SO_RCVBUF, 4096)
+        address = f"127.0.0.1:{listener.getsockname()[1]}"
+        words = ["send", "f", "--file", "refused.csv", "--block-bytes", str(block_bytes), "--server", address]
+        children.append(subprocess.Popen([PROGRAM, *words], env=ENV, stdout=subprocess.DEVNULL, stderr=subprocess.PIPE))
+        with listener.accept()[0] as peer, peer.makefile("rb") as stream:
+            peer.sendall(replies.encode())
+            stream.read(10_000)
+            peer.sendall(f"ERR {refusal}\n".encode())
+            time.sleep(0.5)
+    said = children[-1].stderr.readline().decode()
+    children[-1].kill()
+    return said
+
+
+def check_refusal_while_sending():
+    one_block = HEADER + b"a," + b"0" * (15 << 20) + b"\n"
+    replies = f"OK\nWANT 0\nID {'0f' * 16}\nWANT 0\n"
+    said = refused_midway(one_block, 1, replies, "checksum the reason")
+    assert said == 'error: the server refused: "the reason"\n', said
+
+
 children = []
 server = start_server()
 try:
-    for check in [check_upload_that_is_cut_off, check_largest_blocks, check_largest_listing, check_many_watchers]:
+    for check in [
+        check_upload_that_is_cut_off,
+        check_largest_blocks,
+        check_largest_listing,
+        check_many_watchers,
+        check_refusal_while_sending,
+    ]:
         began = time.monotonic()
         check()
         print(f"{check.__name__}: {time.monotonic() - began:.1f} s")
