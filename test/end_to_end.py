@@ -153,7 +153,7 @@ def check_many_watchers():
         assert watcher.line() == "DONE"
 
 
-def refused_midway(file, block_bytes, replies, refusal):
+def refused_midway(file, replies, refusal):
     """Plays a server that refuses `send` partway through a long request, and then closes without
     reading the rest, as the real one does on a slow link. Returns the first thing that `send` says."""
     with open("refused.csv", "wb") as out:
@@ -162,7 +162,7 @@ def refused_midway(file, block_bytes, replies, refusal):
         listener.settimeout(60)
         listener.setsockopt(socket.SOL_SOCKET, socket.SO_RCVBUF, 4096)
         address = f"127.0.0.1:{listener.getsockname()[1]}"
-        words = ["send", "f", "--file", "refused.csv", "--block-bytes", str(block_bytes), "--server", address]
+        words = ["send", "f", "--file", "refused.csv", "--block-bytes", "1", "--server", address]
         children.append(subprocess.Popen([PROGRAM, *words], env=ENV, stdout=subprocess.DEVNULL, stderr=subprocess.PIPE))
         with listener.accept()[0] as peer, peer.makefile("rb") as stream:
             peer.sendall(replies.encode())
@@ -176,9 +176,16 @@ def refused_midway(file, block_bytes, replies, refusal):
 
 def check_refusal_while_sending():
     one_block = HEADER + b"a," + b"0" * (15 << 20) + b"\n"
-    replies = f"OK\nWANT 0\nID {'0f' * 16}\nWANT 0\n"
-    said = refused_midway(one_block, 1, replies, "checksum the reason")
-    assert said == 'error: the server refused: "the reason"\n', said
+    long_listing = HEADER + (b"a" * 100 + b",1\n") * 100_000
+    found = f"OK\nWANT 0\nID {'0f' * 16}\n"
+    for file, replies in [
+        (long_listing, "OK\n"),
+        (one_block, found + "WANT 0\n"),
+        (one_block, found + "WANT 0\n" * 16),  # The refusal is behind replies that aren't read yet.
+    ]:
+        for code, start in [("checksum", "error: the server refused"), ("down", "the server says")]:
+            said = refused_midway(file, replies, f"{code} the reason")
+            assert said == f'{start}: "the reason"\n', (replies, code, said)
 
 
 children = []
