@@ -15,6 +15,8 @@ const max_attempts = 20
 // A connection that lasted this long shows that the server is working, so the count starts again.
 const steady_time = 1m
 
+const max_unread_replies = 64 << 10  // In bytes.
+
 pub type Failure =
   | no_token
   | refused(code: Text, reason: Text)
@@ -71,7 +73,7 @@ pub fn Server.call<E>(
 // Both requests go out before either reply is read, so that the id is the listed upload's.
 fn find_id(edit connection: Connection, name: UploadName, listed: Listing?) -> UploadId {
   upload = listed.map(listing => protocol.upload_request(name, listing))
-  connection.send("{upload else ""}ID {name}\n")
+  send_long(edit connection, "{upload else ""}ID {name}\n")
   if upload is not none { _ = read_reply(edit connection) }
   id = read_reply(edit connection).strip_prefix("ID ") else fail Failure.garbled
   block_files.parse_upload_id(id) else fail Failure.garbled
@@ -85,10 +87,25 @@ fn Server.reconnect(self, edit retries: backoff.Backoff) -> net.Conn {
   fail Failure.unreachable
 }
 
-// Reads a line that isn't an error. A server that's down counts as a lost connection.
+// A server that refuses a request closes the connection without waiting for the rest. The write
+// then fails, and the reason is among the replies that came meanwhile.
+pub fn send_long(edit connection: Connection, bytes: [u8]) {
+  connection.send_while_reading(bytes, max_unread_replies) catch reason {
+    for line in connection.buffered().utf8_lossy().lines() { fail_if_refused(line) }
+    fail reason
+  }
+}
+
+// Reads a line that isn't an error.
 pub fn read_reply(edit connection: Connection) -> Text {
   line = connection.read_line(protocol.max_line_size).into_text() else fail Failure.garbled
-  (code, message) = (line.strip_prefix("ERR ") else return line).cut(' ')
+  fail_if_refused(line)
+  line
+}
+
+// A server that's down counts as a lost connection.
+fn fail_if_refused(line: Str) {
+  (code, message) = (line.strip_prefix("ERR ") else return).cut(' ')
   reason = message else code
   if code == Refusal.down.name {
     Log.line("the server says: {reason}")

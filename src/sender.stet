@@ -65,8 +65,8 @@ fn send_blocks(edit connection: Connection, target: Target, file: io.File, liste
       if not sent.add(number) { continue }
       bytes = file.read_exact(offsets[number], block.size) else fail FileChanged {}
       if not block.is_of(bytes) { fail FileChanged {} }
-      connection.send("PUT {target.word()} {number} {bytes.size}\n")
-      connection.send(bytes)
+      client.send_long(edit connection, "PUT {target.word()} {number} {bytes.size}\n")
+      client.send_long(edit connection, bytes)
     }
   }
 }
