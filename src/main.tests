@@ -656,6 +656,33 @@ test "watch saves nothing if the file is damaged on the server" {
   })
 }
 
+fn remove_block_folders() {
+  main_host().edit_disk(disk => {
+    disk.files.retain((path, _) => not path.contains("data/blocks/"))
+    disk.folders.retain((path, _) => not path.contains("data/blocks/"))
+  })
+}
+
+test "a sender whose earlier blocks are gone is told so, and not to try later" {
+  with_server(() => {
+    blocks = numbered_blocks(2)
+    _ = ask(upload_request("f", blocks))
+    _ = put(blocks, 0)
+    remove_block_folders()
+    expect error_code(put(blocks, 1)) == "damaged"
+  })
+}
+
+test "a reporter is told that a damaged upload has to be dropped, since send alone won't mend it" {
+  with_server(() => {
+    write_file("in.csv", "{header}North,1\n")
+    _ = run_command("send f {at_server} --file in.csv")
+    write_file(saved_blocks()[0], "North,7\n")
+    _ = run_command("send f {at_server} --file in.csv")
+    expect run_command("watch f {at_server} --out out.csv").stderr.contains("drop the upload")
+  })
+}
+
 const signed_in_and_found = "OK\nID {"0f".repeat(16)}\n"
 
 // After `listen_at`, the test plays the server.
