@@ -683,6 +683,34 @@ test "a reporter is told that a damaged upload has to be dropped, since send alo
   })
 }
 
+test "whatever is damaged, and whenever, doing what the commands say delivers the file" {
+  with_server(() => {
+    blocks = numbered_blocks(2)
+    write_file("in.csv", header + blocks.join(""))
+    _ = ask(upload_request("f", blocks))
+    for number in 0..each(1, 2) { _ = wanted(put(blocks, number)) }
+    path = saved_blocks()[0]
+    match each(0..4) {
+      0 => write_file(path, "North,9\n")
+      1 => write_file(path, "")
+      2 => remove_file(path)
+      else => remove_block_folders()
+    }
+
+    sending = "send f {at_server} --file in.csv --block-bytes 1"
+    watching = "watch f {at_server} --out out.csv"
+    var result = run_command(sending)
+    if result.exit_code == 0 { result = run_command(watching) }
+    expect result.exit_code == 1 and result.stderr.contains("drop the upload and send it again")
+
+    for command in ["drop f {at_server}", sending, watching] {
+      expect run_command(command).exit_code == 0
+    }
+
+    expect read_file("out.csv") == read_file("in.csv")
+  })
+}
+
 const signed_in_and_found = "OK\nID {"0f".repeat(16)}\n"
 
 // After `listen_at`, the test plays the server.
