@@ -17,7 +17,7 @@ pub table Refusal  | message: Str {
   region           | "a row isn't from the block's region"
   row_count        | "the block doesn't have the number of rows that was listed"
   incomplete       | "some blocks haven't arrived yet"
-  damaged          | "a block has been damaged on the server's disk, so the file has to be sent again"
+  damaged          | "the server's copy is damaged, so its sender has to drop the upload and send it again"
   down             | "the server is busy or can't use its disk, so try again later"
 }
 

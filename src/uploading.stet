@@ -68,7 +68,9 @@ pub fn put(files: BlockFiles, user: Str, name: UploadName, block: Size, bytes: [
   checked = cores.compute(() => Checked(bytes, slot.expected)) else fail Refusal.down
   files.save(slot.upload, block, bytes) catch e {
     database.state().check_not_dropped(name, slot.upload)  // That would have removed its folder.
-    fail e
+    if e.reason is not :missing { fail e }
+    Log.line("the folder of {name} is missing")
+    fail Refusal.damaged
   }
 
   database.change(rules.no_caller(), (state, _) => state.receive(user, name, slot, checked))
