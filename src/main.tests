@@ -517,6 +517,43 @@ test "a restart removes spare blocks, and nothing else" {
   })
 }
 
+type StoreFiles = Map<Text, List<u8>>
+
+fn is_store_file(path: Str) -> Bool { path.contains("data/state.") }
+
+fn copy_store() -> StoreFiles {
+  main_host().edit_disk(disk => {
+    var files = copy disk.files
+    files.retain((path, _) => is_store_file(path))
+    files
+  })
+}
+
+// Restarts the server on these files in place of its store's, and returns those that it had.
+fn swap_store(files: StoreFiles) -> StoreFiles {
+  send_sigterm()
+  earlier = copy_store()
+  main_host().edit_disk(disk => {
+    disk.files.retain((path, _) => not is_store_file(path))
+    for path, bytes in files { disk.files[path] = bytes }
+  })
+
+  start([])
+  earlier
+}
+
+test "a server that's started without its store keeps the blocks for when it's put back" {
+  with_server(() => {
+    blocks = numbered_blocks(2)
+    _ = ask(upload_request("f", blocks))
+    finish(blocks)
+    real = swap_store(StoreFiles())
+    expect error_code(ask("FETCH f\n")) == "missing"
+    _ = swap_store(real)
+    expect ask("FETCH f\n") == delivery_of(blocks)
+  })
+}
+
 test "when two senders list the same name at once, only one gets it" {
   with_server(() => {
     replies = simulate(only: [], () => {
