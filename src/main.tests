@@ -554,6 +554,46 @@ test "a server that's started without its store keeps the blocks for when it's p
   })
 }
 
+// Two names take turns at being listed, filled a block at a time, and dropped.
+type Event = add_block(is_first: Bool) | drop(is_first: Bool) | back_up
+type History = List<Event> where it.size <= 10
+
+test "whichever store a server is started on, only the blocks of dropped uploads are gone" (
+  history: History,
+  is_emptied: Bool,
+) {
+  with_server(() => {
+    blocks = numbered_blocks(10)
+    var confirmed = Map<Bool, Int>(), backup = StoreFiles()
+    for event in history {
+      match event {
+        :add_block(name) => {
+          number = wanted(ask(upload_request("{name}", blocks)))[0]
+          _ = wanted(ask(put_request("{name}", number, blocks[number])))
+          confirmed.increment(name)
+        }
+        :drop(name) => if confirmed.swap_remove(name) is not none {
+          expect ask("DROP {name}\n") == "OK\n"
+        }
+        :back_up => {
+          send_sigterm()
+          backup = copy_store()
+          start([])
+        }
+      }
+    }
+
+    if is_emptied {
+      for path in backup.keys() { backup[path] = [] }
+    }
+
+    before = saved_blocks().sorted()
+    expect before.size == confirmed.values().sum()
+    _ = swap_store(swap_store(backup))
+    expect saved_blocks().sorted() == before
+  })
+}
+
 test "when two senders list the same name at once, only one gets it" {
   with_server(() => {
     replies = simulate(only: [], () => {
