@@ -22,6 +22,6 @@
 - Regions are compared byte for byte, so "North" and "north " differ. An empty region is a region like any other.
 - A block that wasn't asked for is refused. A block that matches its listed hash but has a bad row can never be accepted, so its upload has to be dropped and listed again.
 - A block that's damaged on the server's disk is noticed only when the file is fetched, and `send` doesn't mend it. Its sender has to drop the upload and send it again, or PUT by hand the block that the server's log names. If an upload's whole folder is gone, its PUTs are refused as damaged.
-- An upload is kept until its sender drops it, whether or not it was finished.
+- An upload is kept until its sender drops it, whether or not it was finished. At startup, a folder of blocks that the store doesn't know of is logged and left for the operator, and an empty one is removed.
 - `send` and `watch` fail if their upload is dropped, even while they're disconnected. `drop` succeeds once the upload that it found is gone. Only a `send` that was cut off before it heard back about its listing lists the file again.
 - A client that loses its connection tries again up to 20 times in a row, over some minutes. If its very first connection fails, it stops at once.

@@ -102,7 +102,7 @@ A name is up to 100 letters, digits, dots, dashes and underscores. A file can ha
 **Keeping an upload** (src/uploading.stet, src/talk.stet)
 - A block is checked, then saved under its upload's id and its number, and then recorded in the store, before its PUT succeeds.
 - No request is run before sign-in. Only an upload's sender can add to it or drop it, and listing its name again changes nothing. None of those changes another upload's stored rows.
-- DROP removes an upload's files only after the store has dropped it. UPLOAD removes only its own new folder, after a repeat or a refusal, and startup spares every stored upload's.
+- DROP removes an upload's files only after the store has dropped it. UPLOAD removes only its own new folder, after a repeat or a refusal. Startup removes blocks only if the store has recorded that their upload was dropped.
 
 **Where the proofs stop**
 - They say nothing of a call that panics, and they take Stet's libraries on trust, including the store and the definition of CSV.

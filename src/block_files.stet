@@ -48,14 +48,20 @@ pub fn BlockFiles.read(self, id: UploadId, number: Size, block: Block) -> List<u
   if block.is_of(bytes) { bytes } else { none }
 }
 
-// A failure is only logged, since it costs nothing but space.
-pub fn BlockFiles.discard(self, id: UploadId) {
-  io.remove_tree(@folder(id)) catch e { Log.line("can't remove an upload's blocks: {e}") }
+// Returns false after a failure, which is only logged, since it costs nothing but space.
+pub fn BlockFiles.discard(self, id: UploadId) -> Bool {
+  io.remove_tree(@folder(id)) catch e {
+    Log.line("can't remove an upload's blocks: {e}")
+    return false
+  }
+
+  true
 }
 
-// Removes what a crash left behind. No upload may be starting meanwhile.
-pub fn BlockFiles.keep_only(self, in_use: Set<UploadId>) {
-  claim before BlockFiles.discard(_, id) { not in_use.has(id) }
+// Removes the empty folders of listings that were never stored. No upload may be starting
+// meanwhile. A spare folder that has blocks is kept, since the store may be missing or out of date.
+pub fn BlockFiles.remove_empty_spares(self, in_use: Set<UploadId>) {
+  claim before BlockFiles.remove_if_empty(_, id) { not in_use.has(id) }
 
   names = io.list_names(@root) catch e {
     if e.reason is :missing { return }
@@ -63,6 +69,16 @@ pub fn BlockFiles.keep_only(self, in_use: Set<UploadId>) {
   }
 
   for name in names {
-    if parse_upload_id(name) is some(id) and not in_use.has(id) { @discard(id) }
+    if parse_upload_id(name) is some(id) and not in_use.has(id) { @remove_if_empty(id) }
+  }
+}
+
+fn BlockFiles.remove_if_empty(self, id: UploadId) {
+  was_empty = io.remove_folder_if_empty(@folder(id)) catch e {
+    return Log.line("can't remove a spare folder: {e}")
+  }
+
+  if not was_empty {
+    Log.line("keeping {@folder(id)}, though the store has no upload for it")
   }
 }

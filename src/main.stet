@@ -13,8 +13,9 @@ import ./listing { BlockSize }
 import ./protocol { UploadName }
 import ./reporter
 import ./sender
-import ./state { database, State }
+import ./state { database }
 import ./talk
+import ./uploading
 
 // Uploads a spending file as a growing random sample, with estimates along the way.
 type Command =
@@ -48,14 +49,11 @@ data Drop {
 }
 
 fn serve(address: net.Address, data: Path) {
-  // At startup, no stored upload's files are taken for leftovers.
-  claim before BlockFiles.keep_only(_, in_use) { State.upload_ids returned in_use }
-
   system.private_file_modes()  // so that this machine's other users can't read what it saves
   tokens = config.tokens_from_env("TOKENS")
   files = BlockFiles.inside(data)
   with saved_state.Store = database.open_in(data, saved_state.Options {}) {
-    files.keep_only(database.state().upload_ids())
+    uploading.tidy(files)
     database.upkeep().run(() => {
       has_listened = listener.serve(
         address.host,

@@ -448,6 +448,7 @@ test "only its sender can drop an upload, which frees its name and its files and
     expect error_code(ask("DROP f\n", "bob")) == "not_yours" and saved_blocks().size == 1
 
     expect ask("DROP f\n") == "OK\n" and saved_blocks().is_empty()
+    expect scenarios.stored_rows("dropped").is_empty()
     expect error_code(send("watcher", "")) == "missing"
     expect error_code(ask("DROP f\n")) == "missing"
     expect ask(upload_request("f", ["East,1\n"]), "bob") == "WANT 0\n"
@@ -484,6 +485,7 @@ test "whatever fails, an upload is dropped whole or not at all, and a restart cl
     start([])
     fetched = ask("FETCH f\n")
     was_dropped = error_code(fetched) == "missing" and saved_blocks().is_empty()
+    expect scenarios.stored_rows("dropped").is_empty()
     expect was_dropped or (fetched == delivery_of(blocks) and reply != "OK\n")
   })
 }
@@ -507,13 +509,20 @@ test "a block that's sent while its upload is dropped is taken, or refused as mi
   })
 }
 
-test "a restart removes spare blocks, and nothing else" {
+test "a restart removes an empty spare folder, and logs one that has blocks" {
   with_server(() => {
-    write_file("data/blocks/{"0f".repeat(16)}/0", "North,1\n")
+    _ = ask(upload_request("f", numbered_blocks(1)))
+    (empty, unknown) = ("data/blocks/{"0e".repeat(16)}", "data/blocks/{"0f".repeat(16)}")
+    main_host().edit_disk(disk => disk.folders[empty] = true)
+    write_file("{unknown}/0", "North,1\n")
     write_file("data/blocks/notes.txt", "the operator's")
+    since = checkpoint()
     send_sigterm()
+    expect main_host().edit_disk(disk => disk.is_folder(empty))
     start([])
-    expect saved_blocks().size == 1 and read_file("data/blocks/notes.txt") == "the operator's"
+    expect not main_host().edit_disk(disk => disk.is_folder(empty))
+    expect saved_blocks().size == 2 and read_file("data/blocks/notes.txt") == "the operator's"
+    expect since.was_logged(unknown) and put(numbered_blocks(1), 0) == "DONE\n"
   })
 }
 

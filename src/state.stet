@@ -29,6 +29,9 @@ UploadIndexes is store.Indexes<UploadName, Upload> {
 pub type State {
   uploads: store.Table<UploadName, Upload, store.InMemory, UploadIndexes> = store.Table(),
   surveys: store.Table<UploadName, Survey> = store.Table(),
+
+  // The dropped uploads whose files may still be on disk, with the names that they had.
+  dropped: store.Table<UploadId, UploadName> = store.Table(),
 }
 
 pub State is store.Tables
@@ -49,6 +52,7 @@ pub State is saved_state.Stored {
     if not tx.skips_proof {
       proved require if before.is_valid() { after.is_valid() }
       proved require if before.is_valid() { after.has_only_received(before) }
+      proved require after.marks_only_dropped(before)
     }
   }
 }
@@ -274,8 +278,14 @@ pub fn State.remove(edit self, user: Str, target: Target) -> UploadId {
   id = @upload_id(name)
   @uploads.remove(name)
   @surveys.remove(name)
+  @dropped.put(id, name)
   id
 }
+
+pub fn State.dropped_ids(self) -> List<UploadId> { @dropped.all().keys() }
+
+// Call this once a dropped upload's files are gone.
+pub fn State.forget(edit self, id: UploadId) { @dropped.remove(id) }
 
 pub fn State.upload_ids(self) -> Set<UploadId> {
   claim every name: UploadName {

@@ -38,6 +38,15 @@ spec fn State.has_only_received(self, before: State) -> Bool {
   }
 }
 
+// An upload's files are marked for removal only by the change that drops it.
+spec fn State.marks_only_dropped(self, before: State) -> Bool {
+  every id: UploadId {
+    if @dropped.row(id) is some(name) and before.dropped.row(id) is none {
+      before.uploads.row(name)?.id == id and @uploads.row(name) is none
+    }
+  }
+}
+
 spec fn Upload.starts(self, progress: Survey) -> Bool {
   @listing.extents() returns _
     and Survey(@listing.extents()) returns _

@@ -21,11 +21,11 @@ pub fn begin(files: BlockFiles, user: Str, name: UploadName, listed: Listing) {
   id = block_files.new_upload_id()
   files.make_folder(id)
   is_new = save_listing(user, name, listed, id) catch Refusal(refusal) {
-    files.discard(id)
+    _ = files.discard(id)
     fail refusal
   }
 
-  if not is_new { files.discard(id) }
+  if not is_new { _ = files.discard(id) }
 }
 
 // Returns false for a repeat.
@@ -84,5 +84,26 @@ pub fn drop(files: BlockFiles, user: Str, target: Target) {
   }
 
   id = database.change(rules.no_caller(), (state, _) => state.remove(user, target))
-  files.discard(id)
+  clear_away(files, id)
+}
+
+// Removes what a crash left behind. No upload may be starting meanwhile.
+pub fn tidy(files: BlockFiles) {
+  // Only the blocks of a dropped upload are removed, and no stored upload's folder is a spare.
+  claim before BlockFiles.discard(_, id) {
+    any State.dropped_ids returned dropped { dropped.has(id) }
+  }
+
+  claim before BlockFiles.remove_empty_spares(_, in_use) { State.upload_ids returned in_use }
+
+  for id in database.state().dropped_ids() { clear_away(files, id) }
+  files.remove_empty_spares(database.state().upload_ids())
+}
+
+// If either step fails, the next start tries again.
+fn clear_away(files: BlockFiles, id: UploadId) {
+  if not files.discard(id) { return }
+  database.change(rules.no_caller(), (state, _) => state.forget(id)) catch e {
+    Log.line("can't record that an upload's blocks are gone: {e}")
+  }
 }
