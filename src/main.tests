@@ -706,6 +706,28 @@ test "watch shows the estimates until they're exact, and then saves the file" {
   })
 }
 
+// The last line of the last table that `watch` has printed.
+fn last_overall(watching: scenarios.HostProcess) -> List<Text> {
+  lines =
+    watching.stdout().lines().filter(line => line.starts_with("overall")).map(line => Text(line))
+  lines[lines.size - 1].words().map(word => word.replace(",", ""))
+}
+
+test "watch shows the first overall estimate, even if the upload stalls just there" {
+  with_server(() => {
+    blocks = List.filled_by(30, i => "{three_regions[i / 10]},2\n")
+    order = wanted(ask(upload_request("f", blocks)))
+    watching = start_command("watch f {at_server}")
+    for number in order[..3] {
+      wait(1s)
+      _ = put(blocks, number)
+    }
+
+    wait(2m)
+    expect last_overall(watching) == ["overall", "3/30", "60.00", "unknown"]
+  })
+}
+
 // Blocks that are all alike have the narrowest margin that there is.
 test "watch doesn't call a total exact while its margin is a cent" {
   with_server(() => {
