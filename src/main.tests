@@ -728,6 +728,34 @@ test "watch shows the first overall estimate, even if the upload stalls just the
   })
 }
 
+type Seconds = Int where 0 <= it <= 45
+type Pauses = List<Seconds> where it.size <= 12
+
+test "however an upload is paced, what watch shows is never much over 90 seconds old" (
+  pauses: Pauses,
+) {
+  set_time_limit(120s)
+  with_server(() => {
+    blocks = numbered_blocks(60)
+    order = wanted(ask(upload_request("f", blocks)))
+    watching = start_command("watch f {at_server}")
+    var sent_at = List<Int>()
+    for i, pause in pauses + [45, 45, 45] {
+      wait(1s * (pause + 1))
+      now = checkpoint().at
+      shown = last_overall(watching)[1].cut('/').0.to_int() else panic("no count of rows")
+      expect shown >= sent_at.count(at => now - at > 92_000)
+      if i <= pauses.size {
+        _ = put(blocks, order[i])
+        sent_at.push(now)
+      }
+    }
+
+    wait(2s)
+    expect last_overall(watching)[1] == "{sent_at.size}/60"
+  })
+}
+
 // Blocks that are all alike have the narrowest margin that there is.
 test "watch doesn't call a total exact while its margin is a cent" {
   with_server(() => {
