@@ -17,7 +17,7 @@ Build it with `stet build`, which writes tmp/main. The same program is the serve
     until tmp/main watch spending --server 127.0.0.1:7400 --out tmp/copy.csv; do sleep 1; done
     tmp/main drop spending --server 127.0.0.1:7400
 
-`watch` prints a table each time the sample has grown, such as:
+`watch` prints a table when the sample has grown by half or by a tenth of the file, and otherwise about once a minute if it has grown at all:
 
     region      rows counted             total  margin (95%)
     North     304792/3000000     30,012,236.54    106,330.29

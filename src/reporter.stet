@@ -11,6 +11,8 @@ import ./protocol { Target, UploadName }
 // One line of a report, with its figures as the server wrote them.
 data Line { label: Text, counted_blocks: Size, blocks: Size, rows: Text, total: Text, margin: Text }
 
+data Printed { counted_blocks: Size, at: MonotonicTime }
+
 pub fn watch(server: Server, name: UploadName, out: Path?) {
   var is_exact = false
   server.call(name, work: (connection, target) => {
@@ -22,13 +24,14 @@ pub fn watch(server: Server, name: UploadName, out: Path?) {
 
 fn show_reports(edit connection: Connection, target: Target) {
   connection.send("WATCH {target.word()}\n")
-  var last_shown: Size? = none
+  var last_shown: Printed? = none
   loop {
     lines = read_report(edit connection)
     overall = lines[lines.size - 1]
-    if is_worth_showing(overall, last_shown) {
+    now = Clock.monotonic()
+    if is_worth_showing(overall, last_shown, now) {
       Console.print(table_of(lines))
-      last_shown = overall.counted_blocks
+      last_shown = Printed { counted_blocks: overall.counted_blocks, at: now }
     }
 
     if overall.counted_blocks == overall.blocks {
@@ -38,11 +41,14 @@ fn show_reports(edit connection: Connection, target: Target) {
 }
 
 // Reports can come several times a second for hours. One is shown when the sample has grown by
-// half, or by a tenth of the file.
-fn is_worth_showing(overall: Line, last_shown: Size?) -> Bool {
+// half or by a tenth of the file, or has grown at all since a table that's a minute old. The server
+// repeats its report while an upload is stalled, so the latest one is always shown in the end.
+fn is_worth_showing(overall: Line, last_shown: Printed?, now: MonotonicTime) -> Bool {
   before = last_shown else return true
-  growth = overall.counted_blocks - before
-  overall.counted_blocks == overall.blocks or growth > min(before / 2, overall.blocks / 10)
+  growth = overall.counted_blocks - before.counted_blocks
+  overall.counted_blocks == overall.blocks
+    or growth > min(before.counted_blocks / 2, overall.blocks / 10)
+    or (growth > 0 and now - before.at >= 1m)
 }
 
 // The last line is the overall one.
