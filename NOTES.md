@@ -3,7 +3,7 @@
 ## Open questions about the spec
 - **What is a row?** The spec doesn't say. Here the file is UTF-8 CSV with a header, a region column and an amount column. A block is a run of neighboring rows from one region, so a large file has to be grouped by region, at least roughly.
 - **What is "uncertainty"?** Here it's the margin of an approximate 95% confidence interval. With one block of a region counted there's a total, but its margin is "unknown".
-- **Should a margin be shown for heavily skewed or sorted amounts?** Here it is, and `watch` still heads it "95%", though in trials it held the truth as seldom as 24% of the time (README.md has the table). The listing has only regions and row counts, so the server can't know of a huge payment that it hasn't drawn. A cure needs more in the listing, such as each block's largest amount.
+- **Should a margin be shown for heavily skewed or sorted amounts?** Here it is, with a caution from `watch` and no "95%", since in trials it held the truth as seldom as 24% of the time (README.md has the table). The listing has only regions and row counts, so the server can't know of a huge payment that it hasn't drawn. A cure needs more in the listing, such as each block's largest amount.
 - **Is "drawn order" for each region, or for the whole file?** Here it's the whole file's, which is stricter: one slow block holds back every block that was drawn after it.
 - **Who may see a file?** Here, anyone who holds one of the operator's tokens. Only its sender may add to it or drop it.
 

@@ -19,11 +19,12 @@ Build it with `stet build`, which writes tmp/main. The same program is the serve
 
 `watch` prints a table when the sample has grown by half or by a tenth of the file, and otherwise about once a minute if it has grown at all:
 
-    region      rows counted             total  margin (95%)
-    North     304792/3000000     30,012,236.54    106,330.29
-    South     139848/1500000    149,809,532.24    804,218.29
-    West      931338/1000000  1,000,361,378.40    537,757.54
-    overall  1375978/5500000  1,180,183,147.18    973,270.96
+    region      rows counted             total      margin
+    North     304792/3000000     30,012,236.54  106,330.29
+    South     139848/1500000    149,809,532.24  804,218.29
+    West      931338/1000000  1,000,361,378.40  537,757.54
+    overall  1375978/5500000  1,180,183,147.18  973,270.96
+    A huge payment that hasn't been drawn can put a total far outside its margin.
 
 The file is UTF-8 CSV with a header, grouped by region. `--region-column` and `--amount-column` name its columns. The commands reconnect by themselves, and keep to the upload that they began with. Running `send` again resumes.
 

@@ -690,15 +690,15 @@ test "watch shows the estimates until they're exact, and then saves the file" {
     file = header + blocks.join("")
     expect watching.wait_for_exit(1m) == 0 and read_file("out.csv") == file
     expect watching.stdout() == """
-      region      rows counted     total  margin (95%)
-      North East           1/1  1,000.25         exact
-      (blank)              0/1   unknown       unknown
-      overall              1/2   unknown       unknown
+      region      rows counted     total   margin
+      North East           1/1  1,000.25    exact
+      (blank)              0/1   unknown  unknown
+      overall              1/2   unknown  unknown
 
-      region      rows counted      total  margin (95%)
-      North East           1/1   1,000.25         exact
-      (blank)              1/1  -2,000.00         exact
-      overall              2/2    -999.75         exact
+      region      rows counted      total  margin
+      North East           1/1   1,000.25   exact
+      (blank)              1/1  -2,000.00   exact
+      overall              2/2    -999.75   exact
 
       saved the file, whose SHA-256 is {hash(file)}
 
@@ -766,13 +766,14 @@ test "watch doesn't call a total exact while its margin is a cent" {
     finish(blocks)
     expect watching.wait_for_exit(1m) == 0
     expect watching.stdout() == """
-      region   rows counted  total  margin (95%)
-      North             2/3   6.00          0.01
-      overall           2/3   6.00          0.01
+      region   rows counted  total  margin
+      North             2/3   6.00    0.01
+      overall           2/3   6.00    0.01
+      A huge payment that hasn't been drawn can put a total far outside its margin.
 
-      region   rows counted  total  margin (95%)
-      North             3/3   6.00         exact
-      overall           3/3   6.00         exact
+      region   rows counted  total  margin
+      North             3/3   6.00   exact
+      overall           3/3   6.00   exact
 
 
       """

@@ -75,14 +75,20 @@ fn read_report(edit connection: Connection) -> List<Line> {
   fail Failure.garbled
 }
 
+// Skewed amounts miss their margins far more often than one time in twenty, and the server can't
+// tell when they will (README.md). So the table promises no level of confidence.
+const caution = "A huge payment that hasn't been drawn can put a total far outside its margin.\n"
+
 fn table_of(lines: [Line]) -> Text {
-  var rows: List<List<Text>> = [["region", "rows counted", "total", "margin (95%)"]]
+  var rows: List<List<Text>> = [["region", "rows counted", "total", "margin"]]
   for line in lines {
     margin = if line.margin == "0.00" { "exact" } else { line.margin.with_commas() }
     rows.push([line.label, line.rows, line.total.with_commas(), margin])
   }
 
-  unicode.format_table(rows, [:left, :right, :right, :right])
+  aligned = unicode.format_table(rows, [:left, :right, :right, :right])
+  has_margin = lines.any(line => line.margin is not "0.00" | "unknown")
+  if has_margin { aligned + caution } else { aligned }
 }
 
 // The file appears only once all of it has arrived and been checked.
