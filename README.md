@@ -85,7 +85,7 @@ A name is up to 100 letters, digits, dots, dashes and underscores. A file can ha
 
 ## What's proved
 **Exact totals** (src/checking.stet, src/state_totals.stet)
-- A block passes its check only if it has its listed size, hash, rows and region, and its cents are then the sum of its rows' amounts. A block that is as listed, and is whole rows of UTF-8 CSV with valid amounts and no byte-order mark, always passes.
+- A block passes its check only if it has its listed size, hash, rows and region and ends a line or the file, and its cents are then the sum of its rows' amounts. A block that is as listed, and is whole rows of UTF-8 CSV with valid amounts and no byte-order mark, always passes.
 - An amount has only digits, signs and points, so never an exponent. One that's written as a report would write it, such as `-12.50`, is read at its exact value. The value of other spellings, such as `12.5`, is left to the standard library and to tests.
 - The shuffle gives each listed block one turn, in its own region.
 - Once every block has arrived, each region's total and the overall one are the sums of the amounts in blocks that have the listed hashes. Their margins are zero, and no margin is zero before all the blocks behind it are counted.
@@ -101,15 +101,15 @@ A name is up to 100 letters, digits, dots, dashes and underscores. A file can ha
 - A file is delivered only when every block is counted. What's sent is the listed header and then each block, in order and with its listed size and hash, and `END` comes only after them all.
 
 **Keeping an upload** (src/uploading.stet, src/talk.stet)
-- A block is checked, then saved under its upload's id and its number, and then recorded in the store, before its PUT succeeds.
-- No request is run before sign-in. Only an upload's sender can add to it or drop it, and listing its name again changes nothing. None of those changes another upload's stored rows.
+- A block is checked, then saved and synced under its upload's id and its number, and then recorded in the store, before its PUT succeeds.
+- No request is run before sign-in. Only an upload's sender can add to it or drop it, and listing its name again changes nothing. None of those changes another upload's stored rows, and no other request changes the store. A DROP that gives an id drops only the upload that has it.
 - DROP removes an upload's files only after the store has dropped it. UPLOAD removes only its own new folder, after a repeat or a refusal. Startup removes blocks only if the store has recorded that their upload was dropped.
 
 **Where the proofs stop**
 - They say nothing of a call that panics, and they take Stet's libraries on trust, including the store and the definition of CSV.
 - "The listed block" means bytes with the listed SHA-256. That no other bytes have it is assumed, and so is that two uploads never get the same random id.
 - The rules about stored data are proved of a new store and of each change. Rows that an earlier version saved aren't checked against them, so a total that was counted then may include amounts with exponents.
-- They don't show that a request which is added later checks who is asking.
+- A request that's added later can't change the store or remove files until it's named in a claim in src/talk.stet. Whoever names it there has to claim that it checks who is asking.
 
 ## What's checked as it runs
 - Each block's hash, when it arrives and again when it's read from disk. The proofs above show that those checks are always made.

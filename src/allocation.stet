@@ -15,9 +15,10 @@ pub fn next_region(regions: [Standing]) -> Size? {
   claim if result is some(region) { region < regions.size and regions[region].can_draw() }
 
   // No region gets ahead in the opening turns, so each is sampled before any is sampled twice.
+  // README.md promises five of them, whatever the constant says.
   claim if result is some(region) {
     every other in regions {
-      if other.can_draw() and other.drawn < opening_turns { regions[region].drawn <= other.drawn }
+      if other.can_draw() and other.drawn < 5 { regions[region].drawn <= other.drawn }
     }
   }
 

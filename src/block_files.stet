@@ -30,7 +30,7 @@ pub fn BlockFiles.make_folder(self, id: UploadId) {
 
 pub fn BlockFiles.save(self, id: UploadId, block: Size, bytes: [u8]) {
   claim if succeeds {
-    any io.save(_, saved, _) returned _ { saved == bytes }
+    any io.save(_, saved, is_durable) returned _ { saved == bytes and is_durable }
   }
 
   io.save(@file(id, block), bytes)

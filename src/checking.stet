@@ -55,6 +55,11 @@ fn check_block(bytes: [u8], expected: Expected) -> Tally {
   // **To the cent.** A block's cents are the sum of its rows' amounts, with none left out.
   claim if succeeds { expected.adds_up(bytes, result) }
 
+  // No row runs on into the next block, and no cell's start is taken for a byte-order mark.
+  claim if succeeds {
+    (bytes.ends_with("\n") or expected.ends_file) and not bytes.starts_with(byte_order_mark)
+  }
+
   // A block that is as listed, and is whole rows of UTF-8 CSV, is never refused.
   spec is_csv = csv.is_table(bytes, ',', expected.columns.count)
   claim if expected.describes(bytes)

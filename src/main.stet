@@ -1,4 +1,5 @@
 import cli
+import io
 import net
 import settings
 import system
@@ -49,6 +50,9 @@ data Drop {
 }
 
 fn serve(address: net.Address, data: Path) {
+  // The claims on when `discard` is called would mean little if there were another way.
+  claim never uses io.remove_tree except [BlockFiles.discard]
+
   system.private_file_modes()  // so that this machine's other users can't read what it saves
   tokens = config.tokens_from_env("TOKENS")
   files = BlockFiles.inside(data)

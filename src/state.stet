@@ -282,7 +282,11 @@ pub fn State.remove(edit self, user: Str, target: Target) -> UploadId {
   id
 }
 
-pub fn State.dropped_ids(self) -> List<UploadId> { @dropped.all().keys() }
+pub fn State.dropped_ids(self) -> List<UploadId> {
+  claim every id in result { @dropped.row(id) is not none }
+
+  @dropped.all().keys()
+}
 
 // Call this once a dropped upload's files are gone.
 pub fn State.forget(edit self, id: UploadId) { @dropped.remove(id) }

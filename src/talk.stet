@@ -6,6 +6,7 @@ import tasks
 import server/auth_throttle
 import server/config
 import server/listener { Connection }
+import server/saved_state
 import ./block_files { BlockFiles }
 import ./delivery
 import ./listing { Listing }
@@ -49,6 +50,15 @@ fn serve_requests(edit connection: Connection, tokens: config.Tokens, files: Blo
   claim before State.begin(_, sender, _, _, _, _) { sign_in returned sender }
   claim before State.receive(_, sender, _, _, _) { sign_in returned sender }
   claim before State.remove(_, sender, _) { sign_in returned sender }
+
+  // No other request changes the store or removes files. One that's added has to be listed here,
+  // and needs a claim like those above.
+  claim never uses saved_state.Database.change except [
+    uploading.begin,
+    uploading.put,
+    uploading.drop,
+  ]
+  claim never uses BlockFiles.discard except [uploading.begin, uploading.drop]
 
   user = sign_in(edit connection, tokens)
   loop {
