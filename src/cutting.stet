@@ -102,7 +102,8 @@ fn Cutter.add_row(edit self, columns: listing.Columns) {
   }
 
   @place_lines()
-  if edit @block is some(block) { block.rows += 1 }
+  edit open = @block else panic("a block is open")
+  open.rows += 1
 }
 
 fn Cutter.place_lines(edit self) {

@@ -90,7 +90,11 @@ pub fn State.begin(
 
 fn State.check_quota(self, sender: Str, new_bytes: Int) {
   names = @uploads.all_with_key(it => it.sender, sender).keys()
-  sizes = names.filter_map(name => @uploads.read(name, upload => upload.listing.file_size()))
+  sizes = names.map(name => {
+    @uploads.read(name, upload => upload.listing.file_size())
+      else panic("the index has only stored uploads")
+  })
+
   if names.size >= max_uploads or sizes.sum() + new_bytes > max_bytes { fail Refusal.quota }
 }
 
@@ -193,7 +197,8 @@ pub fn State.slot(self, user: Str, name: UploadName, number: Size) -> Slot {
   })
 
   is_drawn = @surveys.read(name, progress => progress.is_drawn(slot.turn))
-  if not (is_drawn else fail Refusal.missing) { fail Refusal.not_drawn }
+    else panic("each upload has a survey")
+  if not is_drawn { fail Refusal.not_drawn }
   slot
 }
 
