@@ -28,7 +28,7 @@ Build it with `stet build`, which writes tmp/main. The same program is the serve
 
 The file is UTF-8 CSV with a header, grouped by region. `--region-column` and `--amount-column` name its columns. The commands reconnect by themselves, and keep to the upload that they began with. Running `send` again resumes.
 
-TOKENS holds `name:token` pairs, with commas between them. Any token may read any upload. There's no TLS, so use a tunnel on a network that you don't trust. The data folder has the store and, in blocks/, the files' bytes, so a backup needs both.
+TOKENS holds `name:token` pairs, with commas between them. Any token may read any upload. There's no TLS, so use a tunnel on a network that you don't trust. The data folder has the store and, in blocks/, the files' bytes, so a backup needs both. Set DATA_THERE=1 once it exists, and the server will refuse to start without its store.
 
 ## How it estimates
 - **Draws.** Each region's blocks are shuffled once. Every region gets five turns. After that, three turns in four go where they would narrow the overall margin most (Neyman's allocation), and the fourth goes by rows alone.
@@ -81,7 +81,7 @@ In a report, `blocks` and `rows` read as `counted/all`, and a figure that can't 
     < REGION 1/1 1/1 12.50 0.00 North
     < OVERALL 1/1 1/1 12.50 0.00
 
-A name is up to 100 letters, digits, dots, dashes and underscores. A file can have 100,000 blocks of up to 16 MiB, 1,000 regions with names of up to 200 bytes, and a header of 64 KiB. Each sender can keep 100 uploads and 2 TiB.
+A name is up to 100 letters, digits, dots, dashes and underscores. A file can have 100,000 blocks of up to 16 MiB, 1,000 regions with names of up to 200 bytes, and a header of 64 KiB. Each sender can keep 100 uploads and 2 TiB. Listings stay in the server's memory, and the largest takes about 7 MB.
 
 ## What's proved
 **Exact totals** (src/checking.stet, src/state_totals.stet)
@@ -117,9 +117,9 @@ A name is up to 100 letters, digits, dots, dashes and underscores. A file can ha
 - That `watch --out` has all of a file, with the hash that follows `END`, before it saves it. That check is only tested.
 
 ## What's only tested
-- Reading requests and listings and passing them to the right function, matching a token to its name, the block numbers in a `WANT` line, the hash after `END`, and the paths of blocks' files.
+- Reading requests and listings and passing them to the right function, that a header is one row, that a request other than DROP heeds the id that it gives, matching a token to its name, the block numbers in a `WANT` line, the hash after `END`, and the paths of blocks' files.
 - That valid requests are accepted, apart from the check of a block, and that a block which wasn't asked for is refused.
 - That the shuffle is fair, and that later turns follow size and variation.
 - The estimates and margins before the end. One test measures the table above. Another has one mildly skewed file (sigma about 1, unsorted, in 4 regions and 400 small blocks), whose overall margin holds the truth at least 93% of the time after 12, 40, 80 and 200 blocks.
 - That confirmed blocks survive crashes, power losses and full disks, that a restart changes no report, and that clients can act at the same time.
-- All of `send`, `watch` and `drop`, including that the listing is true to the sender's file. test/end_to_end.py checks the built program against Python's own totals.
+- All of `send`, `watch` and `drop`, including that the listing is true to the sender's file, and that each keeps to one upload when it reconnects. test/end_to_end.py checks the built program against Python's own totals.
