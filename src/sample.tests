@@ -47,3 +47,30 @@ test "a total is exact beyond 64 bits" {
   most = Int.max_value()
   expect sample_of([[most, most], [most, -1]]).cents == i128(most) * 3 - 1
 }
+
+test "a row is large from the cutoff up, whatever its sign" {
+  tally = Tally.of([9_999, 10_000, -9_999, -10_000, -50_000], 10_000)
+  expect tally.rows == 5 and tally.cents == -50_000
+  expect tally.large == Large { rows: 3, cents: -50_000 }
+  expect Tally.of([Int.min_value(), Int.max_value(), 5], Int.max_value()).large
+    == Large { rows: 2, cents: -1 }
+  expect Tally.of([Int.min_value()]).large == Large {}
+}
+
+test "with a cutoff, the spread is just what the ordinary rows would have alone" (
+  blocks: List<Amounts>,
+  cutoff: u16,
+) {
+  least = Int(cutoff) + 1
+  var sample = Sample.empty(), ordinary = List<List<Int>>()
+  for block in blocks {
+    amounts = block.map(amount => Int(amount))
+    sample = sample.with_block(Tally.of(amounts, least))
+    kept = amounts.filter(amount => amount.abs() < least)
+    if not kept.is_empty() { ordinary.push(kept) }
+  }
+
+  alone = sample_of(ordinary)
+  expect sample.spread() == alone.spread() and sample.ordinary_blocks() == alone.blocks
+  expect sample.ordinary_rows() == alone.rows and sample.ordinary_cents() == alone.cents
+}
