@@ -1,14 +1,25 @@
 // Turns samples into totals, each with the margin of an approximate 95% confidence interval.
 import big
+import ./large { Cutoff, Large }
 import ./sample { Sample }
 
 // Both are in cents. The margin is none when too few blocks are counted to measure it.
 pub data Estimate { total: i128, margin: i128? }
 
-// How many blocks and rows a whole region has.
-pub data Extent { blocks: Size, rows: Size }
+// What was listed for a whole region. `rows` includes the large ones.
+pub data Extent {
+  blocks: Size,
+  rows: Size,
+  cutoff: Cutoff? = none,
+  large: Large = Large {},
+  all_large_blocks: Size = 0,  // The blocks that have no ordinary row.
+}
 
-// This is the ratio estimator: the sample's mean amount, times the region's rows.
+pub fn Extent.ordinary_blocks(self) -> Size { @blocks - @all_large_blocks }
+pub fn Extent.ordinary_rows(self) -> Size { @rows - @large.rows }
+
+// The large rows are taken as listed. The rest go by the ratio estimator: the sample's mean
+// ordinary amount, times the region's ordinary rows.
 pub fn of_region(sample: Sample, whole: Extent) -> Estimate? {
   require sample.blocks <= whole.blocks
   claim (result is none) == (sample.blocks == 0)
@@ -17,19 +28,37 @@ pub fn of_region(sample: Sample, whole: Extent) -> Estimate? {
 
   if sample.blocks == 0 { return none }
   if sample.blocks == whole.blocks { return Estimate { total: sample.cents, margin: 0 } }
+  Estimate {
+    total: whole.large.cents + ordinary_total(sample, whole),
+    margin: margin_of(sample, whole),
+  }
+}
 
-  total = sample.cents.mul_div(whole.rows, sample.rows, :half_even)
+fn ordinary_total(sample: Sample, whole: Extent) -> i128 {
+  if sample.ordinary_rows() == 0 { return 0 }
+  sample.ordinary_cents().mul_div(whole.ordinary_rows(), sample.ordinary_rows(), :half_even)
     else panic("the listing's limits keep a total within 128 bits")
-  spread = sample.spread() else return Estimate { total, margin: none }
+}
+
+// For a region that has blocks left to count.
+fn margin_of(sample: Sample, whole: Extent) -> i128? {
+  if sample.blocks < 2 { return none }
+  (blocks, rows) = (sample.ordinary_blocks(), sample.ordinary_rows())
+  spread = sample.spread() else {
+    // An ordinary row and the mean that stands in for it are each within the cutoff of zero.
+    cutoff = whole.cutoff else panic("without a cutoff, every block has ordinary rows")
+    return max(2 * i128(cutoff) * (whole.ordinary_rows() - rows), 1)
+  }
 
   // Blocks differ in size, so take whichever share is larger.
-  unseen = 1.0 - min(F64(sample.blocks) / F64(whole.blocks), F64(sample.rows) / F64(whole.rows))
-  standard_error = F64(whole.rows) * spread * (unseen / F64(sample.blocks)).sqrt()
+  (all_blocks, all_rows) = (F64(whole.ordinary_blocks()), F64(whole.ordinary_rows()))
+  unseen = 1.0 - min(F64(blocks) / all_blocks, F64(rows) / all_rows)
+  standard_error = all_rows * spread * (unseen / F64(blocks)).sqrt()
 
   // The textbook's blocks - 1 degrees of freedom suit a bell curve. Spending is skewed, so that its
   // spread is harder to measure, and in trials those margins missed too often.
-  degrees_of_freedom = sample.blocks.ceil_div(3)
-  Estimate { total, margin: inexact_margin(t_quantile(degrees_of_freedom) * standard_error) }
+  degrees_of_freedom = blocks.ceil_div(3)
+  inexact_margin(t_quantile(degrees_of_freedom) * standard_error)
 }
 
 // Regions are sampled independently, so their margins add as squares.

@@ -55,3 +55,81 @@ test "t's percentiles match the published ones" {
   (degrees, published) = each((1, 12.706), (9, 2.262), (10, 2.228), (30, 2.042), (1_000, 1.962))
   expect (t_quantile(degrees) - published).abs() < 0.001
 }
+
+// ## With a cutoff
+
+// The estimate for a region with these blocks, once the first `counted` of them are.
+fn estimate_after(counted: Size, blocks: [List<Int>], cutoff: Cutoff?) -> Estimate? {
+  var seen = Sample.empty(), all = Sample.empty()
+  for i, amounts in blocks {
+    all = all.with_block(Tally.of(amounts, cutoff))
+    if i < counted { seen = all }
+  }
+
+  whole = Extent {
+    blocks: all.blocks,
+    rows: all.rows,
+    cutoff,
+    large: all.large,
+    all_large_blocks: all.all_large_blocks,
+  }
+
+  of_region(seen, whole)
+}
+
+test "large rows are in the total from the first block, and the margin is the ordinary rows'" {
+  blocks: List<List<Int>> = [
+    [1_000, 9_999, 10_000],
+    [1_000, 9_999, -50_000],
+    [1_000, 9_999, 900_000],
+  ]
+  expect estimate_after(0, blocks, 10_000) is none
+  expect estimate_after(1, blocks, 10_000) == Estimate { total: 892_997, margin: none }
+  expect estimate_after(2, blocks, 10_000) == known(892_997, 114_342)
+  expect estimate_after(3, blocks, 10_000) == known(892_997, 0)
+}
+
+test "until two blocks have ordinary rows, the margin is twice the cutoff for each one that's left" {
+  expect estimate_after(1, [[200], [300], [5]], 100) == Estimate { total: 500, margin: none }
+  expect estimate_after(2, [[200], [300], [5]], 100) == known(500, 200)
+  expect estimate_after(2, [[200], [5, 7], [1, 1, 1, 300]], 100) == known(530, 600)
+  expect estimate_after(2, [[Int.max_value()], [Int.min_value()], [1, 2]], Int.max_value())
+    == known(-1, i128(Int.max_value()) * 4)
+}
+
+test "a total isn't exact while large rows are on the sender's word" {
+  expect estimate_after(2, [[200], [5], [300]], 100) == known(505, 1)
+  expect estimate_after(2, [[-50], [55], [300]], 100) == known(305, 1)
+  expect estimate_after(2, [[200], [300], [400]], 100) == known(900, 1)
+}
+
+type Amounts = List<i8> where it.size > 0
+
+test "an estimate is the large total plus what the ordinary rows would give alone" (
+  region: List<Amounts>,
+  least: u8,
+) {
+  cutoff = Int(least) % 128 + 1
+  blocks = region.map(block => block.map(amount => Int(amount)))
+  parts = blocks.map(block => block.filter(amount => amount.abs() < cutoff))
+  ordinary = parts.filter(part => not part.is_empty())
+  truth = blocks.sum(block => block.sum())
+  large_total = truth - ordinary.sum(part => part.sum())
+  for counted in 1..blocks.size {
+    found = estimate_after(counted, blocks, cutoff) else panic("a block is counted")
+    seen = parts[..counted].count(part => not part.is_empty())
+    alone = estimate_after(seen, ordinary, none)
+    expect found.total == large_total + (alone?.total else 0)
+    expect (found.margin is none) == (counted == 1)
+    if seen >= 2 {
+      expect found.margin == alone?.margin.map(margin => max(margin, 1))
+    }
+
+    // The margin that goes by the cutoff can't miss.
+    if seen < 2 and found.margin is some(margin) { expect (found.total - truth).abs() <= margin }
+  }
+
+  if not blocks.is_empty() {
+    expect estimate_after(blocks.size, blocks, cutoff) == known(truth, 0)
+  }
+}
