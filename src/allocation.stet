@@ -48,15 +48,20 @@ pub fn next_region(regions: [Standing]) -> Size? {
 
 // Later parts only break ties.
 fn priority(standing: Standing, is_size_turn: Bool) -> (Int, F64, F64) {
-  turns = F64(standing.drawn)
-  rows = F64(standing.whole.rows)
-  opening_turns_left = max(opening_turns - standing.drawn, 0)
-  by_size = rows / (turns + 0.5)
+  Standing { whole, counted, drawn } = standing
+  opening_turns_left = max(opening_turns - drawn, 0)
+  by_size = F64(whole.rows) / (F64(drawn) + 0.5)
   if opening_turns_left > 0 or is_size_turn { return (opening_turns_left, 0.0, by_size) }
 
-  // This is Neyman's allocation, a turn at a time. One more block lowers the variance of the
-  // overall total by the square of `gain`.
-  spread = standing.counted.spread() else return (0, 0.0, by_size)
+  // A region that has only large rows left can't narrow the margin, so it comes last.
+  if counted.ordinary_rows() == whole.ordinary_rows() { return (0, -1.0, by_size) }
+
+  // This is Neyman's allocation, a turn at a time, on the ordinary rows. One more block lowers the
+  // variance of the overall total by the square of `gain`.
+  turns = F64(drawn - counted.all_large_blocks)
+  rows = F64(whole.ordinary_rows())
+  by_ordinary_size = rows / (turns + 0.5)
+  spread = counted.spread() else return (0, 0.0, by_ordinary_size)
   gain = rows * spread / (turns * (turns + 1.0)).sqrt()
-  (0, gain, by_size)
+  (0, gain, by_ordinary_size)
 }

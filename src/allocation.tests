@@ -1,5 +1,5 @@
 import ./estimate { Extent }
-import ./sample { Tally }
+import ./sample { Sample, Tally }
 import ./stratum { Stratum }
 
 // Each block has one row, and a region's amounts swing around 1,000 by the same distance.
@@ -62,4 +62,63 @@ test "each region gets a turn for each of its blocks" (shapes: List<(u8, i16)>) 
   regions = shapes.first_items(8).map(((blocks, swing)) => Region { blocks, swing })
   turns = turns_of(regions, 10_000)
   for i, region in regions { expect turns.count(turn => turn == i) == region.blocks }
+}
+
+// ## With a cutoff
+
+const cutoff = 10_000
+
+// Returns how many of the first `count` turns each region gets. `file` has each region's blocks.
+fn shares_with_cutoff(file: [List<List<Int>>], count: Size) -> List<Size> {
+  var strata = file.map(blocks => {
+    var all = Sample.empty()
+    for amounts in blocks { all = all.with_block(Tally.of(amounts, cutoff)) }
+    Stratum(Extent {
+      blocks: all.blocks,
+      rows: all.rows,
+      cutoff,
+      large: all.large,
+      all_large_blocks: all.all_large_blocks,
+    })
+  })
+
+  for _ in 0..count {
+    region = next_region(strata.map(each => each.standing())) else panic("blocks are left")
+    edit stratum = strata[region]
+    rank = stratum.drawn()
+    stratum.draw()
+    stratum.hold(rank, Tally.of(file[region][rank], cutoff))
+    expect stratum.count_next()
+  }
+
+  strata.map(stratum => stratum.drawn())
+}
+
+fn swinging(rank: Int, swing: Int) -> Int {
+  if rank % 2 == 0 { swing } else { -swing }
+}
+
+fn region_with(block_at: fn(Size) -> List<Int>) -> List<List<Int>> {
+  List.filled_by(1_000, block_at)
+}
+
+fn steady_region() -> List<List<Int>> { region_with(rank => [swinging(rank, 10)]) }
+
+test "large rows earn a region no turns by variation" {
+  wild = region_with(rank => [swinging(rank, 10), swinging(rank, 900_000)])
+  expect 198 <= shares_with_cutoff([steady_region(), wild], 400)[1] <= 202
+  varied = region_with(rank => [swinging(rank, 90)])
+  expect 98 <= shares_with_cutoff([wild, varied], 400)[0] <= 102
+}
+
+test "a block with no ordinary rows doesn't count as a turn by variation" {
+  // With half the ordinary rows, this needs half as many blocks of them, which takes as many turns.
+  half_large = region_with(rank => [if rank % 2 == 0 { cutoff } else { swinging(rank / 2, 10) }])
+  expect 198 <= shares_with_cutoff([steady_region(), half_large], 400)[1] <= 202
+}
+
+test "a region with only large rows left gets only turns by size" {
+  spent = region_with(rank => [if rank < 4 { swinging(rank, 9_000) } else { cutoff }])
+  other = each(region_with(_ => [5]), steady_region())
+  expect 98 <= shares_with_cutoff([spent, other], 400)[0] <= 103
 }
