@@ -1,6 +1,7 @@
 // Words an upload's estimates for the protocol: a line for each region, and then one for them all.
 import ./estimate { Estimate }
 import ./listing { RegionName }
+import ./money
 import ./stratum { Stratum }
 import ./survey { Survey }
 
@@ -72,12 +73,5 @@ fn figures(found: Estimate?) -> Text {
   claim result == shown(found)
 
   Estimate { total, margin } = found else return "unknown unknown"
-  "{amount(total)} {if margin is some(cents) { amount(cents) } else { "unknown" }}"
-}
-
-// A total can be too large for a Decimal.
-fn amount(cents: i128) -> Text {
-  claim result == fixed_point_text(cents, 2)
-
-  "{if cents < 0 { "-" } else { "" }}{cents.abs() / 100}.{Int(cents.abs() % 100).zero_pad(2)}"
+  "{money.text(total)} {if margin is some(cents) { money.text(cents) } else { "unknown" }}"
 }
