@@ -58,6 +58,7 @@ A line is words with single spaces between them. Amounts have two decimal places
 |-|-|
 | `SIGNIN token`, first | `OK` |
 | `UPLOAD name region_column amount_column header_size blocks`, then the header's bytes, then a line `rows size sha256 region` for each block in the file's order | `WANT block…`, with the drawn blocks that haven't arrived, or `DONE` |
+| The same with a cutoff as its last word, and lines `rows size sha256 large_rows large_total region` | The same |
 | `ID name` | `ID id`, which no later upload of that name will have |
 | `PUT name block size`, then the block's bytes | What UPLOAD would, once the block is on disk |
 | `NEXT name` | What UPLOAD would |

@@ -1,5 +1,6 @@
 // Checks a block's bytes against the listing, and adds up its amounts.
 import csv
+import ./large { Cutoff, is_large }
 import ./listing { Block, Columns, RegionName }
 import ./money
 import ./refusal { Refusal }
@@ -8,13 +9,28 @@ import ./sample { Tally }
 pub const byte_order_mark = "\u{feff}"
 
 // All that the listing says about one block.
-pub data Expected { block: Block, region: RegionName, columns: Columns, ends_file: Bool }
+pub data Expected {
+  block: Block,
+  region: RegionName,
+  columns: Columns,
+  cutoff: Cutoff?,
+  ends_file: Bool,
+}
 
 // Whether these bytes are the block that was listed, and each of its rows has an amount. `table_of`
 // is the CSV library's definition of a text's rows and cells.
 spec fn Expected.describes(self, bytes: [u8]) -> Bool {
   rows = csv.table_of(bytes, ',')
-  @block.matches(bytes) and rows.size == @block.rows and every row in rows { @allows(row) }
+  @block.matches(bytes)
+    and rows.size == @block.rows
+    and (every row in rows { @allows(row) })
+    and @block.large.rows == @amounts(rows).count(amount => is_large(amount, @cutoff))
+    and @block.large.cents
+      == @amounts(rows).sum(amount => if is_large(amount, @cutoff) { amount } else { 0 })
+}
+
+spec fn Expected.amounts(self, rows: [List<List<u8>>]) -> [Int] {
+  rows.map(row => amount_in(row, @columns) else 0)
 }
 
 spec fn Expected.allows(self, row: [List<u8>]) -> Bool {
@@ -35,6 +51,7 @@ pub spec fn Expected.adds_up(self, bytes: [u8], tally: Tally) -> Bool {
   @describes(bytes)
     and tally.rows == rows.size
     and tally.cents == rows.sum(row => amount_in(row, @columns) else 0)
+    and tally.large == @block.large
 }
 
 // A block that has passed its check. Only these can be counted.
@@ -101,7 +118,9 @@ fn check_block(bytes: [u8], expected: Expected) -> Tally {
   }
 
   if amounts.size != expected.block.rows { fail Refusal.row_count }
-  Tally.of(amounts)
+  tally = Tally.of(amounts, expected.cutoff)
+  if tally.large != expected.block.large { fail Refusal.large }
+  tally
 }
 
 // A row with the wrong number of cells is refused, since its amount may be in another column.

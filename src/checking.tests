@@ -7,6 +7,7 @@ fn expected_for(bytes: [u8], rows: listing.RowCount) -> Expected {
     block: Block { region: 0, rows, size: bytes.size, sha256: sha256.sha256(bytes) },
     region: "North",
     columns: Columns { region: 0, amount: 2, count: 3 },
+    cutoff: none,
     ends_file: false,
   }
 }

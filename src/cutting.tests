@@ -76,6 +76,7 @@ test "the blocks cover the file, the server accepts each, and they add up" (
       block,
       region,
       columns: listed.columns,
+      cutoff: listed.cutoff,
       ends_file: at + block.size == file.size,
     }
 

@@ -24,3 +24,8 @@ pub fn Large.add(edit self, amount: Int) {
   @rows += 1
   @cents += amount
 }
+
+// Whether that many amounts could come to that total.
+pub fn Large.is_in_range(self) -> Bool {
+  i128(Int.min_value()) * @rows <= @cents <= i128(Int.max_value()) * @rows
+}

@@ -4,6 +4,7 @@ import csv
 import sha256
 import server/store
 import ./estimate { Extent }
+import ./large { Cutoff, Large }
 import ./refusal { Refusal }
 
 // These limits protect the server. Together they allow a file of 1.6 TB.
@@ -23,7 +24,13 @@ fn is_region_name(text: Str) -> Bool {
 }
 
 // `region` is a position in the listing's `regions`.
-pub data Block { region: Size, rows: RowCount, size: BlockSize, sha256: [u8; 32] }
+pub data Block {
+  region: Size,
+  rows: RowCount,
+  size: BlockSize,
+  sha256: [u8; 32],
+  large: Large = Large {},
+}
 
 pub spec fn Block.matches(self, bytes: [u8]) -> Bool {
   bytes.size == @size and sha256.sha256(bytes) == @sha256
@@ -42,11 +49,17 @@ pub type Listing {
   pub readonly columns: Columns,
   pub readonly regions: List<RegionName> = [],  // In the order that they first appear.
   pub readonly blocks: List<Block> = [],
+  pub readonly cutoff: Cutoff? = none,
 }
 
 pub Listing is store.Row
 
-pub fn Listing.new(header: Str, region_column: Size, amount_column: Size) -> Listing {
+pub fn Listing.new(
+  header: Str,
+  region_column: Size,
+  amount_column: Size,
+  cutoff: Cutoff? = none,
+) -> Listing {
   // A second row in the header would be delivered without being counted.
   rows = csv.rows(header, ',') catch _ { fail Refusal.header }
   [names] = rows[..] else fail Refusal.header
@@ -57,7 +70,11 @@ pub fn Listing.new(header: Str, region_column: Size, amount_column: Size) -> Lis
     fail Refusal.columns
   }
 
-  Listing { header, columns: Columns { region: region_column, amount: amount_column, count } }
+  Listing {
+    header,
+    columns: Columns { region: region_column, amount: amount_column, count },
+    cutoff,
+  }
 }
 
 pub fn Listing.add_block(
@@ -66,14 +83,16 @@ pub fn Listing.add_block(
   rows: RowCount,
   size: BlockSize,
   sha256: [u8; 32],
+  large: Large = Large {},
 ) {
+  if large.rows > rows or not large.is_in_range() { fail Refusal.syntax }
   is_new_region = not @regions.has(region_name)
   if is_new_region and @regions.size >= max_regions { fail Refusal.too_many_regions }
   if @blocks.size >= max_blocks { fail Refusal.too_many_blocks }
 
   if is_new_region { @regions.push(region_name) }
   region = @regions.find(region_name) else panic("the region is listed by now")
-  @blocks.push(Block { region, rows, size, sha256 })
+  @blocks.push(Block { region, rows, size, sha256, large })
 }
 
 // The size of the whole file, in bytes.
@@ -100,21 +119,31 @@ pub spec fn Listing.sum_in(self, region: Int, cents: [i128], count: Int) -> Int 
   @blocks_in(region, count).sum(number => cents.get(number) else 0)
 }
 
-// Whether these are the numbers of blocks and rows that were listed for a region.
+// Whether this is what was listed for a region.
 pub spec fn Listing.has_extent(self, region: Int, extent: Extent) -> Bool {
   extent.blocks == @blocks.count(block => block.region == region)
     and extent.rows == @blocks.sum(block => if block.region == region { block.rows } else { 0 })
+    and extent.cutoff == @cutoff
+    and extent.large.rows
+      == @blocks.sum(block => if block.region == region { block.large.rows } else { 0 })
+    and extent.large.cents
+      == @blocks.sum(block => if block.region == region { block.large.cents } else { 0 })
+    and extent.all_large_blocks
+      == @blocks.count(block => block.region == region and block.large.rows == block.rows)
 }
 
-// How many blocks and rows each region has.
+// What each region's blocks add up to.
 pub fn Listing.extents(self) -> List<Extent> {
   claim result.size == @regions.size
   claim every region, extent in result { @has_extent(region, extent) }
 
-  var extents = List.filled(@regions.size, Extent { blocks: 0, rows: 0 })
+  var extents = List.filled(@regions.size, Extent { blocks: 0, rows: 0, cutoff: @cutoff })
   for block in @blocks {
-    extents[block.region].blocks += 1
-    extents[block.region].rows += block.rows
+    edit extent = extents[block.region]
+    extent.blocks += 1
+    extent.rows += block.rows
+    extent.large = extent.large.plus(block.large)
+    if block.large.rows == block.rows { extent.all_large_blocks += 1 }
   }
 
   extents

@@ -1047,3 +1047,146 @@ test "wherever drop is cut off, it removes one upload and succeeds" {
     expect has_met(fate, []) and result.exit_code == 0
   })
 }
+
+// ## Large payments
+
+// Lists these blocks under a cutoff, each with the large rows and total that `figures` has for it.
+fn cutoff_request(cutoff: Str, blocks: [Text], figures: [Text]) -> Text {
+  var request = "UPLOAD f 0 1 {header.size} {blocks.size} {cutoff}\n{header}"
+  for i, block in blocks {
+    request.add("{block.lines().size} {block.size} {hash(block)} {figures[i]} {block.cut(',').0}\n")
+  }
+
+  request
+}
+
+fn put_next(blocks: [Text]) { _ = wanted(put(blocks, wanted(ask("NEXT f\n"))[0])) }
+
+const north_blocks: List<Text> = [
+  "North,10.00\nNorth,99.99\nNorth,100.00\n",
+  "North,10.00\nNorth,99.99\nNorth,-500.00\n",
+  "North,10.00\nNorth,99.99\nNorth,9000.00\n",
+]
+
+const north_figures: List<Text> = ["1 100.00", "1 -500.00", "1 9000.00"]
+
+test "listed large payments are in a total from its first block, and a restart changes nothing" {
+  with_server(() => {
+    restarts = each(false, true)
+    _ = wanted(ask(cutoff_request("100.00", north_blocks, north_figures)))
+    for step, line in [
+      "REGION 0/3 0/9 unknown unknown North",
+      "REGION 1/3 3/9 8929.97 unknown North",
+      "REGION 2/3 6/9 8929.97 1143.42 North",
+      "REGION 3/3 9/9 8929.97 0.00 North",
+    ] {
+      if step > 0 { put_next(north_blocks) }
+      if restarts {
+        power_loss()
+        start([])
+      }
+
+      expect estimates()[0] == line
+    }
+  })
+}
+
+const with_south: List<Text> = north_blocks + ["South,700.00\n"]
+
+fn list_with_south() {
+  _ = wanted(ask(cutoff_request("100.00", with_south, north_figures + ["1 700.00"])))
+}
+
+test "a region with no counted block is unknown, even if all of it was listed as large" {
+  with_server(() => {
+    list_with_south()
+    put_next(with_south)
+    expect estimates()[1..]
+      == ["REGION 0/1 0/1 unknown unknown South", "OVERALL 1/4 3/10 unknown unknown"]
+  })
+}
+
+test "blocks with no ordinary rows give a margin by the cutoff, and never one of zero" {
+  with_server(() => {
+    blocks: List<Text> = ["West,200.00\n", "West,300.00\n", "West,5.00\n"]
+    var last_drawn = Set<Int>()
+    while last_drawn.size < 3 {
+      order = wanted(ask(cutoff_request("100.00", blocks, ["1 200.00", "1 300.00", "0 0.00"])))
+      last_drawn.add(order[2])
+      for _ in 0..2 { put_next(blocks) }
+      figures = if order[2] == 2 { "500.00 200.00" } else { "505.00 0.01" }
+      expect estimates()[0] == "REGION 2/3 2/3 {figures} West"
+      put_next(blocks)
+      expect estimates()[0] == "REGION 3/3 3/3 505.00 0.00 West" and ask("DROP f\n") == "OK\n"
+    }
+  })
+}
+
+const canceling: List<Text> = ["North,150.00\nNorth,-150.00\nNorth,5.00\n"]
+
+test "a block is counted only if its large rows have the listed number and total" {
+  with_server(() => {
+    figures = each("2 0.00", "0 0.00", "2 300.00", "3 0.00", "2 0.01")
+    expect ask(cutoff_request("100.00", canceling, [figures])) == "WANT 0\n"
+    if figures == "2 0.00" {
+      expect put(canceling, 0) == "DONE\n" and estimates()[0] == "REGION 1/1 3/3 5.00 0.00 North"
+    } else {
+      expect error_code(put(canceling, 0)) == "large" and saved_blocks().is_empty()
+      expect estimates()[0] == "REGION 0/1 0/3 unknown unknown North"
+      expect error_code(ask("FETCH f\n")) == "incomplete"
+    }
+  })
+}
+
+test "a bad cutoff, or large figures that no amounts could have, are refused at once" {
+  with_server(() => {
+    for cutoff in [
+      "0.00", "-1.00", "", "none", "1e2", "0.001", "92233720368547758.08", "1.00 2.00",
+    ] {
+      expect error_code(ask(cutoff_request(cutoff, canceling, ["2 0.00"]))) == "syntax"
+    }
+
+    for figures in [
+      "4 0.00",
+      "0 5.00",
+      "0 -0.01",
+      "-1 0.00",
+      "2",
+      "2 0.001",
+      "2 184467440737095516.15",
+      "2 -184467440737095516.17",
+      "2 {"9".repeat(60)}.00",
+    ] {
+      expect error_code(ask(cutoff_request("100.00", canceling, [figures]))) == "syntax"
+    }
+
+    expect error_code(ask("ESTIMATE f\n")) == "missing"
+  })
+}
+
+test "a large total can be beyond what one amount holds" {
+  with_server(() => {
+    (amount, total) = each(
+      ("92233720368547758.07", "184467440737095516.14"),
+      ("-92233720368547758.08", "-184467440737095516.16"),
+    )
+    blocks: List<Text> = [",{amount}\n".repeat(2)]
+    expect ask(cutoff_request("92233720368547758.07", blocks, ["2 {total}"])) == "WANT 0\n"
+    expect put(blocks, 0) == "DONE\n" and estimates()[0] == "REGION 1/1 2/2 {total} 0.00 "
+  })
+}
+
+test "a listing can be repeated only with the same cutoff and figures" {
+  with_server(() => {
+    expect ask(cutoff_request("100.00", canceling, ["2 0.00"])) == "WANT 0\n"
+    expect ask(cutoff_request("100", canceling, ["2 0"])) == "WANT 0\n"
+    for other in [
+      cutoff_request("100.01", canceling, ["2 0.00"]),
+      cutoff_request("100.00", canceling, ["1 0.00"]),
+      cutoff_request("100.00", canceling, ["2 0.01"]),
+      upload_request("f", canceling),
+    ] {
+      expect error_code(ask(other)) == "exists"
+    }
+  })
+}

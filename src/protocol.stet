@@ -1,7 +1,9 @@
 // Reads and writes the protocol's lines. README.md describes them.
 import codec
 import ./block_files { UploadId }
+import ./large { Cutoff, Large }
 import ./listing { BlockSize, Listing, RegionName, RowCount }
+import ./money
 import ./refusal { Refusal }
 
 pub const max_line_size = 512
@@ -22,7 +24,13 @@ pub fn Target.word(self) -> Text {
 }
 
 // The line that begins a listing. The header's bytes follow it, and then a line for each block.
-pub data ListingStart { region_column: Size, amount_column: Size, header_size: Size, blocks: Size }
+pub data ListingStart {
+  region_column: Size,
+  amount_column: Size,
+  header_size: Size,
+  blocks: Size,
+  cutoff: Cutoff?,
+}
 
 pub type Request =
   | upload(name: UploadName, start: ListingStart)
@@ -44,7 +52,17 @@ pub fn parse_request(line: [u8]) -> Request {
   match text.split(' ').list()[..] {
     ["UPLOAD", name, region_column, amount_column, header_size, blocks] => :upload(
       parse_name(name),
-      parse_listing_start(region_column, amount_column, header_size, blocks),
+      parse_listing_start(region_column, amount_column, header_size, blocks, none),
+    )
+    ["UPLOAD", name, region_column, amount_column, header_size, blocks, cutoff] => :upload(
+      parse_name(name),
+      parse_listing_start(
+        region_column,
+        amount_column,
+        header_size,
+        blocks,
+        parse_cutoff(cutoff) else fail Refusal.syntax,
+      ),
     )
     ["ID", name] => :id(parse_name(name))
     ["NEXT", target] => :next(parse_target(target))
@@ -58,12 +76,19 @@ pub fn parse_request(line: [u8]) -> Request {
   }
 }
 
-fn parse_listing_start(region: Str, amount: Str, header_size: Str, blocks: Str) -> ListingStart {
+fn parse_listing_start(
+  region: Str,
+  amount: Str,
+  header_size: Str,
+  blocks: Str,
+  cutoff: Cutoff?,
+) -> ListingStart {
   start = ListingStart {
     region_column: parse_number(region),
     amount_column: parse_number(amount),
     header_size: parse_number(header_size),
     blocks: parse_number(blocks),
+    cutoff,
   }
 
   if start.header_size > listing.max_header_size { fail Refusal.syntax }
@@ -85,17 +110,34 @@ pub fn upload_request(name: UploadName, listed: Listing) -> Text {
   request
 }
 
-// Adds the block that a line "ROWS SIZE SHA256 REGION" describes.
+// Adds the block that a line "ROWS SIZE SHA256 REGION" describes. If there's a cutoff, the block's
+// large figures come before its region.
 pub fn add_block_line(edit listed: Listing, line: [u8]) {
   text = line.utf8() else fail Refusal.syntax
   [rows, size, hash, _, ..] = text.split(' ').list()[..] else fail Refusal.syntax
-  region = text[rows.size + size.size + hash.size + 3..]
+  rest = text[rows.size + size.size + hash.size + 3..]
+  (large, region) = if listed.cutoff is none {
+    (Large {}, rest)
+  } else {
+    parse_large(rest) else fail Refusal.syntax
+  }
+
   listed.add_block(
     RegionName.of(region) else fail Refusal.syntax,
     RowCount.of(parse_number(rows)) else fail Refusal.syntax,
     parse_block_size(size),
     parse_hash(hash),
+    large,
   )
+}
+
+pub fn parse_cutoff(word: Str) -> Cutoff? { Cutoff.of(try money.cents_of(word)) }
+
+// Reads "LARGE_ROWS LARGE_TOTAL REGION".
+fn parse_large(text: Str) -> (Large, Str)? {
+  [rows, total, _, ..] = text.split(' ').list()[..] else return none
+  large = Large { rows: try Size.of(try rows.parse_digits(10)), cents: try money.total_of(total) }
+  (large, text[rows.size + total.size + 2..])
 }
 
 fn parse_name(word: Str) -> UploadName { UploadName.of(word) else fail Refusal.syntax }

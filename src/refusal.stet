@@ -16,6 +16,7 @@ pub table Refusal  | message: Str {
   amount           | "an amount has to be a plain number of whole cents, such as -1234.50"
   region           | "a row isn't from the block's region"
   row_count        | "the block doesn't have the number of rows that was listed"
+  large            | "the block's large rows don't have the number and total that were listed"
   incomplete       | "some blocks haven't arrived yet"
   damaged          | "the server's copy is damaged, so its sender has to drop the upload and send it again"
   down             | "the server is busy or can't use its disk, so try again later"

@@ -158,6 +158,7 @@ spec fn Upload.lists(self, number: Int, expected: Expected) -> Bool {
   @listing.blocks.get(number) == expected.block
     and @listing.regions.get(expected.block.region) == expected.region
     and expected.columns == @listing.columns
+    and expected.cutoff == @listing.cutoff
     and expected.ends_file == (number == @listing.blocks.size - 1)
 }
 
@@ -190,6 +191,7 @@ pub fn State.slot(self, user: Str, name: UploadName, number: Size) -> Slot {
         block,
         region: listed.regions[block.region],
         columns: listed.columns,
+        cutoff: listed.cutoff,
         ends_file: number == listed.blocks.size - 1,
       },
       turn: upload.deck.turn_of(block.region, number),

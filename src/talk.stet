@@ -133,7 +133,7 @@ fn send_wanted(edit connection: Connection, user: Str, name: UploadName) {
 
 fn read_listing(edit connection: Connection, start: ListingStart) -> Listing {
   header = connection.read_exact(start.header_size).into_text() else fail Refusal.header
-  var listed = Listing(header, start.region_column, start.amount_column)
+  var listed = Listing(header, start.region_column, start.amount_column, start.cutoff)
   for _ in 0..start.blocks {
     protocol.add_block_line(edit listed, connection.read_line(max_line_size))
   }
