@@ -63,6 +63,7 @@ A line is words with single spaces between them. Amounts have two decimal places
 | `PUT name block size`, then the block's bytes | What UPLOAD would, once the block is on disk |
 | `NEXT name` | What UPLOAD would |
 | `ESTIMATE name` | A report: `REGION blocks rows total margin region` for each region, and then `OVERALL blocks rows total margin` |
+| `LARGE name` | `CUTOFF amount`, then `LISTED large_rows large_total region` for each region in the report's order, and then `END`. Without a cutoff, `CUTOFF none` and `END` |
 | `WATCH name` | A report now, when it changes (four a second at most) and every 30 seconds, and `DONE` after the exact one |
 | `FETCH name`, once it's complete | `FILE size`, then `PART size` and its bytes for the header and each block, and then `END sha256` |
 | `DROP name` | `OK` |

@@ -119,15 +119,21 @@ pub spec fn Listing.sum_in(self, region: Int, cents: [i128], count: Int) -> Int 
   @blocks_in(region, count).sum(number => cents.get(number) else 0)
 }
 
+pub spec fn Listing.large_rows_in(self, region: Int) -> Int {
+  @blocks.sum(block => if block.region == region { block.large.rows } else { 0 })
+}
+
+pub spec fn Listing.large_cents_in(self, region: Int) -> Int {
+  @blocks.sum(block => if block.region == region { block.large.cents } else { 0 })
+}
+
 // Whether this is what was listed for a region.
 pub spec fn Listing.has_extent(self, region: Int, extent: Extent) -> Bool {
   extent.blocks == @blocks.count(block => block.region == region)
     and extent.rows == @blocks.sum(block => if block.region == region { block.rows } else { 0 })
     and extent.cutoff == @cutoff
-    and extent.large.rows
-      == @blocks.sum(block => if block.region == region { block.large.rows } else { 0 })
-    and extent.large.cents
-      == @blocks.sum(block => if block.region == region { block.large.cents } else { 0 })
+    and extent.large.rows == @large_rows_in(region)
+    and extent.large.cents == @large_cents_in(region)
     and extent.all_large_blocks
       == @blocks.count(block => block.region == region and block.large.rows == block.rows)
 }

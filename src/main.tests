@@ -464,7 +464,7 @@ test "a request that gives an id reaches that upload, and never a later one of t
     expect error_code(ask("ID f\n")) == "missing"
 
     expect ask(upload_request("f", blocks)) == "WANT 0\n"
-    for word in ["NEXT", "ESTIMATE", "WATCH", "FETCH", "DROP"] {
+    for word in ["NEXT", "ESTIMATE", "LARGE", "WATCH", "FETCH", "DROP"] {
       expect error_code(ask("{word} {first}\n")) == "missing"
       expect error_code(ask("{word} f@\n")) == "syntax"
     }
@@ -1188,5 +1188,28 @@ test "a listing can be repeated only with the same cutoff and figures" {
     ] {
       expect error_code(ask(other)) == "exists"
     }
+  })
+}
+
+test "any token can ask what was listed as large, for as long as the upload is kept" {
+  with_server(() => {
+    _ = ask(cutoff_request("100.00", north_blocks, north_figures))
+    listed = "CUTOFF 100.00\nLISTED 3 8600.00 North\nEND\n"
+    expect ask("LARGE f\n", "bob") == listed
+    finish(north_blocks)
+    expect ask("LARGE f\n", "bob") == listed
+    expect ask("LARGE f@{ask("ID f\n").trim_prefix("ID ")}", "bob") == listed
+    expect error_code(send("eve", "LARGE f\n")) == "token"
+    expect ask("DROP f\n") == "OK\n" and error_code(ask("LARGE f\n", "bob")) == "missing"
+  })
+}
+
+test "LARGE has every region in the report's order, or none without a cutoff" {
+  with_server(() => {
+    blocks: List<Text> = ["South West,-7\n", ",1\n", "South West,-8\n"]
+    _ = ask(cutoff_request("5", blocks, ["1 -7.00", "0 0.00", "1 -8.00"]))
+    expect ask("LARGE f\n") == "CUTOFF 5.00\nLISTED 2 -15.00 South West\nLISTED 0 0.00 \nEND\n"
+    _ = ask(upload_request("g", blocks))
+    expect ask("LARGE g\n") == "CUTOFF none\nEND\n"
   })
 }

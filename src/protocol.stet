@@ -38,6 +38,7 @@ pub type Request =
   | next(target: Target)
   | put(target: Target, block: Size, size: BlockSize)
   | estimate(target: Target)
+  | large(target: Target)
   | watch(target: Target)
   | fetch(target: Target)
   | drop(target: Target)
@@ -69,6 +70,7 @@ pub fn parse_request(line: [u8]) -> Request {
     ["PUT", target, block, size] =>
       :put(parse_target(target), parse_number(block), parse_block_size(size))
     ["ESTIMATE", target] => :estimate(parse_target(target))
+    ["LARGE", target] => :large(parse_target(target))
     ["WATCH", target] => :watch(parse_target(target))
     ["FETCH", target] => :fetch(parse_target(target))
     ["DROP", target] => :drop(parse_target(target))

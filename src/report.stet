@@ -1,6 +1,6 @@
 // Words an upload's estimates for the protocol: a line for each region, and then one for them all.
 import ./estimate { Estimate }
-import ./listing { RegionName }
+import ./listing { Listing, RegionName }
 import ./money
 import ./stratum { Stratum }
 import ./survey { Survey }
@@ -74,4 +74,44 @@ fn figures(found: Estimate?) -> Text {
 
   Estimate { total, margin } = found else return "unknown unknown"
   "{money.text(total)} {if margin is some(cents) { money.text(cents) } else { "unknown" }}"
+}
+
+// ## The reply to LARGE
+
+spec fn listed_lines(listed: Listing, count: Int) -> [u8] {
+  if not 0 < count <= listed.regions.size { return [] }
+  rows = signed_decimal(listed.large_rows_in(count - 1))
+  total = fixed_point_text(listed.large_cents_in(count - 1), 2)
+  listed_lines(listed, count - 1)
+    + "LISTED "
+    + rows
+    + " "
+    + total
+    + " "
+    + listed.regions[count - 1]
+    + "\n"
+}
+
+pub fn large_text(listed: Listing) -> Text {
+  // Each region's line has its own name, and what was listed for all of its blocks.
+  claim result
+    == if listed.cutoff is some(least) {
+      "CUTOFF "
+        + fixed_point_text(least, 2)
+        + "\n"
+        + listed_lines(listed, listed.regions.size)
+        + "END\n"
+    } else {
+      "CUTOFF none\nEND\n"
+    }
+
+  cutoff = listed.cutoff else return "CUTOFF none\nEND\n"
+  var lines = ""
+  for i, extent in listed.extents() {
+    invariant lines == listed_lines(listed, i)
+
+    lines.add("LISTED {extent.large.rows} {money.text(extent.large.cents)} {listed.regions[i]}\n")
+  }
+
+  "CUTOFF {money.text(cutoff)}\n{lines}END\n"
 }

@@ -252,6 +252,15 @@ pub fn State.status(self, name: UploadName) -> Status {
   })
 }
 
+pub fn State.large_report(self, name: UploadName) -> Text {
+  claim succeeds == (@uploads.row(name) is not none)
+  claim if succeeds {
+    @uploads.row(name) is some(upload) and result == report.large_text(upload.listing)
+  }
+
+  @read_upload(name, upload => report.large_text(upload.listing))
+}
+
 // Returns none if there's no such upload.
 pub fn State.counted_blocks(self, name: UploadName) -> Int? {
   @surveys.read(name, progress => progress.counted_blocks())

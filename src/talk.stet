@@ -101,6 +101,7 @@ fn respond(edit connection: Connection, files: BlockFiles, user: Str, request: R
       send_wanted(edit connection, user, resolve(target))
     }
     :estimate(target) => send_report(edit connection, resolve(target))
+    :large(target) => send_large(edit connection, resolve(target))
     :watch(target) => watching.watch(edit connection, resolve(target))
     :fetch(target) => delivery.deliver(edit connection, files, resolve(target))
     :drop(target) => {
@@ -118,6 +119,14 @@ fn send_report(edit connection: Connection, name: UploadName) {
   }
 
   connection.send(database.state().status(name).report)
+}
+
+fn send_large(edit connection: Connection, name: UploadName) {
+  claim before Connection.send(_, bytes) {
+    last State.large_report(_, asked) returned reply and asked == name and bytes == reply
+  }
+
+  connection.send(database.state().large_report(name))
 }
 
 fn send_wanted(edit connection: Connection, user: Str, name: UploadName) {
