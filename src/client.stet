@@ -5,6 +5,7 @@ import net
 import settings
 import server/listener { Connection, EndReason }
 import ./block_files { UploadId }
+import ./large { Cutoff }
 import ./listing { Listing }
 import ./protocol { Target, UploadName }
 import ./refusal { Refusal }
@@ -117,4 +118,29 @@ fn fail_if_refused(line: Str) {
 
 pub fn expect_reply(edit connection: Connection, expected: Str) {
   if read_reply(edit connection) != expected { fail Failure.garbled }
+}
+
+// `totals` has each region's listed large total, in the report's order.
+pub data LargePayments { cutoff: Cutoff, totals: List<i128> }
+
+// Reads the reply to LARGE. Returns none if the upload has no cutoff.
+pub fn read_large(edit connection: Connection) -> LargePayments? {
+  first = read_reply(edit connection)
+  if first == "CUTOFF none" {
+    expect_reply(edit connection, "END")
+    return none
+  }
+
+  word = first.strip_prefix("CUTOFF ") else fail Failure.garbled
+  cutoff = protocol.parse_cutoff(word) else fail Failure.garbled
+  var totals = List<i128>()
+  while totals.size <= listing.max_regions {
+    line = read_reply(edit connection)
+    if line == "END" { return LargePayments { cutoff, totals } }
+    figures = line.strip_prefix("LISTED ") else fail Failure.garbled
+    (listed, _) = protocol.parse_large(figures) else fail Failure.garbled
+    totals.push(listed.cents)
+  }
+
+  fail Failure.garbled
 }

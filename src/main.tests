@@ -848,7 +848,7 @@ test "whatever is damaged, and whenever, doing what the commands say delivers th
   })
 }
 
-const signed_in_and_found = "OK\nID {"0f".repeat(16)}\n"
+const signed_in_and_found = "OK\nID {"0f".repeat(16)}\nCUTOFF none\nEND\n"
 
 // After `listen_at`, the test plays the server.
 test "watch saves nothing if the file is damaged on its way" {
@@ -1211,5 +1211,53 @@ test "LARGE has every region in the report's order, or none without a cutoff" {
     expect ask("LARGE f\n") == "CUTOFF 5.00\nLISTED 2 -15.00 South West\nLISTED 0 0.00 \nEND\n"
     _ = ask(upload_request("g", blocks))
     expect ask("LARGE g\n") == "CUTOFF none\nEND\n"
+  })
+}
+
+test "watch shows the large totals, and whose word they're on until the table is exact" {
+  with_server(() => {
+    list_with_south()
+    put_next(with_south)
+    watching = start_command("watch f {at_server}")
+    wait(1s)
+    first_table = """
+      region   rows counted     total   margin  of which large
+      North             3/9  8,929.97  unknown        8,600.00
+      South             0/1   unknown  unknown         unknown
+      overall          3/10   unknown  unknown         unknown
+      Payments of 100.00 or more are on the sender's word until their blocks are counted.
+
+
+      """
+    expect watching.stdout() == first_table
+
+    finish(with_south)
+    expect watching.wait_for_exit(1m) == 0 and not watching.stdout().contains("A huge payment")
+    expect watching.stdout().ends_with("""
+      region   rows counted     total  margin  of which large
+      North             9/9  8,929.97   exact        8,600.00
+      South             1/1    700.00   exact          700.00
+      overall         10/10  9,629.97   exact        9,300.00
+
+
+      """)
+  })
+}
+
+test "watch gives the upload's own cutoff in place of the caution" {
+  with_server(() => {
+    blocks = List.filled(3, Text("North,-2000\n"))
+    _ = ask(cutoff_request("1234.5", blocks, List.filled(3, Text("1 -2000.00"))))
+    for _ in 0..2 { put_next(blocks) }
+    watching = start_command("watch f {at_server}")
+    wait(1s)
+    expect watching.stdout() == """
+      region   rows counted      total  margin  of which large
+      North             2/3  -6,000.00    0.01       -6,000.00
+      overall           2/3  -6,000.00    0.01       -6,000.00
+      Payments of 1,234.50 or more are on the sender's word until their blocks are counted.
+
+
+      """
   })
 }

@@ -136,7 +136,7 @@ pub fn add_block_line(edit listed: Listing, line: [u8]) {
 pub fn parse_cutoff(word: Str) -> Cutoff? { Cutoff.of(try money.cents_of(word)) }
 
 // Reads "LARGE_ROWS LARGE_TOTAL REGION".
-fn parse_large(text: Str) -> (Large, Str)? {
+pub fn parse_large(text: Str) -> (Large, Str)? {
   [rows, total, _, ..] = text.split(' ').list()[..] else return none
   large = Large { rows: try Size.of(try rows.parse_digits(10)), cents: try money.total_of(total) }
   (large, text[rows.size + total.size + 2..])

@@ -4,12 +4,15 @@ import io
 import sha256 { Sha256 }
 import unicode
 import server/listener { Connection }
-import ./client { Failure, Server }
+import ./client { Failure, LargePayments, Server }
 import ./listing { BlockSize }
+import ./money
 import ./protocol { Target, UploadName }
 
 // One line of a report, with its figures as the server wrote them.
 data Line { label: Text, counted_blocks: Size, blocks: Size, rows: Text, total: Text, margin: Text }
+
+fn Line.is_exact(self) -> Bool { @counted_blocks == @blocks }
 
 data Printed { counted_blocks: Size, at: MonotonicTime }
 
@@ -23,20 +26,22 @@ pub fn watch(server: Server, name: UploadName, out: Path?) {
 }
 
 fn show_reports(edit connection: Connection, target: Target) {
-  connection.send("WATCH {target.word()}\n")
+  connection.send("LARGE {target.word()}\nWATCH {target.word()}\n")
+  large = client.read_large(edit connection)
   var last_shown: Printed? = none
   loop {
     lines = read_report(edit connection)
+    if large is some(listed) and listed.totals.size != lines.size - 1 { fail Failure.garbled }
     overall = lines[lines.size - 1]
     now = Clock.monotonic()
     if is_worth_showing(overall, last_shown, now) {
-      Console.print(table_of(lines))
+      Console.print(
+        if large is some(listed) { table_with_large(lines, listed) } else { table_of(lines) }
+      )
       last_shown = Printed { counted_blocks: overall.counted_blocks, at: now }
     }
 
-    if overall.counted_blocks == overall.blocks {
-      return client.expect_reply(edit connection, "DONE")
-    }
+    if overall.is_exact() { return client.expect_reply(edit connection, "DONE") }
   }
 }
 
@@ -46,7 +51,7 @@ fn show_reports(edit connection: Connection, target: Target) {
 fn is_worth_showing(overall: Line, last_shown: Printed?, now: MonotonicTime) -> Bool {
   before = last_shown else return true
   growth = overall.counted_blocks - before.counted_blocks
-  overall.counted_blocks == overall.blocks
+  overall.is_exact()
     or growth > min(before.counted_blocks / 2, overall.blocks / 10)
     or (growth > 0 and now - before.at >= 1m)
 }
@@ -79,16 +84,37 @@ fn read_report(edit connection: Connection) -> List<Line> {
 // tell when they will (README.md). So the table promises no level of confidence.
 const caution = "A huge payment that hasn't been drawn can put a total far outside its margin.\n"
 
-fn table_of(lines: [Line]) -> Text {
+fn cells_of(lines: [Line]) -> List<List<Text>> {
   var rows: List<List<Text>> = [["region", "rows counted", "total", "margin"]]
   for line in lines {
     margin = if line.margin == "0.00" { "exact" } else { line.margin.with_commas() }
     rows.push([line.label, line.rows, line.total.with_commas(), margin])
   }
 
-  aligned = unicode.format_table(rows, [:left, :right, :right, :right])
+  rows
+}
+
+fn table_of(lines: [Line]) -> Text {
+  aligned = unicode.format_table(cells_of(lines), [:left, :right, :right, :right])
   has_margin = lines.any(line => line.margin is not "0.00" | "unknown")
   if has_margin { aligned + caution } else { aligned }
+}
+
+fn table_with_large(lines: [Line], large: LargePayments) -> Text {
+  var rows = cells_of(lines)
+  rows[0].push("of which large")
+  totals = large.totals + [large.totals.sum()]
+  for i, line in lines {
+    rows[i + 1].push(
+      if line.total == "unknown" { "unknown" } else { money.text(totals[i]).with_commas() }
+    )
+  }
+
+  aligned = unicode.format_table(rows, [:left, :right, :right, :right, :right])
+  if lines[lines.size - 1].is_exact() { return aligned }
+  cutoff = money.text(large.cutoff).with_commas()
+  aligned
+    + "Payments of {cutoff} or more are on the sender's word until their blocks are counted.\n"
 }
 
 // The file appears only once all of it has arrived and been checked.
