@@ -35,7 +35,7 @@ pub Failure is Shown {
   }
 }
 
-pub type Server { peer: settings.Peer, token: settings.Secret }
+pub type Server { peer: settings.Peer, token: settings.Secret, was_reached: Bool = false }
 
 pub fn Server.new(peer: settings.Peer) -> Server {
   Server { peer, token: settings.secret("TOKEN") else fail Failure.no_token }
@@ -43,16 +43,22 @@ pub fn Server.new(peer: settings.Peer) -> Server {
 
 // Finds the upload with this name, after listing it if there's a listing, and runs `work` for it.
 // Each time that the connection is lost, `work` runs again on a new one, for that same upload. If
-// the first connection can't be made, the address is probably wrong, so that isn't tried again.
+// a command's first connection can't be made, the address is probably wrong, so that isn't tried
+// again.
 pub fn Server.call<E>(
-  self,
+  edit self,
   name: UploadName,
   listed: Listing? = none,
   work: fn(edit Connection, Target) fails E | EndReason | Failure,
 ) {
   var target = Target { name, id: none }
   var retries = backoff.Backoff.new(max_attempts, first_delay: 1s, max_delay: 30s)
-  var socket = net.connect(@peer.host, @peer.port)
+  var socket = net.connect(@peer.host, @peer.port) catch e {
+    if not @was_reached { fail e }
+    @reconnect(edit retries)
+  }
+
+  @was_reached = true
   loop {
     began = Clock.monotonic()
     var connection = listener.wrap_outgoing(socket.id(), patience)

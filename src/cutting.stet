@@ -3,6 +3,7 @@
 import csv
 import sha256 { Sha256 }
 import ./checking
+import ./large { Cutoff, is_large, Large }
 import ./listing { BlockSize, Listing, max_block_size, RegionName }
 
 pub data ColumnNames { region: Text, amount: Text }
@@ -20,21 +21,29 @@ pub fn usual_block_size(file_size: Size) -> BlockSize {
   min(max(comfortable, file_size / (listing.max_blocks / 2)), max_block_size)
 }
 
-type OpenBlock { region: RegionName, rows: Int = 0, size: Int = 0, hash: Sha256 = Sha256.new() }
+type OpenBlock {
+  region: RegionName,
+  rows: Int = 0,
+  size: Int = 0,
+  large: Large = Large {},
+  hash: Sha256 = Sha256.new(),
+}
 
 pub unique type Cutter {
   names: ColumnNames,
   block_size: BlockSize,
+  cutoff: Cutoff?,
   reader: csv.LineReader,
   unplaced: List<u8> = [],  // The lines since the last whole row.
   listed: Listing? = none,  // This is none until the header has been read.
   block: OpenBlock? = none,
 }
 
-pub fn Cutter.new(names: ColumnNames, block_size: BlockSize) -> Cutter {
+pub fn Cutter.new(names: ColumnNames, block_size: BlockSize, cutoff: Cutoff?) -> Cutter {
   Cutter {
     names,
     block_size,
+    cutoff,
     reader: csv.line_reader_with(csv.Options { max_row_bytes: max_block_size }),
   }
 }
@@ -77,7 +86,7 @@ fn Cutter.add_header(edit self) {
 
 fn Cutter.listing_for(self, header: Str, region: Size, amount: Size) -> Listing {
   if header.size > listing.max_header_size { fail @bad("the header is over 64 KiB") }
-  Listing(header, region, amount) catch refusal { fail @bad(refusal.message) }
+  Listing(header, region, amount, @cutoff) catch refusal { fail @bad(refusal.message) }
 }
 
 fn Cutter.column(self, name: Str) -> Size {
@@ -86,7 +95,7 @@ fn Cutter.column(self, name: Str) -> Size {
 }
 
 fn Cutter.add_row(edit self, columns: listing.Columns) {
-  _ = checking.cents_in(@reader.row, columns) catch refusal { fail @bad(refusal.message) }
+  amount = checking.cents_in(@reader.row, columns) catch refusal { fail @bad(refusal.message) }
   if @unplaced.starts_with(checking.byte_order_mark) {
     fail @bad("a row begins with a byte-order mark")
   }
@@ -104,6 +113,7 @@ fn Cutter.add_row(edit self, columns: listing.Columns) {
   @place_lines()
   edit open = @block else panic("a block is open")
   open.rows += 1
+  if is_large(amount, @cutoff) { open.large.add(amount) }
 }
 
 fn Cutter.place_lines(edit self) {
@@ -119,7 +129,7 @@ fn Cutter.close_block(edit self) {
   size = BlockSize.of(block.size)
     else fail BadFile { line, problem: "a block would be over 16 MiB" }
   edit listed = @listed else panic("the header comes before any block")
-  listed.add_block(block.region, block.rows, size, block.hash.digest()) catch refusal {
+  listed.add_block(block.region, block.rows, size, block.hash.digest(), block.large) catch refusal {
     advice = if refusal is :too_many_blocks {
       ", so sort it by region or use larger blocks"
     } else {

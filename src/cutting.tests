@@ -1,7 +1,8 @@
 import ./checking { Checked, Expected }
 
-fn cut(file: Str, block_size: BlockSize = 1_000) -> Listing {
-  var cutter = Cutter(ColumnNames { region: "region", amount: "amount" }, block_size), rest = file
+fn cut(file: Str, block_size: BlockSize = 1_000, cutoff: Cutoff? = none) -> Listing {
+  var cutter = Cutter(ColumnNames { region: "region", amount: "amount" }, block_size, cutoff)
+  var rest = file
   while not rest.is_empty() {
     size = (rest.find('\n') else rest.size - 1) + 1
     cutter.add_line(rest[..size])
@@ -56,6 +57,7 @@ test "the blocks cover the file, the server accepts each, and they add up" (
   size: u8,
   has_mark: Bool,
   is_trimmed: Bool,
+  least: u16?,
 ) {
   var file = "{if has_mark { "\u{feff}" } else { "" }}note,region,amount\n"
   for row in rows {
@@ -67,7 +69,7 @@ test "the blocks cover the file, the server accepts each, and they add up" (
 
   if is_trimmed and not rows.is_empty() { file = file.trim_end() } else { file.add("\n") }
 
-  listed = cut(file, Int(size) + 1)
+  listed = cut(file, Int(size) + 1, least.map(cents => Int(cents) + 1))
   expect listed.file_size() == file.size and file.starts_with(listed.header)
   var at = listed.header.size, total: i128 = 0
   for block in listed.blocks {

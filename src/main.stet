@@ -13,7 +13,7 @@ import ./cutting { ColumnNames }
 import ./listing { BlockSize }
 import ./protocol { UploadName }
 import ./reporter
-import ./sender
+import ./sender { CutoffChoice }
 import ./state { database }
 import ./talk
 import ./uploading
@@ -38,6 +38,7 @@ data Send {
   region_column: Text = "region",  // the name of the column of regions
   amount_column: Text = "amount",  // the name of the column of amounts
   block_bytes: BlockSize?,         // how large to make the blocks (by default, to suit the file)
+  large: CutoffChoice?,            // count payments of this amount or more in full, or "none"
 }
 
 data Watch {
@@ -77,7 +78,14 @@ fn main() {
     :serve(options) => serve(options.listen, options.data?.path() else "data")
     :send(name, options) => {
       columns = ColumnNames { region: options.region_column, amount: options.amount_column }
-      sender.send(Server(options.server), name, options.file.path(), columns, options.block_bytes)
+      sender.send(
+        Server(options.server),
+        name,
+        options.file.path(),
+        columns,
+        options.block_bytes,
+        options.large,
+      )
     }
     :watch(name, options) => reporter.watch(Server(options.server), name, options.out?.path())
     :drop(name, options) => sender.drop(Server(options.server), name)

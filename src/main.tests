@@ -962,8 +962,9 @@ fn relay(command: scenarios.HostProcess, turns: Int) -> Bool {
 fn run_with_a_cut(arguments: Str, meanwhile: fn()) -> CommandResult {
   listen_at("command", 9000)
   command = start_command("{arguments} --server 127.0.0.1:9000")
-  if relay(command, each(2..12)) {
+  if relay(command, each(2..18)) {
     close("command")
+    _ = write_bytes("server", "", 1ms)  // It isn't open if the command is between connections.
     close("server")
     meanwhile()
     wait(1s)
@@ -1259,5 +1260,70 @@ test "watch gives the upload's own cutoff in place of the caution" {
 
 
       """
+  })
+}
+
+const forty_rows = "North,3.00\n".repeat(37) + "North,20.00\nNorth,50.00\nNorth,-700.00\n"
+
+const send_file = "send f {at_server} --file in.csv"
+
+test "send lists with the cutoff that it's given, and refuses one that isn't a positive amount" {
+  with_server(() => {
+    write_file("in.csv", header + forty_rows)
+    for bad in ["0", "-1", "1,000", "0.001", "None"] {
+      expect run_command("{send_file} --large {bad}").exit_code == 2
+    }
+
+    (choice, listed) = each(
+      ("3.01", "CUTOFF 3.01\nLISTED 3 -630.00 North\nEND\n"),
+      ("3", "CUTOFF 3.00\nLISTED 40 -519.00 North\nEND\n"),
+      ("701", "CUTOFF 701.00\nLISTED 0 0.00 North\nEND\n"),
+      ("none", "CUTOFF none\nEND\n"),
+    )
+    for flag in [" --large {choice}", ""] {
+      expect run_command("{send_file} --block-bytes 30{flag}").exit_code == 0
+      expect ask("LARGE f\n") == listed and estimates()[0].ends_with(" 40/40 -519.00 0.00 North")
+    }
+  })
+}
+
+test "send resumes with the upload's own cutoff, and with no other" {
+  with_server(() => {
+    write_file("in.csv", header + forty_rows)
+    expect ask(cutoff_request("20.00", [forty_rows], ["3 -630.00"])) == "WANT 0\n"
+    for other in ["50", "none"] {
+      result = run_command("{send_file} --large {other}")
+      expect result.exit_code == 1 and result.stderr.contains("another upload has that name")
+    }
+
+    expect run_command(send_file).exit_code == 0 and ask("NEXT f\n") == "DONE\n"
+    expect ask("LARGE f\n") == "CUTOFF 20.00\nLISTED 3 -630.00 North\nEND\n"
+  })
+}
+
+test "wherever send is cut off while it resumes, it keeps the upload's cutoff" {
+  with_server(() => {
+    write_file("in.csv", header + forty_rows)
+    _ = ask(cutoff_request("20.00", [forty_rows], ["3 -630.00"]))
+    expect run_with_a_cut("send f --file in.csv", () => {}).exit_code == 0
+    expect ask("FETCH f\n") == delivery_of([forty_rows])
+  })
+}
+
+test "send waits for a server that stops while the file is being read" {
+  with_server(() => {
+    host("laptop").write_file("in.csv", header + forty_rows)
+    sending = host("laptop").start_command(
+      "TOKEN={token_of("ann")} send f --server {main_host().address()}:8090 --file in.csv"
+    )
+    wait(1ms)  // It has opened the file, and is asking for the cutoff.
+    host("laptop").set_disk_fault(:stalled("in.csv"))
+    wait(1s)
+    expect sending.stdout().is_empty()
+    kill()
+    host("laptop").set_disk_fault(:ok)
+    wait(1m)
+    start([])
+    expect sending.wait_for_exit(5m) == 0 and ask("FETCH f\n") == delivery_of([forty_rows])
   })
 }

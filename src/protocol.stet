@@ -101,12 +101,16 @@ fn parse_listing_start(
 pub fn upload_request(name: UploadName, listed: Listing) -> Text {
   columns = listed.columns
   var request =
-    "UPLOAD {name} {columns.region} {columns.amount} {listed.header.size} {listed.blocks.size}\n"
-  request.add(listed.header)
+    "UPLOAD {name} {columns.region} {columns.amount} {listed.header.size} {listed.blocks.size}"
+  if listed.cutoff is some(cutoff) { request.add(" {money.text(cutoff)}") }
+  request.add("\n{listed.header}")
   for block in listed.blocks {
-    request.add(
-      "{block.rows} {block.size} {codec.hex(block.sha256)} {listed.regions[block.region]}\n"
-    )
+    request.add("{block.rows} {block.size} {codec.hex(block.sha256)} ")
+    if listed.cutoff is not none {
+      request.add("{block.large.rows} {money.text(block.large.cents)} ")
+    }
+
+    request.add("{listed.regions[block.region]}\n")
   }
 
   request

@@ -16,7 +16,7 @@ fn Line.is_exact(self) -> Bool { @counted_blocks == @blocks }
 
 data Printed { counted_blocks: Size, at: MonotonicTime }
 
-pub fn watch(server: Server, name: UploadName, out: Path?) {
+pub fn watch(take server: Server, name: UploadName, out: Path?) {
   var is_exact = false
   server.call(name, work: (connection, target) => {
     if not is_exact { show_reports(edit connection, target) }

@@ -4,7 +4,9 @@ import streams
 import server/listener { Connection }
 import ./client { Failure, Server }
 import ./cutting { ColumnNames, Cutter }
+import ./large { Cutoff }
 import ./listing { BlockSize, Listing }
+import ./money
 import ./protocol { Target, UploadName }
 import ./refusal { Refusal }
 
@@ -14,15 +16,40 @@ pub FileChanged is Shown {
   fn text(self) -> LogLine { "the file has changed since it was listed" }
 }
 
+// The value of `--large`.
+pub data CutoffChoice { cutoff: Cutoff? }
+
+pub CutoffChoice is Shown {
+  fn text(self) -> Text {
+    if @cutoff is some(cents) { money.text(cents) } else { "none" }
+  }
+}
+
+pub CutoffChoice is FromText {
+  misfit = "has to be a positive amount, or none"
+
+  fn read(text: Str) -> CutoffChoice? {
+    if text == "none" { return CutoffChoice { cutoff: none } }
+    CutoffChoice { cutoff: try protocol.parse_cutoff(text) }
+  }
+}
+
 pub fn send(
-  server: Server,
+  take server: Server,
   name: UploadName,
   path: Path,
   columns: ColumnNames,
   block_size: BlockSize?,
+  choice: CutoffChoice?,
 ) {
   file = io.open(path)
-  listed = list_file(file, columns, block_size else cutting.usual_block_size(file.size()))
+  cutoff = if choice is some(chosen) {
+    chosen.cutoff
+  } else {
+    stored_cutoff(edit server, name)?.cutoff
+  }
+
+  listed = list_file(file, columns, block_size else cutting.usual_block_size(file.size()), cutoff)
   blocks = listed.blocks.size.with_noun("block", "blocks")
   Console.print("listed {blocks} in {listed.regions.size.with_noun("region", "regions")}")
 
@@ -34,7 +61,7 @@ pub fn send(
   Console.print("the server has every block")
 }
 
-pub fn drop(server: Server, name: UploadName) {
+pub fn drop(take server: Server, name: UploadName) {
   server.call(name, work: (connection, target) => {
     connection.send("DROP {target.word()}\n")
     client.expect_reply(edit connection, "OK") catch Failure.refused(code, reason) {
@@ -44,8 +71,27 @@ pub fn drop(server: Server, name: UploadName) {
   })
 }
 
-fn list_file(file: io.File, columns: ColumnNames, block_size: BlockSize) -> Listing {
-  var cutter = Cutter(columns, block_size)
+// Returns what the upload with this name was listed with, or none if there's no such upload.
+fn stored_cutoff(edit server: Server, name: UploadName) -> CutoffChoice? {
+  var cutoff: Cutoff? = none
+  server.call(name, work: (connection, target) => {
+    connection.send("LARGE {target.word()}\n")
+    cutoff = client.read_large(edit connection)?.cutoff
+  }) catch Failure.refused(code, reason) {
+    if code == Refusal.missing.name { return none }
+    fail Failure.refused(code, reason)
+  }
+
+  CutoffChoice { cutoff }
+}
+
+fn list_file(
+  file: io.File,
+  columns: ColumnNames,
+  block_size: BlockSize,
+  cutoff: Cutoff?,
+) -> Listing {
+  var cutter = Cutter(columns, block_size, cutoff)
   var lines = streams.LineReader.new_fail_fast(listing.max_block_size)
   while file.next_line(edit lines) { cutter.add_line(lines.line_with_ending()) }
   cutter.finish()

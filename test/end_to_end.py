@@ -162,7 +162,7 @@ def refused_midway(file, replies, refusal):
         listener.settimeout(60)
         listener.setsockopt(socket.SOL_SOCKET, socket.SO_RCVBUF, 4096)
         address = f"127.0.0.1:{listener.getsockname()[1]}"
-        words = ["send", "f", "--file", "refused.csv", "--block-bytes", "1", "--server", address]
+        words = ["send", "f", "--file", "refused.csv", "--block-bytes", "1", "--large", "none", "--server", address]
         children.append(subprocess.Popen([PROGRAM, *words], env=ENV, stdout=subprocess.DEVNULL, stderr=subprocess.PIPE))
         with listener.accept()[0] as peer, peer.makefile("rb") as stream:
             peer.sendall(replies.encode())
