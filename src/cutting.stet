@@ -21,6 +21,10 @@ pub fn usual_block_size(file_size: Size) -> BlockSize {
   min(max(comfortable, file_size / (listing.max_blocks / 2)), max_block_size)
 }
 
+pub fn row_reader() -> csv.LineReader {
+  csv.line_reader_with(csv.Options { max_row_bytes: max_block_size })
+}
+
 type OpenBlock {
   region: RegionName,
   rows: Int = 0,
@@ -40,12 +44,7 @@ pub unique type Cutter {
 }
 
 pub fn Cutter.new(names: ColumnNames, block_size: BlockSize, cutoff: Cutoff?) -> Cutter {
-  Cutter {
-    names,
-    block_size,
-    cutoff,
-    reader: csv.line_reader_with(csv.Options { max_row_bytes: max_block_size }),
-  }
+  Cutter { names, block_size, cutoff, reader: row_reader() }
 }
 
 // The line comes with its ending.

@@ -1327,3 +1327,17 @@ test "send waits for a server that stops while the file is being read" {
     expect sending.wait_for_exit(5m) == 0 and ask("FETCH f\n") == delivery_of([forty_rows])
   })
 }
+
+test "by default, send makes at most one row in twenty large" {
+  with_server(() => {
+    write_file("in.csv", header + forty_rows)
+    expect run_command(send_file).exit_code == 0
+    expect ask("LARGE f\n") == "CUTOFF 50.00\nLISTED 2 -650.00 North\nEND\n"
+    expect estimates()[0] == "REGION 1/1 40/40 -519.00 0.00 North"
+    expect ask("FETCH f\n") == delivery_of([forty_rows])
+
+    write_file("last.csv", header + forty_rows.lines().last_items(19).join("\n") + "\n")
+    expect run_command("send g {at_server} --file last.csv").exit_code == 0
+    expect ask("LARGE g\n") == "CUTOFF none\nEND\n"
+  })
+}
