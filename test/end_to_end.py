@@ -6,9 +6,11 @@ import decimal
 import filecmp
 import hashlib
 import os
+import pathlib
 import random
 import socket
 import subprocess
+import tarfile
 import time
 
 PROGRAM, PORT = os.environ["PROGRAM"], int(os.environ["PORT"])
@@ -18,8 +20,8 @@ ENV = dict(os.environ, TOKENS=f"ann:{TOKEN}", TOKEN=TOKEN)
 HEADER = b"region,amount\n"
 
 
-def start_server():
-    server = subprocess.Popen([PROGRAM, "serve", "--listen", ADDRESS], env=ENV, stdout=subprocess.PIPE)
+def start_server(data="data"):
+    server = subprocess.Popen([PROGRAM, "serve", "--listen", ADDRESS, "--data", data], env=ENV, stdout=subprocess.PIPE)
     assert server.stdout.readline().startswith(b"listening")
     return server
 
@@ -51,6 +53,14 @@ class Client:
 
     def put(self, name, number, block):
         return self.ask(f"PUT {name} {number} {len(block)}", block)
+
+    def large(self, name):
+        """Returns the lines before END."""
+        lines = [self.ask(f"LARGE {name}")]
+        while (line := self.line()) != "END":
+            assert line.startswith("LISTED"), (lines[0], line)
+            lines.append(line)
+        return lines
 
     def estimate(self, name):
         """Returns each line's words, or none if there's no such upload."""
@@ -188,6 +198,48 @@ def check_refusal_while_sending():
             assert said == f'{start}: "the reason"\n', (replies, code, said)
 
 
+# The last build before there were cutoffs wrote data.tar.gz. It has the listing "forty" with no block
+# put, and "begun" with six counted and two waiting. replies.txt is how that build finished "begun".
+BEFORE_CUTOFFS = pathlib.Path(__file__).parent / "before_cutoffs"
+FORTY_ROWS = b"North,3.00\n" * 37 + b"North,20.00\nNorth,50.00\nNorth,-700.00\n"
+BEGUN_BLOCKS = [
+    b"".join(b"%d,%d.25\n" % (i // 14, (i * 37 + row * 11) % 101 * 3 ** (i // 14) - 20) for row in range(i % 4 + 1))
+    for i in range(40)
+]
+
+
+def finish_begun(client):
+    """Returns each WANT and each report."""
+    lines = [client.upload("begun", BEGUN_BLOCKS)]
+    while lines[-1] != "DONE":
+        number = int(lines[-1].split()[1])
+        lines.append(" | ".join(" ".join(words[1:5]) for words in client.estimate("begun")))
+        lines.append(client.put("begun", number, BEGUN_BLOCKS[number]))
+    return lines
+
+
+def check_data_from_before_cutoffs():
+    global server
+    server.terminate()
+    assert server.wait(10) == 0
+    with tarfile.open(BEFORE_CUTOFFS / "data.tar.gz") as archive:
+        archive.extractall("earlier")
+    server = start_server("earlier")
+    assert finish_begun(Client()) == (BEFORE_CUTOFFS / "replies.txt").read_text().splitlines()
+
+    pathlib.Path("forty.csv").write_bytes(HEADER + FORTY_ROWS)
+    children.append(start_command("send", "forty", "--file", "forty.csv"))
+    assert children[-1].wait(60) == 0
+    assert Client().large("forty") == ["CUTOFF none"]
+    shown = subprocess.check_output([PROGRAM, "watch", "forty", "--server", ADDRESS], env=ENV, text=True, timeout=60)
+    assert shown.splitlines() == [
+        "region   rows counted    total  margin",
+        "North           40/40  -519.00   exact",
+        "overall         40/40  -519.00   exact",
+        "",
+    ]
+
+
 children = []
 server = start_server()
 try:
@@ -197,6 +249,7 @@ try:
         check_largest_listing,
         check_many_watchers,
         check_refusal_while_sending,
+        check_data_from_before_cutoffs,
     ]:
         began = time.monotonic()
         check()
