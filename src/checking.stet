@@ -1,6 +1,6 @@
 // Checks a block's bytes against the listing, and adds up its amounts.
 import csv
-import ./large { Cutoff, is_large }
+import ./large { Cutoff, reaches }
 import ./listing { Block, Columns, RegionName }
 import ./money
 import ./refusal { Refusal }
@@ -24,9 +24,9 @@ spec fn Expected.describes(self, bytes: [u8]) -> Bool {
   @block.matches(bytes)
     and rows.size == @block.rows
     and (every row in rows { @allows(row) })
-    and @block.large.rows == @amounts(rows).count(amount => is_large(amount, @cutoff))
+    and @block.large.rows == @amounts(rows).count(amount => reaches(amount, @cutoff))
     and @block.large.cents
-      == @amounts(rows).sum(amount => if is_large(amount, @cutoff) { amount } else { 0 })
+      == @amounts(rows).sum(amount => if reaches(amount, @cutoff) { amount } else { 0 })
 }
 
 spec fn Expected.amounts(self, rows: [List<List<u8>>]) -> [Int] {
@@ -109,6 +109,7 @@ fn check_block(bytes: [u8], expected: Expected) -> Tally {
       and rows.max_cells == expected.columns.count
     invariant if is_csv { csv.is_table(rows.remaining(), ',', expected.columns.count) }
     invariant every row in done { expected.allows(row) }
+    invariant amounts == expected.amounts(done)
     invariant amounts.sum() == done.sum(row => amount_in(row, expected.columns) else 0)
 
     amounts.push(cents_in(rows.row, expected.columns))

@@ -26,6 +26,31 @@ pub fn of_region(sample: Sample, whole: Extent) -> Estimate? {
   claim if result is some(found) { (found.margin == 0) == (sample.blocks == whole.blocks) }
   claim if result is some(found) and sample.blocks == whole.blocks { found.total == sample.cents }
 
+  // **Each payment once.** Until then, the large rows come only from the listing, and the rest of
+  // the total is the nearest cent to what the ordinary rows come to at their counted mean.
+  spec seen = sample.rows - sample.large.rows
+  spec all = whole.rows - whole.large.rows
+  spec seen_cents = sample.cents - sample.large.cents
+  claim if result is some(found) and sample.blocks < whole.blocks {
+    rest = found.total - whole.large.cents
+    if seen == 0 { rest == 0 } else { -seen <= 2 * (rest * seen - seen_cents * all) <= seen }
+  }
+
+  // So once every ordinary row is counted, nothing is added twice or left out.
+  claim if result is some(found) and sample.blocks < whole.blocks and seen > 0 and seen == all {
+    found.total == sample.cents + (whole.large.cents - sample.large.cents)
+  }
+
+  claim if result is some(found) and sample.blocks < whole.blocks {
+    (found.margin is none) == (sample.blocks == 1)
+  }
+
+  claim if result is some(found)
+      and 1 < sample.blocks < whole.blocks
+      and sample.blocks - sample.all_large_blocks < 2 {
+    whole.cutoff is some(cutoff) and found.margin == max(2 * cutoff * (all - seen), 1)
+  }
+
   if sample.blocks == 0 { return none }
   if sample.blocks == whole.blocks { return Estimate { total: sample.cents, margin: 0 } }
   Estimate {

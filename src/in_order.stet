@@ -40,15 +40,12 @@ pub spec fn Stage.after_count(self, file: [List<Tally>]) -> Stage {
   region = @line.first() else return self
   standing = @regions.get(region) else return self
   tally = file.get(region)?.get(standing.counted.blocks) else return self
-  if overflows(standing.counted, tally) { return self }
+
+  // A real survey would panic at an overflow, though the listing's limits keep it far below one.
+  if not (standing.counted.with_block(tally) returns _) { return self }
   counted = standing.counted.with_block(tally)
   Stage {
     regions: @regions.with_item_at(region, Standing { ..standing, counted }),
     line: @line[1..],
   }
-}
-
-// A real survey would panic here, though the listing's limits keep it far below these.
-spec fn overflows(sample: Sample, tally: Tally) -> Bool {
-  sample.rows + tally.rows > 1 << 56 or not -(1 << 127) <= sample.cents + tally.cents < 1 << 127
 }

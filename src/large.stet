@@ -4,8 +4,12 @@ import server/store
 // In cents. Without a cutoff, every row is ordinary.
 pub type Cutoff = Int where it >= 1
 
+pub spec fn reaches(amount: Int, cutoff: Cutoff?) -> Bool {
+  cutoff is some(least) and max(amount, -amount) >= least
+}
+
 pub fn is_large(amount: Int, cutoff: Cutoff?) -> Bool {
-  claim result == (cutoff is some(least) and max(amount, -amount) >= least)
+  claim result == reaches(amount, cutoff)
 
   // The lowest amount has no absolute value in 64 bits.
   cutoff is some(least) and (amount >= least or amount <= -least)

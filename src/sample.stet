@@ -1,7 +1,7 @@
 // What the counted blocks of one region add up to, and how much they vary. Cents are exact
 // integers. Floats only measure variation, so rounding can't reach a total.
 import server/store
-import ./large { Cutoff, is_large, Large }
+import ./large { Cutoff, is_large, Large, reaches }
 
 // One block's amounts. `rows` and `cents` include the large ones. `scatter` is the sum of the
 // ordinary ones' squared distances from their mean.
@@ -13,11 +13,11 @@ pub fn Tally.of(amounts: [Int], cutoff: Cutoff? = none) -> Tally {
   claim result.rows == amounts.size and result.cents == amounts.sum()
 
   // **Large or ordinary.** Each amount is in one part, and never in both.
-  claim result.large.rows == amounts.count(amount => is_large(amount, cutoff))
+  claim result.large.rows == amounts.count(amount => reaches(amount, cutoff))
   claim result.large.cents
-    == amounts.sum(amount => if is_large(amount, cutoff) { amount } else { 0 })
+    == amounts.sum(amount => if reaches(amount, cutoff) { amount } else { 0 })
   claim result.cents - result.large.cents
-    == amounts.sum(amount => if is_large(amount, cutoff) { 0 } else { amount })
+    == amounts.sum(amount => if reaches(amount, cutoff) { 0 } else { amount })
 
   var cents: i128 = 0, large = Large {}, scatter = 0.0
   for amount in amounts {
@@ -48,7 +48,7 @@ pub type Sample {
   residuals_squared: F64 = 0.0,             // Over blocks, the sum of residual².
   residuals_by_rows: F64 = 0.0,             // Over blocks, the sum of residual * rows.
   rows_squared: F64 = 0.0,                  // Over blocks, the sum of rows².
-} where blocks <= rows
+} where blocks <= rows and large.rows <= rows and all_large_blocks <= blocks
 
 pub Sample is store.Row
 

@@ -30,6 +30,7 @@ pub fn Standing.can_draw(self) -> Bool { @drawn < @whole.blocks }
 pub fn Stratum.estimate(self) -> Estimate? {
   claim (result is none) == (@counted.blocks == 0)
   claim if result is some(found) { (found.margin == 0) == (@counted.blocks == @whole.blocks) }
+  claim result == estimate.of_region(@counted, @whole)  // So its claims hold here too.
   claim every cents: [i128] {
     if @agrees_with(cents) and result is some(found) and found.margin == 0 {
       found.total == cents.sum()
