@@ -8,6 +8,7 @@ import server/scenarios {
   write_bytes, write_file,
 }
 import ./estimate { Extent }
+import ./large { Cutoff, Large }
 import ./report
 import ./sample { Tally }
 import ./survey { Survey }
@@ -236,23 +237,36 @@ fn amounts_of(number: Int) -> List<Int> {
   )
 }
 
+fn large_amounts_of(number: Int, cutoff: Cutoff?) -> List<Int> {
+  amounts_of(number).filter(cents => cutoff is some(least) and cents.abs() >= least)
+}
+
 fn region_of(number: Int) -> Size {
   if number < 14 { 0 } else if number < 24 { 1 } else { 2 }
 }
 
 // Returns the report after each block, for a server that never stops and gets each block in turn.
 // It fails the test unless that server would have drawn the same regions as `drawn` has.
-fn reports_in_order(drawn: [Int]) -> List<Text> {
+fn reports_in_order(drawn: [Int], cutoff: Cutoff?) -> List<Text> {
   var progress = Survey(List.filled_by(3, region => {
     numbers = drawn.filter(number => region_of(number) == region)
-    Extent { blocks: numbers.size, rows: numbers.sum(number => amounts_of(number).size) }
+    large = numbers.flat_map(number => large_amounts_of(number, cutoff))
+    Extent {
+      blocks: numbers.size,
+      rows: numbers.sum(number => amounts_of(number).size),
+      cutoff,
+      large: Large { rows: large.size, cents: large.sum() },
+      all_large_blocks: numbers.count(
+        number => large_amounts_of(number, cutoff) == amounts_of(number)
+      ),
+    }
   }))
 
   var reports: List<Text> = [report.text(three_regions, progress)]
   for number in drawn {
     turn = progress.awaited()[0]
     expect turn.region == region_of(number)
-    progress.receive(turn, Tally.of(amounts_of(number)))
+    progress.receive(turn, Tally.of(amounts_of(number), cutoff))
     reports.push(report.text(three_regions, progress))
   }
 
@@ -261,6 +275,7 @@ fn reports_in_order(drawn: [Int]) -> List<Text> {
 
 test "however blocks arrive, repeat or meet a restart, the reports are those of arrival in order" (
   steps: Steps,
+  has_cutoff: Bool,
 ) {
   set_time_limit(120s)
   with_server(() => {
@@ -269,7 +284,19 @@ test "however blocks arrive, repeat or meet a restart, the reports are those of 
       amounts_of(number).map(cents => "{region},{Amount.units(cents)}\n").join("")
     })
 
-    var drawn = wanted(ask(upload_request("f", blocks))), sent = List<Int>()
+    cutoff: Cutoff? = if has_cutoff { 300 } else { none }
+    figures = List.filled_by(blocks.size, number => {
+      large = large_amounts_of(number, cutoff)
+      "{large.size} {Amount.units(large.sum())}"
+    })
+
+    request = if has_cutoff {
+      cutoff_request("3.00", blocks, figures)
+    } else {
+      upload_request("f", blocks)
+    }
+
+    var drawn = wanted(ask(request)), sent = List<Int>()
     var seen = List<(Size, Text)>()  // How many blocks should be counted, and what was reported.
 
     // After the generated steps, whichever block was drawn last comes first.
@@ -307,7 +334,7 @@ test "however blocks arrive, repeat or meet a restart, the reports are those of 
     }
 
     expect drawn.size == blocks.size and ask("FETCH f\n") == delivery_of(blocks)
-    expected = reports_in_order(drawn)
+    expected = reports_in_order(drawn, cutoff)
     for (counted, reported) in seen { expect reported == expected[counted] }
   })
 }

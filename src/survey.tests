@@ -1,10 +1,20 @@
 import random
+import ./large { Cutoff, Large }
 
 // For each region, its blocks in their drawn order.
 type File = List<List<Tally>>
 
-fn survey_of(file: File) -> Survey {
-  Survey(file.map(blocks => Extent { blocks: blocks.size, rows: blocks.sum(block => block.rows) }))
+fn survey_of(file: File, cutoff: Cutoff? = none) -> Survey {
+  Survey(file.map(blocks => Extent {
+    blocks: blocks.size,
+    rows: blocks.sum(block => block.rows),
+    cutoff,
+    large: Large {
+      rows: blocks.sum(block => block.large.rows),
+      cents: blocks.sum(block => block.large.cents),
+    },
+    all_large_blocks: blocks.count(block => block.large.rows == block.rows),
+  }))
 }
 
 fn Survey.deliver(edit self, file: File, turn: Turn) {
@@ -14,22 +24,22 @@ fn Survey.deliver(edit self, file: File, turn: Turn) {
 fn true_total(file: File) -> i128 { file.sum(blocks => blocks.sum(block => block.cents)) }
 
 // Amounts are skewed, as spending is, and neighboring rows are somewhat alike.
-fn random_block(edit rng: random.Rng, scale: F64) -> Tally {
+fn random_block(edit rng: random.Rng, scale: F64, cutoff: Cutoff?) -> Tally {
   level = 0.3 * rng.normal()
   var amounts = List<Int>()
   for _ in 0..rng.between(5, 20) {
     amounts.push((scale * (level + rng.normal()).exp()).to_int() else panic("too large"))
   }
 
-  Tally.of(amounts)
+  Tally.of(amounts, cutoff)
 }
 
-fn random_file(edit rng: random.Rng, region_sizes: [Int]) -> File {
+fn random_file(edit rng: random.Rng, region_sizes: [Int], cutoff: Cutoff? = none) -> File {
   var file = File()
   for region, size in region_sizes {
     var blocks = List<Tally>()
     for _ in 0..size {
-      blocks.push(random_block(edit rng, 1_000.0 * F64(region * region + 1)))
+      blocks.push(random_block(edit rng, 1_000.0 * F64(region * region + 1), cutoff))
     }
 
     file.push(blocks)
@@ -39,8 +49,8 @@ fn random_file(edit rng: random.Rng, region_sizes: [Int]) -> File {
 }
 
 // Returns the estimates after each number of blocks, when they arrive one by one as they're drawn.
-fn estimates_in_order(file: File) -> List<List<Estimate?>> {
-  var survey = survey_of(file), history = List<List<Estimate?>>()
+fn estimates_in_order(file: File, cutoff: Cutoff?) -> List<List<Estimate?>> {
+  var survey = survey_of(file, cutoff), history = List<List<Estimate?>>()
   loop {
     history.push(survey.strata.map(stratum => stratum.estimate()))
     survey.deliver(file, survey.awaited().first() else return history)
@@ -54,9 +64,10 @@ test "however blocks arrive or repeat, the estimates are the same, and they end 
   seed: Int,
 ) {
   var rng = random.new(seed)
-  file = random_file(edit rng, sizes.first_items(20))
-  expected = estimates_in_order(file)
-  var survey = survey_of(file), arrived = List<Turn>()
+  cutoff: Cutoff? = each(none, 500, 20_000)
+  file = random_file(edit rng, sizes.first_items(20), cutoff)
+  expected = estimates_in_order(file, cutoff)
+  var survey = survey_of(file, cutoff), arrived = List<Turn>()
   while rng.choice(survey.awaited()) is some(turn) {
     expect not survey.is_complete() and survey.overall()?.margin != 0
     expect not arrived.has(turn)

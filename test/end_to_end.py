@@ -43,13 +43,15 @@ class Client:
     def line(self):
         return self.stream.readline().decode().removesuffix("\n")
 
-    def upload(self, name, blocks):
-        lines = [
-            b"%d %d %s %s\n"
-            % (block.count(b"\n"), len(block), hashlib.sha256(block).hexdigest().encode(), block.split(b",", 1)[0])
-            for block in blocks
-        ]
-        return self.ask(f"UPLOAD {name} 0 1 {len(HEADER)} {len(blocks)}", HEADER + b"".join(lines))
+    def upload(self, name, blocks, cutoff=None, figures=None):
+        """With a cutoff, `figures` has each block's large rows and total."""
+        lines = []
+        for i, block in enumerate(blocks):
+            start = b"%d %d %s" % (block.count(b"\n"), len(block), hashlib.sha256(block).hexdigest().encode())
+            large = [figures[i].encode()] if cutoff else []
+            lines.append(b" ".join([start, *large, block.split(b",", 1)[0]]) + b"\n")
+        request = f"UPLOAD {name} 0 1 {len(HEADER)} {len(blocks)}" + (f" {cutoff}" if cutoff else "")
+        return self.ask(request, HEADER + b"".join(lines))
 
     def put(self, name, number, block):
         return self.ask(f"PUT {name} {number} {len(block)}", block)
@@ -93,6 +95,19 @@ def true_totals(path):
     return totals
 
 
+def true_large(path):
+    """Returns the reply to LARGE that the default cutoff should give."""
+    with open(path, newline="", encoding="utf-8") as file:
+        rows = [(row["region"], decimal.Decimal(row["amount"])) for row in csv.DictReader(file)]
+    candidates = (digit * 10**power for power in range(17) for digit in (1, 2, 5))
+    cutoff = next(c for c in candidates if 20 * sum(abs(amount) >= c for _, amount in rows) <= len(rows))
+    large = {region: [] for region, _ in rows}
+    for region, amount in rows:
+        if abs(amount) >= cutoff:
+            large[region].append(amount)
+    return [f"CUTOFF {cutoff}.00"] + [f"LISTED {len(each)} {sum(each):.2f} {region}" for region, each in large.items()]
+
+
 def check_upload_that_is_cut_off():
     global server
     write_spending("spending.csv")
@@ -116,6 +131,7 @@ def check_upload_that_is_cut_off():
     *regions, overall = Client().estimate("spending")
     assert {words[5]: words[3:5] for words in regions} == {name: [str(total), "0.00"] for name, total in totals.items()}
     assert overall[2:] == ["200003/200003", str(sum(totals.values())), "0.00"]
+    assert Client().large("spending") == true_large("spending.csv")
 
 
 def check_largest_blocks():
@@ -147,6 +163,30 @@ def check_largest_listing():
     report = client.estimate("long")
     assert len(report) == 1_001 and report[-1][1:] == ["50/100000", "50/100000", "unknown", "unknown"]
     assert client.ask("DROP long") == "OK"
+
+
+def check_largest_with_a_cutoff():
+    client = Client()
+    rows = (16 << 20) // 8
+    block = b"a,7\na,2\n" * rows
+    assert client.upload("mixed", [block], "5.00", [f"{rows} {7 * rows}.00"]) == "WANT 0"
+    assert client.put("mixed", 0, block) == "DONE"
+    assert client.estimate("mixed")[-1][3:] == [f"{9 * rows}.00", "0.00"]
+
+    # Every figure is as far from zero as it can be.
+    highest, lowest = "92233720368547758.07", decimal.Decimal("-92233720368547758.08")
+    start = f"{2**24} 1 {'0' * 64} {2**24} {lowest * 2**24}"
+    lines = "".join(f"{start} {i % 1_000:0200}\n" for i in range(100_000)).encode()
+    assert client.ask(f"UPLOAD vast 0 1 {len(HEADER)} 100000 {highest}", HEADER + lines).startswith("WANT")
+    total = -(2**63) * 2**24
+    assert client.large("vast") == [f"CUTOFF {highest}"] + [f"LISTED {100 << 24} {total}.00 {i:0200}" for i in range(1_000)]
+
+    watch = subprocess.Popen([PROGRAM, "watch", "vast", "--server", ADDRESS], env=ENV, stdout=subprocess.PIPE, text=True)
+    children.append(watch)
+    table = [watch.stdout.readline() for _ in range(1_003)]
+    assert table[-1].startswith("Payments of 92,233,720,368,547,758.07 or more")
+    watch.kill()
+    assert client.ask("DROP vast") == "OK"
 
 
 def check_many_watchers():
@@ -247,6 +287,7 @@ try:
         check_upload_that_is_cut_off,
         check_largest_blocks,
         check_largest_listing,
+        check_largest_with_a_cutoff,
         check_many_watchers,
         check_refusal_while_sending,
         check_data_from_before_cutoffs,
