@@ -31,25 +31,30 @@ The file is UTF-8 CSV with a header, grouped by region. `--region-column` and `-
 TOKENS holds `name:token` pairs, with commas between them. Any token may read any upload. There's no TLS, so use a tunnel on a network that you don't trust. The data folder has the store and, in blocks/, the files' bytes, so a backup needs both. Set DATA_THERE=1 once it exists, and the server will refuse to start without its store.
 
 ## How it estimates
-- **Draws.** Each region's blocks are shuffled once. Every region gets five turns. After that, three turns in four go where they would narrow the overall margin most (Neyman's allocation), and the fourth goes by rows alone.
+- **Large payments.** An upload may have a cutoff. A row is *large* if its amount, ignoring its sign, is at least that, and otherwise *ordinary*. The sender lists the number and total of each block's large rows, and they're checked when the block arrives. Without a cutoff, every row is ordinary.
+- **Draws.** Each region's blocks are shuffled once. Every region gets five turns. After that, three turns in four go where they would narrow the overall margin most (Neyman's allocation, on the ordinary rows), and the fourth goes by rows alone.
 - **Order.** Up to 16 drawn blocks wait in one line. Only the front one can be counted, and then one more is drawn. So the order of arrival changes neither the draws nor the estimates.
-- **Totals.** A region's total is its sample's mean amount times its rows. There's none until a block is counted, and no margin until two are.
-- **Margins** aim at 95% confidence, from how much whole blocks differ. They're widened for mild skew, and very wide at first.
+- **Totals.** A region's total is its listed large totals, plus its sample's mean ordinary amount (zero if it has none) times its ordinary rows. Once every block is counted, it's the sum of their rows. There's none until a block is counted, and no margin until two are.
+- **Margins** aim at 95% confidence, from how much whole blocks' ordinary rows differ. They're widened for mild skew, and very wide at first. Until two counted blocks have ordinary rows, a margin is twice the cutoff for each ordinary row that isn't counted yet.
 
-**The 95% holds only for mildly skewed amounts, in rows that aren't sorted by amount.** An estimate can't see a huge payment that hasn't been drawn. If a few rows hold much of a region's money, its total usually runs low and its margin is too narrow, until they arrive. Such a region also seems to vary less, and so gets fewer turns. Sorting by amount makes this much worse, because it puts the largest payments in one block, so send a file in some other order if you can.
+These trials have 10 regions, each with 200 blocks of 200 lognormal amounts. Each row is 20 files, uploaded 50 times each, with one look when a quarter of the blocks were counted. The largest 1% of payments hold about 9% of the money at sigma 1, 37% at sigma 2 and 57% at sigma 2.5. Each cell has the figure **without a cutoff → with the default one**.
 
-These trials have 10 regions, each with 200 blocks of 200 lognormal amounts. Each row is 20 files, uploaded 50 times each, with one look when a quarter of the blocks were counted. The largest 1% of payments hold about 9% of the money at sigma 1, 37% at sigma 2 and 57% at sigma 2.5.
+| Sigma | Rows in a region | The overall margin held the truth | In the worst file | One region's margin held it | Mean error of the total | Median margin |
+|-|-|-:|-:|-:|-:|-:|
+| 1 | in random order | 97% → 97% | 94% → 90% | 97% → 97% | 0.0% → 0.0% | 0.8% → 0.6% |
+| 2 | in random order | 91% → 97% | 80% → 92% | 94% → 97% | -0.8% → 0.0% | 3.4% → 0.6% |
+| 2.5 | in random order | 78% → 96% | 54% → 90% | 87% → 97% | -3.1% → 0.0% | 6.1% → 0.4% |
+| 1 | sorted by amount | 85% → 92% | 78% → 86% | 91% → 94% | -3.1% → -1.2% | 9.1% → 7.2% |
+| 2 | sorted by amount | 38% → 85% | 30% → 72% | 64% → 89% | -21.9% → -2.2% | 17.9% → 7.0% |
+| 2.5 | sorted by amount | 24% → 80% | 16% → 70% | 46% → 88% | -37.1% → -1.5% | 18.7% → 4.3% |
 
-| Sigma | Rows in a region | The overall margin held the truth | In the worst file | Mean error of the total | Median margin |
-|-|-|-:|-:|-:|-:|
-| 1 | in random order | 97% | 94% | 0.0% | 0.8% |
-| 2 | in random order | 91% | 80% | -0.8% | 3.4% |
-| 2.5 | in random order | 78% | 54% | -3.1% | 6.1% |
-| 1 | sorted by amount | 85% | 78% | -3.1% | 9.1% |
-| 2 | sorted by amount | 38% | 30% | -21.9% | 17.9% |
-| 2.5 | sorted by amount | 24% | 16% | -37.1% | 18.7% |
+**What still misleads**
+- **Rows that are sorted by amount.** The highest ordinary amounts then share a few blocks. Until those are drawn, a total runs low and its margin is too narrow, and the region seems to vary less and so gets fewer turns. Send a file in some other order if you can.
+- **A region of small payments.** There's one cutoff for the whole file, so such a region's own largest payments are still sampled. In the last trial, with one region's amounts a hundredth of the others', its margin held 59% of the time, and 52% without a cutoff.
+- **A sender's wrong figures.** No margin allows for them. A false large total stays in the estimates, even beside a margin of a cent. Its block is refused when it arrives, so that total never becomes exact.
+- **An upload with no cutoff, or too high a one.** An estimate can't see a huge ordinary payment that hasn't been drawn, so skewed amounts do as badly as the first figures show.
 
-These say nothing of a single region's margin, of real spending, or of every look in a long watch. Only an exact total is certain.
+The trials say nothing of real spending, or of every look in a long watch. Only an exact total is certain.
 
 ## The protocol
 A line is words with single spaces between them. Amounts have two decimal places. Blocks and columns count from 0.
@@ -122,6 +127,6 @@ A name is up to 100 letters, digits, dots, dashes and underscores. A file can ha
 - Reading requests and listings and passing them to the right function, that a header is one row, that a request other than DROP heeds the id that it gives, matching a token to its name, the block numbers in a `WANT` line, the hash after `END`, and the paths of blocks' files.
 - That valid requests are accepted, apart from the check of a block, and that a block which wasn't asked for is refused.
 - That the shuffle is fair, and that later turns follow size and variation.
-- The estimates and margins before the end. One test measures the table above. Another has one mildly skewed file (sigma about 1, unsorted, in 4 regions and 400 small blocks), whose overall margin holds the truth at least 93% of the time after 12, 40, 80 and 200 blocks.
+- The estimates and margins before the end. Two tests measure the trials above. Another has one mildly skewed file (sigma about 1, unsorted, in 4 regions and 400 small blocks), whose overall margin holds the truth at least 93% of the time after 12, 40, 80 and 200 blocks.
 - That confirmed blocks survive crashes, power losses and full disks, that a restart changes no report, and that clients can act at the same time.
 - All of `send`, `watch` and `drop`, including that the listing is true to the sender's file, and that each keeps to one upload when it reconnects. test/end_to_end.py checks the built program against Python's own totals.

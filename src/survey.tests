@@ -1,5 +1,6 @@
 import random
 import ./large { Cutoff, Large }
+import ./sizing { Sizes }
 
 // For each region, its blocks in their drawn order.
 type File = List<List<Tally>>
@@ -127,37 +128,47 @@ test "on mildly skewed amounts, the true total is within the margin about 95% of
 
 // ## What README.md says of the margins
 
-// Ten regions, each with 200 blocks of 200 lognormal amounts whose median is $100.
-fn lognormal_file(edit rng: random.Rng, sigma: F64, is_sorted: Bool) -> File {
-  var file = File()
-  for _ in 0..10 {
+// Ten regions, each with 200 blocks of 200 lognormal amounts. Their median is $100, or in the first
+// region `first_median` cents. The cutoff, if there's one, is send's default.
+data Recipe { sigma: F64, is_sorted: Bool, has_cutoff: Bool, first_median: F64 = 10_000.0 }
+
+fn lognormal_file(edit rng: random.Rng, recipe: Recipe) -> (File, Cutoff?) {
+  var regions = List<List<Int>>(), sizes = Sizes()
+  for region in 0..10 {
+    median = if region == 0 { recipe.first_median } else { 10_000.0 }
     var amounts = List<Int>()
     for _ in 0..40_000 {
-      amounts.push((10_000.0 * (sigma * rng.normal()).exp()).to_int() else panic("too large"))
+      amounts.push((median * (recipe.sigma * rng.normal()).exp()).to_int() else panic("too large"))
     }
 
-    if is_sorted { amounts.sort_by_int(amount => amount) }
-    file.push(amounts.chunks(200).map(block => Tally.of(block)))
+    for amount in amounts { sizes.add(amount) }
+    if recipe.is_sorted { amounts.sort_by_int(amount => amount) }
+    regions.push(amounts)
   }
 
-  file
+  cutoff = if recipe.has_cutoff { sizes.cutoff() } else { none }
+  (regions.map(amounts => amounts.chunks(200).map(block => Tally.of(block, cutoff))), cutoff)
 }
 
 // Uploads each of 20 files 50 times, and looks when a quarter of its blocks are counted. Returns
 // percentages: how often the overall margin held the truth, the same for the file that did worst,
-// the total's mean error, and the median margin.
-fn trial(sigma: F64, is_sorted: Bool) -> Text {
+// the total's mean error, the median margin, and how often the first region's margin held.
+fn trial(recipe: Recipe) -> Text {
   var rng = random.new(2027), hits = List.filled(20, 0), error = 0.0, margins = List<F64>()
+  var first_hits = 0
   for number in 0..hits.size {
-    var file = lognormal_file(edit rng, sigma, is_sorted)
-    truth = true_total(file)
+    (made, cutoff) = lognormal_file(edit rng, recipe)
+    var file = made
+    (truth, first_truth) = (true_total(file), file[0].sum(block => block.cents))
     for _ in 0..50 {
       for edit blocks in file { rng.shuffle(edit blocks) }
-      var survey = survey_of(file)
+      var survey = survey_of(file, cutoff)
       for _ in 0..500 { survey.deliver(file, survey.awaited()[0]) }
       found = survey.overall() else panic("every region is sampled")
       margin = found.margin else panic("every region has two blocks")
       if (found.total - truth).abs() <= margin { hits[number] += 1 }
+      first = survey.strata[0].estimate() else panic("every region is sampled")
+      if first.margin is some(own) and (first.total - first_truth).abs() <= own { first_hits += 1 }
       error += 100.0 * F64(found.total - truth) / F64(truth)
       margins.push(100.0 * F64(margin) / F64(truth))
     }
@@ -167,19 +178,28 @@ fn trial(sigma: F64, is_sorted: Bool) -> Text {
   held = (100.0 * F64(hits.sum()) / F64(uploads)).to_fixed(0)
   held_least = 2 * hits.sorted()[0]
   median_margin = margins.sorted_by(margin => margin)[uploads / 2]
-  "{held} {held_least} {(error / F64(uploads)).to_fixed(1)} {median_margin.to_fixed(1)}"
+  first_held = (100.0 * F64(first_hits) / F64(uploads)).to_fixed(0)
+  "{held} {held_least} {(error / F64(uploads)).to_fixed(1)} {median_margin.to_fixed(1)} {first_held}"
 }
 
 // These are measurements and not targets. If a change moves them, put the new ones in README.md.
 test "the margins do as well, and as badly, as README.md's table says" {
   set_time_limit(120s)
-  (sigma, is_sorted, published) = each(
-    (1.0, false, "97 94 -0.0 0.8"),
-    (2.0, false, "91 80 -0.8 3.4"),
-    (2.5, false, "78 54 -3.1 6.1"),
-    (1.0, true, "85 78 -3.1 9.1"),
-    (2.0, true, "38 30 -21.9 17.9"),
-    (2.5, true, "24 16 -37.1 18.7"),
+  (sigma, is_sorted, without_cutoff, with_cutoff) = each(
+    (1.0, false, "97 94 -0.0 0.8 97", "97 90 0.0 0.6 97"),
+    (2.0, false, "91 80 -0.8 3.4 94", "97 92 0.0 0.6 97"),
+    (2.5, false, "78 54 -3.1 6.1 87", "96 90 0.0 0.4 97"),
+    (1.0, true, "85 78 -3.1 9.1 91", "92 86 -1.2 7.2 94"),
+    (2.0, true, "38 30 -21.9 17.9 64", "85 72 -2.2 7.0 89"),
+    (2.5, true, "24 16 -37.1 18.7 46", "80 70 -1.5 4.3 88"),
   )
-  expect trial(sigma, is_sorted) == published
+  (has_cutoff, published) = each((false, without_cutoff), (true, with_cutoff))
+  expect trial(Recipe { sigma, is_sorted, has_cutoff }) == published
+}
+
+test "the cutoff does little for a region of small payments, as README.md says" {
+  set_time_limit(120s)
+  (has_cutoff, first_held) = each((false, " 52"), (true, " 59"))
+  recipe = Recipe { sigma: 2.5, is_sorted: true, has_cutoff, first_median: 100.0 }
+  expect trial(recipe).ends_with(first_held)
 }
