@@ -18,7 +18,7 @@ None.
 - Uncertainty is the margin of an approximate 95% confidence interval. With one block of a region counted there's a total, but its margin is "unknown" unless that's the only block.
 - Drawn order is the whole file's, and not each region's: one slow block holds back every block that was drawn after it.
 - Anyone who holds one of the operator's tokens may see a file. Only its sender may add to it or drop it.
-- Token holders are trusted not to crowd each other out. One token can take every connection, and a sender's quota allows more listings and bytes than most servers can hold. Others are then told `ERR down`.
+- Token holders are trusted not to crowd each other out. One token can take every connection, and a sender's quota allows listings that hold about 1 GB of the server's memory, and more bytes than most disks have. Others are then told `ERR down`.
 - An upload may have one cutoff, a positive amount. A row is large if its amount, ignoring its sign, is at least the cutoff. Each block is listed with the number and total of its large rows, and is refused if they differ.
 - Until a region is exact, its total is all its listed large totals plus an estimate from its ordinary rows. Its margin and its turns by variation go by the ordinary rows alone.
 - A cutoff or a large total may be spelled as any amount may, and a repeat is compared by value. A large total is too far from zero if that many of the highest or lowest amounts couldn't reach it. Any other wrong figure is found only when its block arrives.
@@ -32,4 +32,4 @@ None.
 - A block that's damaged on the server's disk is noticed only when the file is fetched, and neither the server nor `send` mends it. Its sender has to drop the upload and send it again, or PUT by hand the block that the server's log names. If an upload's whole folder is gone, its PUTs are refused as damaged.
 - An upload is kept until its sender drops it, whether or not it was finished. At startup, a folder of blocks that the store doesn't know of is logged and left for the operator, and an empty one is removed.
 - `send` and `watch` fail if their upload is dropped, even while they're disconnected. `drop` succeeds once the upload that it found is gone. Only a `send` that was cut off before it heard back about its listing lists the file again.
-- A client that loses its connection tries again up to 20 times, over some minutes. The count starts again after a connection that lasts a minute, whether or not it got anything done. If its very first connection fails, it stops at once. A fetch that's cut off starts again from the file's first byte.
+- A client that loses its connection tries again up to 20 times, over some minutes. The count starts again after a connection that lasts a minute, whether or not it got anything done. If a command's very first connection fails, it stops at once. A fetch that's cut off starts again from the file's first byte.

@@ -19,16 +19,20 @@ Build it with `stet build`, which writes tmp/main. The same program is the serve
 
 `watch` prints a table when the sample has grown by half or by a tenth of the file, and otherwise about once a minute if it has grown at all:
 
-    region      rows counted             total      margin
-    North     304792/3000000     30,012,236.54  106,330.29
-    South     139848/1500000    149,809,532.24  804,218.29
-    West      931338/1000000  1,000,361,378.40  537,757.54
-    overall  1375978/5500000  1,180,183,147.18  973,270.96
-    A huge payment that hasn't been drawn can put a total far outside its margin.
+    region      rows counted             total      margin  of which large
+    North     430116/3000000     30,002,465.54   87,679.79            0.00
+    South     284955/1500000    150,285,197.19  544,572.40            0.00
+    West      867972/1000000    997,956,408.08  381,213.38  404,232,939.55
+    overall  1583043/5500000  1,178,244,070.81  670,500.18  404,232,939.55
+    Payments of 2,000.00 or more are on the sender's word until their blocks are counted.
 
-The file is UTF-8 CSV with a header, grouped by region. `--region-column` and `--amount-column` name its columns. The commands reconnect by themselves, and keep to the upload that they began with. Running `send` again resumes.
+For an upload without a cutoff there's no last column, and the line under a table with margins warns of huge payments that haven't been drawn.
 
-TOKENS holds `name:token` pairs, with commas between them. Any token may read any upload. There's no TLS, so use a tunnel on a network that you don't trust. The data folder has the store and, in blocks/, the files' bytes, so a backup needs both. Set DATA_THERE=1 once it exists, and the server will refuse to start without its store.
+`send --large AMOUNT` sets the cutoff for large payments, and `--large none` sends without one. By default it's the smallest of 1.00, 2.00, 5.00, 10.00 and so on that makes at most one row in twenty large, or none if that makes no row large. Finding it takes a pass over the file, so listing takes 1.5 to 2 times as long.
+
+The file is UTF-8 CSV with a header, grouped by region. `--region-column` and `--amount-column` name its columns. The commands reconnect by themselves, and keep to the upload that they began with. Running `send` again resumes, and without `--large` it keeps the upload's cutoff or lack of one.
+
+TOKENS holds `name:token` pairs, with commas between them. Any token may read any upload. There's no TLS, so use a tunnel on a network that you don't trust. The data folder has the store and, in blocks/, the files' bytes, so a backup needs both. A build from before there were cutoffs refuses a store that has an upload with one, so take a backup before you upgrade. Set DATA_THERE=1 once it exists, and the server will refuse to start without its store.
 
 ## How it estimates
 - **Large payments.** An upload may have a cutoff. A row is *large* if its amount, ignoring its sign, is at least that, and otherwise *ordinary*. The sender lists the number and total of each block's large rows, and they're checked when the block arrives. Without a cutoff, every row is ordinary.
@@ -57,7 +61,7 @@ These trials have 10 regions, each with 200 blocks of 200 lognormal amounts. Eac
 The trials say nothing of real spending, or of every look in a long watch. Only an exact total is certain.
 
 ## The protocol
-A line is words with single spaces between them. Amounts have two decimal places. Blocks and columns count from 0.
+A line is words with single spaces between them. Amounts have two decimal places, and a large total is signed and can be beyond 64 bits of cents. Blocks and columns count from 0.
 
 | The client sends | The server replies |
 |-|-|
@@ -88,14 +92,19 @@ In a report, `blocks` and `rows` read as `counted/all`, and a figure that can't 
     < REGION 1/1 1/1 12.50 0.00 North
     < OVERALL 1/1 1/1 12.50 0.00
 
-A name is up to 100 letters, digits, dots, dashes and underscores. A file can have 100,000 blocks of up to 16 MiB, 1,000 regions with names of up to 200 bytes, and a header of 64 KiB. Each sender can keep 100 uploads and 2 TiB. Listings stay in the server's memory, and the largest takes about 7 MB.
+A name is up to 100 letters, digits, dots, dashes and underscores. A file can have 100,000 blocks of up to 16 MiB, 1,000 regions with names of up to 200 bytes, and a header of 64 KiB. Each sender can keep 100 uploads and 2 TiB. Listings stay in the server's memory, and the largest takes about 10 MB.
 
 ## What's proved
 **Exact totals** (src/checking.stet, src/state_totals.stet)
-- A block passes its check only if it has its listed size, hash, rows and region and ends a line or the file, and its cents are then the sum of its rows' amounts. A block that is as listed, and is whole rows of UTF-8 CSV with valid amounts and no byte-order mark, always passes.
+- A block passes its check only if it has its listed size, hash, rows and region, has the listed number and total of large rows, and ends a line or the file. Its cents are then the sum of its rows' amounts. A block that is as listed, and is whole rows of UTF-8 CSV with valid amounts and no byte-order mark, always passes.
 - An amount has only digits, signs and points, so never an exponent. One that's written as a report would write it, such as `-12.50`, is read at its exact value. The value of other spellings, such as `12.5`, is left to the standard library and to tests.
 - The shuffle gives each listed block one turn, in its own region.
-- Once every block has arrived, each region's total and the overall one are the sums of the amounts in blocks that have the listed hashes. Their margins are zero, and no margin is zero before all the blocks behind it are counted.
+- Once every block has arrived, each region's total and the overall one are the sums of the amounts in blocks that have the listed hashes, and so don't rest on any listed large total. Their margins are zero, and no margin is zero before all the blocks behind it are counted.
+
+**Large payments** (src/sample.stet, src/estimate.stet, src/listing.stet)
+- Each amount in a block is large or ordinary by the cutoff, and is in just that part of the block's sum. A region's listed large figures are the sums of its blocks'.
+- From a region's first counted block until its last, its total is its listed large total, plus the nearest cent to its counted mean ordinary amount times its ordinary rows.
+- In that time its margin is unknown exactly when one block is counted. With more, while fewer than two have ordinary rows, it's twice the cutoff for each ordinary row that's left, and at least a cent.
 
 **Drawn order** (src/survey.stet, src/state_rules.stet)
 - Blocks are counted only from the front of the line that they were drawn into, as soon as they can be, and each once. None that has arrived is forgotten.
@@ -105,6 +114,7 @@ A name is up to 100 letters, digits, dots, dashes and underscores. A file can ha
 
 **Replies** (src/report.stet, src/delivery.stet)
 - A report shows each region's own counts and estimate beside its name, and the overall ones on its OVERALL line, to the cent. A sender is told `DONE` exactly when every block is counted, and a watcher never before then.
+- The reply to `LARGE` has the upload's cutoff, and each region's listed large rows and total beside its name.
 - A file is delivered only when every block is counted. What's sent is the listed header and then each block, in order and with its listed size and hash, and `END` comes only after them all.
 
 **Keeping an upload** (src/uploading.stet, src/talk.stet)
@@ -124,9 +134,10 @@ A name is up to 100 letters, digits, dots, dashes and underscores. A file can ha
 - That `watch --out` has all of a file, with the hash that follows `END`, before it saves it. That check is only tested.
 
 ## What's only tested
-- Reading requests and listings and passing them to the right function, that a header is one row, that a request other than DROP heeds the id that it gives, matching a token to its name, the block numbers in a `WANT` line, the hash after `END`, and the paths of blocks' files.
+- Reading requests and listings (with their cutoffs and large figures) and passing them to the right function, that a header is one row, that a request other than DROP heeds the id that it gives, matching a token to its name, the block numbers in a `WANT` line, the hash after `END`, and the paths of blocks' files.
 - That valid requests are accepted, apart from the check of a block, and that a block which wasn't asked for is refused.
 - That the shuffle is fair, and that later turns follow size and variation.
-- The estimates and margins before the end. Two tests measure the trials above. Another has one mildly skewed file (sigma about 1, unsorted, in 4 regions and 400 small blocks), whose overall margin holds the truth at least 93% of the time after 12, 40, 80 and 200 blocks.
+- That an upload without a cutoff gets the answers that it did before there were cutoffs. test/end_to_end.py finishes one that the earlier build began, and compares each reply with that build's.
+- Margins that are measured from the blocks' spread, the overall margin, and how near the estimates are to the truth. Two tests measure the trials above. Another has one mildly skewed file (sigma about 1, unsorted, in 4 regions and 400 small blocks), whose overall margin holds the truth at least 93% of the time after 12, 40, 80 and 200 blocks.
 - That confirmed blocks survive crashes, power losses and full disks, that a restart changes no report, and that clients can act at the same time.
-- All of `send`, `watch` and `drop`, including that the listing is true to the sender's file, and that each keeps to one upload when it reconnects. test/end_to_end.py checks the built program against Python's own totals.
+- All of `send`, `watch` and `drop`, including that the listing is true to the sender's file, the choice of a cutoff, and that each keeps to one upload when it reconnects. test/end_to_end.py checks the built program against Python's own totals.

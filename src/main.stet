@@ -41,6 +41,8 @@ data Send {
   large: CutoffChoice?,            // count payments of this amount or more in full, or "none"
 }
 
+Send is cli.Cli { large as "--large AMOUNT" }
+
 data Watch {
   server: settings.Peer,  // the server's HOST:PORT
   out: cli.File?,         // where to save the file once it's complete
