@@ -108,9 +108,10 @@ fn check_block(bytes: [u8], expected: Expected) -> Tally {
       and rows.names.is_empty()
       and rows.max_cells == expected.columns.count
     invariant if is_csv { csv.is_table(rows.remaining(), ',', expected.columns.count) }
+
+    // Each row so far is as listed, and has given just its own amount.
     invariant every row in done { expected.allows(row) }
     invariant amounts == expected.amounts(done)
-    invariant amounts.sum() == done.sum(row => amount_in(row, expected.columns) else 0)
 
     amounts.push(cents_in(rows.row, expected.columns))
     if rows.row[expected.columns.region] != expected.region { fail Refusal.region }

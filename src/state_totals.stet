@@ -69,18 +69,12 @@ spec fn Upload.backs(self, progress: Survey) -> Bool {
 
 // ## Steps of the proof
 
-proof fn is_backed_by(upload: Upload, progress: Survey, cents: [i128]) {
-  require upload.accounts_for(progress, cents), cents.size <= Size.max_items()
-  claim upload.backs(progress)
-}
-
 proof fn new_survey_is_backed(upload: Upload, progress: Survey) {
   require upload.fits(progress), upload.starts(progress)
   claim upload.backs(progress)
 
   cents = upload.listing.blocks.map(_ => i128(0))
   deck.turns_add_up(upload.deck, upload.listing, cents)
-  is_backed_by(upload, progress, cents)
 }
 
 proof fn stays_backed(
@@ -109,7 +103,6 @@ proof fn stays_backed(
       }
 
       survey.only_arrivals_matter(earlier, upload.deck.arrange(cents), upload.deck.arrange(known))
-      is_backed_by(upload, later, known)
     }
   }
 }

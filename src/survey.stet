@@ -276,12 +276,6 @@ pub proof fn arrival_changes_nothing(a: Survey, b: Survey, regions: [Extent], fi
 
   claim if a.overall() returns first and b.overall() returns second { first == second }
 
-  prove every region, stratum in a.strata {
-    identical(stratum.standing(), b.strata[region].standing())
-  } by {
-    prove identical(a.stage().regions[region], b.stage().regions[region])
-  }
-
   prove identical(a.strata.map(each => each.estimate()), b.strata.map(each => each.estimate()))
 }
 
