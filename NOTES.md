@@ -1,7 +1,7 @@
 # Notes
 
 ## Open questions about the spec
-None.
+- Should `watch` throw away a `FILE.part` that isn't the start of the file? The ticket doesn't say, and one can be left by another upload or damaged by a power cut. For now it does, says so, and starts again from the first byte, since rule 5 forbids saving it and keeping it would fail every later run. So giving the same `--out` for another upload loses the unfinished download.
 
 ## What must always hold
 1. Blocks enter an estimate only in the order that they were drawn, and each enters once. The order in which they arrive changes no estimate, with or without a cutoff.
@@ -12,6 +12,8 @@ None.
 6. A block that the server has confirmed is never lost, and nobody else can spoil my upload.
 7. Each payment enters a total once, as large or as ordinary, and an exact total never rests on the sender's word.
 8. An upload without a cutoff, new or already stored, gets the answers that it got before there were cutoffs.
+9. Losing the connection or stopping `watch` costs me at most the part that was on its way.
+10. FETCH without a number gets the answers that it got before it could take one.
 
 ## Other rules
 - A file is UTF-8 CSV with a header, a region column and an amount column. A block is a run of neighboring rows from one region, so a large file has to be grouped by region, at least roughly. One that would have too many blocks is refused with advice to sort it.
@@ -32,4 +34,8 @@ None.
 - A block that's damaged on the server's disk is noticed only when the file is fetched, and neither the server nor `send` mends it. Its sender has to drop the upload and send it again, or PUT by hand the block that the server's log names. If an upload's whole folder is gone, its PUTs are refused as damaged.
 - An upload is kept until its sender drops it, whether or not it was finished. At startup, a folder of blocks that the store doesn't know of is logged and left for the operator, and an empty one is removed.
 - `send` and `watch` fail if their upload is dropped, even while they're disconnected. `drop` succeeds once the upload that it found is gone. Only a `send` that was cut off before it heard back about its listing lists the file again.
-- A client that loses its connection tries again up to 20 times, over some minutes. The count starts again after a connection that lasts a minute, whether or not it got anything done. If a command's very first connection fails, it stops at once. A fetch that's cut off starts again from the file's first byte.
+- A client that loses its connection tries again up to 20 times, over some minutes. The count starts again after a connection that lasts a minute, whether or not it got anything done. If a command's very first connection fails, it stops at once.
+- `END` has the whole file's hash whatever was skipped, so FETCH still reads the skipped blocks, and is refused if one is damaged. An upload that's missing or incomplete is refused as such before the number is compared with its size.
+- While the server reads the skipped blocks, `watch` waits a second longer than usual for each 10 MB of them.
+- `watch` adds bytes to `FILE.part` as they arrive, even partway through a part, and syncs it only at the end. It saves `FILE` only if all of it has the hash after `END`. If not, it discards those bytes. It then starts again, once in a run, if it had resumed, and otherwise fails.
+- Two `watch` commands with the same `--out` take turns. A `FILE` that's already there keeps its permissions, a link is followed, and `--out /dev/null` checks the file and keeps no part.
