@@ -75,6 +75,7 @@ A line is words with single spaces between them. Amounts have two decimal places
 | `LARGE name` | `CUTOFF amount`, then `LISTED large_rows large_total region` for each region in the report's order, and then `END`. Without a cutoff, `CUTOFF none` and `END` |
 | `WATCH name` | A report now, when it changes (four a second at most) and every 30 seconds, and `DONE` after the exact one |
 | `FETCH name`, once it's complete | `FILE size`, then `PART size` and its bytes for the header and each block, and then `END sha256` |
+| `FETCH name skip` | The same `FILE` and `END` lines, with parts that leave out the file's first `skip` bytes. A header or block that's wholly skipped gets no `PART`. A number beyond the file's size gets `ERR syntax` |
 | `DROP name` | `OK` |
 
 In a report, `blocks` and `rows` read as `counted/all`, and a figure that can't be given yet is `unknown`. In any request but UPLOAD and ID, `name@id` can stand for `name`, and gets `ERR missing` once that upload has been dropped. Requests can be pipelined, and UPLOAD and PUT are safe to repeat. Any reply line may instead be `ERR code message`, and src/refusal.stet lists the codes. After `ERR down`, try again later.

@@ -1368,3 +1368,88 @@ test "by default, send makes at most one row in twenty large" {
     expect ask("LARGE g\n") == "CUTOFF none\nEND\n"
   })
 }
+
+// ## Carrying on a download
+
+const tiny_blocks: List<Text> = ["North,12.50\n", "South,3.00\n"]
+const tiny_file = "region,amount\nNorth,12.50\nSouth,3.00\n"
+const tiny_hash = "3c8696dc399db35f4fab0b3caaa16c8966ec301348786ff7fd2129d339e6e941"
+
+fn upload_tiny() {
+  _ = ask(upload_request("tiny", tiny_blocks))
+  for number, block in tiny_blocks { _ = wanted(ask(put_request("tiny", number, block))) }
+}
+
+fn tiny_reply(parts: [Text]) -> Text {
+  "FILE 37\n{parts.map(part => "PART {part.size}\n{part}").join("")}END {tiny_hash}\n"
+}
+
+test "FETCH sends only what follows the bytes that it's told to skip" {
+  with_server(() => {
+    upload_tiny()
+    for request in ["FETCH tiny\n", "FETCH tiny 0\n"] {
+      expect ask(request) == tiny_reply([header, "North,12.50\n", "South,3.00\n"])
+    }
+
+    expect ask("FETCH tiny 20\n")
+      == "FILE 37\nPART 6\n12.50\nPART 11\nSouth,3.00\nEND {tiny_hash}\n"
+    expect ask("FETCH tiny 7\n") == tiny_reply(["amount\n", "North,12.50\n", "South,3.00\n"])
+    expect ask("FETCH tiny 14\n") == tiny_reply(tiny_blocks)
+    expect ask("FETCH tiny 36\n") == tiny_reply(["\n"])
+    expect ask("FETCH tiny 37\n") == tiny_reply([])
+  })
+}
+
+test "FETCH refuses a last word that isn't a number of the file's bytes" {
+  with_server(() => {
+    upload_tiny()
+    for word in ["38", "-1", "+5", "x", "", "-0", "1.0", "1_0", "1 1", "18446744073709551617"] {
+      expect error_code(ask("FETCH tiny {word}\n")) == "syntax"
+    }
+  })
+}
+
+test "FETCH with a number is answered and refused as it is without one" {
+  with_server(() => {
+    _ = ask(upload_request("tiny", tiny_blocks) + put_request("tiny", 0, tiny_blocks[0]))
+    for skip in [20, 38] {
+      expect error_code(ask("FETCH tiny {skip}\n")) == "incomplete"
+    }
+
+    upload_tiny()
+    reply = tiny_reply(["12.50\n", "South,3.00\n"])
+    by_id = "FETCH tiny@{ask("ID tiny\n").trim_prefix("ID ").trim()} 20\n"
+    expect ask("FETCH tiny 20\n", "bob") == reply and ask(by_id) == reply
+    send_sigterm()
+    start([])
+    expect ask("FETCH tiny 20\n") == reply
+    expect error_code(send("eve", "FETCH tiny 20\n")) == "token"
+
+    write_file(saved_blocks().sorted()[0], "North,99.99\n")
+    expect error_code(ask("FETCH tiny 26\n").trim_prefix("FILE 37\n")) == "damaged"
+
+    expect ask("DROP tiny\n") == "OK\n" and error_code(ask("FETCH tiny 20\n")) == "missing"
+    upload_tiny()
+    expect error_code(ask(by_id)) == "missing"
+  })
+}
+
+test "whatever is skipped, each part is the rest of one header or block" {
+  with_server(() => {
+    blocks: List<Text> = each([], ["a,1"], ["a,1\n", "b,22\r\nb,3\n", "a,4"])
+    _ = ask(upload_request("f", blocks))
+    finish(blocks)
+    file = header + blocks.join("")
+
+    // The plain way is to take off one byte at a time.
+    var parts: List<Text> = [header] + blocks
+    for skip in 0..=file.size {
+      sent = parts.map(part => "PART {part.size}\n{part}").join("")
+      expect ask("FETCH f {skip}\n") == "FILE {file.size}\n{sent}END {hash(file)}\n"
+      if skip < file.size { parts[0] = Text(parts[0][1..]) }
+      parts.retain(part => not part.is_empty())
+    }
+
+    expect error_code(ask("FETCH f {file.size + 1}\n")) == "syntax"
+  })
+}

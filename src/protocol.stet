@@ -40,7 +40,7 @@ pub type Request =
   | estimate(target: Target)
   | large(target: Target)
   | watch(target: Target)
-  | fetch(target: Target)
+  | fetch(target: Target, skip: Size)
   | drop(target: Target)
 
 // Returns the token in a connection's first line.
@@ -72,7 +72,8 @@ pub fn parse_request(line: [u8]) -> Request {
     ["ESTIMATE", target] => :estimate(parse_target(target))
     ["LARGE", target] => :large(parse_target(target))
     ["WATCH", target] => :watch(parse_target(target))
-    ["FETCH", target] => :fetch(parse_target(target))
+    ["FETCH", target] => :fetch(parse_target(target), 0)
+    ["FETCH", target, skip] => :fetch(parse_target(target), parse_number(skip))
     ["DROP", target] => :drop(parse_target(target))
     else => fail Refusal.syntax
   }

@@ -103,7 +103,7 @@ fn respond(edit connection: Connection, files: BlockFiles, user: Str, request: R
     :estimate(target) => send_report(edit connection, resolve(target))
     :large(target) => send_large(edit connection, resolve(target))
     :watch(target) => watching.watch(edit connection, resolve(target))
-    :fetch(target) => delivery.deliver(edit connection, files, resolve(target))
+    :fetch(target, skip) => delivery.deliver(edit connection, files, resolve(target), skip)
     :drop(target) => {
       uploading.drop(files, user, target)
       connection.send("OK\n")
