@@ -7,3 +7,39 @@ limits src/main.stet
   may edit $--data, data, $--out
   may connect to $--server
   nobody may use saved_state.Tx.skip_proof
+
+  // `watch --out FILE` keeps FILE.part, and a limit can't name a file that's beside an option's. So
+  // these allow that ending in up to 32 folders. `anything` would also let the server write anywhere.
+  may edit /*.part
+  may edit /*/*.part
+  may edit /*/*/*.part
+  may edit /*/*/*/*.part
+  may edit /*/*/*/*/*.part
+  may edit /*/*/*/*/*/*.part
+  may edit /*/*/*/*/*/*/*.part
+  may edit /*/*/*/*/*/*/*/*.part
+  may edit /*/*/*/*/*/*/*/*/*.part
+  may edit /*/*/*/*/*/*/*/*/*/*.part
+  may edit /*/*/*/*/*/*/*/*/*/*/*.part
+  may edit /*/*/*/*/*/*/*/*/*/*/*/*.part
+  may edit /*/*/*/*/*/*/*/*/*/*/*/*/*.part
+  may edit /*/*/*/*/*/*/*/*/*/*/*/*/*/*.part
+  may edit /*/*/*/*/*/*/*/*/*/*/*/*/*/*/*.part
+  may edit /*/*/*/*/*/*/*/*/*/*/*/*/*/*/*/*.part
+  may edit /*/*/*/*/*/*/*/*/*/*/*/*/*/*/*/*/*.part
+  may edit /*/*/*/*/*/*/*/*/*/*/*/*/*/*/*/*/*/*.part
+  may edit /*/*/*/*/*/*/*/*/*/*/*/*/*/*/*/*/*/*/*.part
+  may edit /*/*/*/*/*/*/*/*/*/*/*/*/*/*/*/*/*/*/*/*.part
+  may edit /*/*/*/*/*/*/*/*/*/*/*/*/*/*/*/*/*/*/*/*/*.part
+  may edit /*/*/*/*/*/*/*/*/*/*/*/*/*/*/*/*/*/*/*/*/*/*.part
+  may edit /*/*/*/*/*/*/*/*/*/*/*/*/*/*/*/*/*/*/*/*/*/*/*.part
+  may edit /*/*/*/*/*/*/*/*/*/*/*/*/*/*/*/*/*/*/*/*/*/*/*/*.part
+  may edit /*/*/*/*/*/*/*/*/*/*/*/*/*/*/*/*/*/*/*/*/*/*/*/*/*.part
+  may edit /*/*/*/*/*/*/*/*/*/*/*/*/*/*/*/*/*/*/*/*/*/*/*/*/*/*.part
+  may edit /*/*/*/*/*/*/*/*/*/*/*/*/*/*/*/*/*/*/*/*/*/*/*/*/*/*/*.part
+  may edit /*/*/*/*/*/*/*/*/*/*/*/*/*/*/*/*/*/*/*/*/*/*/*/*/*/*/*/*.part
+  may edit /*/*/*/*/*/*/*/*/*/*/*/*/*/*/*/*/*/*/*/*/*/*/*/*/*/*/*/*/*.part
+  may edit /*/*/*/*/*/*/*/*/*/*/*/*/*/*/*/*/*/*/*/*/*/*/*/*/*/*/*/*/*/*.part
+  may edit /*/*/*/*/*/*/*/*/*/*/*/*/*/*/*/*/*/*/*/*/*/*/*/*/*/*/*/*/*/*/*.part
+  may edit /*/*/*/*/*/*/*/*/*/*/*/*/*/*/*/*/*/*/*/*/*/*/*/*/*/*/*/*/*/*/*/*.part
+  may edit /*/*/*/*/*/*/*/*/*/*/*/*/*/*/*/*/*/*/*/*/*/*/*/*/*/*/*/*/*/*/*/*/*.part

@@ -886,15 +886,21 @@ test "watch saves nothing if the file is damaged on its way" {
     close("first")
     _ = send("first", "OK\n" + delivery_of(["North,1\n"]).replace("North,1", "North,7"))
     expect watching.wait_for_exit(1m) == 1 and watching.stderr().contains("garbled")
-    expect read_file("out.csv") is none
+    expect read_file("out.csv") is none and read_file("out.csv.part") is none
   })
 }
 
-test "watch saves no part of a file whose delivery is cut off, and then fetches all of it again" {
+test "watch saves no part of a file whose delivery is cut off, and then fetches the rest" {
   with_server(() => {
     blocks: List<Text> = ["North,1\n", "South,2\n"]
     delivery = delivery_of(blocks)
-    cut_at = each(0, "FILE 30\nPART 14\n".size + 3, delivery.size - 72, delivery.size - 69)
+    file = header + blocks.join("")
+    (cut_at, kept, rest) = each(
+      (0, 0, "PART 14\n{header}PART 8\nNorth,1\nPART 8\nSouth,2\n"),
+      ("FILE 30\nPART 14\n".size + 3, 3, "PART 11\nion,amount\nPART 8\nNorth,1\nPART 8\nSouth,2\n"),
+      (delivery.size - 72, 27, "PART 3\n,2\n"),
+      (delivery.size - 69, 30, ""),
+    )
     listen_at("server", 9000)
     watching = start_command("watch f --server 127.0.0.1:9000 --out out.csv")
     _ = send("server", "{signed_in_and_found}OVERALL 2/2 2/2 3.00 0.00\nDONE\n")
@@ -902,10 +908,11 @@ test "watch saves no part of a file whose delivery is cut off, and then fetches 
     _ = send("server", "OK\n" + delivery[..cut_at])
     close("server")
     wait(5s)
-    expect read_file("out.csv") is none
+    expect read_file("out.csv") is none and read_file("out.csv.part") == file[..kept]
 
-    _ = send("server", "OK\n" + delivery)
-    expect watching.wait_for_exit(1m) == 0 and read_file("out.csv") == header + blocks.join("")
+    request = send("server", "OK\nFILE 30\n{rest}END {hash(file)}\n")
+    expect request.ends_with(if kept == 0 { "0f\n" } else { "0f {kept}\n" })
+    expect watching.wait_for_exit(1m) == 0 and read_file("out.csv") == file
   })
 }
 
@@ -1451,5 +1458,108 @@ test "whatever is skipped, each part is the rest of one header or block" {
     }
 
     expect error_code(ask("FETCH f {file.size + 1}\n")) == "syntax"
+  })
+}
+
+const watch_tiny = "watch tiny {at_server} --out copy.csv"
+
+const tiny_table = """
+  region   rows counted  total  margin
+  North             1/1  12.50   exact
+  South             1/1   3.00   exact
+  overall           2/2  15.50   exact
+
+
+  """
+
+const saved_tiny = "saved the file, whose SHA-256 is {tiny_hash}\n"
+
+fn has_saved_tiny() -> Bool {
+  read_file("copy.csv") == tiny_file and read_file("copy.csv.part") is none
+}
+
+test "watch starts at the first byte, and says nothing of it, if FILE.part is missing or empty" {
+  with_server(() => {
+    upload_tiny()
+    if each(false, true) { write_file("copy.csv.part", "") }
+    expect run_command(watch_tiny) == CommandResult { stdout: tiny_table + saved_tiny }
+    expect has_saved_tiny()
+  })
+}
+
+test "watch carries on from the end of FILE.part" {
+  with_server(() => {
+    upload_tiny()
+    for size in 1..=37 {
+      write_file("copy.csv.part", tiny_file[..size])
+      expect run_command(watch_tiny)
+        == CommandResult { stdout: "{tiny_table}resuming after byte {size}\n{saved_tiny}" }
+      expect has_saved_tiny()
+    }
+  })
+}
+
+// Starts `watch` on a server that the test plays, which has reported that the upload is complete.
+fn start_watching_fake() -> scenarios.HostProcess {
+  listen_at("server", 9000)
+  watching = start_command("watch tiny --server 127.0.0.1:9000 --out copy.csv")
+  _ = send("server", "{signed_in_and_found}OVERALL 2/2 2/2 15.50 0.00\nDONE\n")
+  watching
+}
+
+const through_north = "FILE 37\nPART 14\n{header}PART 12\nNorth,12.50\n"
+
+test "watch asks only for the rest after its connection is cut" {
+  with_server(() => {
+    watching = start_watching_fake()
+    _ = send("server", through_north)
+    close("server")
+    wait(5s)
+    expect send("server", "OK\n" + tiny_reply(["South,3.00\n"]))
+      .ends_with("FETCH tiny@{"0f".repeat(16)} 26\n")
+    expect watching.wait_for_exit(1m) == 0 and has_saved_tiny()
+    expect watching.stdout().ends_with("exact\n\nresuming after byte 26\n{saved_tiny}")
+  })
+}
+
+test "watch carries on when it's run again after it was killed" {
+  with_server(() => {
+    upload_tiny()
+    watching = start_watching_fake()
+    _ = write_bytes("server", through_north, 1s)
+    watching.signal(each(:kill, :term, :int))
+    expect watching.wait_for_exit(1s) is not none
+    expect read_file("copy.csv.part") == tiny_file[..26] and read_file("copy.csv") is none
+
+    expect run_command(watch_tiny).stdout == "{tiny_table}resuming after byte 26\n{saved_tiny}"
+    expect has_saved_tiny()
+  })
+}
+
+test "two watch commands with the same FILE take turns, and both succeed" {
+  with_server(() => {
+    upload_tiny()
+    first = start_watching_fake()
+    _ = send("server", through_north)
+    second = start_command(watch_tiny)
+    wait(5s)
+    expect read_file("copy.csv.part") == tiny_file[..26] and second.exit_code() is none
+
+    _ = send("server", "PART 11\nSouth,3.00\nEND {tiny_hash}\n")
+    expect first.wait_for_exit(1m) == 0 and second.wait_for_exit(1m) == 0 and has_saved_tiny()
+  })
+}
+
+test "watch keeps what it has if the server's copy turns out to be damaged" {
+  with_server(() => {
+    upload_tiny()
+    write_file("copy.csv", "an earlier file")
+    write_file(saved_blocks().sorted()[1], "South,9.99\n")
+    expect run_command(watch_tiny).exit_code == 1
+    expect read_file("copy.csv") == "an earlier file"
+      and read_file("copy.csv.part") == tiny_file[..26]
+
+    upload_tiny()
+    expect run_command(watch_tiny).stdout.contains("resuming after byte 26") and has_saved_tiny()
   })
 }

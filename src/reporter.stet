@@ -1,11 +1,9 @@
 // Shows an upload's estimates as they improve, and then saves the file.
-import codec
-import io
-import sha256 { Sha256 }
 import unicode
 import server/listener { Connection }
 import ./client { Failure, LargePayments, Server }
-import ./listing { BlockSize }
+import ./download { Download }
+import ./listing
 import ./money
 import ./protocol { Target, UploadName }
 
@@ -17,11 +15,13 @@ fn Line.is_exact(self) -> Bool { @counted_blocks == @blocks }
 data Printed { counted_blocks: Size, at: MonotonicTime }
 
 pub fn watch(take server: Server, name: UploadName, out: Path?) {
-  var is_exact = false
+  var is_exact = false, download = out.map(path => Download(path))
   server.call(name, work: (connection, target) => {
     if not is_exact { show_reports(edit connection, target) }
     is_exact = true
-    if out is some(path) { fetch(edit connection, target, path) }
+    if edit download is some(file) {
+      Console.print("saved the file, whose SHA-256 is {file.finish(edit connection, target)}")
+    }
   })
 }
 
@@ -115,33 +115,4 @@ fn table_with_large(lines: [Line], large: LargePayments) -> Text {
   cutoff = money.text(large.cutoff).with_commas()
   aligned
     + "Payments of {cutoff} or more are on the sender's word until their blocks are counted.\n"
-}
-
-// The file appears only once all of it has arrived and been checked.
-fn fetch(edit connection: Connection, target: Target, out: Path) {
-  var hash = ""
-  connection.send("FETCH {target.word()}\n")
-  io.save_with(out, add => { hash = read_file(edit connection, add) })
-  Console.print("saved the file, whose SHA-256 is {hash}")
-}
-
-// Returns the file's hash.
-fn read_file(edit connection: Connection, add: fn([u8]) fails io.Error) -> Text {
-  var bytes_left = read_number(edit connection, "FILE "), hash = Sha256.new()
-  while bytes_left > 0 {
-    size = BlockSize.of(read_number(edit connection, "PART ")) else fail Failure.garbled
-    part = connection.read_exact(size)
-    hash.add(part)
-    add(part)
-    bytes_left -= size
-  }
-
-  digest = codec.hex(hash.digest())
-  client.expect_reply(edit connection, "END {digest}")
-  digest
-}
-
-fn read_number(edit connection: Connection, prefix: Str) -> Int {
-  client.read_reply(edit connection).strip_prefix(prefix)?.parse_digits(10)
-    else fail Failure.garbled
 }

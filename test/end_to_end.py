@@ -11,6 +11,7 @@ import random
 import socket
 import subprocess
 import tarfile
+import tempfile
 import time
 
 PROGRAM, PORT = os.environ["PROGRAM"], int(os.environ["PORT"])
@@ -152,6 +153,40 @@ def check_largest_blocks():
     assert client.put("commas", 0, commas).startswith("ERR csv")
 
 
+def check_kinds_of_out():
+    """Limits, modes, links and devices are real only here."""
+    client, file = Client(), HEADER + b"a,5\n"
+    assert client.upload("kinds", [b"a,5\n"]) == "WANT 0" and client.put("kinds", 0, b"a,5\n") == "DONE"
+
+    def watch(out):
+        children.append(start_command("watch", "kinds", "--out", out))
+        return children[-1].wait(60)
+
+    private, link = pathlib.Path("private.csv"), pathlib.Path("link.csv")
+    private.touch(0o600)
+    link.symlink_to(private)
+    for out in [private, link]:
+        private.write_bytes(b"an earlier file")
+        pathlib.Path(f"{out}.part").write_bytes(file[:5])
+        assert watch(out) == 0 and private.read_bytes() == file and not os.path.exists(f"{out}.part")
+        assert link.is_symlink() and private.stat().st_mode & 0o777 == 0o600
+
+    # The pipe comes first, so that a build which would replace /dev/null is never given it.
+    os.mkfifo("pipe")
+    assert watch("pipe") == 1 and pathlib.Path("pipe").is_fifo() and not os.path.exists("pipe.part")
+    assert watch("/dev/null") == 0
+
+    os.symlink(private, "planted.csv.part")
+    assert watch("planted.csv") == 1 and private.read_bytes() == file
+
+    with tempfile.TemporaryDirectory() as elsewhere:
+        folder = pathlib.Path(elsewhere).resolve()
+        while len(folder.parents) <= 32:
+            assert watch(folder / "copy.csv") == 0 and (folder / "copy.csv").read_bytes() == file
+            folder /= ".a"
+            folder.mkdir()
+
+
 def check_largest_listing():
     blocks = [b"%0200d,%d\n" % (i % 1_000, i) for i in range(100_000)]
     client = Client()
@@ -286,6 +321,7 @@ try:
     for check in [
         check_upload_that_is_cut_off,
         check_largest_blocks,
+        check_kinds_of_out,
         check_largest_listing,
         check_largest_with_a_cutoff,
         check_many_watchers,

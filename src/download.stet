@@ -1,0 +1,123 @@
+// Fetches a complete file. What has arrived is kept in FILE.part, so that a download can carry on
+// after a lost connection or in a later run. FILE appears only once all of it has been checked.
+import codec
+import file_details
+import io
+import sha256 { Sha256 }
+import server/listener { Connection }
+import ./client { Failure }
+import ./listing { BlockSize }
+import ./protocol { Target }
+
+pub type Download { out: Path }
+
+pub fn Download.new(out: Path) -> Download { Download { out } }
+
+fn Download.part_path(self) -> Path { "{@out}.part" }
+
+// Returns the file's hash, once it's saved.
+pub fn Download.finish(edit self, edit connection: Connection, target: Target) -> Text {
+  if io.stat(@out) is some(found) and found.kind is not :file {
+    return fetch_without_part(edit connection, target, @out)
+  }
+
+  var part = @open_part()
+  digest = fetch_rest(edit connection, target, edit part) else {
+    io.remove(@part_path())
+    fail Failure.garbled
+  }
+
+  @publish(edit part)
+  digest
+}
+
+// A rename mustn't replace a device or a pipe. This lets /dev/null through, and refuses the rest.
+fn fetch_without_part(edit connection: Connection, target: Target, out: Path) -> Text {
+  var hash = Sha256.new(), digest = ""
+  io.save_with(out, add => {
+    digest = fetch(edit connection, target, 0, bytes => {
+      hash.add(bytes)
+      add(bytes)
+    })
+
+    if digest != codec.hex(hash.digest()) { fail Failure.garbled }
+  })
+
+  digest
+}
+
+// FILE.part gets the permissions of the file that it will replace. Any other run that wants it
+// waits until the result is dropped.
+fn Download.open_part(self) -> io.Appender {
+  replaced: io.File? = io.open_to_write(@out, create: false) catch e {
+    if e.reason is not :missing { fail e }
+    none
+  }
+
+  part = io.open_appender(@part_path())
+  if replaced is some(file) {
+    writable = io.open_to_write(@part_path(), create: false)
+    if not file_details.copy_permissions(file, writable) { fail file.error(:denied) }
+  }
+
+  part
+}
+
+// Returns the file's hash, or none if `part` then has other bytes than the file's.
+fn fetch_rest(edit connection: Connection, target: Target, edit part: io.Appender) -> Text? {
+  skip = part.size
+  if skip > 0 { Console.print("resuming after byte {skip.with_commas()}") }
+  var hash = Sha256.new()
+  digest = fetch(edit connection, target, skip, bytes => {
+    if skip == 0 { hash.add(bytes) }
+    part.add(bytes)
+  })
+
+  // Earlier bytes are read only now, so that it's done once and the server never waits for it.
+  if skip > 0 { part.file.read_with(bytes => hash.add(bytes)) }
+  if digest == codec.hex(hash.digest()) { digest } else { none }
+}
+
+fn Download.publish(self, edit part: io.Appender) {
+  part.sync()
+  if io.stat_no_follow(@out)?.kind == :link {
+    // The link stays, and what it leads to may be on another disk.
+    io.copy_file(@part_path(), @out)
+    io.remove(@part_path())
+  } else {
+    io.rename(@part_path(), @out)
+  }
+}
+
+// Gives `add` what follows the first `skip` bytes, as it arrives. Returns the hash that follows
+// END.
+fn fetch(
+  edit connection: Connection,
+  target: Target,
+  skip: Size,
+  add: fn([u8]) fails io.Error,
+) -> Text {
+  connection.send(
+    if skip == 0 { "FETCH {target.word()}\n" } else { "FETCH {target.word()} {skip}\n" }
+  )
+  var bytes_left = Size.of(read_number(edit connection, "FILE ") - skip) else fail Failure.garbled
+  while bytes_left > 0 {
+    size = BlockSize.of(read_number(edit connection, "PART ")) else fail Failure.garbled
+    bytes_left = Size.of(bytes_left - size) else fail Failure.garbled
+
+    // On a poor line, no connection may last for a whole part.
+    var unread: Int = size
+    while unread > 0 {
+      bytes = connection.read_some(unread)
+      add(bytes)
+      unread -= bytes.size
+    }
+  }
+
+  client.read_reply(edit connection).strip_prefix("END ") else fail Failure.garbled
+}
+
+fn read_number(edit connection: Connection, prefix: Str) -> Int {
+  client.read_reply(edit connection).strip_prefix(prefix)?.parse_digits(10)
+    else fail Failure.garbled
+}
