@@ -4,12 +4,13 @@ import codec
 import file_details
 import io
 import sha256 { Sha256 }
-import server/listener { Connection }
+import server/listener { Connection, EndReason }
 import ./client { Failure }
 import ./listing { BlockSize }
 import ./protocol { Target }
+import ./refusal { Refusal }
 
-pub type Download { out: Path }
+pub type Download { out: Path, has_started_again: Bool = false }
 
 pub fn Download.new(out: Path) -> Download { Download { out } }
 
@@ -22,13 +23,36 @@ pub fn Download.finish(edit self, edit connection: Connection, target: Target) -
   }
 
   var part = @open_part()
-  digest = fetch_rest(edit connection, target, edit part) else {
-    io.remove(@part_path())
-    fail Failure.garbled
-  }
+  loop {
+    is_resuming = part.size > 0
+    checked = fetch_rest(edit connection, target, edit part) catch Failure(failure) {
+      if not (is_resuming and failure is :refused(code, _) and code == Refusal.syntax.name) {
+        fail failure
+      }
 
-  @publish(edit part)
-  digest
+      @start_again(edit part)  // It's longer than the file.
+      fail EndReason.closed    // A refusal closes the connection.
+    }
+
+    if checked is some(digest) {
+      @publish(edit part)
+      return digest
+    }
+
+    // An earlier run's bytes may be another upload's. This run's were damaged on their way.
+    if not is_resuming or @has_started_again {
+      io.remove(@part_path())
+      fail Failure.garbled
+    }
+
+    @start_again(edit part)
+  }
+}
+
+fn Download.start_again(edit self, edit part: io.Appender) {
+  Log.line("{@part_path()} doesn't match the file, so starting again from the first byte")
+  part.cut_to(0)
+  @has_started_again = true
 }
 
 // A rename mustn't replace a device or a pipe. This lets /dev/null through, and refuses the rest.

@@ -1563,3 +1563,50 @@ test "watch keeps what it has if the server's copy turns out to be damaged" {
     expect run_command(watch_tiny).stdout.contains("resuming after byte 26") and has_saved_tiny()
   })
 }
+
+test "watch starts again if FILE.part isn't the start of the file" {
+  with_server(() => {
+    upload_tiny()
+    stale = each("x", "{header}North,99", tiny_file.replace("3.00", "4.00"), tiny_file + "x")
+    write_file("copy.csv.part", stale)
+    result = run_command(watch_tiny)
+    expect result.stdout == "{tiny_table}resuming after byte {stale.size}\n{saved_tiny}"
+    expect result.exit_code == 0 and result.stderr.contains("starting again") and has_saved_tiny()
+  })
+}
+
+test "watch starts again only once, and never saves a file that keeps arriving damaged" {
+  with_server(() => {
+    write_file("copy.csv", "an earlier file")
+    watching = start_watching_fake()
+    for _ in 0..2 {
+      expect watching.exit_code() is none
+      _ = send("server", through_north)
+      close("server")
+      wait(5s)
+      _ = send("server", "OK\n" + tiny_reply(["South,4.00\n"]))
+    }
+
+    expect watching.wait_for_exit(1m) == 1 and watching.stderr().contains("garbled")
+    expect read_file("copy.csv") == "an earlier file" and read_file("copy.csv.part") is none
+  })
+}
+
+// This runs many times, with a crash, a power loss or a fault of the disk or the line at each step.
+test "whatever fails, FILE is whole or as it was, and running watch again saves it" {
+  set_time_limit(120s)
+  with_server(() => {
+    upload_tiny()
+    laptop = host("laptop")
+    laptop.write_file("copy.csv", "an earlier file")
+    laptop.write_file("copy.csv.part", each("", tiny_file[..20], "stale"))
+    command =
+      "TOKEN={token_of("bob")} watch tiny --server {main_host().address()}:8090 --out copy.csv"
+    exit_code = simulate(() => laptop.start_command(command).wait_for_exit(1h))
+    saved = laptop.read_file("copy.csv")
+    expect saved == tiny_file or (saved == "an earlier file" and exit_code != 0)
+
+    expect laptop.start_command(command).wait_for_exit(1m) == 0
+    expect laptop.read_file("copy.csv") == tiny_file and laptop.read_file("copy.csv.part") is none
+  })
+}
