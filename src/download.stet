@@ -10,6 +10,8 @@ import ./listing { BlockSize }
 import ./protocol { Target }
 import ./refusal { Refusal }
 
+const slowest_server_read = 10_000_000  // In bytes a second.
+
 pub type Download { out: Path, has_started_again: Bool = false }
 
 pub fn Download.new(out: Path) -> Download { Download { out } }
@@ -125,6 +127,7 @@ fn fetch(
     if skip == 0 { "FETCH {target.word()}\n" } else { "FETCH {target.word()} {skip}\n" }
   )
   var bytes_left = Size.of(read_number(edit connection, "FILE ") - skip) else fail Failure.garbled
+  wait_while_skipping(edit connection, skip)
   while bytes_left > 0 {
     size = BlockSize.of(read_number(edit connection, "PART ")) else fail Failure.garbled
     bytes_left = Size.of(bytes_left - size) else fail Failure.garbled
@@ -139,6 +142,15 @@ fn fetch(
   }
 
   client.read_reply(edit connection).strip_prefix("END ") else fail Failure.garbled
+}
+
+// The server is silent while it hashes the skipped bytes. For a huge file that takes longer than
+// the usual wait, and it would take as long on every try.
+fn wait_while_skipping(edit connection: Connection, skip: Size) {
+  usual = connection.idle_timeout
+  connection.idle_timeout = usual + 1s * (skip / slowest_server_read)
+  _ = connection.peek(1)
+  connection.idle_timeout = usual
 }
 
 fn read_number(edit connection: Connection, prefix: Str) -> Int {

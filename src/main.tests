@@ -1610,3 +1610,22 @@ test "whatever fails, FILE is whole or as it was, and running watch again saves 
     expect laptop.read_file("copy.csv") == tiny_file and laptop.read_file("copy.csv.part") is none
   })
 }
+
+test "watch allows the server time to read the skipped bytes, and then waits only as long as usual" {
+  with_server(() => {
+    write_file("copy.csv.part", "x".repeat(30_000_000))
+    watching = start_watching_fake()
+    _ = write_bytes("server", "FILE 30000002\n", 1s)
+    wait(5m + 1s)
+    expect watching.stderr().is_empty()
+
+    if each(false, true) {
+      _ = write_bytes("server", "PART 1\nx", 1s)
+      wait(5m - 2s)
+      expect watching.stderr().is_empty()
+    }
+
+    wait(2s)
+    expect watching.stderr().contains("lost the connection")
+  })
+}

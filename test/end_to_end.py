@@ -8,6 +8,7 @@ import hashlib
 import os
 import pathlib
 import random
+import select
 import socket
 import subprocess
 import tarfile
@@ -135,6 +136,30 @@ def check_upload_that_is_cut_off():
     assert Client().large("spending") == true_large("spending.csv")
 
 
+def check_download_on_a_poor_line(name, file):
+    """Passes on only the first 12 MB of each connection's replies, which is less than a part."""
+    limit, passed = 12_000_000, 0
+    with socket.create_server(("127.0.0.1", 0)) as listener:
+        listener.settimeout(60)
+        words = ["watch", name, "--out", "poor.csv", "--server", f"127.0.0.1:{listener.getsockname()[1]}"]
+        children.append(subprocess.Popen([PROGRAM, *words], env=ENV, stdout=subprocess.PIPE, text=True))
+        for _ in range(len(file) // limit + 1):
+            with listener.accept()[0] as near, socket.create_connection(("127.0.0.1", PORT)) as far:
+                left = limit
+                while left > 0:
+                    source = select.select([near, far], [], [], 60)[0][0]
+                    if not (data := source.recv(min(left, 1 << 16))):
+                        break
+                    (near if source is far else far).sendall(data)
+                    left -= len(data) if source is far else 0
+                passed += limit - left
+    said = children[-1].communicate(timeout=60)[0].splitlines()
+    assert children[-1].returncode == 0 and pathlib.Path("poor.csv").read_bytes() == file
+    assert passed < len(file) + 1_000 and not os.path.exists("poor.csv.part")
+    assert [line[:26] for line in said[-3:-1]] == ["resuming after byte 11,999", "resuming after byte 23,999"]
+    assert said[-1] == f"saved the file, whose SHA-256 is {hashlib.sha256(file).hexdigest()}"
+
+
 def check_largest_blocks():
     rows = (16 << 20) // 4
     blocks = [b"a,7\n" * rows, b"b," + b"0" * ((16 << 20) - 4) + b"1\n"]
@@ -147,6 +172,8 @@ def check_largest_blocks():
     assert children[-1].wait(60) == 0
     with open("wide.csv", "rb") as file:
         assert file.read() == HEADER + b"".join(blocks)
+
+    check_download_on_a_poor_line("wide", HEADER + b"".join(blocks))
 
     commas = b"a" + b"," * ((16 << 20) - 2) + b"\n"
     assert client.upload("commas", [commas]) == "WANT 0"
