@@ -33,6 +33,18 @@ spec fn skipped_among(pieces: Int, listed: Listing, skip: Int) -> Int {
   range_list(0, pieces).count(piece => end_of(piece, listed) <= skip)
 }
 
+// The pieces that are wholly skipped are the first ones.
+proof fn skipped_come_first(pieces: Int, listed: Listing, skip: Int) {
+  require 0 <= pieces <= listed.blocks.size + 1
+  claim 0 <= skipped_among(pieces, listed, skip) <= pieces
+  claim every piece in 0..pieces {
+    (end_of(piece, listed) <= skip) == (piece < skipped_among(pieces, listed, skip))
+  }
+
+  if pieces > 0 { skipped_come_first(pieces - 1, listed, skip) }
+  prove if pieces > 1 { end_of(pieces - 2, listed) <= end_of(pieces - 1, listed) }
+}
+
 // Whether these bytes belong at this place among the sends that deliver a file. Each piece that
 // isn't wholly skipped takes two, for a PART line and the bytes. `block_read` is the latest block
 // that was read from disk.
@@ -80,6 +92,7 @@ fn send_file(
   // Nothing is sent for a number beyond the file's size.
   claim before Connection.send(_, _) { skip <= end_of(listed.blocks.size, listed) }
 
+  proof skipped_come_first(pieces, listed, skip)
   if skip > listed.file_size() { fail Refusal.syntax }
   var hash = Sha256.new(), left_to_skip = skip
   connection.send("FILE {listed.file_size()}\n")
@@ -87,6 +100,12 @@ fn send_file(
 
   // A skipped block is read too, since END has the hash of the whole file.
   for number, block in listed.blocks {
+    invariant left_to_skip == max(skip - end_of(number, listed), 0)
+    invariant Connection.send.calls.size
+      == 1 + 2 * max(number + 1 - skipped_among(pieces, listed, skip), 0)
+
+    prove end_of(number + 1, listed) == end_of(number, listed) + block.size
+
     connection.reserve_memory(2 * block.size)
     bytes = files.read(id, number, block) else {
       database.state().check_not_dropped(name, id)  // That would have removed its files.
