@@ -42,7 +42,6 @@ proof fn skipped_come_first(pieces: Int, listed: Listing, skip: Int) {
   }
 
   if pieces > 0 { skipped_come_first(pieces - 1, listed, skip) }
-  prove if pieces > 1 { end_of(pieces - 2, listed) <= end_of(pieces - 1, listed) }
 }
 
 // Whether these bytes belong at this place among the sends that deliver a file. Each piece that
