@@ -32,6 +32,8 @@ For an upload without a cutoff there's no last column, and the line under a tabl
 
 The file is UTF-8 CSV with a header, grouped by region. `--region-column` and `--amount-column` name its columns. The commands reconnect by themselves, and keep to the upload that they began with. Running `send` again resumes, and without `--large` it keeps the upload's cutoff or lack of one.
 
+`watch --out FILE` keeps what it has received in `FILE.part`, as plain bytes, and leaves that there if it's interrupted. After it reconnects, or when it's run again, it prints a line such as `resuming after byte 1,048,576` and carries on from there. Once the whole file has the right SHA-256, it becomes `FILE`, and `FILE.part` is gone. A `FILE.part` that turns out not to be the start of the file, such as another upload's, is discarded, and the download starts again. So is any, if the server is from before FETCH took a number. To carry on, the server reads the skipped bytes from its disk, so there's a pause that grows with their size.
+
 TOKENS holds `name:token` pairs, with commas between them. Any token may read any upload. There's no TLS, so use a tunnel on a network that you don't trust. The data folder has the store and, in blocks/, the files' bytes, so a backup needs both. A build from before there were cutoffs refuses a store that has an upload with one, so take a backup before you upgrade. Set DATA_THERE=1 once it exists, and the server will refuse to start without its store.
 
 ## How it estimates
@@ -116,7 +118,7 @@ A name is up to 100 letters, digits, dots, dashes and underscores. A file can ha
 **Replies** (src/report.stet, src/delivery.stet)
 - A report shows each region's own counts and estimate beside its name, and the overall ones on its OVERALL line, to the cent. A sender is told `DONE` exactly when every block is counted, and a watcher never before then.
 - The reply to `LARGE` has the upload's cutoff, and each region's listed large rows and total beside its name.
-- A file is delivered only when every block is counted. What's sent is the listed header and then each block, in order and with its listed size and hash, and `END` comes only after them all.
+- A file is delivered only when every block is counted. What's sent is the listed header and then each block, in order and with its listed size and hash, less exactly the bytes that were to be skipped. No part is empty, and `END` comes only after them all. A number beyond the file's size gets no `FILE` line and no parts.
 
 **Keeping an upload** (src/uploading.stet, src/talk.stet)
 - A block is checked, then saved and synced under its upload's id and its number, and then recorded in the store, before its PUT succeeds.
@@ -132,7 +134,7 @@ A name is up to 100 letters, digits, dots, dashes and underscores. A file can ha
 ## What's checked as it runs
 - Each block's hash, when it arrives and again when it's read from disk. The proofs above show that those checks are always made.
 - That a listing and its shuffle are never edited, on every change, as well as being proved.
-- That `watch --out` has all of a file, with the hash that follows `END`, before it saves it. That check is only tested.
+- That `watch --out` has all of a file, with the hash that follows `END`, before it saves it. That includes the bytes that were already in `FILE.part`. That check is only tested.
 
 ## What's only tested
 - Reading requests and listings (with their cutoffs and large figures) and passing them to the right function, that a header is one row, that a request other than DROP heeds the id that it gives, matching a token to its name, the block numbers in a `WANT` line, the hash after `END`, and the paths of blocks' files.
@@ -141,4 +143,4 @@ A name is up to 100 letters, digits, dots, dashes and underscores. A file can ha
 - That an upload without a cutoff gets the answers that it did before there were cutoffs. test/end_to_end.py finishes one that the earlier build began, and compares each reply with that build's.
 - Margins that are measured from the blocks' spread, the overall margin, and how near the estimates are to the truth. Two tests measure the trials above. Another has one mildly skewed file (sigma about 1, unsorted, in 4 regions and 400 small blocks), whose overall margin holds the truth at least 93% of the time after 12, 40, 80 and 200 blocks.
 - That confirmed blocks survive crashes, power losses and full disks, that a restart changes no report, and that clients can act at the same time.
-- All of `send`, `watch` and `drop`, including that the listing is true to the sender's file, the choice of a cutoff, and that each keeps to one upload when it reconnects. test/end_to_end.py checks the built program against Python's own totals.
+- All of `send`, `watch` and `drop`, including that the listing is true to the sender's file, the choice of a cutoff, carrying on from `FILE.part`, and that each keeps to one upload when it reconnects. test/end_to_end.py checks the built program against Python's own totals.
