@@ -98,38 +98,44 @@ In a report, `blocks` and `rows` read as `counted/all`, and a figure that can't 
 A name is up to 100 letters, digits, dots, dashes and underscores. A file can have 100,000 blocks of up to 16 MiB, 1,000 regions with names of up to 200 bytes, and a header of 64 KiB. Each sender can keep 100 uploads and 2 TiB. Listings stay in the server's memory, and the largest takes about 10 MB.
 
 ## What's proved
+These rules are about the server. The commands `send`, `watch` and `drop` are only tested.
+
 **Exact totals** (src/checking.stet, src/state_totals.stet)
-- A block passes its check only if it has its listed size, hash, rows and region, has the listed number and total of large rows, and ends a line or the file. Its cents are then the sum of its rows' amounts. A block that is as listed, and is whole rows of UTF-8 CSV with valid amounts and no byte-order mark, always passes.
+- A block passes its check only if it's as listed (its size, hash, rows, region, and number and total of large rows), and ends a line or the file. Its total is then the sum of its rows' amounts.
+- A block that's as listed always passes, if it's whole rows of UTF-8 CSV with valid amounts and no byte-order mark.
 - An amount has only digits, signs and points, so never an exponent. One that's written as a report would write it, such as `-12.50`, is read at its exact value. The value of other spellings, such as `12.5`, is left to the standard library and to tests.
 - The shuffle gives each listed block one turn, in its own region.
-- Once every block has arrived, each region's total and the overall one are the sums of the amounts in blocks that have the listed hashes, and so don't rest on any listed large total. Their margins are zero, and no margin is zero before all the blocks behind it are counted.
+- Once every block has arrived, each region's total and the overall one are the sums of the amounts in the listed blocks, and so don't rest on the sender's word. Their margins are then zero. No margin is zero while one of its blocks is uncounted.
 
 **Large payments** (src/sample.stet, src/estimate.stet, src/listing.stet)
-- Each amount in a block is large or ordinary by the cutoff, and is in just that part of the block's sum. A region's listed large figures are the sums of its blocks'.
-- From a region's first counted block until its last, its total is its listed large total, plus the nearest cent to its counted mean ordinary amount times its ordinary rows.
-- In that time its margin is unknown exactly when one block is counted. With more, while fewer than two have ordinary rows, it's twice the cutoff for each ordinary row that's left, and at least a cent.
+- Each amount is counted once, as large or as ordinary, by the cutoff. A region's listed large figures are the sums of its blocks'.
+- While a region is partly counted, its total is its listed large total plus an estimate of the rest. That estimate is the mean of the ordinary amounts counted so far, times all its ordinary rows, to the nearest cent.
+- A partly counted region's margin is unknown after one block, and known from the second. Until two counted blocks have ordinary rows, it's twice the cutoff for each ordinary row that's left, and at least a cent.
 
 **Drawn order** (src/survey.stet, src/state_rules.stet)
 - Blocks are counted only from the front of the line that they were drawn into, as soon as they can be, and each once. None that has arrived is forgotten.
 - Given the same blocks and the same shuffle, the order of arrival and any repeats change no draw, total or margin.
-- There's an overall estimate exactly when every region has a counted block. While a region with blocks left has had fewer than five turns, no turn goes to one that has had more than it.
-- Whatever a request does, a stored survey matches its listing, and changes only by receiving a checked block for the turn that it was dealt. A listing, its shuffle and its sender are never edited.
+- There's an overall estimate exactly when every region has a counted block.
+- Among the regions that have blocks left, each turn goes to one that has had the fewest, until they've all had five.
+- Whatever a request does, an upload's counts and totals change only when a block that was drawn arrives and passes its check. A listing, its shuffle and its sender are never edited.
 
 **Replies** (src/report.stet, src/delivery.stet)
 - A report shows each region's own counts and estimate beside its name, and the overall ones on its OVERALL line, to the cent. A sender is told `DONE` exactly when every block is counted, and a watcher never before then.
 - The reply to `LARGE` has the upload's cutoff, and each region's listed large rows and total beside its name.
-- A file is delivered only when every block is counted. What's sent is the listed header and then each block, in order and with its listed size and hash, less exactly the bytes that were to be skipped. No part is empty, and `END` comes only after them all. A number beyond the file's size gets no `FILE` line and no parts.
+- A file is delivered only when every block is counted. What's sent is the listed header and then each listed block, in order, and `END` comes only after them all.
+- `FETCH name skip` leaves out exactly the file's first `skip` bytes, and sends no empty part. A number beyond the file's size gets no `FILE` line and no parts.
 
 **Keeping an upload** (src/uploading.stet, src/talk.stet)
 - A block is checked, then saved and synced under its upload's id and its number, and then recorded in the store, before its PUT succeeds.
-- No request is run before sign-in. Only an upload's sender can add to it or drop it, and listing its name again changes nothing. None of those changes another upload's stored rows, and no other request changes the store. A DROP that gives an id drops only the upload that has it.
-- DROP removes an upload's files only after the store has dropped it. UPLOAD removes only its own new folder, after a repeat or a refusal. Startup removes blocks only if the store has recorded that their upload was dropped.
+- No request is run before sign-in, and only the name that listed an upload can add to it or drop it. Checking the token and finding its name are only tested.
+- Only UPLOAD, PUT and DROP change the store, and none changes what it has for another upload. Listing a name again changes nothing. A DROP that gives an id drops only the upload that has it.
+- DROP and startup remove a whole folder of blocks only once the store has dropped its upload. UPLOAD removes only its own new folder, after a repeat or a refusal. The proofs don't rule out deleting or overwriting one block's file, so that's only tested.
 
 **Where the proofs stop**
 - They say nothing of a call that panics, and they take Stet's libraries on trust, including the store and the definition of CSV.
 - "The listed block" means bytes with the listed SHA-256. That no other bytes have it is assumed, and so is that two uploads never get the same random id.
-- The rules about stored data are proved of a new store and of each change. Rows that an earlier version saved aren't checked against them, so a total that was counted then may include amounts with exponents.
-- A request that's added later can't change the store or remove files until it's named in a claim in src/talk.stet. Whoever names it there has to claim that it checks who is asking.
+- The rules about stored data are proved of a new store and of each change. What an earlier version saved isn't checked against them, so a total that was counted then may include amounts with exponents.
+- A request that's added later can't change the store or remove an upload's folder until it's named in a claim in src/talk.stet. Whoever names it there has to claim that it checks who is asking.
 
 ## What's checked as it runs
 - Each block's hash, when it arrives and again when it's read from disk. The proofs above show that those checks are always made.
@@ -137,8 +143,8 @@ A name is up to 100 letters, digits, dots, dashes and underscores. A file can ha
 - That `watch --out` has all of a file, with the hash that follows `END`, before it saves it. That includes the bytes that were already in `FILE.part`. That check is only tested.
 
 ## What's only tested
-- Reading requests and listings (with their cutoffs and large figures) and passing them to the right function, that a header is one row, that a request other than DROP heeds the id that it gives, matching a token to its name, the block numbers in a `WANT` line, the hash after `END`, and the paths of blocks' files.
-- That valid requests are accepted, apart from the check of a block, and that a block which wasn't asked for is refused.
+- Reading requests and listings (with their cutoffs and large figures) and passing them to the right function, that a header is one row, that a request other than DROP heeds the id that it gives, the block numbers in a `WANT` line, the hash after `END`, and the paths of blocks' files.
+- That valid requests are accepted, apart from the check of a block, and that a block is refused if it wasn't asked for or isn't valid CSV.
 - That the shuffle is fair, and that later turns follow size and variation.
 - That an upload without a cutoff gets the answers that it did before there were cutoffs. test/end_to_end.py finishes one that the earlier build began, and compares each reply with that build's.
 - Margins that are measured from the blocks' spread, the overall margin, and how near the estimates are to the truth. Two tests measure the trials above. Another has one mildly skewed file (sigma about 1, unsorted, in 4 regions and 400 small blocks), whose overall margin holds the truth at least 93% of the time after 12, 40, 80 and 200 blocks.
