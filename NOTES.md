@@ -1,8 +1,7 @@
 # Notes
 
 ## Open questions about the spec
-- Should `watch` throw away a `FILE.part` that isn't the start of the file? The ticket doesn't say, and one can be left by another upload or damaged by a power cut. For now it does, says so, and starts again from the first byte, since rule 5 forbids saving it and keeping it would fail every later run. So giving the same `--out` for another upload loses the unfinished download.
-- Is it all right that `--out` works only up to 32 folders deep? Stet's limits can't name the file beside `--out`, so package.stet allows names that end in `.part`, with a line for each depth. `may edit anything` would lift that, but would let the server write anywhere too.
+None.
 
 ## What must always hold
 1. Blocks enter an estimate only in the order that they were drawn, and each enters once. The order in which they arrive changes no estimate, with or without a cutoff.
@@ -39,4 +38,6 @@
 - `END` has the whole file's hash whatever was skipped, so FETCH still reads the skipped blocks, and is refused if one is damaged. An upload that's missing or incomplete is refused as such before the number is compared with its size.
 - While the server reads the skipped blocks, `watch` waits a second longer than usual for each 10 MB of them.
 - `watch` adds bytes to `FILE.part` as they arrive, even partway through a part, and syncs it only at the end. It saves `FILE` only if all of it has the hash after `END`. If not, it discards those bytes. It then starts again, once in a run, if it had resumed, and otherwise fails.
+- Giving the same `--out` for another upload loses the unfinished download, since its `FILE.part` isn't the start of that file.
+- `--out` works up to 32 folders deep.
 - Two `watch` commands with the same `--out` take turns. A `FILE` that's already there keeps its permissions, a link is followed (by a copy at the end, which needs room for the file twice), and `--out /dev/null` checks the file and keeps no part.
