@@ -1,4 +1,7 @@
 import sha256
+import ./cutting { ColumnNames, Cutter }
+import ./large { Cutoff }
+import ./money
 
 fn State.add(edit self, sender: Str, name: UploadName, blocks: Int) {
   var listed = Listing("a,b\n", 0, 1)
@@ -65,4 +68,76 @@ test "the store refuses a new shuffle or a new sender for an upload, but lets it
 
   expect not allows(state => _ = state.uploads.update("f", upload => upload.sender = "bob"))
   expect allows(state => _ = state.remove("ann", Target { name: "f", id: none }))
+}
+
+// ## A file that's grouped by region, apart from the refunds at its end
+
+// Returns its bytes, and the listing that `send` makes of them.
+fn file_with_refunds(refunds: Size, cutoff: Cutoff?) -> (Text, Listing) {
+  regions = ["North", "South", "East", "West"]
+  var file = "region,amount\n"
+  for region in regions {
+    for i in 0..250_000 { file.add("{region},{100 + i * 7_919 % 801}.00\n") }
+  }
+
+  for i in 0..refunds { file.add("{regions[i % 4]},-{10 + i % 11}.00\n") }
+
+  columns = ColumnNames { region: "region", amount: "amount" }
+  var cutter = Cutter(columns, cutting.usual_block_size(file.size), cutoff)
+  for line in file.lines() { cutter.add_line("{line}\n") }
+  listed = cutter.finish()
+  (file, listed)
+}
+
+// Uploads a file with one shuffle. Returns the OVERALL line's total and margin, once each number of
+// blocks in `looks` has been counted.
+fn overall_at(looks: [Int], file: Str, listed: Listing, seed: u64) -> List<(i128?, i128?)> {
+  var state = State {}
+  _ = state.begin("ann", "f", listed, UploadId("first"), seed)
+  offsets = listed.offsets()
+  var shown = List<(i128?, i128?)>()
+  for counted in 1..=looks[looks.size - 1] {
+    slot = state.slot("ann", "f", state.wanted("ann", "f")[0])
+    bytes = file.bytes[offsets[slot.number]..][..slot.expected.block.size]
+    state.receive("ann", "f", slot, Checked(bytes, slot.expected))
+    if looks.has(counted) {
+      words = state.status("f").report.words().map(word => money.total_of(word))
+      shown.push((words[words.size - 2], words[words.size - 1]))
+    }
+  }
+
+  shown
+}
+
+test "a short tail of refunds doesn't make the overall margin miss, or keep it unknown for long" {
+  set_time_limit(120s)
+  (refunds, cutoff, truth) = each(
+    (20_000, none, 499_697_329_00),
+    (5_000, none, 499_922_335_00),
+    (20_000, some(850_00), 499_697_329_00),
+  )
+  (file, listed) = file_with_refunds(refunds, cutoff)
+  expect listed.blocks.size == 1_964 + refunds
+  looks = [10, 20, 40, 80, 200, 400, 1_000]
+  uploads = List.filled_by(100, seed => overall_at(looks, file, listed, u64(seed)))
+  for look in 0..looks.size {
+    misses = uploads.count(shown => {
+      shown[look] is (some(total), some(margin)) and (total - truth).abs() > margin
+    })
+
+    expect misses <= 10
+  }
+
+  expect uploads.count(shown => shown[looks.size - 1].1 is not none) >= 90
+  expect overall_at([listed.blocks.size], file, listed, 0) == [(truth, 0)]
+}
+
+test "with no refunds, the overall margin holds the truth after 20 blocks" {
+  (file, listed) = file_with_refunds(0, none)
+  uploads = List.filled_by(100, seed => overall_at([20], file, listed, u64(seed))[0])
+  hits = uploads.count(shown => {
+    shown is (some(total), some(margin)) and (total - 499_997_320_00).abs() <= margin
+  })
+
+  expect hits >= 90
 }
