@@ -1,7 +1,9 @@
+import random
 import sha256
 import ./cutting { ColumnNames, Cutter }
 import ./large { Cutoff }
 import ./money
+import ./sample { Tally }
 
 fn State.add(edit self, sender: Str, name: UploadName, blocks: Int) {
   var listed = Listing("a,b\n", 0, 1)
@@ -70,9 +72,10 @@ test "the store refuses a new shuffle or a new sender for an upload, but lets it
   expect allows(state => _ = state.remove("ann", Target { name: "f", id: none }))
 }
 
-// ## A file that's grouped by region, apart from the refunds at its end
+// ## Margins, when blocks differ in size
 
-// Returns its bytes, and the listing that `send` makes of them.
+// A file that's grouped by region apart from its last rows, and the listing that `send` makes of
+// it.
 fn file_with_refunds(refunds: Size, cutoff: Cutoff?) -> (Text, Listing) {
   regions = ["North", "South", "East", "West"]
   var file = "region,amount\n"
@@ -109,6 +112,10 @@ fn overall_at(looks: [Int], file: Str, listed: Listing, seed: u64) -> List<(i128
   shown
 }
 
+fn misses(shown: (i128?, i128?), truth: i128) -> Bool {
+  shown is (some(total), some(margin)) and (total - truth).abs() > margin
+}
+
 test "a short tail of refunds doesn't make the overall margin miss, or keep it unknown for long" {
   set_time_limit(120s)
   (refunds, cutoff, truth) = each(
@@ -121,11 +128,7 @@ test "a short tail of refunds doesn't make the overall margin miss, or keep it u
   looks = [10, 20, 40, 80, 200, 400, 1_000]
   uploads = List.filled_by(100, seed => overall_at(looks, file, listed, u64(seed)))
   for look in 0..looks.size {
-    misses = uploads.count(shown => {
-      shown[look] is (some(total), some(margin)) and (total - truth).abs() > margin
-    })
-
-    expect misses <= 10
+    expect uploads.count(shown => misses(shown[look], truth)) <= 10
   }
 
   expect uploads.count(shown => shown[looks.size - 1].1 is not none) >= 90
@@ -135,9 +138,54 @@ test "a short tail of refunds doesn't make the overall margin miss, or keep it u
 test "with no refunds, the overall margin holds the truth after 20 blocks" {
   (file, listed) = file_with_refunds(0, none)
   uploads = List.filled_by(100, seed => overall_at([20], file, listed, u64(seed))[0])
-  hits = uploads.count(shown => {
-    shown is (some(total), some(margin)) and (total - 499_997_320_00).abs() <= margin
-  })
+  expect uploads.count(shown => shown.1 is not none and not misses(shown, 499_997_320_00)) >= 90
+}
 
-  expect hits >= 90
+test "whatever the sizes of a file's blocks, a margin that's shown seldom misses" {
+  set_time_limit(120s)
+  regions = each(1, 3)
+  (short_blocks, short_rows) = each((100, 1), (1_000, 1), (400, 5))
+  short_level = each(-1_000.0, 30_000.0)
+  growth = each(0.0, 1.0)  // How much the other amounts rise from a region's first row to its last.
+  cutoff: Cutoff? = each(none, 25_000)
+
+  // Each run has a region, a number of rows and their usual amount, and becomes one block.
+  var runs = List<(Text, Int, F64)>()
+  for region in 0..regions {
+    for i in 0..100 {
+      runs.push(("{region}", 100, 10_000.0 * (1.0 + growth * F64(i) / 100.0)))
+    }
+  }
+
+  for _ in 0..short_blocks {
+    for region in 0..regions { runs.push(("{region}", short_rows, short_level)) }
+  }
+
+  var rng = random.new(2027), file = "region,amount\n", truth: i128 = 0
+  var listed = Listing(file, 0, 1, cutoff)
+  for (region, rows, level) in runs {
+    var amounts = List<Int>()
+    for _ in 0..rows {
+      amounts.push((level * (0.5 + rng.float())).to_int() else panic("too large"))
+    }
+
+    block = amounts.map(cents => "{region},{money.text(cents)}\n").join("")
+    listed.add_block(
+      region,
+      rows,
+      block.size,
+      sha256.sha256(block),
+      Tally.of(amounts, cutoff).large,
+    )
+    file.add(block)
+    truth += amounts.sum()
+  }
+
+  looks = [6, 10, 20, 40, 80, 160]
+  uploads = List.filled_by(200, seed => overall_at(looks, file, listed, u64(seed)))
+  for look in 0..looks.size {
+    expect uploads.count(shown => misses(shown[look], truth)) <= 20
+  }
+
+  expect uploads.count(shown => shown[looks.size - 1].1 is not none) >= 150
 }
