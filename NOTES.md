@@ -1,7 +1,7 @@
 # Notes
 
 ## Open questions about the spec
-None.
+- Is it all right that one small region can hold back the overall margin for most of an upload? Without a cutoff, a region that has one full block and a few scattered rows has no margin until it's exact, and being small, it gets its last turns late. Draws had to stay as they are, so for now the overall margin is `unknown` until then.
 
 ## What must always hold
 1. Blocks enter an estimate only in the order that they were drawn, and each enters once. The order in which they arrive changes no estimate, with or without a cutoff.
@@ -11,13 +11,14 @@ None.
 5. The file that I get is the one that was listed, byte for byte, and I never get part of one as if it were whole.
 6. A block that the server has confirmed is never lost, and nobody else can spoil my upload.
 7. Each payment enters a total once, as large or as ordinary, and an exact total never rests on the sender's word.
-8. An upload without a cutoff, new or already stored, gets the answers that it got before there were cutoffs.
+8. An upload without a cutoff, new or already stored, gets the draws and totals that it got before there were cutoffs, and the same margins if its blocks all have the same number of rows.
 9. Losing the connection or stopping `watch` costs me at most the part that was on its way.
 10. FETCH without a number gets the answers that it got before it could take one.
 
 ## Other rules
 - A file is UTF-8 CSV with a header, a region column and an amount column. A block is a run of neighboring rows from one region, so a large file has to be grouped by region, at least roughly. One that would have too many blocks is refused with advice to sort it.
-- Uncertainty is the margin of an approximate 95% confidence interval. With one block of a region counted there's a total, but its margin is "unknown" unless that's the only block.
+- Uncertainty is the margin of an approximate 95% confidence interval. With one block of a region counted there's a total, but its margin is "unknown" unless that's the only block. The overall margin is "unknown" while any region's is.
+- What a sample is worth in full blocks goes by all its rows, large or ordinary, and a half rounds up. It's never more than the counted blocks that have ordinary rows.
 - Drawn order is the whole file's, and not each region's: one slow block holds back every block that was drawn after it.
 - Anyone who holds one of the operator's tokens may see a file. Only its sender may add to it or drop it.
 - Token holders are trusted not to crowd each other out. One token can take every connection, and a sender's quota allows listings that hold about 1 GB of the server's memory, and more bytes than most disks have. Others are then told `ERR down`.

@@ -1,9 +1,10 @@
 // Turns samples into totals, each with the margin of an approximate 95% confidence interval.
 import big
 import ./large { Cutoff, Large }
+import ./listing { RowCount }
 import ./sample { Sample }
 
-// Both are in cents. The margin is none when too few blocks are counted to measure it.
+// Both are in cents. The margin is none when too little is counted to measure it.
 pub data Estimate { total: i128, margin: i128? }
 
 // What was listed for a whole region. `rows` includes the large ones.
@@ -19,8 +20,8 @@ pub fn Extent.ordinary_blocks(self) -> Size { @blocks - @all_large_blocks }
 pub fn Extent.ordinary_rows(self) -> Size { @rows - @large.rows }
 
 // The large rows are taken as listed. The rest go by the ratio estimator: the sample's mean
-// ordinary amount, times the region's ordinary rows.
-pub fn of_region(sample: Sample, whole: Extent) -> Estimate? {
+// ordinary amount, times the region's ordinary rows. `largest` is the rows in its largest block.
+pub fn of_region(sample: Sample, whole: Extent, largest: RowCount) -> Estimate? {
   require sample.blocks <= whole.blocks
   claim (result is none) == (sample.blocks == 0)
   claim if result is some(found) { (found.margin == 0) == (sample.blocks == whole.blocks) }
@@ -41,21 +42,25 @@ pub fn of_region(sample: Sample, whole: Extent) -> Estimate? {
     found.total == sample.cents + (whole.large.cents - sample.large.cents)
   }
 
+  // **No margin from a few rows.** Until there's enough to measure one, a margin is unknown or goes
+  // by the cutoff.
+  spec is_thin = sample.blocks - sample.all_large_blocks < 2 or 2 * sample.rows < 3 * largest
   claim if result is some(found) and sample.blocks < whole.blocks {
-    (found.margin is none) == (sample.blocks == 1)
+    (found.margin is none) == (sample.blocks == 1 or (is_thin and whole.cutoff is none))
   }
 
   claim if result is some(found)
       and 1 < sample.blocks < whole.blocks
-      and sample.blocks - sample.all_large_blocks < 2 {
-    whole.cutoff is some(cutoff) and found.margin == max(2 * cutoff * (all - seen), 1)
+      and is_thin
+      and whole.cutoff is some(cutoff) {
+    found.margin == max(2 * cutoff * (all - seen), 1)
   }
 
   if sample.blocks == 0 { return none }
   if sample.blocks == whole.blocks { return Estimate { total: sample.cents, margin: 0 } }
   Estimate {
     total: whole.large.cents + ordinary_total(sample, whole),
-    margin: margin_of(sample, whole),
+    margin: margin_of(sample, whole, largest),
   }
 }
 
@@ -66,14 +71,20 @@ fn ordinary_total(sample: Sample, whole: Extent) -> i128 {
 }
 
 // For a region that has blocks left to count.
-fn margin_of(sample: Sample, whole: Extent) -> i128? {
+fn margin_of(sample: Sample, whole: Extent, largest: RowCount) -> i128? {
   if sample.blocks < 2 { return none }
   (blocks, rows) = (sample.ordinary_blocks(), sample.ordinary_rows())
-  spread = sample.spread() else {
+
+  // Short blocks say little about full ones, however well they agree. So a sample is worth only as
+  // many blocks as its rows would fill, to the nearest one.
+  full_blocks = min(blocks, (2 * sample.rows + largest) / (2 * largest))
+  if full_blocks < 2 {
     // An ordinary row and the mean that stands in for it are each within the cutoff of zero.
-    cutoff = whole.cutoff else panic("without a cutoff, every block has ordinary rows")
+    cutoff = try whole.cutoff
     return max(2 * i128(cutoff) * (whole.ordinary_rows() - rows), 1)
   }
+
+  spread = sample.spread() else panic("two blocks have ordinary rows")
 
   // Blocks differ in size, so take whichever share is larger.
   (all_blocks, all_rows) = (F64(whole.ordinary_blocks()), F64(whole.ordinary_rows()))
@@ -82,7 +93,7 @@ fn margin_of(sample: Sample, whole: Extent) -> i128? {
 
   // The textbook's blocks - 1 degrees of freedom suit a bell curve. Spending is skewed, so that its
   // spread is harder to measure, and in trials those margins missed too often.
-  degrees_of_freedom = blocks.ceil_div(3)
+  degrees_of_freedom = full_blocks.ceil_div(3)
   inexact_margin(t_quantile(degrees_of_freedom) * standard_error)
 }
 

@@ -1,9 +1,21 @@
 import ./sample { Tally }
 
-fn estimate_of(blocks: [List<Int>], whole_blocks: Size, whole_rows: Size) -> Estimate? {
+fn largest_of(blocks: [List<Int>]) -> RowCount { blocks.map(block => block.size).max() else 1 }
+
+// Unless `largest` is given, one of these blocks is the region's largest.
+fn estimate_of(
+  blocks: [List<Int>],
+  whole_blocks: Size,
+  whole_rows: Size,
+  largest: RowCount? = none,
+) -> Estimate? {
   var seen = Sample.empty()
   for amounts in blocks { seen = seen.with_block(Tally.of(amounts)) }
-  of_region(seen, Extent { blocks: whole_blocks, rows: whole_rows })
+  of_region(
+    seen,
+    Extent { blocks: whole_blocks, rows: whole_rows },
+    largest else largest_of(blocks),
+  )
 }
 
 fn known(total: i128, margin: i128) -> Estimate? { Estimate { total, margin } }
@@ -21,6 +33,16 @@ test "a block counts for as many rows as it has" {
   expect estimate_of([[100], [500, 500, 500]], 5, 10)?.total == 4_000
 }
 
+test "a sample is worth as many blocks as its rows would fill, to the nearest one" {
+  blocks = List.filled_by(21, i => List.filled(1, i * 100))
+  (largest, degrees) = each((1, 7), (2, 4), (6, 2), (7, 1), (14, 1))
+
+  // The standard error is 100 * 620.48 * sqrt(0.79 / 21).
+  margin = estimate_of(blocks, 100, 100, largest)?.margin else panic("it's worth two blocks")
+  expect (F64(margin) - t_quantile(degrees) * 12_034.67).abs() < 1.1
+  expect estimate_of(blocks, 100, 100, 15) == Estimate { total: 100_000, margin: none }
+}
+
 test "identical blocks don't make a total exact, but the last block does" {
   expect estimate_of([[5], [5]], 3, 3) == known(15, 1)
   expect estimate_of([[5], [5], [-900]], 3, 3) == known(-890, 0)
@@ -32,14 +54,14 @@ test "the largest amounts in the largest file stay in range" {
   extreme = Tally { rows, cents: i128(Int.max_value()) * rows, scatter: 0.0 }
   var seen = Sample.empty().with_block(extreme)
   whole = Extent { blocks: 100_000, rows: 100_000 * rows }
-  expect of_region(seen.with_block(extreme), whole)?.total == extreme.cents * 100_000
-  opposite = of_region(seen.with_block(Tally { ..extreme, cents: -extreme.cents }), whole)
+  expect of_region(seen.with_block(extreme), whole, rows)?.total == extreme.cents * 100_000
+  opposite = of_region(seen.with_block(Tally { ..extreme, cents: -extreme.cents }), whole, rows)
   expect opposite?.total == 0
     and opposite?.margin is some(margin)
     and margin > extreme.cents * 100_000
 
   for _ in 2..100_000 { seen = seen.with_block(extreme) }
-  expect of_region(seen, whole)?.total == extreme.cents * 100_000
+  expect of_region(seen, whole, rows)?.total == extreme.cents * 100_000
 }
 
 test "the overall estimate is no better known than its regions" {
@@ -59,7 +81,12 @@ test "t's percentiles match the published ones" {
 // ## With a cutoff
 
 // The estimate for a region with these blocks, once the first `counted` of them are.
-fn estimate_after(counted: Size, blocks: [List<Int>], cutoff: Cutoff?) -> Estimate? {
+fn estimate_after(
+  counted: Size,
+  blocks: [List<Int>],
+  cutoff: Cutoff?,
+  largest: RowCount? = none,
+) -> Estimate? {
   var seen = Sample.empty(), all = Sample.empty()
   for i, amounts in blocks {
     all = all.with_block(Tally.of(amounts, cutoff))
@@ -74,7 +101,7 @@ fn estimate_after(counted: Size, blocks: [List<Int>], cutoff: Cutoff?) -> Estima
     all_large_blocks: all.all_large_blocks,
   }
 
-  of_region(seen, whole)
+  of_region(seen, whole, largest else largest_of(blocks))
 }
 
 test "large rows are in the total from the first block, and the margin is the ordinary rows'" {
@@ -97,6 +124,10 @@ test "until two blocks have ordinary rows, the margin is twice the cutoff for ea
     == known(-1, i128(Int.max_value()) * 4)
 }
 
+test "a margin goes by the cutoff while the counted blocks are too short to measure one" {
+  expect estimate_after(2, [[-5], [-5], [50, 50, 50, 300]], 100) == known(275, 600)
+}
+
 test "a total isn't exact while large rows are on the sender's word" {
   expect estimate_after(2, [[200], [5], [300]], 100) == known(505, 1)
   expect estimate_after(2, [[-50], [55], [300]], 100) == known(305, 1)
@@ -116,9 +147,10 @@ test "an estimate is the large total plus what the ordinary rows would give alon
   truth = blocks.sum(block => block.sum())
   large_total = truth - ordinary.sum(part => part.sum())
   for counted in 1..blocks.size {
-    found = estimate_after(counted, blocks, cutoff) else panic("a block is counted")
+    // With 1 for the largest, every block counts as a full one, with its large rows or without.
+    found = estimate_after(counted, blocks, cutoff, 1) else panic("a block is counted")
     seen = parts[..counted].count(part => not part.is_empty())
-    alone = estimate_after(seen, ordinary, none)
+    alone = estimate_after(seen, ordinary, none, 1)
     expect found.total == large_total + (alone?.total else 0)
     expect (found.margin is none) == (counted == 1)
     if seen >= 2 {
@@ -127,6 +159,14 @@ test "an estimate is the large total plus what the ordinary rows would give alon
 
     // The margin that goes by the cutoff can't miss.
     if seen < 2 and found.margin is some(margin) { expect (found.total - truth).abs() <= margin }
+
+    // Short blocks change no total, and if they change a margin to that one, it can't miss either.
+    real = estimate_after(counted, blocks, cutoff) else panic("a block is counted")
+    expect real.total == found.total and (real.margin is none) == (counted == 1)
+    if 2 * blocks[..counted].sum(block => block.size) < 3 * largest_of(blocks)
+        and real.margin is some(margin) {
+      expect (real.total - truth).abs() <= margin
+    }
   }
 
   if not blocks.is_empty() {

@@ -154,3 +154,19 @@ pub fn Listing.extents(self) -> List<Extent> {
 
   extents
 }
+
+// The rows in each region's largest block.
+pub fn Listing.largest_blocks(self) -> List<RowCount> {
+  claim result.size == @regions.size
+  claim every block in @blocks { block.rows <= result[block.region] }
+  claim every region, rows in result {
+    rows == 1 or @blocks.any(block => block.region == region and block.rows == rows)
+  }
+
+  var largest: List<RowCount> = List.filled(@regions.size, 1)
+  for block in @blocks {
+    largest[block.region] = max(largest[block.region], block.rows)
+  }
+
+  largest
+}

@@ -20,6 +20,15 @@ test "a region's blocks needn't be neighbors" {
   expect listing.file_size() == 34 and listing.offsets() == [4, 14, 24]
 }
 
+test "each region has its own largest block" {
+  var listing = Listing("a,b\n", 0, 1)
+  for (region, rows) in [("North", 2), ("South", 1), ("North", 7), ("North", 3)] {
+    listing.add_block(region, rows, 100, [0; 32])
+  }
+
+  expect listing.largest_blocks() == [7, 1]
+}
+
 test "a listing has at most 1,000 regions and 100,000 blocks" {
   var listing = Listing("a,b\n", 0, 1)
   for i in 0..1_000 { add(edit listing, "{i}") }

@@ -262,12 +262,13 @@ fn reports_in_order(drawn: [Int], cutoff: Cutoff?) -> List<Text> {
     }
   }))
 
-  var reports: List<Text> = [report.text(three_regions, progress)]
+  largest: List<listing.RowCount> = [4, 4, 4]
+  var reports: List<Text> = [report.text(three_regions, largest, progress)]
   for number in drawn {
     turn = progress.awaited()[0]
     expect turn.region == region_of(number)
     progress.receive(turn, Tally.of(amounts_of(number), cutoff))
-    reports.push(report.text(three_regions, progress))
+    reports.push(report.text(three_regions, largest, progress))
   }
 
   reports

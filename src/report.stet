@@ -1,6 +1,6 @@
 // Words an upload's estimates for the protocol: a line for each region, and then one for them all.
 import ./estimate { Estimate }
-import ./listing { Listing, RegionName }
+import ./listing { Listing, RegionName, RowCount }
 import ./money
 import ./stratum { Stratum }
 import ./survey { Survey }
@@ -41,19 +41,16 @@ spec fn region_lines(
     + region_line(regions[count - 1], strata[count - 1], found[count - 1])
 }
 
-pub fn text(regions: [RegionName], progress: Survey) -> Text {
-  require regions.size == progress.strata.size
+// `largest` has the rows in each region's largest block.
+pub fn text(regions: [RegionName], largest: [RowCount], progress: Survey) -> Text {
+  require regions.size == progress.strata.size, largest.size == regions.size
 
   // Each region's line has its own name and estimate, and the last line has the overall one.
   claim result
-    == region_lines(
-      regions,
-      progress.strata,
-      progress.strata.map(each => each.estimate()),
-      regions.size,
-    ) + overall_line(progress.strata, progress.overall())
+    == region_lines(regions, progress.strata, progress.estimates(largest), regions.size)
+      + overall_line(progress.strata, progress.overall(largest))
 
-  estimates = progress.strata.map(stratum => stratum.estimate())
+  estimates = progress.estimates(largest)
   var lines = ""
   for i, stratum in progress.strata {
     invariant lines == region_lines(regions, progress.strata, estimates, i)
@@ -66,7 +63,7 @@ pub fn text(regions: [RegionName], progress: Survey) -> Text {
   strata = progress.strata
   blocks = "{progress.counted_blocks()}/{strata.sum(stratum => stratum.whole.blocks)}"
   rows = "{strata.sum(stratum => stratum.counted.rows)}/{strata.sum(stratum => stratum.whole.rows)}"
-  lines + "OVERALL {blocks} {rows} {figures(progress.overall())}\n"
+  lines + "OVERALL {blocks} {rows} {figures(progress.overall(largest))}\n"
 }
 
 fn figures(found: Estimate?) -> Text {

@@ -6,7 +6,7 @@ import server/store
 import ./block_files { UploadId }
 import ./checking { Checked, Expected }
 import ./deck { Deck }
-import ./listing { Listing }
+import ./listing { Listing, RowCount }
 import ./protocol { Target, UploadName }
 import ./refusal { Refusal }
 import ./report
@@ -240,13 +240,14 @@ pub fn State.status(self, name: UploadName) -> Status {
     @uploads.row(name) is some(upload)
       and @surveys.row(name) is some(progress)
       and upload.listing.regions.size == progress.strata.size
-      and result.report == report.text(upload.listing.regions, progress)
+      and result.report
+        == report.text(upload.listing.regions, upload.listing.largest_blocks(), progress)
       and result.is_complete == progress.is_complete()
   }
 
   progress = @survey(name)
   @read_upload(name, upload => Status {
-    report: report.text(upload.listing.regions, progress),
+    report: report.text(upload.listing.regions, upload.listing.largest_blocks(), progress),
     counted_blocks: progress.counted_blocks(),
     is_complete: progress.is_complete(),
   })

@@ -34,11 +34,17 @@ spec fn Upload.has_exact_totals(self, progress: Survey, cents: [i128]) -> Bool {
     and (every number, worth in cents { @is_worth(number, worth) })
     and progress.is_complete()
     and (every region, stratum in progress.strata {
-      if stratum.estimate() returns found {
-        found?.total == @listing.sum_in(region, cents, cents.size) and found?.margin == 0
+      every largest: RowCount {
+        if stratum.estimate(largest) returns found {
+          found?.total == @listing.sum_in(region, cents, cents.size) and found?.margin == 0
+        }
       }
     })
-    and if progress.overall() returns found { found?.total == cents.sum() and found?.margin == 0 }
+    and every largest: [RowCount] {
+      if largest.size == progress.strata.size and progress.overall(largest) returns found {
+        found?.total == cents.sum() and found?.margin == 0
+      }
+    }
 }
 
 // Whether some bytes with this block's listed hash have rows whose amounts add up to `cents`.

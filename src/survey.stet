@@ -6,6 +6,7 @@ import server/store
 import ./allocation
 import ./estimate { Estimate, Extent }
 import ./in_order { Stage }
+import ./listing { RowCount }
 import ./sample { Tally }
 import ./stratum { Stratum }
 
@@ -247,7 +248,18 @@ pub fn Survey.is_complete(self) -> Bool {
   @strata.all(stratum => stratum.counted.blocks == stratum.whole.blocks)
 }
 
-pub fn Survey.overall(self) -> Estimate? {
+// `largest` has the rows in each region's largest block.
+pub fn Survey.estimates(self, largest: [RowCount]) -> List<Estimate?> {
+  require largest.size == @strata.size
+  claim result.size == @strata.size
+  claim every region, stratum in @strata { result[region] == stratum.estimate(largest[region]) }
+
+  List.filled_by(@strata.size, region => @strata[region].estimate(largest[region]))
+}
+
+pub fn Survey.overall(self, largest: [RowCount]) -> Estimate? {
+  require largest.size == @strata.size
+
   // **No early overall.** There's an overall estimate exactly when every region has been sampled.
   claim (result is none) == @strata.any(stratum => stratum.counted.blocks == 0)
 
@@ -260,23 +272,33 @@ pub fn Survey.overall(self) -> Estimate? {
     }
   }
 
-  estimate.overall(@strata.map(stratum => stratum.estimate()))
+  estimate.overall(@estimates(largest))
 }
 
 // Two surveys of one file that have counted as many blocks give the same estimates, and have drawn
 // the same blocks, however those arrived. `new` and `receive` claim that a survey follows its file.
-pub proof fn arrival_changes_nothing(a: Survey, b: Survey, regions: [Extent], file: [List<Tally>]) {
-  require a.follows(regions, file), b.follows(regions, file)
+pub proof fn arrival_changes_nothing(
+  a: Survey,
+  b: Survey,
+  regions: [Extent],
+  file: [List<Tally>],
+  largest: [RowCount],
+) {
+  require a.follows(regions, file), b.follows(regions, file), largest.size == a.strata.size
   require a.strata.sum(each => each.counted.blocks) == b.strata.sum(each => each.counted.blocks)
   claim a.line == b.line and a.strata.size == b.strata.size
   claim every region, stratum in a.strata {
     stratum.drawn() == b.strata[region].drawn()
-      and stratum.estimate() == b.strata[region].estimate()
+      and stratum.estimate(largest[region]) == b.strata[region].estimate(largest[region])
   }
 
-  claim if a.overall() returns first and b.overall() returns second { first == second }
+  claim if a.overall(largest) returns first and b.overall(largest) returns second {
+    first == second
+  }
 
-  prove identical(a.strata.map(each => each.estimate()), b.strata.map(each => each.estimate()))
+  prove if a.estimates(largest) returns first and b.estimates(largest) returns second {
+    identical(first, second)
+  }
 }
 
 // What a block is worth makes no difference to a survey until it arrives.

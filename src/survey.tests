@@ -22,6 +22,10 @@ fn Survey.deliver(edit self, file: File, turn: Turn) {
   @receive(turn, file[turn.region][turn.rank])
 }
 
+fn largest_in(file: File) -> List<RowCount> {
+  file.map(blocks => blocks.map(block => block.rows).max() else panic("a region has blocks"))
+}
+
 fn true_total(file: File) -> i128 { file.sum(blocks => blocks.sum(block => block.cents)) }
 
 // Amounts are skewed, as spending is, and neighboring rows are somewhat alike.
@@ -53,7 +57,7 @@ fn random_file(edit rng: random.Rng, region_sizes: [Int], cutoff: Cutoff? = none
 fn estimates_in_order(file: File, cutoff: Cutoff?) -> List<List<Estimate?>> {
   var survey = survey_of(file, cutoff), history = List<List<Estimate?>>()
   loop {
-    history.push(survey.strata.map(stratum => stratum.estimate()))
+    history.push(survey.estimates(largest_in(file)))
     survey.deliver(file, survey.awaited().first() else return history)
   }
 }
@@ -70,18 +74,19 @@ test "however blocks arrive or repeat, the estimates are the same, and they end 
   expected = estimates_in_order(file, cutoff)
   var survey = survey_of(file, cutoff), arrived = List<Turn>()
   while rng.choice(survey.awaited()) is some(turn) {
-    expect not survey.is_complete() and survey.overall()?.margin != 0
+    expect not survey.is_complete() and survey.overall(largest_in(file))?.margin != 0
     expect not arrived.has(turn)
     arrived.push(turn)
     survey.deliver(file, turn)
     if rng.choice(arrived) is some(repeat) { survey.deliver(file, repeat) }
 
-    expect survey.strata.map(stratum => stratum.estimate()) == expected[survey.counted_blocks()]
-    expect (survey.overall() is none) == survey.strata.any(stratum => stratum.counted.rows == 0)
+    expect survey.estimates(largest_in(file)) == expected[survey.counted_blocks()]
+    expect (survey.overall(largest_in(file)) is none)
+      == survey.strata.any(stratum => stratum.counted.rows == 0)
   }
 
   expect survey.is_complete() and arrived.size == file.sum(blocks => blocks.size)
-  expect survey.overall() == Estimate { total: true_total(file), margin: 0 }
+  expect survey.overall(largest_in(file)) == Estimate { total: true_total(file), margin: 0 }
 }
 
 test "one slow block holds back every later one, in any region" {
@@ -98,7 +103,7 @@ test "one slow block holds back every later one, in any region" {
 
 test "a file with no rows is complete at once" {
   survey = survey_of([])
-  expect survey.is_complete() and survey.overall() == Estimate { total: 0, margin: 0 }
+  expect survey.is_complete() and survey.overall([]) == Estimate { total: 0, margin: 0 }
 }
 
 test "on mildly skewed amounts, the true total is within the margin about 95% of the time" {
@@ -106,20 +111,24 @@ test "on mildly skewed amounts, the true total is within the margin about 95% of
   var file = random_file(edit rng, [200, 100, 60, 40])
   truth = true_total(file)
   blocks_seen = each(12, 40, 80, 200)
-  var hits = 0, error: i128 = 0, margins: i128 = 0
+  var shown = 0, hits = 0, error: i128 = 0, margins: i128 = 0
   for _ in 0..400 {
     for edit blocks in file { rng.shuffle(edit blocks) }
     var survey = survey_of(file)
     for _ in 0..blocks_seen { survey.deliver(file, survey.awaited()[0]) }
-    found = survey.overall() else panic("every region is sampled")
+    found = survey.overall(largest_in(file)) else panic("every region is sampled")
+    margin = found.margin else continue
+    shown += 1
     error += found.total - truth
-    margin = found.margin else panic("every region has two blocks")
     margins += margin
     if (found.total - truth).abs() <= margin { hits += 1 }
   }
 
+  // Three short blocks of a region aren't always enough for a margin.
+  expect if blocks_seen == 12 { shown >= 200 } else { shown == 400 }
+
   // The margin errs on the wide side at first, but it isn't so wide that it never misses.
-  expect hits >= 372 and (blocks_seen < 200 or hits <= 394)
+  expect 100 * hits >= 93 * shown and (blocks_seen < 200 or hits <= 394)
 
   // A region whose first blocks run low also seems to vary less, and so is corrected later. That
   // comes with giving turns by variation, but it has to stay small beside the margin.
@@ -164,10 +173,10 @@ fn trial(recipe: Recipe) -> Text {
       for edit blocks in file { rng.shuffle(edit blocks) }
       var survey = survey_of(file, cutoff)
       for _ in 0..500 { survey.deliver(file, survey.awaited()[0]) }
-      found = survey.overall() else panic("every region is sampled")
+      found = survey.overall(largest_in(file)) else panic("every region is sampled")
       margin = found.margin else panic("every region has two blocks")
       if (found.total - truth).abs() <= margin { hits[number] += 1 }
-      first = survey.strata[0].estimate() else panic("every region is sampled")
+      first = survey.estimates(largest_in(file))[0] else panic("every region is sampled")
       if first.margin is some(own) and (first.total - first_truth).abs() <= own { first_hits += 1 }
       error += 100.0 * F64(found.total - truth) / F64(truth)
       margins.push(100.0 * F64(margin) / F64(truth))

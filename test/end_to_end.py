@@ -5,6 +5,7 @@ import csv
 import decimal
 import filecmp
 import hashlib
+import math
 import os
 import pathlib
 import random
@@ -320,6 +321,22 @@ def finish_begun(client):
     return lines
 
 
+def check_against_earlier_report(report, earlier):
+    """Only margins may differ from that build's, which took every block for a full one of 4 rows."""
+    t = [12.706, 4.303, 3.182, 2.776, 2.571]
+    now, then = ([line.split() for line in each.split(" | ")] for each in (report, earlier))
+    assert [words[:3] for words in now] == [words[:3] for words in then]
+    margins = []
+    for blocks, rows, _, margin in then[:-1]:
+        counted, full = int(blocks.split("/")[0]), math.floor(int(rows.split("/")[0]) / 4 + 0.5)
+        is_known = full >= 2 or margin == "0.00"
+        margins.append(float(margin) * t[(full - 1) // 3] / t[(counted - 1) // 3] if is_known else None)
+    margins.append(None if None in margins else math.hypot(*margins))
+    for words, margin in zip(now, margins):
+        # That build's margin was rounded up to a cent, and it's been widened up to four times.
+        assert words[3] == "unknown" if margin is None else abs(float(words[3]) - margin) <= 0.05, (report, earlier)
+
+
 def check_data_from_before_cutoffs():
     global server
     server.terminate()
@@ -327,7 +344,10 @@ def check_data_from_before_cutoffs():
     with tarfile.open(BEFORE_CUTOFFS / "data.tar.gz") as archive:
         archive.extractall("earlier")
     server = start_server("earlier")
-    assert finish_begun(Client()) == (BEFORE_CUTOFFS / "replies.txt").read_text().splitlines()
+    replies, earlier = finish_begun(Client()), (BEFORE_CUTOFFS / "replies.txt").read_text().splitlines()
+    assert len(replies) == len(earlier) and replies[::2] == earlier[::2]
+    for report, earlier_report in zip(replies[1::2], earlier[1::2]):
+        check_against_earlier_report(report, earlier_report)
 
     pathlib.Path("forty.csv").write_bytes(HEADER + FORTY_ROWS)
     children.append(start_command("send", "forty", "--file", "forty.csv"))
