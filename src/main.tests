@@ -705,6 +705,31 @@ test "send stops if its file changes" {
   })
 }
 
+fn append_on_laptop(text: Str) {
+  host("laptop").edit_disk(disk => {
+    if edit disk.files.get("in.csv") is some(bytes) { bytes.extend(text) }
+  })
+}
+
+test "send sends nothing of a file that has grown since it was listed" {
+  with_server(() => {
+    laptop = host("laptop")
+    laptop.write_file("in.csv", "{header}North,12.50\nSouth,3")
+    command = "TOKEN={token_of("ann")} send f --server {main_host().address()}:8090 --file in.csv"
+    set_disk_fault(:slow(1s))
+    sending = laptop.start_command(command)
+    expect becomes_true(1m, () => sending.stdout() == "listed 2 blocks in 2 regions\n")
+    append_on_laptop("90.31\n")
+    expect sending.wait_for_exit(5m) == 1
+    expect sending.stderr().contains("the file has changed since it was listed")
+    expect estimates().last() == "OVERALL 0/2 0/2 unknown unknown"
+
+    expect run_command("drop f {at_server}").exit_code == 0
+    expect laptop.start_command(command).wait_for_exit(5m) == 0
+    expect estimates().last() == "OVERALL 2/2 2/2 402.81 0.00"
+  })
+}
+
 test "watch shows the estimates until they're exact, and then saves the file" {
   with_server(() => {
     blocks: List<Text> = ["North East,1000.25\n", ",-2000\n"]
