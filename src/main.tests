@@ -1,5 +1,7 @@
 // These tests run the real main on a simulated network, disk and clock.
 import codec
+import file_details
+import io
 import sha256
 import tasks
 import server/scenarios {
@@ -705,10 +707,9 @@ test "send stops if its file changes" {
   })
 }
 
-fn append_on_laptop(text: Str) {
-  host("laptop").edit_disk(disk => {
-    if edit disk.files.get("in.csv") is some(bytes) { bytes.extend(text) }
-  })
+// Writes as another program would, to the same file and not to a new one of that name.
+fn write_in_place(on: scenarios.TestHost, path: Path, at: Int, text: Str) {
+  on.run_function(() => io.open_to_write(path).write_at(at, text) catch e { panic("{e}") })
 }
 
 test "send sends nothing of a file that has grown since it was listed" {
@@ -719,7 +720,7 @@ test "send sends nothing of a file that has grown since it was listed" {
     set_disk_fault(:slow(1s))
     sending = laptop.start_command(command)
     expect becomes_true(1m, () => sending.stdout() == "listed 2 blocks in 2 regions\n")
-    append_on_laptop("90.31\n")
+    write_in_place(laptop, "in.csv", 33, "90.31\n")
     expect sending.wait_for_exit(5m) == 1
     expect sending.stderr().contains("the file has changed since it was listed")
     expect estimates().last() == "OVERALL 0/2 0/2 unknown unknown"
@@ -727,6 +728,59 @@ test "send sends nothing of a file that has grown since it was listed" {
     expect run_command("drop f {at_server}").exit_code == 0
     expect laptop.start_command(command).wait_for_exit(5m) == 0
     expect estimates().last() == "OVERALL 2/2 2/2 402.81 0.00"
+  })
+}
+
+// What another program does to a sender's file.
+type FileEvent = grown | cut_short | replaced_by_longer | replaced_by_same | touched | moved
+
+fn happen(event: FileEvent) {
+  match event {
+    :grown => io.open_to_write("in.csv").write_at(io.read("in.csv").size, "\n")
+    :cut_short => io.open_to_write("in.csv").resize(io.read("in.csv").size - 1)
+    :replaced_by_longer => io.save("in.csv", io.read_text("in.csv") + "West,1\n")
+    :replaced_by_same => io.save("in.csv", io.read("in.csv"))
+    :touched => {
+      time = system.FileTime.of(Clock.now() + 1h)
+      file_details.set_times("in.csv", time, time)
+    }
+    :moved => io.rename("in.csv", "elsewhere.csv")
+  }
+}
+
+// After `listen_at`, the test plays the server.
+test "whenever a file's size changes, send sends no more of it, and otherwise it carries on" {
+  with_server(() => {
+    blocks = numbered_blocks(3)
+    write_file("in.csv", header + blocks.join(""))
+    (event, before_block, reconnects) = (each(FileEvent.all), each(0..3), each(false, true))
+    listen_at("server", 9000)
+    sending =
+      start_command("send f --server 127.0.0.1:9000 --file in.csv --block-bytes 1 --large none")
+    target = "f@{"0f".repeat(16)}"
+    _ = send("server", "OK\nWANT 0\nID {"0f".repeat(16)}\n")
+    for number, block in blocks {
+      if number == before_block {
+        main_host().run_function(() => happen(event) catch e { panic("{e}") })
+        if reconnects {
+          close("server")
+          wait(5s)
+          _ = send("server", "OK\n")
+        }
+      }
+
+      sent = send("server", "WANT {number}\n")
+      if number == before_block and event is :grown | :cut_short | :replaced_by_longer {
+        expect sent.is_empty() and sending.wait_for_exit(1s) == 1
+        expect sending.stderr().contains("the file has changed since it was listed")
+        return
+      }
+
+      expect sent == put_request(target, number, block)
+    }
+
+    _ = send("server", "DONE\n")
+    expect sending.wait_for_exit(1s) == 0
   })
 }
 
