@@ -27,6 +27,7 @@
 - A cutoff or a large total may be spelled as any amount may, and a repeat is compared by value. A large total is too far from zero if that many of the highest or lowest amounts couldn't reach it. Any other wrong figure is found only when its block arrives.
 - The opening turns and the turns by size go by all rows. In the turns by variation, a drawn block is left out once it's counted and has no ordinary rows, and a region with no ordinary rows left to count comes last.
 - Without `--large`, `send` asks the server for the upload's cutoff before it reads the file, and keeps that answer even if the upload is dropped while it reads. For a new upload it chooses the smallest of 1.00, 2.00, 5.00, 10.00 and so on that makes at most one row in twenty large, or none if that makes no row large.
+- `send` also stops if a file of another size has taken its file's name. It carries on if its file is only moved, removed or touched.
 - Any `ERR` closes the connection. A client has 10 seconds to begin signing in, and may then be silent for 10 minutes between requests, or a minute inside one. One request may take an hour to arrive.
 - An estimated total is rounded to the nearest cent, with ties to even. A margin is rounded up, and is at least a cent until its total is exact.
 - An amount is a plain decimal number that fits in 64 bits of cents, and may have a sign. Its point may come first or last, and zeros may follow its cents. One that's blank, has a currency sign, a comma or an exponent (as in `1.23457E+11`), or holds a fraction of a cent is refused, never skipped or rounded. Blank lines aren't rows.

@@ -32,6 +32,8 @@ For an upload without a cutoff there's no last column, and the line under a tabl
 
 The file is UTF-8 CSV with a header, grouped by region. `--region-column` and `--amount-column` name its columns. The commands reconnect by themselves, and keep to the upload that they began with. Running `send` again resumes, and without `--large` it keeps the upload's cutoff or lack of one.
 
+Wait until a file is finished before you send it. If it no longer has its listed size when a block is to be sent, or that block's bytes differ, `send` stops with "the file has changed since it was listed". It can't notice what's added after the last block is sent, as when an export pauses for the whole upload, or a change that keeps the size in the header or in a block that's already sent. The totals are then exact only for the file as it was listed. Whether `send` noticed or not, `drop` the upload and send it again.
+
 `watch --out FILE` keeps what it has received in `FILE.part`, as plain bytes, and leaves that there if it's interrupted. After it reconnects, or when it's run again, it prints a line such as `resuming after byte 1,048,576` and carries on from there. Once the whole file has the right SHA-256, it becomes `FILE`, and `FILE.part` is gone. A `FILE.part` that turns out not to be the start of the file, such as another upload's, is discarded, and the download starts again. So is any, if the server is from before FETCH took a number. To carry on, the server reads the skipped bytes from its disk, so there's a pause that grows with their size.
 
 TOKENS holds `name:token` pairs, with commas between them. Any token may read any upload. There's no TLS, so use a tunnel on a network that you don't trust. The data folder has the store and, in blocks/, the files' bytes, so a backup needs both. A build from before there were cutoffs refuses a store that has an upload with one, so take a backup before you upgrade. Set DATA_THERE=1 once it exists, and the server will refuse to start without its store.
@@ -154,4 +156,4 @@ These rules are about the server. The commands `send`, `watch` and `drop` are on
 - That an upload without a cutoff gets the answers that it did before there were cutoffs, apart from what short blocks do to its margins. test/end_to_end.py finishes one that the earlier build began, and compares each reply with that build's.
 - Margins that are measured from the blocks' spread, the overall margin, and how near the estimates are to the truth. Two tests measure the trials above. Another has one mildly skewed file (sigma about 1, unsorted, in 4 regions and 400 small blocks), whose overall margin holds the truth at least 93% of the times that it's shown after 12, 40, 80 and 200 blocks. In files with tails of short blocks, at most one upload in ten shows a margin that misses at any one look.
 - That confirmed blocks survive crashes, power losses and full disks, that a restart changes no report, and that clients can act at the same time.
-- All of `send`, `watch` and `drop`, including that the listing is true to the sender's file, the choice of a cutoff, carrying on from `FILE.part`, and that each keeps to one upload when it reconnects. test/end_to_end.py checks the built program against Python's own totals.
+- All of `send`, `watch` and `drop`, including that the listing is true to the sender's file, noticing that the file has changed, the choice of a cutoff, carrying on from `FILE.part`, and that each keeps to one upload when it reconnects. test/end_to_end.py checks the built program against Python's own totals.

@@ -53,7 +53,7 @@ pub fn send(
   server.call(
     name,
     listed,
-    (connection, target) => send_blocks(edit connection, target, file, listed),
+    (connection, target) => send_blocks(edit connection, target, path, file, listed),
   )
   Console.print("the server has every block")
 }
@@ -102,9 +102,15 @@ fn list_file(
 }
 
 // Each reply names all the blocks that are still wanted, including those that are on their way.
-fn send_blocks(edit connection: Connection, target: Target, file: io.File, listed: Listing) {
+fn send_blocks(
+  edit connection: Connection,
+  target: Target,
+  path: Path,
+  file: io.File,
+  listed: Listing,
+) {
   connection.send("NEXT {target.word()}\n")
-  offsets = listed.offsets()
+  (offsets, size) = (listed.offsets(), listed.file_size())
   var sent = Set<Size>()
   loop {
     wanted = protocol.parse_want_reply(client.read_reply(edit connection)) else fail Failure.garbled
@@ -114,9 +120,14 @@ fn send_blocks(edit connection: Connection, target: Target, file: io.File, liste
       block = listed.blocks.get(number) else fail Failure.garbled
       if not sent.add(number) { continue }
       bytes = file.read_exact(offsets[number], block.size) else fail FileChanged {}
-      if not block.is_of(bytes) { fail FileChanged {} }
+      if not block.is_of(bytes) or not has_size(path, file, size) { fail FileChanged {} }
       client.send_long(edit connection, "PUT {target.word()} {number} {bytes.size}\n")
       client.send_long(edit connection, bytes)
     }
   }
+}
+
+// The open file may have been moved, which does no harm, or another may have taken its name.
+fn has_size(path: Path, file: io.File, size: Int) -> Bool {
+  file.size() == size and (io.stat(path)?.size else size) == size
 }
