@@ -1630,6 +1630,34 @@ test "two watch commands with the same FILE take turns, and both succeed" {
   })
 }
 
+test "watch saves nothing if another program changes FILE.part during a download" {
+  with_server(() => {
+    watching = start_watching_fake()
+    _ = send("server", through_north)
+    write_in_place(main_host(), "copy.csv.part", 20, "9")
+    _ = send("server", "PART 11\nSouth,3.00\nEND {tiny_hash}\n")
+    expect watching.wait_for_exit(1m) == 1 and read_file("copy.csv") is none
+  })
+}
+
+fn make_link(at: Path, target: Path) {
+  main_host().run_function(() => file_details.make_symlink(target, at) catch e { panic("{e}") })
+}
+
+// What a program reads at this path, through any links.
+fn read_through(path: Path) -> Text? {
+  main_host().run_function(() => some(io.read_text(path)) catch _ { none })
+}
+
+test "watch saves FILE even if it's a link to FILE.part" {
+  with_server(() => {
+    upload_tiny()
+    if each(true, false) { write_file("copy.csv.part", tiny_file[..20]) }
+    make_link("copy.csv", "copy.csv.part")
+    expect run_command(watch_tiny).exit_code == 0 and read_through("copy.csv") == tiny_file
+  })
+}
+
 test "watch keeps what it has if the server's copy turns out to be damaged" {
   with_server(() => {
     upload_tiny()
