@@ -1658,6 +1658,71 @@ test "watch saves FILE even if it's a link to FILE.part" {
   })
 }
 
+// What FILE is before a download.
+type OutKind =
+  | missing
+  | file
+  | link_to_file
+  | link_to_part
+  | link_to_link_to_part
+  | hard_link_to_part
+
+// What another program does to FILE.part.
+type Meddling = nothing | overwrite | add | cut | remove | replace
+
+fn set_up(out: OutKind) {
+  io.save("other.csv", "an earlier file")
+  match out {
+    :missing => {}
+    :file => io.rename("other.csv", "copy.csv")
+    :link_to_file => file_details.make_symlink("other.csv", "copy.csv")
+    :link_to_part => file_details.make_symlink("./copy.csv.part", "copy.csv")
+    :link_to_link_to_part => {
+      file_details.make_symlink("copy.csv.part", "between.part")
+      file_details.make_symlink("between.part", "copy.csv")
+    }
+    :hard_link_to_part => file_details.make_hard_link("copy.csv.part", "copy.csv")
+  }
+}
+
+fn meddle(how: Meddling) {
+  size = io.read("copy.csv.part").size
+  match how {
+    :nothing => {}
+    :overwrite => io.open_to_write("copy.csv.part").write_at(size - 1, "9")
+    :add => io.open_to_write("copy.csv.part").write_at(size, "9")
+    :cut => io.open_to_write("copy.csv.part").resize(size - 1)
+    :remove => io.remove("copy.csv.part")
+    :replace => io.save("copy.csv.part", "9".repeat(size))
+  }
+}
+
+test "whatever FILE is and whatever happens to FILE.part, watch says saved only of the listed file" {
+  set_time_limit(120s)
+  with_server(() => {
+    (out, meddling) = (each(OutKind.all), each(Meddling.all))
+    (skip, pause_at) = (each(0, 20), each(26, 37))
+    write_file("copy.csv.part", tiny_file[..skip])
+    main_host().run_function(() => set_up(out) catch e { panic("{e}") })
+    watching = start_watching_fake()
+    _ = send("server", "FILE 37\nPART {37 - skip}\n{tiny_file[skip..pause_at]}")
+    main_host().run_function(() => meddle(meddling) catch e { panic("{e}") })
+    request = send("server", "{tiny_file[pause_at..]}END {tiny_hash}\n")
+    if request.starts_with("FETCH") { _ = send("server", tiny_reply([tiny_file])) }
+
+    exit_code = watching.wait_for_exit(1m) else panic("it hasn't ended")
+    expect watching.stdout().contains("saved the file") == (exit_code == 0)
+    if exit_code == 0 {
+      expect read_through("copy.csv") == tiny_file
+      if out is :link_to_file { expect read_through("other.csv") == tiny_file }
+    } else {
+      expect meddling is not :nothing
+      if out is :missing { expect read_through("copy.csv") is none }
+      if out is :file | :link_to_file { expect read_through("copy.csv") == "an earlier file" }
+    }
+  })
+}
+
 test "watch keeps what it has if the server's copy turns out to be damaged" {
   with_server(() => {
     upload_tiny()
