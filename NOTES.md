@@ -8,7 +8,7 @@
 2. I'm never shown an overall estimate while a region is unsampled, whatever was listed for it.
 3. When the last block has arrived, each total is exact to the cent and its uncertainty is zero. Until a total is exact, its uncertainty is never zero.
 4. Blocks are drawn at random within each region, and large regions whose ordinary amounts vary most get more turns. Without a cutoff, every amount is ordinary.
-5. The file that I get is the one that was listed, byte for byte, and I never get part of one as if it were whole.
+5. The file that I get is the one that was listed, byte for byte, and I never get part of one as if it were whole. When `watch` says that it saved the file, `FILE` has it.
 6. A block that the server has confirmed is never lost, and nobody else can spoil my upload.
 7. Each payment enters a total once, as large or as ordinary, and an exact total never rests on the sender's word.
 8. An upload without a cutoff, new or already stored, gets the draws and totals that it got before there were cutoffs, and the same margins if its blocks all have the same number of rows.
@@ -39,7 +39,7 @@
 - A client that loses its connection tries again up to 20 times, over some minutes. The count starts again after a connection that lasts a minute, whether or not it got anything done. If a command's very first connection fails, it stops at once.
 - `END` has the whole file's hash whatever was skipped, so FETCH still reads the skipped blocks, and is refused if one is damaged. An upload that's missing or incomplete is refused as such before the number is compared with its size.
 - While the server reads the skipped blocks, `watch` waits a second longer than usual for each 10 MB of them.
-- `watch` adds bytes to `FILE.part` as they arrive, even partway through a part, and syncs it only at the end. It saves `FILE` only if all of it has the hash after `END`. If not, it discards those bytes. It then starts again, once in a run, if it had resumed, and otherwise fails.
+- `watch` adds bytes to `FILE.part` as they arrive, even partway through a part, and syncs it only at the end. It saves `FILE` only if all of it has the hash after `END`. If not, as when another program has changed them, it discards those bytes. It then starts again, once in a run, if it had resumed, and otherwise fails.
 - Giving the same `--out` for another upload loses the unfinished download, since its `FILE.part` isn't the start of that file.
 - `--out` works up to 32 folders deep.
-- Two `watch` commands with the same `--out` take turns. A `FILE` that's already there keeps its permissions, a link is followed (by a copy at the end, which needs room for the file twice), and `--out /dev/null` checks the file and keeps no part.
+- Two `watch` commands with the same `--out` take turns. A `FILE` that's already there keeps its permissions, a link is followed (by a copy at the end, which needs room for the file twice) unless it leads to `FILE.part`, when it's replaced, and `--out /dev/null` checks the file and keeps no part.

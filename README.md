@@ -34,7 +34,7 @@ The file is UTF-8 CSV with a header, grouped by region. `--region-column` and `-
 
 Wait until a file is finished before you send it. If it no longer has its listed size when a block is to be sent, or that block's bytes differ, `send` stops with "the file has changed since it was listed". It can't notice what's added after the last block is sent, as when an export pauses for the whole upload, or a change that keeps the size in the header or in a block that's already sent. The totals are then exact only for the file as it was listed. Whether `send` noticed or not, `drop` the upload and send it again.
 
-`watch --out FILE` keeps what it has received in `FILE.part`, as plain bytes, and leaves that there if it's interrupted. After it reconnects, or when it's run again, it prints a line such as `resuming after byte 1,048,576` and carries on from there. Once the whole file has the right SHA-256, it becomes `FILE`, and `FILE.part` is gone. A `FILE.part` that turns out not to be the start of the file, such as another upload's, is discarded, and the download starts again. So is any, if the server is from before FETCH took a number. To carry on, the server reads the skipped bytes from its disk, so there's a pause that grows with their size.
+`watch --out FILE` keeps what it has received in `FILE.part`, as plain bytes, and leaves that there if it's interrupted. After it reconnects, or when it's run again, it prints a line such as `resuming after byte 1,048,576` and carries on from there. At the end it's read back from disk, and if it has the right SHA-256, it becomes `FILE`, and `FILE.part` is gone. A `FILE.part` that turns out not to be the start of the file, such as another upload's, is discarded, and the download starts again. So is any, if the server is from before FETCH took a number. To carry on, the server reads the skipped bytes from its disk, so there's a pause that grows with their size.
 
 TOKENS holds `name:token` pairs, with commas between them. Any token may read any upload. There's no TLS, so use a tunnel on a network that you don't trust. The data folder has the store and, in blocks/, the files' bytes, so a backup needs both. A build from before there were cutoffs refuses a store that has an upload with one, so take a backup before you upgrade. Set DATA_THERE=1 once it exists, and the server will refuse to start without its store.
 
@@ -147,7 +147,7 @@ These rules are about the server. The commands `send`, `watch` and `drop` are on
 ## What's checked as it runs
 - Each block's hash, when it arrives and again when it's read from disk. The proofs above show that those checks are always made.
 - That a listing and its shuffle are never edited, on every change, as well as being proved.
-- That `watch --out` has all of a file, with the hash that follows `END`, before it saves it. That includes the bytes that were already in `FILE.part`. That check is only tested.
+- That `watch --out` has all of a file, with the hash that follows `END`, before it saves it. It reads all of `FILE.part` back for that, and fails if the file's size, time or identity changes meanwhile. It can't notice a change in the instant between that and the rename or copy. That check is only tested.
 
 ## What's only tested
 - Reading requests and listings (with their cutoffs and large figures) and passing them to the right function, that a header is one row, that a request other than DROP heeds the id that it gives, the block numbers in a `WANT` line, the hash after `END`, and the paths of blocks' files.

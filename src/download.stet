@@ -12,6 +12,14 @@ import ./refusal { Refusal }
 
 const slowest_server_read = 10_000_000  // In bytes a second.
 
+pub data Mismatch { part: Text }
+
+pub Mismatch is Shown {
+  fn text(self) -> LogLine {
+    "the file was garbled on its way, or another program changed {@part}"
+  }
+}
+
 pub type Download { out: Path, has_started_again: Bool = false }
 
 pub fn Download.new(out: Path) -> Download { Download { out } }
@@ -27,7 +35,7 @@ pub fn Download.finish(edit self, edit connection: Connection, target: Target) -
   var part = @open_part()
   loop {
     is_resuming = part.size > 0
-    checked = fetch_rest(edit connection, target, edit part) catch Failure(failure) {
+    digest = fetch_rest(edit connection, target, edit part) catch Failure(failure) {
       if not (is_resuming and failure is :refused(code, _) and code == Refusal.syntax.name) {
         fail failure
       }
@@ -36,15 +44,16 @@ pub fn Download.finish(edit self, edit connection: Connection, target: Target) -
       fail EndReason.closed    // A refusal closes the connection.
     }
 
-    if checked is some(digest) {
-      @publish(edit part)
+    part.sync()
+    if @hash_on_disk(part.file) == digest {
+      @publish()
       return digest
     }
 
-    // An earlier run's bytes may be another upload's. This run's were damaged on their way.
+    // An earlier run's bytes may be another upload's. This run's were damaged or changed.
     if not is_resuming or @has_started_again {
       io.remove(@part_path())
-      fail Failure.garbled
+      fail Mismatch { part: "{@part_path()}" }
     }
 
     @start_again(edit part)
@@ -89,24 +98,26 @@ fn Download.open_part(self) -> io.Appender {
   part
 }
 
-// Returns the file's hash, or none if `part` then has other bytes than the file's.
-fn fetch_rest(edit connection: Connection, target: Target, edit part: io.Appender) -> Text? {
+// Returns the hash that follows END.
+fn fetch_rest(edit connection: Connection, target: Target, edit part: io.Appender) -> Text {
   skip = part.size
   if skip > 0 { Console.print("resuming after byte {skip.with_commas()}") }
-  var hash = Sha256.new()
-  digest = fetch(edit connection, target, skip, bytes => {
-    if skip == 0 { hash.add(bytes) }
-    part.add(bytes)
-  })
-
-  // Earlier bytes are read only now, so that it's done once and the server never waits for it.
-  if skip > 0 { part.file.read_with(bytes => hash.add(bytes)) }
-  if digest == codec.hex(hash.digest()) { digest } else { none }
+  fetch(edit connection, target, skip, bytes => part.add(bytes))
 }
 
-fn Download.publish(self, edit part: io.Appender) {
-  part.sync()
-  if io.stat_no_follow(@out)?.kind == :link {
+// Another program can change FILE.part at any time. So it's read back last of all, and this fails
+// if it's changed or replaced even then.
+fn Download.hash_on_disk(self, part: io.File) -> Text {
+  before = part.stat()
+  var hash = Sha256.new()
+  part.read_with(bytes => hash.add(bytes))
+  if io.stat(@part_path()) != before { fail part.error(:changed) }
+  codec.hex(hash.digest())
+}
+
+// A link to FILE.part is replaced, since it would soon lead nowhere.
+fn Download.publish(self) {
+  if io.stat_no_follow(@out)?.kind == :link and not io.is_same_file(@out, @part_path()) {
     // The link stays, and what it leads to may be on another disk.
     io.copy_file(@part_path(), @out)
     io.remove(@part_path())

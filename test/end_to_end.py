@@ -199,6 +199,12 @@ def check_kinds_of_out():
         assert watch(out) == 0 and private.read_bytes() == file and not os.path.exists(f"{out}.part")
         assert link.is_symlink() and private.stat().st_mode & 0o777 == 0o600
 
+    for name, start in [("begun.csv", file[:5]), ("unbegun.csv", None)]:
+        if start:
+            pathlib.Path(f"{name}.part").write_bytes(start)
+        os.symlink(f"{name}.part", name)
+        assert watch(name) == 0 and pathlib.Path(name).read_bytes() == file and not os.path.lexists(f"{name}.part")
+
     # The pipe comes first, so that a build which would replace /dev/null is never given it.
     os.mkfifo("pipe")
     assert watch("pipe") == 1 and pathlib.Path("pipe").is_fifo() and not os.path.exists("pipe.part")
