@@ -2,6 +2,7 @@
 import codec
 import file_details
 import io
+import runtime
 import sha256
 import tasks
 import server/scenarios {
@@ -482,6 +483,15 @@ test "only its sender can drop an upload, which frees its name and its files and
     expect error_code(send("watcher", "")) == "missing"
     expect error_code(ask("DROP f\n")) == "missing"
     expect ask(upload_request("f", ["East,1\n"]), "bob") == "WANT 0\n"
+  })
+}
+
+test "while memory is short, a listing is refused and even the smallest upload can be dropped" {
+  with_server(() => {
+    expect ask(upload_request("f", [])) == "DONE\n"
+    runtime.simulate_memory_shortage(true)
+    expect error_code(ask(upload_request("g", numbered_blocks(100)))) == "down"
+    expect ask("DROP f\n") == "OK\n" and scenarios.stored_rows("dropped").is_empty()
   })
 }
 

@@ -1,5 +1,6 @@
 #!/usr/bin/env python3
 """Fills the built server's memory with listings. A simulated server has no memory limit."""
+import concurrent.futures
 import contextlib
 import hashlib
 import os
@@ -10,7 +11,7 @@ import tempfile
 PROGRAM, PORT = os.environ["PROGRAM"], int(os.environ["PORT"])
 HEADER = b"region,amount\n"
 ANN, BOB = 0, 1
-TOKENS = [f"a-token-just-for-this-test-{user}" for user in range(2)]
+TOKENS = [f"a-token-just-for-this-test-{user}" for user in range(20)]
 
 
 class Server:
@@ -81,6 +82,34 @@ def check_largest_listings(memory, restarts):
         upload_tiny(BOB, "tiny")
         assert listing.upload(ANN, "more") == "WANT"
 
+
+def check_any_listings(memory, blocks, regions):
+    """Whatever fills the server, and however many list at once, each is answered, and what was
+    accepted can be resumed and dropped."""
+    listing = Listing([b"%0200d,1\n" % (i % regions) for i in range(blocks)])
+    with new_server(memory) as server, concurrent.futures.ThreadPoolExecutor(8) as pool:
+
+        def upload(name):
+            reply = listing.upload(name % len(TOKENS), name)
+            assert reply in ("WANT", "ERR down"), reply
+            return reply == "WANT"
+
+        def fill(names):
+            while upload(name := max(names, default=0) + 1):
+                names.append(name)
+            return names
+
+        names = fill([name for name, fits in enumerate(pool.map(upload, range(16))) if fits])
+        assert names
+        server.restart()
+        assert upload(names[0]) and not any(pool.map(upload, range(10_000, 10_008)))
+        assert set(pool.map(lambda name: ask(name % len(TOKENS), f"DROP {name}"), names)) == {"OK"}
+        assert len(fill([])) == len(names)
+
+
+# A list that's just over a power of two long takes the most memory when it's read back.
+for blocks, regions in [(100_000, 1_000), (65_537, 1), (32_768, 1), (4_097, 10), (1_000, 1_000)]:
+    check_any_listings("256M", blocks, regions)
 
 for memory in ["512M", "1G"]:
     for restarts in [True, False]:
