@@ -14,6 +14,7 @@
 8. An upload without a cutoff, new or already stored, gets the draws and totals that it got before there were cutoffs, and the same margins if its blocks all have the same number of rows.
 9. Losing the connection or stopping `watch` costs me at most the part that was on its way.
 10. FETCH without a number gets the answers that it got before it could take one.
+11. However full the server's memory is of listings that it accepted, I can drop my upload.
 
 ## Other rules
 - A file is UTF-8 CSV with a header, a region column and an amount column. A block is a run of neighboring rows from one region, so a large file has to be grouped by region, at least roughly. One that would have too many blocks is refused with advice to sort it.
@@ -21,7 +22,9 @@
 - What a sample is worth in full blocks goes by all its rows, large or ordinary, and a half rounds up. It's never more than the counted blocks that have ordinary rows.
 - Drawn order is the whole file's, and not each region's: one slow block holds back every block that was drawn after it.
 - Anyone who holds one of the operator's tokens may see a file. Only its sender may add to it or drop it.
-- Token holders are trusted not to crowd each other out. One token can take every connection, and a sender's quota allows listings that hold about 1 GB of the server's memory, and more bytes than most disks have. Others are then told `ERR down`.
+- Token holders are trusted not to crowd each other out. One token can take every connection, and a sender's quota allows listings that count as 1.3 GB of the server's memory, and more bytes than most disks have. Others are then told `ERR down`.
+- Listing an upload again needs memory only while the listing arrives, so `send` can resume on a full server whose limit is at least 300 MB. Many large listings at once can get `ERR down` even if there's room to keep them.
+- A store that holds more than half of the memory limit, because an earlier build filled it or the limit was lowered, takes no new listing until enough uploads are dropped.
 - An upload may have one cutoff, a positive amount. A row is large if its amount, ignoring its sign, is at least the cutoff. Each block is listed with the number and total of its large rows, and is refused if they differ.
 - Until a region is exact, its total is all its listed large totals plus an estimate from its ordinary rows. Its margin and its turns by variation go by the ordinary rows alone.
 - A cutoff or a large total may be spelled as any amount may, and a repeat is compared by value. A large total is too far from zero if that many of the highest or lowest amounts couldn't reach it. Any other wrong figure is found only when its block arrives.

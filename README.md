@@ -102,7 +102,9 @@ In a report, `blocks` and `rows` read as `counted/all`, and a figure that can't 
     < REGION 1/1 1/1 12.50 0.00 North
     < OVERALL 1/1 1/1 12.50 0.00
 
-A name is up to 100 letters, digits, dots, dashes and underscores. A file can have 100,000 blocks of up to 16 MiB, 1,000 regions with names of up to 200 bytes, and a header of 64 KiB. Each sender can keep 100 uploads and 2 TiB. Listings stay in the server's memory, and the largest takes about 10 MB.
+A name is up to 100 letters, digits, dots, dashes and underscores. A file can have 100,000 blocks of up to 16 MiB, 1,000 regions with names of up to 200 bytes, and a header of 64 KiB. Each sender can keep 100 uploads and 2 TiB.
+
+Listings stay in the server's memory, and may take half of its limit, which is STET_MEMORY (as in `STET_MEMORY=512M`) or else the container's or the machine's. The largest counts as about 13 MB, and needs four times that while it arrives. One that doesn't fit gets `ERR down`, and DROP makes room.
 
 ## What's proved
 These rules are about the server. The commands `send`, `watch` and `drop` are only tested.
@@ -156,4 +158,5 @@ These rules are about the server. The commands `send`, `watch` and `drop` are on
 - That an upload without a cutoff gets the answers that it did before there were cutoffs, apart from what short blocks do to its margins. test/end_to_end.py finishes one that the earlier build began, and compares each reply with that build's.
 - Margins that are measured from the blocks' spread, the overall margin, and how near the estimates are to the truth. Two tests measure the trials above. Another has one mildly skewed file (sigma about 1, unsorted, in 4 regions and 400 small blocks), whose overall margin holds the truth at least 93% of the times that it's shown after 12, 40, 80 and 200 blocks. In files with tails of short blocks, at most one upload in ten shows a margin that misses at any one look.
 - That confirmed blocks survive crashes, power losses and full disks, that a restart changes no report, and that clients can act at the same time.
+- That a listing which doesn't fit in memory is refused, and that a full server can still drop uploads, before a restart and after. test/full_memory.py fills the built program. What a listing takes was measured, and may change with Stet's store.
 - All of `send`, `watch` and `drop`, including that the listing is true to the sender's file, noticing that the file has changed, the choice of a cutoff, carrying on from `FILE.part`, and that each keeps to one upload when it reconnects. test/end_to_end.py checks the built program against Python's own totals.

@@ -7,6 +7,7 @@ import ./block_files { UploadId }
 import ./checking { Checked, Expected }
 import ./deck { Deck }
 import ./listing { Listing, RowCount }
+import ./memory
 import ./protocol { Target, UploadName }
 import ./refusal { Refusal }
 import ./report
@@ -17,8 +18,9 @@ const max_uploads = 100
 const max_bytes = 2 << 40
 
 // What never changes about an upload. It's kept apart from its survey, which is written again for
-// every block. `sender` is the name that goes with a token.
-data Upload { id: UploadId, sender: Text, listing: Listing, deck: Deck }
+// every block. `sender` is the name that goes with a token. The store copies a row to check its
+// rules, so the large parts are shared, or a DROP would need as much memory as it frees.
+data Upload { id: UploadId, sender: Text, listing: Frozen<Listing>, deck: Frozen<Deck> }
 
 data UploadIndexes { sender: store.Index<Text> }
 
@@ -58,7 +60,7 @@ pub State is saved_state.Stored {
 }
 
 // Returns false for a repeat, which changes nothing. So a sender can resume, but can't ask for a
-// new draw.
+// new draw. `room` is the memory that all uploads may keep, if there's a limit.
 pub fn State.begin(
   edit self,
   sender: Str,
@@ -66,21 +68,31 @@ pub fn State.begin(
   listing: Listing,
   id: UploadId,
   seed: u64,
+  room: Int? = none,
 ) -> Bool {
   claim @leaves_others(old self, name)
   claim if (old @uploads).row(name) is not none { identical(self, old self) }
   claim if succeeds {
-    @uploads.row(name) is some(upload) and upload.sender == sender and upload.listing == listing
+    @uploads.row(name) is some(upload)
+      and upload.sender == sender
+      and upload.listing.value == listing
   }
 
-  if @uploads.read(name, upload => upload.sender == sender and upload.listing == listing)
+  if @uploads.read(name, upload => upload.sender == sender and upload.listing.value == listing)
       is some(is_repeat) {
     if is_repeat { return false }
     fail Refusal.exists
   }
 
   @check_quota(sender, listing.file_size())
-  upload = Upload { id, sender, listing, deck: Deck.shuffled(listing, seed) }
+  if room is some(bytes) and @memory_kept() + memory.kept_for(listing) > bytes { memory.refuse() }
+  upload = Upload {
+    id,
+    sender,
+    listing: Frozen.of(listing),
+    deck: Frozen.of(Deck.shuffled(listing, seed)),
+  }
+
   progress = Survey(listing.extents())
   proof new_survey_is_backed(upload, progress)
   @uploads.insert(name, upload)
@@ -96,6 +108,12 @@ fn State.check_quota(self, sender: Str, new_bytes: Int) {
   })
 
   if names.size >= max_uploads or sizes.sum() + new_bytes > max_bytes { fail Refusal.quota }
+}
+
+fn State.memory_kept(self) -> Int {
+  @uploads.all().keys().sum(name => {
+    @uploads.read(name, upload => memory.kept_for(upload.listing)) else panic("its key is there")
+  })
 }
 
 // An upload can take megabytes, so it's lent to `look` and not returned.
@@ -273,11 +291,11 @@ pub fn State.complete_file(self, name: UploadName) -> (UploadId, Listing) {
   }
 
   claim if succeeds {
-    @uploads.row(name) is some(upload) and result == (upload.id, upload.listing)
+    @uploads.row(name) is some(upload) and result == (upload.id, upload.listing.value)
   }
 
   if not @survey(name).is_complete() { fail Refusal.incomplete }
-  @read_upload(name, upload => (upload.id, upload.listing))
+  @read_upload(name, upload => (upload.id, upload.listing.value))
 }
 
 // Returns the id that the upload had.

@@ -26,6 +26,18 @@ test "each sender may list 2 TiB" {
   state.add("ann", "second", 31_071)
 }
 
+test "all senders' uploads share the room in memory, and a repeat needs none" {
+  listed = Listing("a,b\n", 0, 1)
+  room = 2 * memory.kept_for(listed)
+  var state = State {}
+  expect state.begin("ann", "f", listed, UploadId("1"), 0, room)
+  expect state.begin("bob", "g", listed, UploadId("2"), 0, room)
+  expect state.begin("bob", "h", listed, UploadId("3"), 0, room) fails Refusal.down
+  expect not state.begin("ann", "f", listed, UploadId("4"), 0, room)
+  _ = state.remove("ann", Target { name: "f", id: none })
+  expect state.begin("bob", "h", listed, UploadId("5"), 0, room)
+}
+
 const only_block = "North,5\n"
 
 // Lists ann's file "f" of one block, and returns that block as it is just before it's counted.
@@ -65,7 +77,10 @@ fn allows(change: fn(edit State)) -> Bool {
 
 test "the store refuses a new shuffle or a new sender for an upload, but lets it be dropped" {
   expect not allows(state => {
-    _ = state.uploads.update("f", upload => upload.deck = Deck.shuffled(upload.listing, 1))
+    _ = state.uploads.update(
+      "f",
+      upload => upload.deck = Frozen.of(Deck.shuffled(upload.listing, 1)),
+    )
   })
 
   expect not allows(state => _ = state.uploads.update("f", upload => upload.sender = "bob"))

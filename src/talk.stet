@@ -10,6 +10,7 @@ import server/saved_state
 import ./block_files { BlockFiles }
 import ./delivery
 import ./listing { Listing }
+import ./memory
 import ./protocol { ListingStart, max_line_size, Request, Target, UploadName }
 import ./refusal { Refusal }
 import ./state { database, State }
@@ -47,7 +48,7 @@ fn serve_requests(edit connection: Connection, tokens: config.Tokens, files: Blo
   }
 
   // An upload is listed, added to or dropped only under the name that signed in.
-  claim before State.begin(_, sender, _, _, _, _) { sign_in returned sender }
+  claim before State.begin(_, sender, _, _, _, _, _) { sign_in returned sender }
   claim before State.receive(_, sender, _, _, _) { sign_in returned sender }
   claim before State.remove(_, sender, _) { sign_in returned sender }
 
@@ -90,6 +91,7 @@ fn sign_in(edit connection: Connection, tokens: config.Tokens) -> Text {
 fn respond(edit connection: Connection, files: BlockFiles, user: Str, request: Request) {
   match request {
     :upload(name, start) => {
+      _room = memory.reserve_for(start)
       uploading.begin(files, user, name, read_listing(edit connection, start))
       send_wanted(edit connection, user, name)
     }

@@ -6,6 +6,7 @@ import server/saved_state
 import ./block_files { BlockFiles, UploadId }
 import ./checking { Checked }
 import ./listing { Listing }
+import ./memory
 import ./protocol { Target, UploadName }
 import ./refusal { Refusal }
 import ./state { database, State }
@@ -30,10 +31,10 @@ pub fn begin(files: BlockFiles, user: Str, name: UploadName, listed: Listing) {
 
 // Returns false for a repeat.
 fn save_listing(user: Str, name: UploadName, listed: Listing, id: UploadId) -> Bool {
-  claim if succeeds { State.begin(_, user, name, listed, id, _) returned result }
+  claim if succeeds { State.begin(_, user, name, listed, id, _, _) returned result }
 
-  seed = Random.bytes(8).load_le64(0)
-  database.change(rules.no_caller(), (state, _) => state.begin(user, name, listed, id, seed))
+  (seed, room) = (Random.bytes(8).load_le64(0), memory.for_uploads())
+  database.change(rules.no_caller(), (state, _) => state.begin(user, name, listed, id, seed, room))
 }
 
 // A block that has already arrived is saved again, which mends its file if that was damaged.
