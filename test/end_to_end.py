@@ -181,6 +181,17 @@ def check_largest_blocks():
     assert client.put("commas", 0, commas).startswith("ERR csv")
 
 
+def check_last_blank_line():
+    rows = (b"N," + b"0" * 1_017 + b"1.00\n") * 16_384
+    for name, file, blocks in [("full", HEADER + rows, "1/1"), ("blank", HEADER + rows + b"\n", "2/2")]:
+        pathlib.Path("in.csv").write_bytes(file)
+        children.append(start_command("send", name, "--file", "in.csv", "--block-bytes", "16777216"))
+        assert children[-1].wait(60) == 0
+        assert Client().estimate(name)[-1][1:] == [blocks, "16384/16384", "16384.00", "0.00"]
+        children.append(start_command("watch", name, "--out", "out.csv"))
+        assert children[-1].wait(60) == 0 and pathlib.Path("out.csv").read_bytes() == file
+
+
 def check_kinds_of_out():
     """Limits, modes, links and devices are real only here."""
     client, file = Client(), HEADER + b"a,5\n"
@@ -374,6 +385,7 @@ try:
     for check in [
         check_upload_that_is_cut_off,
         check_largest_blocks,
+        check_last_blank_line,
         check_kinds_of_out,
         check_largest_listing,
         check_largest_with_a_cutoff,
