@@ -48,6 +48,27 @@ test "a file whose regions keep changing is refused with advice" {
   panic("it was listed")
 }
 
+// Adds up a file as the server would. It fails the test unless the listing covers the file.
+fn checked_total(file: Str, listed: Listing) -> i128 {
+  expect listed.file_size() == file.size and file.starts_with(listed.header)
+  var at = listed.header.size, total: i128 = 0
+  for block in listed.blocks {
+    region = listed.regions[block.region]
+    expected = Expected {
+      block,
+      region,
+      columns: listed.columns,
+      cutoff: listed.cutoff,
+      ends_file: at + block.size == file.size,
+    }
+
+    total += Checked(file.bytes[at..at + block.size], expected).tally.cents
+    at += block.size
+  }
+
+  total
+}
+
 type Amount = Decimal(2)
 
 data Row { region: Bool, note: Text, cents: i32, ends_in_crlf: Bool, has_blank_line: Bool }
@@ -70,23 +91,21 @@ test "the blocks cover the file, the server accepts each, and they add up" (
   if is_trimmed and not rows.is_empty() { file = file.trim_end() } else { file.add("\n") }
 
   listed = cut(file, Int(size) + 1, least.map(cents => Int(cents) + 1))
-  expect listed.file_size() == file.size and file.starts_with(listed.header)
-  var at = listed.header.size, total: i128 = 0
-  for block in listed.blocks {
-    region = listed.regions[block.region]
-    expected = Expected {
-      block,
-      region,
-      columns: listed.columns,
-      cutoff: listed.cutoff,
-      ends_file: at + block.size == file.size,
-    }
+  expect checked_total(file, listed) == rows.sum(row => Int(row.cents))
+}
 
-    total += Checked(file.bytes[at..at + block.size], expected).tally.cents
-    at += block.size
-  }
+test "however full the last block is, blank lines may follow it, and it's split only if it must be" {
+  set_time_limit(120s)
+  spare = each(0, 1, 2)
+  blank_lines = each("", "\n", "\r\n", "\n\n\n")
+  (last_row, last_cents) = each(("a,2,\n", 200), ("\r\na,900,\n", 90_000))
+  first_rows = "a,700,\na,1,"
+  note = "x".repeat(max_block_size - spare - first_rows.size - 1 - last_row.size)
+  file = "region,amount,note\n{first_rows}{note}\n{last_row}{blank_lines}"
 
-  expect total == rows.sum(row => Int(row.cents))
+  listed = cut(file, max_block_size, 50_000)
+  expect checked_total(file, listed) == 70_100 + last_cents
+  expect listed.blocks.size == if blank_lines.size <= spare { 1 } else { 2 }
 }
 
 test "the usual block size leaves room in the listing for a file of any size up to 800 GB" {
