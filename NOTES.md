@@ -34,6 +34,7 @@
 - Any `ERR` closes the connection. A client has 10 seconds to begin signing in, and may then be silent for 10 minutes between requests, or a minute inside one. One request may take an hour to arrive.
 - An estimated total is rounded to the nearest cent, with ties to even. A margin is rounded up, and is at least a cent until its total is exact.
 - An amount is a plain decimal number that fits in 64 bits of cents, and may have a sign. Its point may come first or last, and zeros may follow its cents. One that's blank, has a currency sign, a comma or an exponent (as in `1.23457E+11`), or holds a fraction of a cent is refused, never skipped or rounded. Blank lines aren't rows.
+- `send` puts blank lines in the block of the row that follows them, or at the file's end, of the last row. If those would take the last block over 16 MiB, its last row starts another. A row that's over 16 MiB with its own blank lines is refused.
 - Regions are compared byte for byte, so "North" and "north " differ. An empty region is a region like any other. `watch` shows it as "(blank)", and its overall line is always the last, even if a region is named "overall".
 - A block that wasn't asked for is refused. A block that matches its listed hash but has a bad row, or other large rows than were listed, can never be accepted, so its upload has to be dropped and listed again.
 - A block that's damaged on the server's disk is noticed only when the file is fetched, and neither the server nor `send` mends it. Its sender has to drop the upload and send it again, or PUT by hand the block that the server's log names. If an upload's whole folder is gone, its PUTs are refused as damaged.

@@ -41,6 +41,10 @@ pub unique type Cutter {
   unplaced: List<u8> = [],  // The lines since the last whole row.
   listed: Listing? = none,  // This is none until the header has been read.
   block: OpenBlock? = none,
+
+  // The latest row. It's added to `block` only once it's known whether blank lines go with it.
+  held: List<u8> = [],
+  held_amount: Int = 0,
 }
 
 pub fn Cutter.new(names: ColumnNames, block_size: BlockSize, cutoff: Cutoff?) -> Cutter {
@@ -58,12 +62,15 @@ pub fn Cutter.finish(edit self) -> Listing {
   listed = @listed else fail BadFile { line: 1, problem: "the file has no header" }
 
   // Blank lines at the end go with whatever came before them.
-  if @block is none {
+  block = @block else {
     header = listed.header + @unplaced.utf8_lossy()
     return @listing_for(header, listed.columns.region, listed.columns.amount)
   }
 
-  @place_lines()
+  // If they'd overfill the last block, its last row starts another, since a block needs a row.
+  @held.extend(@unplaced)
+  if block.rows > 0 and block.size + @held.size > max_block_size { @start_block(block.region) }
+  @place_held_row()
   @close_block()
   @listed else panic("the header has been read")
 }
@@ -99,27 +106,32 @@ fn Cutter.add_row(edit self, columns: listing.Columns) {
     fail @bad("a row begins with a byte-order mark")
   }
 
+  @place_held_row()
   fits = @block is some(block)
     and block.region == @reader.row[columns.region]
     and block.size + @unplaced.size <= @block_size
   if not fits {
     region = RegionName.of(@reader.row[columns.region])
       else fail @bad("a region's name is over 200 bytes, or has a control character")
-    @close_block()
-    @block = OpenBlock { region }
+    @start_block(region)
   }
 
-  @place_lines()
-  edit open = @block else panic("a block is open")
-  open.rows += 1
-  if is_large(amount, @cutoff) { open.large.add(amount) }
+  swap(edit @held, edit @unplaced)
+  @held_amount = amount
 }
 
-fn Cutter.place_lines(edit self) {
-  edit block = @block else panic("a block is open")
-  block.hash.add(@unplaced)
-  block.size += @unplaced.size
-  @unplaced.clear()
+fn Cutter.place_held_row(edit self) {
+  edit block = @block else return  // No row has been read yet.
+  block.hash.add(@held)
+  block.size += @held.size
+  block.rows += 1
+  if is_large(@held_amount, @cutoff) { block.large.add(@held_amount) }
+  @held.clear()
+}
+
+fn Cutter.start_block(edit self, region: RegionName) {
+  @close_block()
+  @block = OpenBlock { region }
 }
 
 fn Cutter.close_block(edit self) {
