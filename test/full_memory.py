@@ -68,19 +68,20 @@ def upload_tiny(user, name):
     assert [ask(user, f"PUT {name} {i} {len(block)}", block) for i, block in enumerate(tiny.blocks)] == ["WANT", "DONE"]
 
 
-def check_largest_listings(memory, restarts):
+def check_largest_listings(memory):
     listing = Listing([b"R%d,1.00\n" % (i % 10) for i in range(100_000)])
     with new_server(memory) as server:
-        fitted = 0
-        while (reply := listing.upload(ANN, fitted)) == "WANT":
-            fitted += 1
-        assert fitted >= 20 and reply == "ERR down", (fitted, reply)
+        listed = 0
+        for restarts, dropped in [(False, [0, 1, 2]), (True, [3, 4, 5])]:
+            while (reply := listing.upload(ANN, listed)) == "WANT":
+                listed += 1
+            assert listed >= 20 and reply == "ERR down", (listed, reply)
 
-        if restarts:
-            server.restart()
-        assert [ask(ANN, f"DROP {name}") for name in range(3)] == ["OK"] * 3
-        upload_tiny(BOB, "tiny")
-        assert listing.upload(ANN, "more") == "WANT"
+            if restarts:
+                server.restart()
+            assert [ask(ANN, f"DROP {name}") for name in dropped] == ["OK"] * 3
+            upload_tiny(BOB, f"tiny-{restarts}")
+            assert listing.upload(ANN, f"more-{restarts}") == "WANT"
 
 
 def check_any_listings(memory, blocks, regions):
@@ -112,5 +113,4 @@ for blocks, regions in [(100_000, 1_000), (65_537, 1), (32_768, 1), (4_097, 10),
     check_any_listings("256M", blocks, regions)
 
 for memory in ["512M", "1G"]:
-    for restarts in [True, False]:
-        check_largest_listings(memory, restarts)
+    check_largest_listings(memory)
