@@ -44,7 +44,7 @@ TOKENS holds `name:token` pairs, with commas between them. Any token may read an
 - **Order.** Up to 16 drawn blocks wait in one line. Only the front one can be counted, and then one more is drawn. So the order of arrival changes neither the draws nor the estimates.
 - **Totals.** A region's total is its listed large totals, plus its sample's mean ordinary amount (zero if it has none) times its ordinary rows. Once every block is counted, it's the sum of their rows. There's none until a block is counted, and no margin until two are.
 - **Margins** aim at 95% confidence, from how much whole blocks' ordinary rows differ. They're widened for mild skew, and very wide at first.
-- **Short blocks.** For its margin, a region's sample is worth only as many blocks as its rows would fill, to the nearest one, if each had as many rows as the region's largest. The fewer that is, the wider the margin. Until it's two, the margin is `unknown`. This changes nothing where blocks all have the same number of rows.
+- **Short blocks.** For its margin, a region's sample is worth only as many blocks as its rows would fill, to the nearest one, if each had as many rows as the region's largest. The fewer that is, the wider the margin. Until it's two, the margin is `unknown`, or goes by the cutoff if there's one. This changes nothing where blocks all have the same number of rows.
 - **Margins by the cutoff.** With a cutoff, there's always a margin from a region's second block. Until its sample is worth two blocks, and two have ordinary rows, that's twice the cutoff for each ordinary row that isn't counted yet.
 
 These trials have 10 regions, each with 200 blocks of 200 lognormal amounts. Each row is 20 files, uploaded 50 times each, with one look when a quarter of the blocks were counted. The largest 1% of payments hold about 9% of the money at sigma 1, 37% at sigma 2 and 57% at sigma 2.5. Each cell has the figure **without a cutoff → with the default one**.
@@ -119,7 +119,7 @@ These rules are about the server. The commands `send`, `watch` and `drop` are on
 **Large payments and margins** (src/sample.stet, src/estimate.stet, src/listing.stet)
 - Each amount is counted once, as large or as ordinary, by the cutoff. A region's listed large figures are the sums of its blocks'.
 - While a region is partly counted, its total is its listed large total plus an estimate of the rest. That estimate is the mean of the ordinary amounts counted so far, times all its ordinary rows, to the nearest cent.
-- A partly counted region's margin is unknown after one block. After more, it's measured once two counted blocks have ordinary rows, and the counted rows are at least one and a half times those of the region's largest listed block. Until then it's unknown, or with a cutoff it's twice that for each ordinary row that's left, and at least a cent.
+- A partly counted region's margin is unknown after one block. After more, it's known once two counted blocks have ordinary rows, and the counted rows are at least one and a half times those of the region's largest listed block. Until then it's unknown without a cutoff. With one, it's twice the cutoff for each ordinary row that's left, and at least a cent.
 
 **Drawn order** (src/survey.stet, src/state_rules.stet)
 - Blocks are counted only from the front of the line that they were drawn into, as soon as they can be, and each once. None that has arrived is forgotten.
@@ -156,7 +156,7 @@ These rules are about the server. The commands `send`, `watch` and `drop` are on
 - That valid requests are accepted, apart from the check of a block, and that a block is refused if it wasn't asked for or isn't valid CSV.
 - That the shuffle is fair, and that later turns follow size and variation.
 - That an upload without a cutoff gets the answers that it did before there were cutoffs, apart from what short blocks do to its margins. test/end_to_end.py finishes one that the earlier build began, and compares each reply with that build's.
-- Margins that are measured from the blocks' spread, the overall margin, and how near the estimates are to the truth. Two tests measure the trials above. Another has one mildly skewed file (sigma about 1, unsorted, in 4 regions and 400 small blocks), whose overall margin holds the truth at least 93% of the times that it's shown after 12, 40, 80 and 200 blocks. In files with tails of short blocks, at most one upload in ten shows a margin that misses at any one look.
+- Margins that are measured from the blocks' spread, the overall margin, and how near the estimates are to the truth. Two tests measure the trials above. Another has one mildly skewed file (sigma about 1, unsorted, in 4 regions and 400 small blocks), whose overall margin holds the truth at least 93% of the times that it's shown after 12, 40, 80 and 200 blocks. In src/state.tests, whose files have tails of short blocks, at most one upload in ten shows a margin that misses at any one look.
 - That confirmed blocks survive crashes, power losses and full disks, that a restart changes no report, and that clients can act at the same time.
 - That a listing which doesn't fit in memory is refused, and that a full server can still drop uploads, before a restart and after. test/full_memory.py fills the built program. What a listing takes was measured, and may change with Stet's store.
 - All of `send`, `watch` and `drop`, including that the listing is true to the sender's file, noticing that the file has changed, the choice of a cutoff, carrying on from `FILE.part`, and that each keeps to one upload when it reconnects. test/end_to_end.py checks the built program against Python's own totals.
