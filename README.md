@@ -30,7 +30,7 @@ For an upload without a cutoff there's no last column, and the line under a tabl
 
 `send --large AMOUNT` sets the cutoff for large payments, and `--large none` sends without one. By default it's the smallest of 1.00, 2.00, 5.00, 10.00 and so on that makes at most one row in twenty large, or none if that makes no row large. Finding it takes a pass over the file, so listing takes 1.5 to 2 times as long.
 
-The file is UTF-8 CSV with a header, grouped by region. `--region-column` and `--amount-column` name its columns. The commands reconnect by themselves, and keep to the upload that they began with. Running `send` again resumes, and without `--large` it keeps the upload's cutoff or lack of one.
+The file is UTF-8 CSV with a header. A block is a run of neighboring rows from one region, so a large file has to be grouped by region, at least roughly. `--region-column` and `--amount-column` name its columns. The commands reconnect by themselves, and keep to the upload that they began with. Running `send` again resumes, and without `--large` it keeps the upload's cutoff or lack of one.
 
 Wait until a file is finished before you send it. If it no longer has its listed size when a block is to be sent, or that block's bytes differ, `send` stops with "the file has changed since it was listed". It can't notice what's added after the last block is sent, as when an export pauses for the whole upload, or a change that keeps the size in the header or in a block that's already sent. The totals are then exact only for the file as it was listed. Whether `send` noticed or not, `drop` the upload and send it again.
 
@@ -45,6 +45,7 @@ TOKENS holds `name:token` pairs, with commas between them. Any token may read an
 - **Totals.** A region's total is its listed large totals, plus its sample's mean ordinary amount (zero if it has none) times its ordinary rows. Once every block is counted, it's the sum of their rows. There's none until a block is counted, and no margin until two are.
 - **Margins** aim at 95% confidence, from how much whole blocks' ordinary rows differ. They're widened for mild skew, and very wide at first.
 - **Short blocks.** For its margin, a region's sample is worth only as many blocks as its rows would fill, to the nearest one, if each had as many rows as the region's largest. The fewer that is, the wider the margin. Until it's two, the margin is `unknown`, or goes by the cutoff if there's one. This changes nothing where blocks all have the same number of rows.
+- **A small region can hold back the overall margin.** Without a cutoff, one small region can keep the overall margin `unknown` until the last block. That happened in a file of 300,330 rows, where a region had 300 together and 10 scattered near the end. With a cutoff, the same file had an overall margin after 8 blocks of 925.
 - **Margins by the cutoff.** With a cutoff, there's always a margin from a region's second block. Until its sample is worth two blocks, and two have ordinary rows, that's twice the cutoff for each ordinary row that isn't counted yet.
 
 These trials have 10 regions, each with 200 blocks of 200 lognormal amounts. Each row is 20 files, uploaded 50 times each, with one look when a quarter of the blocks were counted. The largest 1% of payments hold about 9% of the money at sigma 1, 37% at sigma 2 and 57% at sigma 2.5. Each cell has the figure **without a cutoff → with the default one**.
