@@ -52,10 +52,14 @@ const header = "region,amount\n"
 
 fn hash(text: Str) -> Text { codec.hex(sha256.sha256(text)) }
 
-fn upload_request(name: Str, blocks: [Text]) -> Text {
-  var request = "UPLOAD {name} 0 1 {header.size} {blocks.size}\n{header}"
-  for block in blocks {
-    request.add("{block.lines().size} {block.size} {hash(block)} {block.cut(',').0}\n")
+// With a cutoff, `figures` has each block's large rows and total.
+fn upload_request(name: Str, blocks: [Text], cutoff: Str? = none, figures: [Text] = []) -> Text {
+  var request = "UPLOAD {name} 0 1 {header.size} {blocks.size}"
+  if cutoff is some(amount) { request.add(" {amount}") }
+  request.add("\n{header}")
+  for i, block in blocks {
+    large = if cutoff is none { "" } else { "{figures[i]} " }
+    request.add("{block.lines().size} {block.size} {hash(block)} {large}{block.cut(',').0}\n")
   }
 
   request
@@ -137,23 +141,33 @@ fn put_request(name: Str, number: Int, block: Str) -> Text {
   "PUT {name} {number} {block.size}\n{block}"
 }
 
-fn put(blocks: [Text], number: Int) -> Text { ask(put_request("f", number, blocks[number])) }
+fn put(name: Str, blocks: [Text], number: Int) -> Text {
+  ask(put_request(name, number, blocks[number]))
+}
 
-// Sends whatever the upload "f" still wants.
-fn finish(blocks: [Text]) {
-  while wanted(ask("NEXT f\n")).first() is some(number) { _ = wanted(put(blocks, number)) }
+// Sends whatever the upload still wants.
+fn finish(name: Str, blocks: [Text]) {
+  while wanted(ask("NEXT {name}\n")).first() is some(number) {
+    _ = wanted(put(name, blocks, number))
+  }
+}
+
+// Lists a file, and sends all of it.
+fn upload(name: Str, blocks: [Text]) {
+  _ = ask(upload_request(name, blocks))
+  finish(name, blocks)
 }
 
 test "each block that's counted brings a request for one more, until all have arrived" {
   with_server(() => {
     blocks = numbered_blocks(18)
     first = wanted(ask(upload_request("f", blocks)))
-    expect wanted(put(blocks, first[1])) == [first[0]] + first[2..]
+    expect wanted(put("f", blocks, first[1])) == [first[0]] + first[2..]
 
-    later = wanted(put(blocks, first[0]))
+    later = wanted(put("f", blocks, first[0]))
     expect later[..14] == first[2..] and Set.of(first + later).size == 18
-    finish(blocks)
-    expect put(blocks, 0) == "DONE\n" and ask(upload_request("f", blocks)) == "DONE\n"
+    finish("f", blocks)
+    expect put("f", blocks, 0) == "DONE\n" and ask(upload_request("f", blocks)) == "DONE\n"
   })
 }
 
@@ -163,11 +177,11 @@ test "a block is refused unless it's drawn, intact and from the upload's sender"
     reply = ask(upload_request("f", blocks))
     drawn = wanted(reply)[0]
     undrawn = List.filled_by(17, i => i).filter(number => not wanted(reply).has(number))[0]
-    expect error_code(put(blocks, undrawn)) == "not_drawn"
+    expect error_code(put("f", blocks, undrawn)) == "not_drawn"
     expect error_code(ask(put_request("f", 17, blocks[0]))) == "not_drawn"
     expect error_code(ask(put_request("f", drawn, blocks[undrawn]))) == "checksum"
     expect error_code(ask(put_request("f", drawn, blocks[drawn]), "bob")) == "not_yours"
-    expect error_code(ask(put_request("g", drawn, blocks[drawn]))) == "missing"
+    expect error_code(put("g", blocks, drawn)) == "missing"
     expect error_code(ask("PUT f {drawn} 16777217\n")) == "syntax"
     expect ask("PUT f {drawn} {blocks[drawn].size}\n{blocks[drawn][..3]}") == ""
     expect ask("NEXT f\n") == reply
@@ -179,10 +193,10 @@ test "a block that can't be saved is still wanted" {
     blocks = numbered_blocks(1)
     expect ask(upload_request("f", blocks)) == "WANT 0\n"
     set_disk_fault(:full)
-    expect error_code(put(blocks, 0)) == "down"
+    expect error_code(put("f", blocks, 0)) == "down"
     expect ask("NEXT f\n") == "WANT 0\n"
     set_disk_fault(:ok)
-    expect put(blocks, 0) == "DONE\n"
+    expect put("f", blocks, 0) == "DONE\n"
   })
 }
 
@@ -203,21 +217,21 @@ test "estimates grow in drawn order, have no overall figure until every region i
     expect estimates() == nothing_yet
 
     // The third block arrives first, and has to wait.
-    _ = put(blocks, order[2])
+    _ = put("f", blocks, order[2])
     expect estimates() == nothing_yet
 
-    _ = put(blocks, order[0])
+    _ = put("f", blocks, order[0])
     expect estimates() == [
       "REGION 1/3 2/6 12.03 unknown North",
       "REGION 0/1 0/1 unknown unknown South West",
       "OVERALL 1/4 2/7 unknown unknown",
     ]
 
-    _ = put(blocks, order[1])
+    _ = put("f", blocks, order[1])
     expect estimates()[1] == "REGION 1/1 1/1 -0.05 0.00 South West"
     expect estimates()[2] is "OVERALL 3/4 5/7 11.98 25.54" | "OVERALL 3/4 5/7 11.98 40.31"
 
-    expect put(blocks, order[3]) == "DONE\n"
+    expect put("f", blocks, order[3]) == "DONE\n"
     expect estimates() == [
       "REGION 3/3 6/6 12.03 0.00 North",
       "REGION 1/1 1/1 -0.05 0.00 South West",
@@ -295,7 +309,7 @@ test "however blocks arrive, repeat or meet a restart, the reports are those of 
     })
 
     request = if has_cutoff {
-      cutoff_request("3.00", blocks, figures)
+      upload_request("f", blocks, "3.00", figures)
     } else {
       upload_request("f", blocks)
     }
@@ -310,10 +324,10 @@ test "however blocks arrive, repeat or meet a restart, the reports are those of 
       match steps.get(at) else :send(u8(waiting.size - 1)) {
         :send(pick) => {
           sent.push(waiting[Int(pick) % waiting.size])
-          _ = wanted(put(blocks, sent[sent.size - 1]))
+          _ = wanted(put("f", blocks, sent[sent.size - 1]))
         }
         :repeat(pick) => if not sent.is_empty() {
-          _ = wanted(put(blocks, sent[Int(pick) % sent.size]))
+          _ = wanted(put("f", blocks, sent[Int(pick) % sent.size]))
         }
         :crash => {
           kill()
@@ -355,11 +369,11 @@ test "a watcher gets each new estimate, however long the upload stalls" {
     wait(11m)
     expect send("bob", "").ends_with(first_report)
 
-    _ = put(blocks, order[0])
+    _ = put("f", blocks, order[0])
     wait(1s)
     expect send("bob", "")
       .ends_with("REGION 1/2 1/2 4.00 unknown North\nOVERALL 1/2 1/2 4.00 unknown\n")
-    _ = put(blocks, order[1])
+    _ = put("f", blocks, order[1])
     wait(1s)
     expect send("bob", "") == "REGION 2/2 2/2 4.00 0.00 North\nOVERALL 2/2 2/2 4.00 0.00\nDONE\n"
   })
@@ -381,7 +395,7 @@ test "blocks that are sent at once, some of them twice, are each counted once" {
     blocks = numbered_blocks(4)
     _ = ask(upload_request("f", blocks))
     simulate(only: [], () => {
-      for reply in tasks.map([0, 1, 2, 3, 1, 3], number => put(blocks, number)) {
+      for reply in tasks.map([0, 1, 2, 3, 1, 3], number => put("f", blocks, number)) {
         _ = wanted(reply)
       }
     })
@@ -394,11 +408,14 @@ test "blocks that are sent at once, some of them twice, are each counted once" {
   })
 }
 
-fn delivery_of(blocks: [Text]) -> Text {
-  file = header + blocks.join("")
-  parts = blocks.map(block => "PART {block.size}\n{block}").join("")
-  "FILE {file.size}\nPART {header.size}\n{header}{parts}END {hash(file)}\n"
+// The reply to a FETCH of `file`, when it comes in these parts.
+fn fetch_reply(file: Str, parts: [Text]) -> Text {
+  sent = parts.map(part => "PART {part.size}\n{part}").join("")
+  "FILE {file.size}\n{sent}END {hash(file)}\n"
 }
+
+// The same for the whole of a file that has these blocks.
+fn delivery_of(blocks: [Text]) -> Text { fetch_reply(header + blocks.join(""), [header] + blocks) }
 
 // The paths of the blocks on the server's disk.
 fn saved_blocks() -> List<Text> {
@@ -409,12 +426,12 @@ test "the file is delivered in its own order, and only once it's complete" {
   with_server(() => {
     blocks = numbered_blocks(5) + ["North,\"7\"\r\n", "South,8"]
     _ = ask(upload_request("f", blocks))
-    for number in 1..7 { _ = wanted(put(blocks, number)) }
+    for number in 1..7 { _ = wanted(put("f", blocks, number)) }
     expect error_code(ask("FETCH f\n", "bob")) == "incomplete"
 
     // A reporter can ask for both at once.
     _ = send("bob", "SIGNIN {token_of("bob")}\nWATCH f\nFETCH f\n")
-    expect put(blocks, 0) == "DONE\n"
+    expect put("f", blocks, 0) == "DONE\n"
     wait(1s)
     expect send("bob", "").ends_with("OVERALL 7/7 7/7 25.00 0.00\nDONE\n{delivery_of(blocks)}")
   })
@@ -431,8 +448,7 @@ test "a file with only a header is complete at once" {
 test "a damaged block is never delivered, and sending it again mends it" {
   with_server(() => {
     blocks: List<Text> = ["North,1\n"]
-    _ = ask(upload_request("f", blocks))
-    finish(blocks)
+    upload("f", blocks)
     path = saved_blocks()[0]
     match each(0..4) {
       0 => write_file(path, "North,9\n")
@@ -443,7 +459,7 @@ test "a damaged block is never delivered, and sending it again mends it" {
 
     before_the_block = "FILE 22\nPART 14\n{header}"
     expect error_code(ask("FETCH f\n").trim_prefix(before_the_block)) == "damaged"
-    expect put(blocks, 0) == "DONE\n"
+    expect put("f", blocks, 0) == "DONE\n"
     expect ask("FETCH f\n") == delivery_of(blocks)
   })
 }
@@ -456,13 +472,13 @@ test "whatever fails, a confirmed block is kept, and the upload can finish exact
     confirmed = simulate(() => {
       _ = ask(upload_request("f", blocks))
       [0, 1].filter(number => {
-        reply = put(blocks, number)
+        reply = put("f", blocks, number)
         reply.starts_with("WANT ") or reply == "DONE\n"
       })
     })
 
     expect wanted(ask(upload_request("f", blocks))).all(number => not confirmed.has(number))
-    finish(blocks)
+    finish("f", blocks)
     power_loss()
     start([])
     expect estimates().last() == "OVERALL 2/2 2/2 1.00 0.00"
@@ -474,7 +490,7 @@ test "only its sender can drop an upload, which frees its name and its files and
   with_server(() => {
     blocks = numbered_blocks(2)
     _ = ask(upload_request("f", blocks))
-    _ = put(blocks, 0)
+    _ = put("f", blocks, 0)
     _ = send("watcher", "SIGNIN {token_of("bob")}\nWATCH f\n")
     expect error_code(ask("DROP f\n", "bob")) == "not_yours" and saved_blocks().size == 1
 
@@ -500,7 +516,7 @@ test "a request that gives an id reaches that upload, and never a later one of t
     blocks = numbered_blocks(1)
     _ = ask(upload_request("f", blocks))
     first = "f@{ask("ID f\n", "bob").trim_prefix("ID ").trim()}"
-    expect ask(put_request(first, 0, blocks[0])) == "DONE\n" and ask("DROP {first}\n") == "OK\n"
+    expect put(first, blocks, 0) == "DONE\n" and ask("DROP {first}\n") == "OK\n"
     expect error_code(ask("ID f\n")) == "missing"
 
     expect ask(upload_request("f", blocks)) == "WANT 0\n"
@@ -509,7 +525,7 @@ test "a request that gives an id reaches that upload, and never a later one of t
       expect error_code(ask("{word} f@\n")) == "syntax"
     }
 
-    expect error_code(ask(put_request(first, 0, blocks[0]))) == "missing"
+    expect error_code(put(first, blocks, 0)) == "missing"
     expect ask("NEXT f\n") == "WANT 0\n"
   })
 }
@@ -517,8 +533,7 @@ test "a request that gives an id reaches that upload, and never a later one of t
 test "whatever fails, an upload is dropped whole or not at all, and a restart clears what's left" {
   with_server(() => {
     blocks = numbered_blocks(2)
-    _ = ask(upload_request("f", blocks))
-    finish(blocks)
+    upload("f", blocks)
     reply = simulate(() => ask("DROP f\n"))
 
     power_loss()
@@ -541,7 +556,7 @@ test "a block that's sent while its upload is dropped is taken, or refused as mi
       () => ask("DROP f\n"),
       () => {
         wait(delay)
-        put(blocks, 0)
+        put("f", blocks, 0)
       },
     )
     expect dropped == "OK\n" and (reply == "DONE\n" or error_code(reply) == "missing")
@@ -562,7 +577,7 @@ test "a restart removes an empty spare folder, and logs one that has blocks" {
     start([])
     expect not main_host().edit_disk(disk => disk.is_folder(empty))
     expect saved_blocks().size == 2 and read_file("data/blocks/notes.txt") == "the operator's"
-    expect since.was_logged(unknown) and put(numbered_blocks(1), 0) == "DONE\n"
+    expect since.was_logged(unknown) and put("f", numbered_blocks(1), 0) == "DONE\n"
   })
 }
 
@@ -594,8 +609,7 @@ fn swap_store(files: StoreFiles) -> StoreFiles {
 test "a server that's started without its store keeps the blocks for when it's put back" {
   with_server(() => {
     blocks = numbered_blocks(2)
-    _ = ask(upload_request("f", blocks))
-    finish(blocks)
+    upload("f", blocks)
     real = swap_store(StoreFiles())
     expect error_code(ask("FETCH f\n")) == "missing"
     _ = swap_store(real)
@@ -618,7 +632,7 @@ test "whichever store a server is started on, only the blocks of dropped uploads
       match event {
         :add_block(name) => {
           number = wanted(ask(upload_request("{name}", blocks)))[0]
-          _ = wanted(ask(put_request("{name}", number, blocks[number])))
+          _ = wanted(put("{name}", blocks, number))
           confirmed.increment(name)
         }
         :drop(name) => if confirmed.swap_remove(name) is not none {
@@ -798,11 +812,11 @@ test "watch shows the estimates until they're exact, and then saves the file" {
   with_server(() => {
     blocks: List<Text> = ["North East,1000.25\n", ",-2000\n"]
     _ = ask(upload_request("f", blocks))
-    _ = put(blocks, 0)
+    _ = put("f", blocks, 0)
     watching = start_command("watch f {at_server} --out out.csv")
     wait(1m)
     expect read_file("out.csv") is none
-    _ = put(blocks, 1)
+    _ = put("f", blocks, 1)
 
     file = header + blocks.join("")
     expect watching.wait_for_exit(1m) == 0 and read_file("out.csv") == file
@@ -837,7 +851,7 @@ test "watch shows the first overall estimate, even if the upload stalls just the
     watching = start_command("watch f {at_server}")
     for number in order[..3] {
       wait(1s)
-      _ = put(blocks, number)
+      _ = put("f", blocks, number)
     }
 
     wait(2m)
@@ -863,7 +877,7 @@ test "however an upload is paced, what watch shows is never much over 90 seconds
       shown = last_overall(watching)[1].cut('/').0.to_int() else panic("no count of rows")
       expect shown >= sent_at.count(at => now - at > 92_000)
       if i <= pauses.size {
-        _ = put(blocks, order[i])
+        _ = put("f", blocks, order[i])
         sent_at.push(now)
       }
     }
@@ -877,10 +891,10 @@ test "however an upload is paced, what watch shows is never much over 90 seconds
 test "watch doesn't call a total exact while its margin is a cent" {
   with_server(() => {
     blocks: List<Text> = ["North,2\n", "North,2\n", "North,2\n"]
-    for number in wanted(ask(upload_request("f", blocks)))[..2] { _ = put(blocks, number) }
+    for number in wanted(ask(upload_request("f", blocks)))[..2] { _ = put("f", blocks, number) }
     watching = start_command("watch f {at_server}")
     wait(1s)
-    finish(blocks)
+    finish("f", blocks)
     expect watching.wait_for_exit(1m) == 0
     expect watching.stdout() == """
       region   rows counted  total  margin
@@ -900,8 +914,7 @@ test "watch doesn't call a total exact while its margin is a cent" {
 test "watch saves nothing if the file is damaged on the server" {
   with_server(() => {
     blocks = numbered_blocks(2)
-    _ = ask(upload_request("f", blocks))
-    finish(blocks)
+    upload("f", blocks)
     write_file(saved_blocks()[1], "South,7\n")
     result = run_command("watch f {at_server} --out out.csv")
     expect result.exit_code == 1
@@ -921,9 +934,9 @@ test "a sender whose earlier blocks are gone is told so, and not to try later" {
   with_server(() => {
     blocks = numbered_blocks(2)
     _ = ask(upload_request("f", blocks))
-    _ = put(blocks, 0)
+    _ = put("f", blocks, 0)
     remove_block_folders()
-    expect error_code(put(blocks, 1)) == "damaged"
+    expect error_code(put("f", blocks, 1)) == "damaged"
   })
 }
 
@@ -942,7 +955,7 @@ test "whatever is damaged, and whenever, doing what the commands say delivers th
     blocks = numbered_blocks(2)
     write_file("in.csv", header + blocks.join(""))
     _ = ask(upload_request("f", blocks))
-    for number in 0..each(1, 2) { _ = wanted(put(blocks, number)) }
+    for number in 0..each(1, 2) { _ = wanted(put("f", blocks, number)) }
     path = saved_blocks()[0]
     match each(0..4) {
       0 => write_file(path, "North,9\n")
@@ -1104,10 +1117,7 @@ type Fate = kept | dropped | replaced
 
 const replacement: List<Text> = ["East,999\n"]
 
-fn list_replacement() {
-  _ = ask(upload_request("f", replacement))
-  finish(replacement)
-}
+fn list_replacement() { upload("f", replacement) }
 
 fn bring_about(fate: Fate) {
   if fate is not :kept { expect ask("DROP f\n") == "OK\n" }
@@ -1141,8 +1151,7 @@ test "wherever send is cut off, it finishes its own upload or else fails and cha
 test "wherever watch is cut off, the totals that it shows and the file that it saves are one upload's" {
   with_server(() => {
     blocks: List<Text> = ["North,111\n"]
-    _ = ask(upload_request("f", blocks))
-    finish(blocks)
+    upload("f", blocks)
     var fate = Fate.kept
     result = run_with_a_cut("watch f --out out.csv", () => {
       fate = each(Fate.all)
@@ -1175,17 +1184,9 @@ test "wherever drop is cut off, it removes one upload and succeeds" {
 
 // ## Large payments
 
-// Lists these blocks under a cutoff, each with the large rows and total that `figures` has for it.
-fn cutoff_request(cutoff: Str, blocks: [Text], figures: [Text]) -> Text {
-  var request = "UPLOAD f 0 1 {header.size} {blocks.size} {cutoff}\n{header}"
-  for i, block in blocks {
-    request.add("{block.lines().size} {block.size} {hash(block)} {figures[i]} {block.cut(',').0}\n")
-  }
-
-  request
+fn put_next(name: Str, blocks: [Text]) {
+  _ = wanted(put(name, blocks, wanted(ask("NEXT {name}\n"))[0]))
 }
-
-fn put_next(blocks: [Text]) { _ = wanted(put(blocks, wanted(ask("NEXT f\n"))[0])) }
 
 const north_blocks: List<Text> = [
   "North,10.00\nNorth,99.99\nNorth,100.00\n",
@@ -1198,14 +1199,14 @@ const north_figures: List<Text> = ["1 100.00", "1 -500.00", "1 9000.00"]
 test "listed large payments are in a total from its first block, and a restart changes nothing" {
   with_server(() => {
     restarts = each(false, true)
-    _ = wanted(ask(cutoff_request("100.00", north_blocks, north_figures)))
+    _ = wanted(ask(upload_request("f", north_blocks, "100.00", north_figures)))
     for step, line in [
       "REGION 0/3 0/9 unknown unknown North",
       "REGION 1/3 3/9 8929.97 unknown North",
       "REGION 2/3 6/9 8929.97 1143.42 North",
       "REGION 3/3 9/9 8929.97 0.00 North",
     ] {
-      if step > 0 { put_next(north_blocks) }
+      if step > 0 { put_next("f", north_blocks) }
       if restarts {
         power_loss()
         start([])
@@ -1219,13 +1220,13 @@ test "listed large payments are in a total from its first block, and a restart c
 const with_south: List<Text> = north_blocks + ["South,700.00\n"]
 
 fn list_with_south() {
-  _ = wanted(ask(cutoff_request("100.00", with_south, north_figures + ["1 700.00"])))
+  _ = wanted(ask(upload_request("f", with_south, "100.00", north_figures + ["1 700.00"])))
 }
 
 test "a region with no counted block is unknown, even if all of it was listed as large" {
   with_server(() => {
     list_with_south()
-    put_next(with_south)
+    put_next("f", with_south)
     expect estimates()[1..]
       == ["REGION 0/1 0/1 unknown unknown South", "OVERALL 1/4 3/10 unknown unknown"]
   })
@@ -1236,12 +1237,12 @@ test "blocks with no ordinary rows give a margin by the cutoff, and never one of
     blocks: List<Text> = ["West,200.00\n", "West,300.00\n", "West,5.00\n"]
     var last_drawn = Set<Int>()
     while last_drawn.size < 3 {
-      order = wanted(ask(cutoff_request("100.00", blocks, ["1 200.00", "1 300.00", "0 0.00"])))
+      order = wanted(ask(upload_request("f", blocks, "100.00", ["1 200.00", "1 300.00", "0 0.00"])))
       last_drawn.add(order[2])
-      for _ in 0..2 { put_next(blocks) }
+      for _ in 0..2 { put_next("f", blocks) }
       figures = if order[2] == 2 { "500.00 200.00" } else { "505.00 0.01" }
       expect estimates()[0] == "REGION 2/3 2/3 {figures} West"
-      put_next(blocks)
+      put_next("f", blocks)
       expect estimates()[0] == "REGION 3/3 3/3 505.00 0.00 West" and ask("DROP f\n") == "OK\n"
     }
   })
@@ -1252,11 +1253,12 @@ const canceling: List<Text> = ["North,150.00\nNorth,-150.00\nNorth,5.00\n"]
 test "a block is counted only if its large rows have the listed number and total" {
   with_server(() => {
     figures = each("2 0.00", "0 0.00", "2 300.00", "3 0.00", "2 0.01")
-    expect ask(cutoff_request("100.00", canceling, [figures])) == "WANT 0\n"
+    expect ask(upload_request("f", canceling, "100.00", [figures])) == "WANT 0\n"
     if figures == "2 0.00" {
-      expect put(canceling, 0) == "DONE\n" and estimates()[0] == "REGION 1/1 3/3 5.00 0.00 North"
+      expect put("f", canceling, 0) == "DONE\n"
+        and estimates()[0] == "REGION 1/1 3/3 5.00 0.00 North"
     } else {
-      expect error_code(put(canceling, 0)) == "large" and saved_blocks().is_empty()
+      expect error_code(put("f", canceling, 0)) == "large" and saved_blocks().is_empty()
       expect estimates()[0] == "REGION 0/1 0/3 unknown unknown North"
       expect error_code(ask("FETCH f\n")) == "incomplete"
     }
@@ -1268,7 +1270,7 @@ test "a bad cutoff, or large figures that no amounts could have, are refused at 
     for cutoff in [
       "0.00", "-1.00", "", "none", "1e2", "0.001", "92233720368547758.08", "1.00 2.00",
     ] {
-      expect error_code(ask(cutoff_request(cutoff, canceling, ["2 0.00"]))) == "syntax"
+      expect error_code(ask(upload_request("f", canceling, cutoff, ["2 0.00"]))) == "syntax"
     }
 
     for figures in [
@@ -1282,7 +1284,7 @@ test "a bad cutoff, or large figures that no amounts could have, are refused at 
       "2 -184467440737095516.17",
       "2 {"9".repeat(60)}.00",
     ] {
-      expect error_code(ask(cutoff_request("100.00", canceling, [figures]))) == "syntax"
+      expect error_code(ask(upload_request("f", canceling, "100.00", [figures]))) == "syntax"
     }
 
     expect error_code(ask("ESTIMATE f\n")) == "missing"
@@ -1296,19 +1298,19 @@ test "a large total can be beyond what one amount holds" {
       ("-92233720368547758.08", "-184467440737095516.16"),
     )
     blocks: List<Text> = [",{amount}\n".repeat(2)]
-    expect ask(cutoff_request("92233720368547758.07", blocks, ["2 {total}"])) == "WANT 0\n"
-    expect put(blocks, 0) == "DONE\n" and estimates()[0] == "REGION 1/1 2/2 {total} 0.00 "
+    expect ask(upload_request("f", blocks, "92233720368547758.07", ["2 {total}"])) == "WANT 0\n"
+    expect put("f", blocks, 0) == "DONE\n" and estimates()[0] == "REGION 1/1 2/2 {total} 0.00 "
   })
 }
 
 test "a listing can be repeated only with the same cutoff and figures" {
   with_server(() => {
-    expect ask(cutoff_request("100.00", canceling, ["2 0.00"])) == "WANT 0\n"
-    expect ask(cutoff_request("100", canceling, ["2 0"])) == "WANT 0\n"
+    expect ask(upload_request("f", canceling, "100.00", ["2 0.00"])) == "WANT 0\n"
+    expect ask(upload_request("f", canceling, "100", ["2 0"])) == "WANT 0\n"
     for other in [
-      cutoff_request("100.01", canceling, ["2 0.00"]),
-      cutoff_request("100.00", canceling, ["1 0.00"]),
-      cutoff_request("100.00", canceling, ["2 0.01"]),
+      upload_request("f", canceling, "100.01", ["2 0.00"]),
+      upload_request("f", canceling, "100.00", ["1 0.00"]),
+      upload_request("f", canceling, "100.00", ["2 0.01"]),
       upload_request("f", canceling),
     ] {
       expect error_code(ask(other)) == "exists"
@@ -1318,10 +1320,10 @@ test "a listing can be repeated only with the same cutoff and figures" {
 
 test "any token can ask what was listed as large, for as long as the upload is kept" {
   with_server(() => {
-    _ = ask(cutoff_request("100.00", north_blocks, north_figures))
+    _ = ask(upload_request("f", north_blocks, "100.00", north_figures))
     listed = "CUTOFF 100.00\nLISTED 3 8600.00 North\nEND\n"
     expect ask("LARGE f\n", "bob") == listed
-    finish(north_blocks)
+    finish("f", north_blocks)
     expect ask("LARGE f\n", "bob") == listed
     expect ask("LARGE f@{ask("ID f\n").trim_prefix("ID ")}", "bob") == listed
     expect error_code(send("eve", "LARGE f\n")) == "token"
@@ -1332,7 +1334,7 @@ test "any token can ask what was listed as large, for as long as the upload is k
 test "LARGE has every region in the report's order, or none without a cutoff" {
   with_server(() => {
     blocks: List<Text> = ["South West,-7\n", ",1\n", "South West,-8\n"]
-    _ = ask(cutoff_request("5", blocks, ["1 -7.00", "0 0.00", "1 -8.00"]))
+    _ = ask(upload_request("f", blocks, "5", ["1 -7.00", "0 0.00", "1 -8.00"]))
     expect ask("LARGE f\n") == "CUTOFF 5.00\nLISTED 2 -15.00 South West\nLISTED 0 0.00 \nEND\n"
     _ = ask(upload_request("g", blocks))
     expect ask("LARGE g\n") == "CUTOFF none\nEND\n"
@@ -1342,7 +1344,7 @@ test "LARGE has every region in the report's order, or none without a cutoff" {
 test "watch shows the large totals, and whose word they're on until the table is exact" {
   with_server(() => {
     list_with_south()
-    put_next(with_south)
+    put_next("f", with_south)
     watching = start_command("watch f {at_server}")
     wait(1s)
     first_table = """
@@ -1356,7 +1358,7 @@ test "watch shows the large totals, and whose word they're on until the table is
       """
     expect watching.stdout() == first_table
 
-    finish(with_south)
+    finish("f", with_south)
     expect watching.wait_for_exit(1m) == 0 and not watching.stdout().contains("A huge payment")
     expect watching.stdout().ends_with("""
       region   rows counted     total  margin  of which large
@@ -1372,8 +1374,8 @@ test "watch shows the large totals, and whose word they're on until the table is
 test "watch gives the upload's own cutoff in place of the caution" {
   with_server(() => {
     blocks = List.filled(3, Text("North,-2000\n"))
-    _ = ask(cutoff_request("1234.5", blocks, List.filled(3, Text("1 -2000.00"))))
-    for _ in 0..2 { put_next(blocks) }
+    _ = ask(upload_request("f", blocks, "1234.5", List.filled(3, Text("1 -2000.00"))))
+    for _ in 0..2 { put_next("f", blocks) }
     watching = start_command("watch f {at_server}")
     wait(1s)
     expect watching.stdout() == """
@@ -1414,7 +1416,7 @@ test "send lists with the cutoff that it's given, and refuses one that isn't a p
 test "send resumes with the upload's own cutoff, and with no other" {
   with_server(() => {
     write_file("in.csv", header + forty_rows)
-    expect ask(cutoff_request("20.00", [forty_rows], ["3 -630.00"])) == "WANT 0\n"
+    expect ask(upload_request("f", [forty_rows], "20.00", ["3 -630.00"])) == "WANT 0\n"
     for other in ["50", "none"] {
       result = run_command("{send_file} --large {other}")
       expect result.exit_code == 1 and result.stderr.contains("another upload has that name")
@@ -1428,7 +1430,7 @@ test "send resumes with the upload's own cutoff, and with no other" {
 test "wherever send is cut off while it resumes, it keeps the upload's cutoff" {
   with_server(() => {
     write_file("in.csv", header + forty_rows)
-    _ = ask(cutoff_request("20.00", [forty_rows], ["3 -630.00"]))
+    _ = ask(upload_request("f", [forty_rows], "20.00", ["3 -630.00"]))
     expect run_with_a_cut("send f --file in.csv", () => {}).exit_code == 0
     expect ask("FETCH f\n") == delivery_of([forty_rows])
   })
@@ -1472,34 +1474,26 @@ const tiny_blocks: List<Text> = ["North,12.50\n", "South,3.00\n"]
 const tiny_file = "region,amount\nNorth,12.50\nSouth,3.00\n"
 const tiny_hash = "3c8696dc399db35f4fab0b3caaa16c8966ec301348786ff7fd2129d339e6e941"
 
-fn upload_tiny() {
-  _ = ask(upload_request("tiny", tiny_blocks))
-  for number, block in tiny_blocks { _ = wanted(ask(put_request("tiny", number, block))) }
-}
-
-fn tiny_reply(parts: [Text]) -> Text {
-  "FILE 37\n{parts.map(part => "PART {part.size}\n{part}").join("")}END {tiny_hash}\n"
-}
-
 test "FETCH sends only what follows the bytes that it's told to skip" {
   with_server(() => {
-    upload_tiny()
+    upload("tiny", tiny_blocks)
     for request in ["FETCH tiny\n", "FETCH tiny 0\n"] {
-      expect ask(request) == tiny_reply([header, "North,12.50\n", "South,3.00\n"])
+      expect ask(request) == fetch_reply(tiny_file, [header, "North,12.50\n", "South,3.00\n"])
     }
 
     expect ask("FETCH tiny 20\n")
       == "FILE 37\nPART 6\n12.50\nPART 11\nSouth,3.00\nEND {tiny_hash}\n"
-    expect ask("FETCH tiny 7\n") == tiny_reply(["amount\n", "North,12.50\n", "South,3.00\n"])
-    expect ask("FETCH tiny 14\n") == tiny_reply(tiny_blocks)
-    expect ask("FETCH tiny 36\n") == tiny_reply(["\n"])
-    expect ask("FETCH tiny 37\n") == tiny_reply([])
+    expect ask("FETCH tiny 7\n")
+      == fetch_reply(tiny_file, ["amount\n", "North,12.50\n", "South,3.00\n"])
+    expect ask("FETCH tiny 14\n") == fetch_reply(tiny_file, tiny_blocks)
+    expect ask("FETCH tiny 36\n") == fetch_reply(tiny_file, ["\n"])
+    expect ask("FETCH tiny 37\n") == fetch_reply(tiny_file, [])
   })
 }
 
 test "FETCH refuses a last word that isn't a number of the file's bytes" {
   with_server(() => {
-    upload_tiny()
+    upload("tiny", tiny_blocks)
     for word in ["38", "-1", "+5", "x", "", "-0", "1.0", "1_0", "1 1", "18446744073709551617"] {
       expect error_code(ask("FETCH tiny {word}\n")) == "syntax"
     }
@@ -1513,8 +1507,8 @@ test "FETCH with a number is answered and refused as it is without one" {
       expect error_code(ask("FETCH tiny {skip}\n")) == "incomplete"
     }
 
-    upload_tiny()
-    reply = tiny_reply(["12.50\n", "South,3.00\n"])
+    upload("tiny", tiny_blocks)
+    reply = fetch_reply(tiny_file, ["12.50\n", "South,3.00\n"])
     by_id = "FETCH tiny@{ask("ID tiny\n").trim_prefix("ID ").trim()} 20\n"
     expect ask("FETCH tiny 20\n", "bob") == reply and ask(by_id) == reply
     send_sigterm()
@@ -1526,7 +1520,7 @@ test "FETCH with a number is answered and refused as it is without one" {
     expect error_code(ask("FETCH tiny 26\n").trim_prefix("FILE 37\n")) == "damaged"
 
     expect ask("DROP tiny\n") == "OK\n" and error_code(ask("FETCH tiny 20\n")) == "missing"
-    upload_tiny()
+    upload("tiny", tiny_blocks)
     expect error_code(ask(by_id)) == "missing"
   })
 }
@@ -1534,15 +1528,13 @@ test "FETCH with a number is answered and refused as it is without one" {
 test "whatever is skipped, each part is the rest of one header or block" {
   with_server(() => {
     blocks: List<Text> = each([], ["a,1"], ["a,1\n", "b,22\r\nb,3\n", "a,4"])
-    _ = ask(upload_request("f", blocks))
-    finish(blocks)
+    upload("f", blocks)
     file = header + blocks.join("")
 
     // The plain way is to take off one byte at a time.
     var parts: List<Text> = [header] + blocks
     for skip in 0..=file.size {
-      sent = parts.map(part => "PART {part.size}\n{part}").join("")
-      expect ask("FETCH f {skip}\n") == "FILE {file.size}\n{sent}END {hash(file)}\n"
+      expect ask("FETCH f {skip}\n") == fetch_reply(file, parts)
       if skip < file.size { parts[0] = Text(parts[0][1..]) }
       parts.retain(part => not part.is_empty())
     }
@@ -1570,7 +1562,7 @@ fn has_saved_tiny() -> Bool {
 
 test "watch starts at the first byte, and says nothing of it, if FILE.part is missing or empty" {
   with_server(() => {
-    upload_tiny()
+    upload("tiny", tiny_blocks)
     if each(false, true) { write_file("copy.csv.part", "") }
     expect run_command(watch_tiny) == CommandResult { stdout: tiny_table + saved_tiny }
     expect has_saved_tiny()
@@ -1579,7 +1571,7 @@ test "watch starts at the first byte, and says nothing of it, if FILE.part is mi
 
 test "watch carries on from the end of FILE.part" {
   with_server(() => {
-    upload_tiny()
+    upload("tiny", tiny_blocks)
     for size in 1..=37 {
       write_file("copy.csv.part", tiny_file[..size])
       expect run_command(watch_tiny)
@@ -1605,7 +1597,7 @@ test "watch asks only for the rest after its connection is cut" {
     _ = send("server", through_north)
     close("server")
     wait(5s)
-    expect send("server", "OK\n" + tiny_reply(["South,3.00\n"]))
+    expect send("server", "OK\n" + fetch_reply(tiny_file, ["South,3.00\n"]))
       .ends_with("FETCH tiny@{"0f".repeat(16)} 26\n")
     expect watching.wait_for_exit(1m) == 0 and has_saved_tiny()
     expect watching.stdout().ends_with("exact\n\nresuming after byte 26\n{saved_tiny}")
@@ -1614,7 +1606,7 @@ test "watch asks only for the rest after its connection is cut" {
 
 test "watch carries on when it's run again after it was killed" {
   with_server(() => {
-    upload_tiny()
+    upload("tiny", tiny_blocks)
     watching = start_watching_fake()
     _ = write_bytes("server", through_north, 1s)
     watching.signal(each(:kill, :term, :int))
@@ -1628,7 +1620,7 @@ test "watch carries on when it's run again after it was killed" {
 
 test "two watch commands with the same FILE take turns, and both succeed" {
   with_server(() => {
-    upload_tiny()
+    upload("tiny", tiny_blocks)
     first = start_watching_fake()
     _ = send("server", through_north)
     second = start_command(watch_tiny)
@@ -1661,7 +1653,7 @@ fn read_through(path: Path) -> Text? {
 
 test "watch saves FILE even if it's a link to FILE.part" {
   with_server(() => {
-    upload_tiny()
+    upload("tiny", tiny_blocks)
     if each(true, false) { write_file("copy.csv.part", tiny_file[..20]) }
     make_link("copy.csv", "copy.csv.part")
     expect run_command(watch_tiny).exit_code == 0 and read_through("copy.csv") == tiny_file
@@ -1718,7 +1710,7 @@ test "whatever FILE is and whatever happens to FILE.part, watch says saved only 
     _ = send("server", "FILE 37\nPART {37 - skip}\n{tiny_file[skip..pause_at]}")
     main_host().run_function(() => meddle(meddling) catch e { panic("{e}") })
     request = send("server", "{tiny_file[pause_at..]}END {tiny_hash}\n")
-    if request.starts_with("FETCH") { _ = send("server", tiny_reply([tiny_file])) }
+    if request.starts_with("FETCH") { _ = send("server", fetch_reply(tiny_file, [tiny_file])) }
 
     exit_code = watching.wait_for_exit(1m) else panic("it hasn't ended")
     expect watching.stdout().contains("saved the file") == (exit_code == 0)
@@ -1735,21 +1727,21 @@ test "whatever FILE is and whatever happens to FILE.part, watch says saved only 
 
 test "watch keeps what it has if the server's copy turns out to be damaged" {
   with_server(() => {
-    upload_tiny()
+    upload("tiny", tiny_blocks)
     write_file("copy.csv", "an earlier file")
     write_file(saved_blocks().sorted()[1], "South,9.99\n")
     expect run_command(watch_tiny).exit_code == 1
     expect read_file("copy.csv") == "an earlier file"
       and read_file("copy.csv.part") == tiny_file[..26]
 
-    upload_tiny()
+    expect put("tiny", tiny_blocks, 1) == "DONE\n"
     expect run_command(watch_tiny).stdout.contains("resuming after byte 26") and has_saved_tiny()
   })
 }
 
 test "watch starts again if FILE.part isn't the start of the file" {
   with_server(() => {
-    upload_tiny()
+    upload("tiny", tiny_blocks)
     stale = each("x", "{header}North,99", tiny_file.replace("3.00", "4.00"), tiny_file + "x")
     write_file("copy.csv.part", stale)
     result = run_command(watch_tiny)
@@ -1767,7 +1759,7 @@ test "watch starts again only once, and never saves a file that keeps arriving d
       _ = send("server", through_north)
       close("server")
       wait(5s)
-      _ = send("server", "OK\n" + tiny_reply(["South,4.00\n"]))
+      _ = send("server", "OK\n" + fetch_reply(tiny_file, ["South,4.00\n"]))
     }
 
     expect watching.wait_for_exit(1m) == 1 and watching.stderr().contains("garbled")
@@ -1779,7 +1771,7 @@ test "watch starts again only once, and never saves a file that keeps arriving d
 test "whatever fails, FILE is whole or as it was, and running watch again saves it" {
   set_time_limit(120s)
   with_server(() => {
-    upload_tiny()
+    upload("tiny", tiny_blocks)
     laptop = host("laptop")
     laptop.write_file("copy.csv", "an earlier file")
     laptop.write_file("copy.csv.part", each("", tiny_file[..20], "stale"))
