@@ -671,6 +671,22 @@ test "when two senders list the same name at once, only one gets it" {
 
 const at_server = "--server 127.0.0.1:8090"
 
+// Another machine, which carries on when the server's is killed or its disk fails.
+fn laptop() -> scenarios.TestHost { host("laptop") }
+
+fn start_on_laptop(arguments: Str, user: Str = "ann") -> scenarios.HostProcess {
+  laptop().start_command("TOKEN={token_of(user)} {arguments} --server {main_host().address()}:8090")
+}
+
+// The id that a fake server gives its upload.
+const fake_id = "0f".repeat(16)
+
+// Starts a command whose server the test plays, on the connection "server".
+fn start_against_fake(arguments: Str) -> scenarios.HostProcess {
+  listen_at("server", 9000)
+  start_command("{arguments} --server 127.0.0.1:9000")
+}
+
 test "send uploads a file, and has nothing to do if it's run again" {
   with_server(() => {
     write_file("in.csv", "cost,area\n1.50,North\n2,North\n-1,South\n")
@@ -699,11 +715,9 @@ test "send lists nothing if a row is bad" {
 // Starts to send 40 blocks from another machine to a server with a slow disk, and returns once it
 // has a few.
 fn start_slow_send() -> scenarios.HostProcess {
-  host("laptop").write_file("in.csv", header + numbered_blocks(40).join(""))
+  laptop().write_file("in.csv", header + numbered_blocks(40).join(""))
   set_disk_fault(:slow(100ms))
-  sending = host("laptop").start_command(
-    "TOKEN={token_of("ann")} send f --server {main_host().address()}:8090 --file in.csv --block-bytes 1"
-  )
+  sending = start_on_laptop("send f --file in.csv --block-bytes 1")
   expect becomes_true(1m, () => saved_blocks().size > 3)
   sending
 }
@@ -722,7 +736,7 @@ test "send carries on after the server restarts" {
 test "send stops if its file changes" {
   with_server(() => {
     sending = start_slow_send()
-    host("laptop").edit_disk(disk => {
+    laptop().edit_disk(disk => {
       if edit disk.files.get("in.csv") is some(bytes) { bytes.reverse() }
     })
 
@@ -738,19 +752,18 @@ fn write_in_place(on: scenarios.TestHost, path: Path, at: Int, text: Str) {
 
 test "send sends nothing of a file that has grown since it was listed" {
   with_server(() => {
-    laptop = host("laptop")
-    laptop.write_file("in.csv", "{header}North,12.50\nSouth,3")
-    command = "TOKEN={token_of("ann")} send f --server {main_host().address()}:8090 --file in.csv"
+    laptop().write_file("in.csv", "{header}North,12.50\nSouth,3")
+    command = "send f --file in.csv"
     set_disk_fault(:slow(1s))
-    sending = laptop.start_command(command)
+    sending = start_on_laptop(command)
     expect becomes_true(1m, () => sending.stdout() == "listed 2 blocks in 2 regions\n")
-    write_in_place(laptop, "in.csv", 33, "90.31\n")
+    write_in_place(laptop(), "in.csv", 33, "90.31\n")
     expect sending.wait_for_exit(5m) == 1
     expect sending.stderr().contains("the file has changed since it was listed")
     expect estimates().last() == "OVERALL 0/2 0/2 unknown unknown"
 
     expect run_command("drop f {at_server}").exit_code == 0
-    expect laptop.start_command(command).wait_for_exit(5m) == 0
+    expect start_on_laptop(command).wait_for_exit(5m) == 0
     expect estimates().last() == "OVERALL 2/2 2/2 402.81 0.00"
   })
 }
@@ -772,17 +785,13 @@ fn happen(event: FileEvent) {
   }
 }
 
-// After `listen_at`, the test plays the server.
 test "whenever a file's size changes, send sends no more of it, and otherwise it carries on" {
   with_server(() => {
     blocks = numbered_blocks(3)
     write_file("in.csv", header + blocks.join(""))
     (event, before_block, reconnects) = (each(FileEvent.all), each(0..3), each(false, true))
-    listen_at("server", 9000)
-    sending =
-      start_command("send f --server 127.0.0.1:9000 --file in.csv --block-bytes 1 --large none")
-    target = "f@{"0f".repeat(16)}"
-    _ = send("server", "OK\nWANT 0\nID {"0f".repeat(16)}\n")
+    sending = start_against_fake("send f --file in.csv --block-bytes 1 --large none")
+    _ = send("server", "OK\nWANT 0\nID {fake_id}\n")
     for number, block in blocks {
       if number == before_block {
         main_host().run_function(() => happen(event) catch e { panic("{e}") })
@@ -800,7 +809,7 @@ test "whenever a file's size changes, send sends no more of it, and otherwise it
         return
       }
 
-      expect sent == put_request(target, number, block)
+      expect sent == put_request("f@{fake_id}", number, block)
     }
 
     _ = send("server", "DONE\n")
@@ -978,18 +987,13 @@ test "whatever is damaged, and whenever, doing what the commands say delivers th
   })
 }
 
-const signed_in_and_found = "OK\nID {"0f".repeat(16)}\nCUTOFF none\nEND\n"
-
-// After `listen_at`, the test plays the server.
 test "watch saves nothing if the file is damaged on its way" {
   with_server(() => {
-    listen_at("first", 9000)
-    watching = start_command("watch f --server 127.0.0.1:9000 --out out.csv")
-    _ = send("first", "{signed_in_and_found}OVERALL 1/1 1/1 1.00 0.00\nDONE\n")
-    close("first")
-    _ = send("first", "OK\n" + delivery_of(["North,1\n"]).replace("North,1", "North,7"))
+    watching = start_watching_fake()
+    close("server")
+    _ = send("server", "OK\n" + delivery_of(["North,1\n"]).replace("North,1", "North,7"))
     expect watching.wait_for_exit(1m) == 1 and watching.stderr().contains("garbled")
-    expect read_file("out.csv") is none and read_file("out.csv.part") is none
+    expect read_file("copy.csv") is none and read_file("copy.csv.part") is none
   })
 }
 
@@ -1004,18 +1008,16 @@ test "watch saves no part of a file whose delivery is cut off, and then fetches 
       (delivery.size - 72, 27, "PART 3\n,2\n"),
       (delivery.size - 69, 30, ""),
     )
-    listen_at("server", 9000)
-    watching = start_command("watch f --server 127.0.0.1:9000 --out out.csv")
-    _ = send("server", "{signed_in_and_found}OVERALL 2/2 2/2 3.00 0.00\nDONE\n")
+    watching = start_watching_fake()
     close("server")
     _ = send("server", "OK\n" + delivery[..cut_at])
     close("server")
     wait(5s)
-    expect read_file("out.csv") is none and read_file("out.csv.part") == file[..kept]
+    expect read_file("copy.csv") is none and read_file("copy.csv.part") == file[..kept]
 
     request = send("server", "OK\nFILE 30\n{rest}END {hash(file)}\n")
-    expect request.ends_with(if kept == 0 { "0f\n" } else { "0f {kept}\n" })
-    expect watching.wait_for_exit(1m) == 0 and read_file("out.csv") == file
+    expect request.ends_with(if kept == 0 { "{fake_id}\n" } else { "{fake_id} {kept}\n" })
+    expect watching.wait_for_exit(1m) == 0 and read_file("copy.csv") == file
   })
 }
 
@@ -1048,15 +1050,13 @@ test "send doesn't bring back an upload that was dropped while it was away" {
 test "watch doesn't go on to another upload that has taken the name" {
   with_server(() => {
     _ = ask(upload_request("f", numbered_blocks(2)))
-    watching = host("laptop").start_command(
-      "TOKEN={token_of("bob")} watch f --server {main_host().address()}:8090 --out out.csv"
-    )
+    watching = start_on_laptop("watch f --out out.csv", "bob")
     wait(1s)
     kill()
     wait(30s)
     start([])
     expect ask("DROP f\n{upload_request("f", [])}") == "OK\nDONE\n"
-    expect watching.wait_for_exit(5m) == 1 and host("laptop").read_file("out.csv") is none
+    expect watching.wait_for_exit(5m) == 1 and laptop().read_file("out.csv") is none
   })
 }
 
@@ -1064,8 +1064,7 @@ test "drop succeeds if the server stops before it can reply" {
   with_server(() => {
     _ = ask(upload_request("f", numbered_blocks(1)))
     set_disk_fault(:slow(1s))
-    dropping = host("laptop")
-      .start_command("TOKEN={token_of("ann")} drop f --server {main_host().address()}:8090")
+    dropping = start_on_laptop("drop f")
     wait(500ms)
     kill()
     set_disk_fault(:ok)
@@ -1438,16 +1437,14 @@ test "wherever send is cut off while it resumes, it keeps the upload's cutoff" {
 
 test "send waits for a server that stops while the file is being read" {
   with_server(() => {
-    host("laptop").write_file("in.csv", header + forty_rows)
-    sending = host("laptop").start_command(
-      "TOKEN={token_of("ann")} send f --server {main_host().address()}:8090 --file in.csv"
-    )
+    laptop().write_file("in.csv", header + forty_rows)
+    sending = start_on_laptop("send f --file in.csv")
     wait(1ms)  // It has opened the file, and is asking for the cutoff.
-    host("laptop").set_disk_fault(:stalled("in.csv"))
+    laptop().set_disk_fault(:stalled("in.csv"))
     wait(1s)
     expect sending.stdout().is_empty()
     kill()
-    host("laptop").set_disk_fault(:ok)
+    laptop().set_disk_fault(:ok)
     wait(1m)
     start([])
     expect sending.wait_for_exit(5m) == 0 and ask("FETCH f\n") == delivery_of([forty_rows])
@@ -1583,9 +1580,8 @@ test "watch carries on from the end of FILE.part" {
 
 // Starts `watch` on a server that the test plays, which has reported that the upload is complete.
 fn start_watching_fake() -> scenarios.HostProcess {
-  listen_at("server", 9000)
-  watching = start_command("watch tiny --server 127.0.0.1:9000 --out copy.csv")
-  _ = send("server", "{signed_in_and_found}OVERALL 2/2 2/2 15.50 0.00\nDONE\n")
+  watching = start_against_fake("watch tiny --out copy.csv")
+  _ = send("server", "OK\nID {fake_id}\nCUTOFF none\nEND\nOVERALL 2/2 2/2 15.50 0.00\nDONE\n")
   watching
 }
 
@@ -1598,7 +1594,7 @@ test "watch asks only for the rest after its connection is cut" {
     close("server")
     wait(5s)
     expect send("server", "OK\n" + fetch_reply(tiny_file, ["South,3.00\n"]))
-      .ends_with("FETCH tiny@{"0f".repeat(16)} 26\n")
+      .ends_with("FETCH tiny@{fake_id} 26\n")
     expect watching.wait_for_exit(1m) == 0 and has_saved_tiny()
     expect watching.stdout().ends_with("exact\n\nresuming after byte 26\n{saved_tiny}")
   })
@@ -1772,17 +1768,16 @@ test "whatever fails, FILE is whole or as it was, and running watch again saves 
   set_time_limit(120s)
   with_server(() => {
     upload("tiny", tiny_blocks)
-    laptop = host("laptop")
-    laptop.write_file("copy.csv", "an earlier file")
-    laptop.write_file("copy.csv.part", each("", tiny_file[..20], "stale"))
-    command =
-      "TOKEN={token_of("bob")} watch tiny --server {main_host().address()}:8090 --out copy.csv"
-    exit_code = simulate(() => laptop.start_command(command).wait_for_exit(1h))
-    saved = laptop.read_file("copy.csv")
+    laptop().write_file("copy.csv", "an earlier file")
+    laptop().write_file("copy.csv.part", each("", tiny_file[..20], "stale"))
+    command = "watch tiny --out copy.csv"
+    exit_code = simulate(() => start_on_laptop(command, "bob").wait_for_exit(1h))
+    saved = laptop().read_file("copy.csv")
     expect saved == tiny_file or (saved == "an earlier file" and exit_code != 0)
 
-    expect laptop.start_command(command).wait_for_exit(1m) == 0
-    expect laptop.read_file("copy.csv") == tiny_file and laptop.read_file("copy.csv.part") is none
+    expect start_on_laptop(command, "bob").wait_for_exit(1m) == 0
+    expect laptop().read_file("copy.csv") == tiny_file
+      and laptop().read_file("copy.csv.part") is none
   })
 }
 
