@@ -75,7 +75,7 @@ fn serve(address: net.Address, data: Path) {
   }
 }
 
-fn main() {
+pub fn main() {
   match cli.read<Command>("fairsample") {
     :serve(options) => serve(options.listen, options.data?.path() else "data")
     :send(name, options) => {

@@ -1,69 +1,37 @@
 // These tests run the real main on a simulated network, disk and clock.
-import codec
 import file_details
 import io
 import runtime
-import sha256
+import system
 import tasks
 import server/scenarios {
-  becomes_true, checkpoint, close, CommandResult, host, kill, listen_at, main_host, power_loss,
-  read_file, remove_file, run_command, send_sigterm, set_disk_fault, start, start_command, wait,
-  write_bytes, write_file,
+  becomes_true, checkpoint, close, CommandResult, kill, main_host, power_loss, read_file,
+  remove_file, run_command, send_sigterm, set_disk_fault, start, start_command, wait, write_bytes,
+  write_file,
 }
 import ./estimate { Extent }
 import ./large { Cutoff, Large }
+import ./listing
 import ./report
 import ./sample { Tally }
 import ./survey { Survey }
+import ./scenes/helpers/commands {
+  at_server, bring_about, fake_id, Fate, has_met, laptop, list_replacement, replacement,
+  run_with_a_cut, start_against_fake, start_on_laptop, write_in_place,
+}
+import ./scenes/helpers/requests {
+  ask, delivery_of, error_code, estimates, fetch_reply, finish, hash, list_with_south, put,
+  put_next, put_request, remove_block_folders, saved_blocks, send, token_of, upload, upload_request,
+  wanted, with_server,
+}
+import ./scenes/helpers/samples {
+  header, north_blocks, north_figures, numbered_blocks, three_regions, tiny_blocks, tiny_file,
+  tiny_hash, with_south,
+}
 
 with scenarios
 
 type Amount = Decimal(2)
-
-fn with_server(scenario: fn()) {
-  tokens = "TOKENS=ann:{token_of("ann")},bob:{token_of("bob")}"
-  scenarios.run(
-    main,
-    settings: ["serve", "--listen", "0.0.0.0:8090", tokens, "TOKEN={token_of("ann")}"],
-    scenario,
-  )
-}
-
-fn token_of(user: Str) -> Text { "the-long-token-of-{user}" }
-
-// Sends text on the named connection, which stays open, and returns what comes back.
-fn send(connection: Str, text: Str) -> Text {
-  write_bytes(connection, text, 5s).bytes().utf8_lossy()
-}
-
-// Sends a request on a new connection, and returns all that comes after the reply to signing in.
-fn ask(request: Str, user: Str = "ann") -> Text {
-  connection = "{user}-{Random.below(1 << 40)}"
-  replies = send(connection, "SIGNIN {token_of(user)}\n{request}")
-  close(connection)
-  replies.trim_prefix("OK\n")
-}
-
-fn error_code(reply: Str) -> Text {
-  reply.strip_prefix("ERR ")?.cut(' ').0 else "none in {reply}"
-}
-
-const header = "region,amount\n"
-
-fn hash(text: Str) -> Text { codec.hex(sha256.sha256(text)) }
-
-// With a cutoff, `figures` has each block's large rows and total.
-fn upload_request(name: Str, blocks: [Text], cutoff: Str? = none, figures: [Text] = []) -> Text {
-  var request = "UPLOAD {name} 0 1 {header.size} {blocks.size}"
-  if cutoff is some(amount) { request.add(" {amount}") }
-  request.add("\n{header}")
-  for i, block in blocks {
-    large = if cutoff is none { "" } else { "{figures[i]} " }
-    request.add("{block.lines().size} {block.size} {hash(block)} {large}{block.cut(',').0}\n")
-  }
-
-  request
-}
 
 test "a listing is kept, and can be repeated but not replaced" {
   with_server(() => {
@@ -110,17 +78,6 @@ test "nothing is done for a client without a valid token" {
   })
 }
 
-// Blocks of one row each. The first half are from the north, and block i is worth i dollars.
-fn numbered_blocks(count: Size) -> List<Text> {
-  List.filled_by(count, i => "{if i < count / 2 { "North" } else { "South" }},{i}\n")
-}
-
-// Returns the blocks in a WANT reply.
-fn wanted(reply: Str) -> List<Int> {
-  expect reply == "DONE\n" or reply.starts_with("WANT ")
-  reply.words().filter_map(word => word.to_int())
-}
-
 test "blocks are drawn at random from every region, and listing again doesn't draw again" {
   with_server(() => {
     blocks = numbered_blocks(100)
@@ -135,27 +92,6 @@ test "blocks are drawn at random from every region, and listing again doesn't dr
     expect error_code(ask("NEXT f\n", "bob")) == "not_yours"
     expect error_code(ask("NEXT h\n")) == "missing"
   })
-}
-
-fn put_request(name: Str, number: Int, block: Str) -> Text {
-  "PUT {name} {number} {block.size}\n{block}"
-}
-
-fn put(name: Str, blocks: [Text], number: Int) -> Text {
-  ask(put_request(name, number, blocks[number]))
-}
-
-// Sends whatever the upload still wants.
-fn finish(name: Str, blocks: [Text]) {
-  while wanted(ask("NEXT {name}\n")).first() is some(number) {
-    _ = wanted(put(name, blocks, number))
-  }
-}
-
-// Lists a file, and sends all of it.
-fn upload(name: Str, blocks: [Text]) {
-  _ = ask(upload_request(name, blocks))
-  finish(name, blocks)
 }
 
 test "each block that's counted brings a request for one more, until all have arrived" {
@@ -200,8 +136,6 @@ test "a block that can't be saved is still wanted" {
   })
 }
 
-fn estimates() -> List<Text> { ask("ESTIMATE f\n", "bob").lines().map(line => Text(line)) }
-
 test "estimates grow in drawn order, have no overall figure until every region is in, and end exact" {
   with_server(() => {
     north: List<Text> = [
@@ -243,8 +177,6 @@ test "estimates grow in drawn order, have no overall figure until every region i
 // Each number picks one of the blocks that are wanted, or one of those that have been sent.
 type Step = send(u8) | repeat(u8) | crash | lose_power | restart
 type Steps = List<Step> where it.size <= 24
-
-const three_regions: List<listing.RegionName> = ["North", "South", "West"]
 
 // The amounts in block `number`, in cents. The regions differ in size and in how much they vary.
 fn amounts_of(number: Int) -> List<Int> {
@@ -406,20 +338,6 @@ test "blocks that are sent at once, some of them twice, are each counted once" {
       "OVERALL 4/4 4/4 6.00 0.00",
     ]
   })
-}
-
-// The reply to a FETCH of `file`, when it comes in these parts.
-fn fetch_reply(file: Str, parts: [Text]) -> Text {
-  sent = parts.map(part => "PART {part.size}\n{part}").join("")
-  "FILE {file.size}\n{sent}END {hash(file)}\n"
-}
-
-// The same for the whole of a file that has these blocks.
-fn delivery_of(blocks: [Text]) -> Text { fetch_reply(header + blocks.join(""), [header] + blocks) }
-
-// The paths of the blocks on the server's disk.
-fn saved_blocks() -> List<Text> {
-  main_host().edit_disk(disk => disk.files.keys()).filter(path => path.contains("data/blocks/"))
 }
 
 test "the file is delivered in its own order, and only once it's complete" {
@@ -667,26 +585,6 @@ test "when two senders list the same name at once, only one gets it" {
   })
 }
 
-// ## The client's commands
-
-const at_server = "--server 127.0.0.1:8090"
-
-// Another machine, which carries on when the server's is killed or its disk fails.
-fn laptop() -> scenarios.TestHost { host("laptop") }
-
-fn start_on_laptop(arguments: Str, user: Str = "ann") -> scenarios.HostProcess {
-  laptop().start_command("TOKEN={token_of(user)} {arguments} --server {main_host().address()}:8090")
-}
-
-// The id that a fake server gives its upload.
-const fake_id = "0f".repeat(16)
-
-// Starts a command whose server the test plays, on the connection "server".
-fn start_against_fake(arguments: Str) -> scenarios.HostProcess {
-  listen_at("server", 9000)
-  start_command("{arguments} --server 127.0.0.1:9000")
-}
-
 test "send uploads a file, and has nothing to do if it's run again" {
   with_server(() => {
     write_file("in.csv", "cost,area\n1.50,North\n2,North\n-1,South\n")
@@ -743,11 +641,6 @@ test "send stops if its file changes" {
     expect sending.wait_for_exit(5m) == 1 and sending.stderr().contains("has changed")
     expect error_code(ask("FETCH f\n")) == "incomplete"
   })
-}
-
-// Writes as another program would, to the same file and not to a new one of that name.
-fn write_in_place(on: scenarios.TestHost, path: Path, at: Int, text: Str) {
-  on.run_function(() => io.open_to_write(path).write_at(at, text) catch e { panic("{e}") })
 }
 
 test "send sends nothing of a file that has grown since it was listed" {
@@ -932,13 +825,6 @@ test "watch saves nothing if the file is damaged on the server" {
   })
 }
 
-fn remove_block_folders() {
-  main_host().edit_disk(disk => {
-    disk.files.retain((path, _) => not path.contains("data/blocks/"))
-    disk.folders.retain((path, _) => not path.contains("data/blocks/"))
-  })
-}
-
 test "a sender whose earlier blocks are gone is told so, and not to try later" {
   with_server(() => {
     blocks = numbered_blocks(2)
@@ -1032,8 +918,6 @@ test "drop removes an upload" {
   })
 }
 
-// ## Commands whose connection is lost
-
 test "send doesn't bring back an upload that was dropped while it was away" {
   with_server(() => {
     sending = start_slow_send()
@@ -1072,65 +956,6 @@ test "drop succeeds if the server stops before it can reply" {
     expect error_code(ask("ESTIMATE f\n")) == "missing"
     expect dropping.wait_for_exit(5m) == 0
   })
-}
-
-// Passes a command's requests from port 9000 to the server, and the replies back. Returns true once
-// `turns` requests and replies have been passed, and false if the command ends first.
-fn relay(command: scenarios.HostProcess, turns: Int) -> Bool {
-  var reply = ""
-  for turn in 0..turns by 2 {
-    request = write_bytes("command", reply, 5s)
-    if command.exit_code() is not none { return false }
-    if turn + 1 == turns { break }
-    if request.is_closed() {
-      close("server")
-      reply = ""
-    } else {
-      reply = write_bytes("server", request.bytes(), 5s).bytes().utf8_lossy()
-    }
-  }
-
-  true
-}
-
-// Runs a command whose connection is cut after any one of its requests or replies, and calls
-// `meanwhile` before it can connect again.
-fn run_with_a_cut(arguments: Str, meanwhile: fn()) -> CommandResult {
-  listen_at("command", 9000)
-  command = start_command("{arguments} --server 127.0.0.1:9000")
-  if relay(command, each(2..18)) {
-    close("command")
-    _ = write_bytes("server", "", 1ms)  // It isn't open if the command is between connections.
-    close("server")
-    meanwhile()
-    wait(1s)
-    _ = relay(command, 100)
-  }
-
-  exit_code = command.wait_for_exit(1s) else panic("the command hasn't ended")
-  CommandResult { exit_code, stdout: command.stdout(), stderr: command.stderr() }
-}
-
-// What happens to the upload "f" while a command is away.
-type Fate = kept | dropped | replaced
-
-const replacement: List<Text> = ["East,999\n"]
-
-fn list_replacement() { upload("f", replacement) }
-
-fn bring_about(fate: Fate) {
-  if fate is not :kept { expect ask("DROP f\n") == "OK\n" }
-  if fate is :replaced { list_replacement() }
-}
-
-// Whether the name "f" has this file, or else what its fate left there.
-fn has_met(fate: Fate, blocks: [Text]) -> Bool {
-  fetched = ask("FETCH f\n")
-  match fate {
-    :kept => fetched == delivery_of(blocks)
-    :dropped => error_code(fetched) == "missing"
-    :replaced => fetched == delivery_of(replacement)
-  }
 }
 
 test "wherever send is cut off, it finishes its own upload or else fails and changes nothing" {
@@ -1181,20 +1006,6 @@ test "wherever drop is cut off, it removes one upload and succeeds" {
   })
 }
 
-// ## Large payments
-
-fn put_next(name: Str, blocks: [Text]) {
-  _ = wanted(put(name, blocks, wanted(ask("NEXT {name}\n"))[0]))
-}
-
-const north_blocks: List<Text> = [
-  "North,10.00\nNorth,99.99\nNorth,100.00\n",
-  "North,10.00\nNorth,99.99\nNorth,-500.00\n",
-  "North,10.00\nNorth,99.99\nNorth,9000.00\n",
-]
-
-const north_figures: List<Text> = ["1 100.00", "1 -500.00", "1 9000.00"]
-
 test "listed large payments are in a total from its first block, and a restart changes nothing" {
   with_server(() => {
     restarts = each(false, true)
@@ -1214,12 +1025,6 @@ test "listed large payments are in a total from its first block, and a restart c
       expect estimates()[0] == line
     }
   })
-}
-
-const with_south: List<Text> = north_blocks + ["South,700.00\n"]
-
-fn list_with_south() {
-  _ = wanted(ask(upload_request("f", with_south, "100.00", north_figures + ["1 700.00"])))
 }
 
 test "a region with no counted block is unknown, even if all of it was listed as large" {
@@ -1464,12 +1269,6 @@ test "by default, send makes at most one row in twenty large" {
     expect ask("LARGE g\n") == "CUTOFF none\nEND\n"
   })
 }
-
-// ## Carrying on a download
-
-const tiny_blocks: List<Text> = ["North,12.50\n", "South,3.00\n"]
-const tiny_file = "region,amount\nNorth,12.50\nSouth,3.00\n"
-const tiny_hash = "3c8696dc399db35f4fab0b3caaa16c8966ec301348786ff7fd2129d339e6e941"
 
 test "FETCH sends only what follows the bytes that it's told to skip" {
   with_server(() => {
