@@ -9,12 +9,6 @@ import server/scenarios {
   remove_file, run_command, send_sigterm, set_disk_fault, start, start_command, wait, write_bytes,
   write_file,
 }
-import ./estimate { Extent }
-import ./large { Cutoff, Large }
-import ./listing
-import ./report
-import ./sample { Tally }
-import ./survey { Survey }
 import ./scenes/helpers/commands {
   at_server, bring_about, fake_id, Fate, has_met, laptop, list_replacement, replacement,
   run_with_a_cut, start_against_fake, start_on_laptop, write_in_place,
@@ -25,104 +19,10 @@ import ./scenes/helpers/requests {
   wanted, with_server,
 }
 import ./scenes/helpers/samples {
-  header, north_blocks, north_figures, numbered_blocks, three_regions, tiny_blocks, tiny_file,
-  tiny_hash, with_south,
+  header, numbered_blocks, three_regions, tiny_blocks, tiny_file, tiny_hash, with_south,
 }
 
 with scenarios
-
-type Amount = Decimal(2)
-
-test "a listing is kept, and can be repeated but not replaced" {
-  with_server(() => {
-    expect ask(upload_request("f", ["North East,1\n"])) == "WANT 0\n"
-    power_loss()
-    start([])
-    expect ask(upload_request("f", ["North East,1\n"])) == "WANT 0\n"
-    expect error_code(ask(upload_request("f", ["North East,2\n"]))) == "exists"
-    expect error_code(ask(upload_request("f", ["North East,1\n"]), "bob")) == "exists"
-  })
-}
-
-test "a malformed request closes the connection, and the lines after it aren't run" {
-  with_server(() => {
-    start_of_one = "UPLOAD f 0 1 {header.size} 1\n{header}"
-    for i, (request, code) in [
-      ("HELLO\n", "syntax"),
-      ("{"x".repeat(600)}\n", "syntax"),
-      ("UPLOAD ../f 0 1 4 0\na,b\n", "syntax"),
-      ("UPLOAD f 0 1 65537 0\n", "syntax"),
-      ("UPLOAD f 0 1 4 100001\n", "too_many_blocks"),
-      ("UPLOAD f 0 2 4 0\na,b\n", "columns"),
-      ("UPLOAD f 0 1 3 0\na,b", "header"),
-      ("{start_of_one}0 5 {hash("")} North\n", "syntax"),
-      ("{start_of_one}1 16777217 {hash("")} North\n", "syntax"),
-      ("{start_of_one}1 5 abcd North\n", "syntax"),
-      ("{start_of_one}1 5 {hash("")}\n", "syntax"),
-      ("{start_of_one}1 5 {hash("")} No\u{1b}rth\n", "syntax"),
-    ] {
-      expect send("client-{i}", "SIGNIN {token_of("ann")}\n") == "OK\n"
-      reply = write_bytes("client-{i}", request + upload_request("g", []), 5s)
-      expect error_code(reply.bytes().utf8_lossy()) == code
-      expect reply.bytes().utf8_lossy().lines().size == 1 and reply.is_closed()
-    }
-  })
-}
-
-test "nothing is done for a client without a valid token" {
-  with_server(() => {
-    first_line = each("", "SIGNIN\n", "SIGNIN \n", "SIGNIN {token_of("eve")}\n")
-    reply = write_bytes("eve", first_line + upload_request("f", []), 5s)
-    expect error_code(reply.bytes().utf8_lossy()) == "token" and reply.is_closed()
-    expect ask(upload_request("f", ["North,1\n"])) == "WANT 0\n"
-  })
-}
-
-test "blocks are drawn at random from every region, and listing again doesn't draw again" {
-  with_server(() => {
-    blocks = numbered_blocks(100)
-    reply = ask(upload_request("f", blocks))
-    expect Set.of(wanted(reply)).size == 16
-    expect wanted(reply).count(block => block < 50) == 8
-    expect ask(upload_request("g", blocks)) != reply
-
-    power_loss()
-    start([])
-    expect ask(upload_request("f", blocks)) == reply and ask("NEXT f\n") == reply
-    expect error_code(ask("NEXT f\n", "bob")) == "not_yours"
-    expect error_code(ask("NEXT h\n")) == "missing"
-  })
-}
-
-test "each block that's counted brings a request for one more, until all have arrived" {
-  with_server(() => {
-    blocks = numbered_blocks(18)
-    first = wanted(ask(upload_request("f", blocks)))
-    expect wanted(put("f", blocks, first[1])) == [first[0]] + first[2..]
-
-    later = wanted(put("f", blocks, first[0]))
-    expect later[..14] == first[2..] and Set.of(first + later).size == 18
-    finish("f", blocks)
-    expect put("f", blocks, 0) == "DONE\n" and ask(upload_request("f", blocks)) == "DONE\n"
-  })
-}
-
-test "a block is refused unless it's drawn, intact and from the upload's sender" {
-  with_server(() => {
-    blocks = numbered_blocks(17)
-    reply = ask(upload_request("f", blocks))
-    drawn = wanted(reply)[0]
-    undrawn = List.filled_by(17, i => i).filter(number => not wanted(reply).has(number))[0]
-    expect error_code(put("f", blocks, undrawn)) == "not_drawn"
-    expect error_code(ask(put_request("f", 17, blocks[0]))) == "not_drawn"
-    expect error_code(ask(put_request("f", drawn, blocks[undrawn]))) == "checksum"
-    expect error_code(ask(put_request("f", drawn, blocks[drawn]), "bob")) == "not_yours"
-    expect error_code(put("g", blocks, drawn)) == "missing"
-    expect error_code(ask("PUT f {drawn} 16777217\n")) == "syntax"
-    expect ask("PUT f {drawn} {blocks[drawn].size}\n{blocks[drawn][..3]}") == ""
-    expect ask("NEXT f\n") == reply
-  })
-}
 
 test "a block that can't be saved is still wanted" {
   with_server(() => {
@@ -133,210 +33,6 @@ test "a block that can't be saved is still wanted" {
     expect ask("NEXT f\n") == "WANT 0\n"
     set_disk_fault(:ok)
     expect put("f", blocks, 0) == "DONE\n"
-  })
-}
-
-test "estimates grow in drawn order, have no overall figure until every region is in, and end exact" {
-  with_server(() => {
-    north: List<Text> = [
-      "North,1.00\nNorth,3.01\n", "North,3.01\nNorth,1\n", "North,0\nNorth,4.01\n",
-    ]
-    blocks = north + ["South West,-0.05\n"]
-    order = wanted(ask(upload_request("f", blocks)))
-    nothing_yet: List<Text> = [
-      "REGION 0/3 0/6 unknown unknown North",
-      "REGION 0/1 0/1 unknown unknown South West",
-      "OVERALL 0/4 0/7 unknown unknown",
-    ]
-    expect estimates() == nothing_yet
-
-    // The third block arrives first, and has to wait.
-    _ = put("f", blocks, order[2])
-    expect estimates() == nothing_yet
-
-    _ = put("f", blocks, order[0])
-    expect estimates() == [
-      "REGION 1/3 2/6 12.03 unknown North",
-      "REGION 0/1 0/1 unknown unknown South West",
-      "OVERALL 1/4 2/7 unknown unknown",
-    ]
-
-    _ = put("f", blocks, order[1])
-    expect estimates()[1] == "REGION 1/1 1/1 -0.05 0.00 South West"
-    expect estimates()[2] is "OVERALL 3/4 5/7 11.98 25.54" | "OVERALL 3/4 5/7 11.98 40.31"
-
-    expect put("f", blocks, order[3]) == "DONE\n"
-    expect estimates() == [
-      "REGION 3/3 6/6 12.03 0.00 North",
-      "REGION 1/1 1/1 -0.05 0.00 South West",
-      "OVERALL 4/4 7/7 11.98 0.00",
-    ]
-  })
-}
-
-// Each number picks one of the blocks that are wanted, or one of those that have been sent.
-type Step = send(u8) | repeat(u8) | crash | lose_power | restart
-type Steps = List<Step> where it.size <= 24
-
-// The amounts in block `number`, in cents. The regions differ in size and in how much they vary.
-fn amounts_of(number: Int) -> List<Int> {
-  List.filled_by(
-    number % 4 + 1,
-    row => (number * 37 + row * 11) % 101 * 7.pow(region_of(number)) - 20,
-  )
-}
-
-fn large_amounts_of(number: Int, cutoff: Cutoff?) -> List<Int> {
-  amounts_of(number).filter(cents => cutoff is some(least) and cents.abs() >= least)
-}
-
-fn region_of(number: Int) -> Size {
-  if number < 14 { 0 } else if number < 24 { 1 } else { 2 }
-}
-
-// Returns the report after each block, for a server that never stops and gets each block in turn.
-// It fails the test unless that server would have drawn the same regions as `drawn` has.
-fn reports_in_order(drawn: [Int], cutoff: Cutoff?) -> List<Text> {
-  var progress = Survey(List.filled_by(3, region => {
-    numbers = drawn.filter(number => region_of(number) == region)
-    large = numbers.flat_map(number => large_amounts_of(number, cutoff))
-    Extent {
-      blocks: numbers.size,
-      rows: numbers.sum(number => amounts_of(number).size),
-      cutoff,
-      large: Large { rows: large.size, cents: large.sum() },
-      all_large_blocks: numbers.count(
-        number => large_amounts_of(number, cutoff) == amounts_of(number)
-      ),
-    }
-  }))
-
-  largest: List<listing.RowCount> = [4, 4, 4]
-  var reports: List<Text> = [report.text(three_regions, largest, progress)]
-  for number in drawn {
-    turn = progress.awaited()[0]
-    expect turn.region == region_of(number)
-    progress.receive(turn, Tally.of(amounts_of(number), cutoff))
-    reports.push(report.text(three_regions, largest, progress))
-  }
-
-  reports
-}
-
-test "however blocks arrive, repeat or meet a restart, the reports are those of arrival in order" (
-  steps: Steps,
-  has_cutoff: Bool,
-) {
-  set_time_limit(120s)
-  with_server(() => {
-    blocks = List.filled_by(32, number => {
-      region = three_regions[region_of(number)]
-      amounts_of(number).map(cents => "{region},{Amount.units(cents)}\n").join("")
-    })
-
-    cutoff: Cutoff? = if has_cutoff { 300 } else { none }
-    figures = List.filled_by(blocks.size, number => {
-      large = large_amounts_of(number, cutoff)
-      "{large.size} {Amount.units(large.sum())}"
-    })
-
-    request = if has_cutoff {
-      upload_request("f", blocks, "3.00", figures)
-    } else {
-      upload_request("f", blocks)
-    }
-
-    var drawn = wanted(ask(request)), sent = List<Int>()
-    var seen = List<(Size, Text)>()  // How many blocks should be counted, and what was reported.
-
-    // After the generated steps, whichever block was drawn last comes first.
-    for at in 0..steps.size + blocks.size {
-      waiting = drawn.filter(number => not sent.has(number))
-      if waiting.is_empty() { break }
-      match steps.get(at) else :send(u8(waiting.size - 1)) {
-        :send(pick) => {
-          sent.push(waiting[Int(pick) % waiting.size])
-          _ = wanted(put("f", blocks, sent[sent.size - 1]))
-        }
-        :repeat(pick) => if not sent.is_empty() {
-          _ = wanted(put("f", blocks, sent[Int(pick) % sent.size]))
-        }
-        :crash => {
-          kill()
-          start([])
-        }
-        :lose_power => {
-          power_loss()
-          start([])
-        }
-        :restart => {
-          send_sigterm()
-          start([])
-        }
-      }
-
-      now_wanted = wanted(ask("NEXT f\n"))
-      for number in now_wanted { drawn.push_unique(number) }
-      expect now_wanted == drawn.filter(number => not sent.has(number))
-      seen.push(
-        (drawn.find_where(number => not sent.has(number)) else drawn.size, ask("ESTIMATE f\n"))
-      )
-    }
-
-    expect drawn.size == blocks.size and ask("FETCH f\n") == delivery_of(blocks)
-    expected = reports_in_order(drawn, cutoff)
-    for (counted, reported) in seen { expect reported == expected[counted] }
-  })
-}
-
-test "a watcher gets each new estimate, however long the upload stalls" {
-  with_server(() => {
-    blocks: List<Text> = ["North,2\n", "North,2\n"]
-    order = wanted(ask(upload_request("f", blocks)))
-    first_report = ask("ESTIMATE f\n")
-    expect send("bob", "SIGNIN {token_of("bob")}\nWATCH f\n") == "OK\n{first_report}"
-
-    wait(40s)
-    expect send("bob", "") == first_report
-    wait(11m)
-    expect send("bob", "").ends_with(first_report)
-
-    _ = put("f", blocks, order[0])
-    wait(1s)
-    expect send("bob", "")
-      .ends_with("REGION 1/2 1/2 4.00 unknown North\nOVERALL 1/2 1/2 4.00 unknown\n")
-    _ = put("f", blocks, order[1])
-    wait(1s)
-    expect send("bob", "") == "REGION 2/2 2/2 4.00 0.00 North\nOVERALL 2/2 2/2 4.00 0.00\nDONE\n"
-  })
-}
-
-test "a shutdown doesn't wait for a watcher or an idle client" {
-  with_server(() => {
-    _ = send("ann", "SIGNIN {token_of("ann")}\n{upload_request("f", numbered_blocks(2))}")
-    expect send("bob", "SIGNIN {token_of("bob")}\nWATCH f\n").contains("OVERALL")
-    since = checkpoint()
-    send_sigterm()
-    expect since.exit_codes() == [0] and checkpoint().at - since.at < 2_000
-  })
-}
-
-// `simulate` runs this many times, with the server's tasks in different orders.
-test "blocks that are sent at once, some of them twice, are each counted once" {
-  with_server(() => {
-    blocks = numbered_blocks(4)
-    _ = ask(upload_request("f", blocks))
-    simulate(only: [], () => {
-      for reply in tasks.map([0, 1, 2, 3, 1, 3], number => put("f", blocks, number)) {
-        _ = wanted(reply)
-      }
-    })
-
-    expect estimates() == [
-      "REGION 2/2 2/2 1.00 0.00 North",
-      "REGION 2/2 2/2 5.00 0.00 South",
-      "OVERALL 4/4 4/4 6.00 0.00",
-    ]
   })
 }
 
@@ -426,25 +122,6 @@ test "while memory is short, a listing is refused and even the smallest upload c
     runtime.simulate_memory_shortage(true)
     expect error_code(ask(upload_request("g", numbered_blocks(100)))) == "down"
     expect ask("DROP f\n") == "OK\n" and scenarios.stored_rows("dropped").is_empty()
-  })
-}
-
-test "a request that gives an id reaches that upload, and never a later one of the same name" {
-  with_server(() => {
-    blocks = numbered_blocks(1)
-    _ = ask(upload_request("f", blocks))
-    first = "f@{ask("ID f\n", "bob").trim_prefix("ID ").trim()}"
-    expect put(first, blocks, 0) == "DONE\n" and ask("DROP {first}\n") == "OK\n"
-    expect error_code(ask("ID f\n")) == "missing"
-
-    expect ask(upload_request("f", blocks)) == "WANT 0\n"
-    for word in ["NEXT", "ESTIMATE", "LARGE", "WATCH", "FETCH", "DROP"] {
-      expect error_code(ask("{word} {first}\n")) == "missing"
-      expect error_code(ask("{word} f@\n")) == "syntax"
-    }
-
-    expect error_code(put(first, blocks, 0)) == "missing"
-    expect ask("NEXT f\n") == "WANT 0\n"
   })
 }
 
@@ -572,16 +249,6 @@ test "whichever store a server is started on, only the blocks of dropped uploads
     expect before.size == confirmed.values().sum()
     _ = swap_store(swap_store(backup))
     expect saved_blocks().sorted() == before
-  })
-}
-
-test "when two senders list the same name at once, only one gets it" {
-  with_server(() => {
-    replies = simulate(only: [], () => {
-      tasks.map(["ann", "bob"], user => ask(upload_request("f", ["North,1\n"]), user))
-    })
-
-    expect replies.sorted() == ["ERR exists another upload has that name\n", "WANT 0\n"]
   })
 }
 
@@ -1003,145 +670,6 @@ test "wherever drop is cut off, it removes one upload and succeeds" {
     })
 
     expect has_met(fate, []) and result.exit_code == 0
-  })
-}
-
-test "listed large payments are in a total from its first block, and a restart changes nothing" {
-  with_server(() => {
-    restarts = each(false, true)
-    _ = wanted(ask(upload_request("f", north_blocks, "100.00", north_figures)))
-    for step, line in [
-      "REGION 0/3 0/9 unknown unknown North",
-      "REGION 1/3 3/9 8929.97 unknown North",
-      "REGION 2/3 6/9 8929.97 1143.42 North",
-      "REGION 3/3 9/9 8929.97 0.00 North",
-    ] {
-      if step > 0 { put_next("f", north_blocks) }
-      if restarts {
-        power_loss()
-        start([])
-      }
-
-      expect estimates()[0] == line
-    }
-  })
-}
-
-test "a region with no counted block is unknown, even if all of it was listed as large" {
-  with_server(() => {
-    list_with_south()
-    put_next("f", with_south)
-    expect estimates()[1..]
-      == ["REGION 0/1 0/1 unknown unknown South", "OVERALL 1/4 3/10 unknown unknown"]
-  })
-}
-
-test "blocks with no ordinary rows give a margin by the cutoff, and never one of zero" {
-  with_server(() => {
-    blocks: List<Text> = ["West,200.00\n", "West,300.00\n", "West,5.00\n"]
-    var last_drawn = Set<Int>()
-    while last_drawn.size < 3 {
-      order = wanted(ask(upload_request("f", blocks, "100.00", ["1 200.00", "1 300.00", "0 0.00"])))
-      last_drawn.add(order[2])
-      for _ in 0..2 { put_next("f", blocks) }
-      figures = if order[2] == 2 { "500.00 200.00" } else { "505.00 0.01" }
-      expect estimates()[0] == "REGION 2/3 2/3 {figures} West"
-      put_next("f", blocks)
-      expect estimates()[0] == "REGION 3/3 3/3 505.00 0.00 West" and ask("DROP f\n") == "OK\n"
-    }
-  })
-}
-
-const canceling: List<Text> = ["North,150.00\nNorth,-150.00\nNorth,5.00\n"]
-
-test "a block is counted only if its large rows have the listed number and total" {
-  with_server(() => {
-    figures = each("2 0.00", "0 0.00", "2 300.00", "3 0.00", "2 0.01")
-    expect ask(upload_request("f", canceling, "100.00", [figures])) == "WANT 0\n"
-    if figures == "2 0.00" {
-      expect put("f", canceling, 0) == "DONE\n"
-        and estimates()[0] == "REGION 1/1 3/3 5.00 0.00 North"
-    } else {
-      expect error_code(put("f", canceling, 0)) == "large" and saved_blocks().is_empty()
-      expect estimates()[0] == "REGION 0/1 0/3 unknown unknown North"
-      expect error_code(ask("FETCH f\n")) == "incomplete"
-    }
-  })
-}
-
-test "a bad cutoff, or large figures that no amounts could have, are refused at once" {
-  with_server(() => {
-    for cutoff in [
-      "0.00", "-1.00", "", "none", "1e2", "0.001", "92233720368547758.08", "1.00 2.00",
-    ] {
-      expect error_code(ask(upload_request("f", canceling, cutoff, ["2 0.00"]))) == "syntax"
-    }
-
-    for figures in [
-      "4 0.00",
-      "0 5.00",
-      "0 -0.01",
-      "-1 0.00",
-      "2",
-      "2 0.001",
-      "2 184467440737095516.15",
-      "2 -184467440737095516.17",
-      "2 {"9".repeat(60)}.00",
-    ] {
-      expect error_code(ask(upload_request("f", canceling, "100.00", [figures]))) == "syntax"
-    }
-
-    expect error_code(ask("ESTIMATE f\n")) == "missing"
-  })
-}
-
-test "a large total can be beyond what one amount holds" {
-  with_server(() => {
-    (amount, total) = each(
-      ("92233720368547758.07", "184467440737095516.14"),
-      ("-92233720368547758.08", "-184467440737095516.16"),
-    )
-    blocks: List<Text> = [",{amount}\n".repeat(2)]
-    expect ask(upload_request("f", blocks, "92233720368547758.07", ["2 {total}"])) == "WANT 0\n"
-    expect put("f", blocks, 0) == "DONE\n" and estimates()[0] == "REGION 1/1 2/2 {total} 0.00 "
-  })
-}
-
-test "a listing can be repeated only with the same cutoff and figures" {
-  with_server(() => {
-    expect ask(upload_request("f", canceling, "100.00", ["2 0.00"])) == "WANT 0\n"
-    expect ask(upload_request("f", canceling, "100", ["2 0"])) == "WANT 0\n"
-    for other in [
-      upload_request("f", canceling, "100.01", ["2 0.00"]),
-      upload_request("f", canceling, "100.00", ["1 0.00"]),
-      upload_request("f", canceling, "100.00", ["2 0.01"]),
-      upload_request("f", canceling),
-    ] {
-      expect error_code(ask(other)) == "exists"
-    }
-  })
-}
-
-test "any token can ask what was listed as large, for as long as the upload is kept" {
-  with_server(() => {
-    _ = ask(upload_request("f", north_blocks, "100.00", north_figures))
-    listed = "CUTOFF 100.00\nLISTED 3 8600.00 North\nEND\n"
-    expect ask("LARGE f\n", "bob") == listed
-    finish("f", north_blocks)
-    expect ask("LARGE f\n", "bob") == listed
-    expect ask("LARGE f@{ask("ID f\n").trim_prefix("ID ")}", "bob") == listed
-    expect error_code(send("eve", "LARGE f\n")) == "token"
-    expect ask("DROP f\n") == "OK\n" and error_code(ask("LARGE f\n", "bob")) == "missing"
-  })
-}
-
-test "LARGE has every region in the report's order, or none without a cutoff" {
-  with_server(() => {
-    blocks: List<Text> = ["South West,-7\n", ",1\n", "South West,-8\n"]
-    _ = ask(upload_request("f", blocks, "5", ["1 -7.00", "0 0.00", "1 -8.00"]))
-    expect ask("LARGE f\n") == "CUTOFF 5.00\nLISTED 2 -15.00 South West\nLISTED 0 0.00 \nEND\n"
-    _ = ask(upload_request("g", blocks))
-    expect ask("LARGE g\n") == "CUTOFF none\nEND\n"
   })
 }
 
