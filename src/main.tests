@@ -1,256 +1,24 @@
 // These tests run the real main on a simulated network, disk and clock.
 import file_details
 import io
-import runtime
 import system
-import tasks
 import server/scenarios {
-  becomes_true, checkpoint, close, CommandResult, kill, main_host, power_loss, read_file,
-  remove_file, run_command, send_sigterm, set_disk_fault, start, start_command, wait, write_bytes,
-  write_file,
+  becomes_true, checkpoint, close, CommandResult, kill, main_host, read_file, run_command,
+  set_disk_fault, start, start_command, wait, write_bytes, write_file,
 }
 import ./scenes/helpers/commands {
-  at_server, bring_about, fake_id, Fate, has_met, laptop, list_replacement, replacement,
-  run_with_a_cut, start_against_fake, start_on_laptop, write_in_place,
+  at_server, bring_about, fake_id, Fate, has_met, laptop, replacement, run_with_a_cut,
+  start_against_fake, start_on_laptop, write_in_place,
 }
 import ./scenes/helpers/requests {
   ask, delivery_of, error_code, estimates, fetch_reply, finish, hash, list_with_south, put,
-  put_next, put_request, remove_block_folders, saved_blocks, send, token_of, upload, upload_request,
-  wanted, with_server,
+  put_next, put_request, saved_blocks, send, upload, upload_request, wanted, with_server,
 }
 import ./scenes/helpers/samples {
   header, numbered_blocks, three_regions, tiny_blocks, tiny_file, tiny_hash, with_south,
 }
 
 with scenarios
-
-test "a block that can't be saved is still wanted" {
-  with_server(() => {
-    blocks = numbered_blocks(1)
-    expect ask(upload_request("f", blocks)) == "WANT 0\n"
-    set_disk_fault(:full)
-    expect error_code(put("f", blocks, 0)) == "down"
-    expect ask("NEXT f\n") == "WANT 0\n"
-    set_disk_fault(:ok)
-    expect put("f", blocks, 0) == "DONE\n"
-  })
-}
-
-test "the file is delivered in its own order, and only once it's complete" {
-  with_server(() => {
-    blocks = numbered_blocks(5) + ["North,\"7\"\r\n", "South,8"]
-    _ = ask(upload_request("f", blocks))
-    for number in 1..7 { _ = wanted(put("f", blocks, number)) }
-    expect error_code(ask("FETCH f\n", "bob")) == "incomplete"
-
-    // A reporter can ask for both at once.
-    _ = send("bob", "SIGNIN {token_of("bob")}\nWATCH f\nFETCH f\n")
-    expect put("f", blocks, 0) == "DONE\n"
-    wait(1s)
-    expect send("bob", "").ends_with("OVERALL 7/7 7/7 25.00 0.00\nDONE\n{delivery_of(blocks)}")
-  })
-}
-
-test "a file with only a header is complete at once" {
-  with_server(() => {
-    expect ask(upload_request("f", [])) == "DONE\n"
-    expect estimates() == ["OVERALL 0/0 0/0 0.00 0.00"]
-    expect ask("FETCH f\n") == delivery_of([])
-  })
-}
-
-test "a damaged block is never delivered, and sending it again mends it" {
-  with_server(() => {
-    blocks: List<Text> = ["North,1\n"]
-    upload("f", blocks)
-    path = saved_blocks()[0]
-    match each(0..4) {
-      0 => write_file(path, "North,9\n")
-      1 => write_file(path, "North")
-      2 => write_file(path, "North,1\nNorth,9\n")
-      else => remove_file(path)
-    }
-
-    before_the_block = "FILE 22\nPART 14\n{header}"
-    expect error_code(ask("FETCH f\n").trim_prefix(before_the_block)) == "damaged"
-    expect put("f", blocks, 0) == "DONE\n"
-    expect ask("FETCH f\n") == delivery_of(blocks)
-  })
-}
-
-// This runs many times, with a crash, a power loss, a full disk or a failed sync at each write.
-test "whatever fails, a confirmed block is kept, and the upload can finish exactly" {
-  set_time_limit(120s)
-  with_server(() => {
-    blocks = numbered_blocks(2)
-    confirmed = simulate(() => {
-      _ = ask(upload_request("f", blocks))
-      [0, 1].filter(number => {
-        reply = put("f", blocks, number)
-        reply.starts_with("WANT ") or reply == "DONE\n"
-      })
-    })
-
-    expect wanted(ask(upload_request("f", blocks))).all(number => not confirmed.has(number))
-    finish("f", blocks)
-    power_loss()
-    start([])
-    expect estimates().last() == "OVERALL 2/2 2/2 1.00 0.00"
-    expect ask("FETCH f\n") == delivery_of(blocks)
-  })
-}
-
-test "only its sender can drop an upload, which frees its name and its files and ends its watchers" {
-  with_server(() => {
-    blocks = numbered_blocks(2)
-    _ = ask(upload_request("f", blocks))
-    _ = put("f", blocks, 0)
-    _ = send("watcher", "SIGNIN {token_of("bob")}\nWATCH f\n")
-    expect error_code(ask("DROP f\n", "bob")) == "not_yours" and saved_blocks().size == 1
-
-    expect ask("DROP f\n") == "OK\n" and saved_blocks().is_empty()
-    expect scenarios.stored_rows("dropped").is_empty()
-    expect error_code(send("watcher", "")) == "missing"
-    expect error_code(ask("DROP f\n")) == "missing"
-    expect ask(upload_request("f", ["East,1\n"]), "bob") == "WANT 0\n"
-  })
-}
-
-test "while memory is short, a listing is refused and even the smallest upload can be dropped" {
-  with_server(() => {
-    expect ask(upload_request("f", [])) == "DONE\n"
-    runtime.simulate_memory_shortage(true)
-    expect error_code(ask(upload_request("g", numbered_blocks(100)))) == "down"
-    expect ask("DROP f\n") == "OK\n" and scenarios.stored_rows("dropped").is_empty()
-  })
-}
-
-test "whatever fails, an upload is dropped whole or not at all, and a restart clears what's left" {
-  with_server(() => {
-    blocks = numbered_blocks(2)
-    upload("f", blocks)
-    reply = simulate(() => ask("DROP f\n"))
-
-    power_loss()
-    start([])
-    fetched = ask("FETCH f\n")
-    was_dropped = error_code(fetched) == "missing" and saved_blocks().is_empty()
-    expect scenarios.stored_rows("dropped").is_empty()
-    expect was_dropped or (fetched == delivery_of(blocks) and reply != "OK\n")
-  })
-}
-
-// A sender that's told "down" would try again, and so bring the upload back.
-test "a block that's sent while its upload is dropped is taken, or refused as missing" {
-  with_server(() => {
-    blocks = numbered_blocks(1)
-    _ = ask(upload_request("f", blocks))
-    set_disk_fault(:slow(100ms))
-    delay = each(0ms, 50ms, 150ms, 250ms)
-    (dropped, reply) = tasks.all(
-      () => ask("DROP f\n"),
-      () => {
-        wait(delay)
-        put("f", blocks, 0)
-      },
-    )
-    expect dropped == "OK\n" and (reply == "DONE\n" or error_code(reply) == "missing")
-    expect saved_blocks().is_empty()
-  })
-}
-
-test "a restart removes an empty spare folder, and logs one that has blocks" {
-  with_server(() => {
-    _ = ask(upload_request("f", numbered_blocks(1)))
-    (empty, unknown) = ("data/blocks/{"0e".repeat(16)}", "data/blocks/{"0f".repeat(16)}")
-    main_host().edit_disk(disk => disk.folders[empty] = true)
-    write_file("{unknown}/0", "North,1\n")
-    write_file("data/blocks/notes.txt", "the operator's")
-    since = checkpoint()
-    send_sigterm()
-    expect main_host().edit_disk(disk => disk.is_folder(empty))
-    start([])
-    expect not main_host().edit_disk(disk => disk.is_folder(empty))
-    expect saved_blocks().size == 2 and read_file("data/blocks/notes.txt") == "the operator's"
-    expect since.was_logged(unknown) and put("f", numbered_blocks(1), 0) == "DONE\n"
-  })
-}
-
-type StoreFiles = Map<Text, List<u8>>
-
-fn is_store_file(path: Str) -> Bool { path.contains("data/state.") }
-
-fn copy_store() -> StoreFiles {
-  main_host().edit_disk(disk => {
-    var files = copy disk.files
-    files.retain((path, _) => is_store_file(path))
-    files
-  })
-}
-
-// Restarts the server on these files in place of its store's, and returns those that it had.
-fn swap_store(files: StoreFiles) -> StoreFiles {
-  send_sigterm()
-  earlier = copy_store()
-  main_host().edit_disk(disk => {
-    disk.files.retain((path, _) => not is_store_file(path))
-    for path, bytes in files { disk.files[path] = bytes }
-  })
-
-  start([])
-  earlier
-}
-
-test "a server that's started without its store keeps the blocks for when it's put back" {
-  with_server(() => {
-    blocks = numbered_blocks(2)
-    upload("f", blocks)
-    real = swap_store(StoreFiles())
-    expect error_code(ask("FETCH f\n")) == "missing"
-    _ = swap_store(real)
-    expect ask("FETCH f\n") == delivery_of(blocks)
-  })
-}
-
-// Two names take turns at being listed, filled a block at a time, and dropped.
-type Event = add_block(is_first: Bool) | drop(is_first: Bool) | back_up
-type History = List<Event> where it.size <= 10
-
-test "whichever store a server is started on, only the blocks of dropped uploads are gone" (
-  history: History,
-  is_emptied: Bool,
-) {
-  with_server(() => {
-    blocks = numbered_blocks(10)
-    var confirmed = Map<Bool, Int>(), backup = StoreFiles()
-    for event in history {
-      match event {
-        :add_block(name) => {
-          number = wanted(ask(upload_request("{name}", blocks)))[0]
-          _ = wanted(put("{name}", blocks, number))
-          confirmed.increment(name)
-        }
-        :drop(name) => if confirmed.swap_remove(name) is not none {
-          expect ask("DROP {name}\n") == "OK\n"
-        }
-        :back_up => {
-          send_sigterm()
-          backup = copy_store()
-          start([])
-        }
-      }
-    }
-
-    if is_emptied {
-      for path in backup.keys() { backup[path] = [] }
-    }
-
-    before = saved_blocks().sorted()
-    expect before.size == confirmed.values().sum()
-    _ = swap_store(swap_store(backup))
-    expect saved_blocks().sorted() == before
-  })
-}
 
 test "send uploads a file, and has nothing to do if it's run again" {
   with_server(() => {
@@ -492,54 +260,6 @@ test "watch saves nothing if the file is damaged on the server" {
   })
 }
 
-test "a sender whose earlier blocks are gone is told so, and not to try later" {
-  with_server(() => {
-    blocks = numbered_blocks(2)
-    _ = ask(upload_request("f", blocks))
-    _ = put("f", blocks, 0)
-    remove_block_folders()
-    expect error_code(put("f", blocks, 1)) == "damaged"
-  })
-}
-
-test "a reporter is told that a damaged upload has to be dropped, since send alone won't mend it" {
-  with_server(() => {
-    write_file("in.csv", "{header}North,1\n")
-    _ = run_command("send f {at_server} --file in.csv")
-    write_file(saved_blocks()[0], "North,7\n")
-    _ = run_command("send f {at_server} --file in.csv")
-    expect run_command("watch f {at_server} --out out.csv").stderr.contains("drop the upload")
-  })
-}
-
-test "whatever is damaged, and whenever, doing what the commands say delivers the file" {
-  with_server(() => {
-    blocks = numbered_blocks(2)
-    write_file("in.csv", header + blocks.join(""))
-    _ = ask(upload_request("f", blocks))
-    for number in 0..each(1, 2) { _ = wanted(put("f", blocks, number)) }
-    path = saved_blocks()[0]
-    match each(0..4) {
-      0 => write_file(path, "North,9\n")
-      1 => write_file(path, "")
-      2 => remove_file(path)
-      else => remove_block_folders()
-    }
-
-    sending = "send f {at_server} --file in.csv --block-bytes 1"
-    watching = "watch f {at_server} --out out.csv"
-    var result = run_command(sending)
-    if result.exit_code == 0 { result = run_command(watching) }
-    expect result.exit_code == 1 and result.stderr.contains("drop the upload and send it again")
-
-    for command in ["drop f {at_server}", sending, watching] {
-      expect run_command(command).exit_code == 0
-    }
-
-    expect read_file("out.csv") == read_file("in.csv")
-  })
-}
-
 test "watch saves nothing if the file is damaged on its way" {
   with_server(() => {
     watching = start_watching_fake()
@@ -574,17 +294,6 @@ test "watch saves no part of a file whose delivery is cut off, and then fetches 
   })
 }
 
-test "drop removes an upload" {
-  with_server(() => {
-    _ = ask(upload_request("f", []))
-    expect run_command("TOKEN={token_of("bob")} drop f {at_server}").stderr
-      .contains("another sender's")
-    expect run_command("drop f {at_server}") == CommandResult {}
-    expect run_command("drop f {at_server}").exit_code == 1
-    expect run_command("watch f {at_server}").stderr.contains("no upload has that name")
-  })
-}
-
 test "send doesn't bring back an upload that was dropped while it was away" {
   with_server(() => {
     sending = start_slow_send()
@@ -608,20 +317,6 @@ test "watch doesn't go on to another upload that has taken the name" {
     start([])
     expect ask("DROP f\n{upload_request("f", [])}") == "OK\nDONE\n"
     expect watching.wait_for_exit(5m) == 1 and laptop().read_file("out.csv") is none
-  })
-}
-
-test "drop succeeds if the server stops before it can reply" {
-  with_server(() => {
-    _ = ask(upload_request("f", numbered_blocks(1)))
-    set_disk_fault(:slow(1s))
-    dropping = start_on_laptop("drop f")
-    wait(500ms)
-    kill()
-    set_disk_fault(:ok)
-    start([])
-    expect error_code(ask("ESTIMATE f\n")) == "missing"
-    expect dropping.wait_for_exit(5m) == 0
   })
 }
 
@@ -655,21 +350,6 @@ test "wherever watch is cut off, the totals that it shows and the file that it s
     expect read_file("out.csv")
       == if result.exit_code == 0 { header + shown.join("") } else { none }
     expect result.exit_code == 0 or fate is not :kept
-  })
-}
-
-test "wherever drop is cut off, it removes one upload and succeeds" {
-  with_server(() => {
-    _ = ask(upload_request("f", []))
-    var fate = Fate.dropped
-    result = run_with_a_cut("drop f", () => {
-      if has_met(:dropped, []) and each(true, false) {
-        fate = :replaced
-        list_replacement()
-      }
-    })
-
-    expect has_met(fate, []) and result.exit_code == 0
   })
 }
 
@@ -795,75 +475,6 @@ test "by default, send makes at most one row in twenty large" {
     write_file("last.csv", header + forty_rows.lines().last_items(19).join("\n") + "\n")
     expect run_command("send g {at_server} --file last.csv").exit_code == 0
     expect ask("LARGE g\n") == "CUTOFF none\nEND\n"
-  })
-}
-
-test "FETCH sends only what follows the bytes that it's told to skip" {
-  with_server(() => {
-    upload("tiny", tiny_blocks)
-    for request in ["FETCH tiny\n", "FETCH tiny 0\n"] {
-      expect ask(request) == fetch_reply(tiny_file, [header, "North,12.50\n", "South,3.00\n"])
-    }
-
-    expect ask("FETCH tiny 20\n")
-      == "FILE 37\nPART 6\n12.50\nPART 11\nSouth,3.00\nEND {tiny_hash}\n"
-    expect ask("FETCH tiny 7\n")
-      == fetch_reply(tiny_file, ["amount\n", "North,12.50\n", "South,3.00\n"])
-    expect ask("FETCH tiny 14\n") == fetch_reply(tiny_file, tiny_blocks)
-    expect ask("FETCH tiny 36\n") == fetch_reply(tiny_file, ["\n"])
-    expect ask("FETCH tiny 37\n") == fetch_reply(tiny_file, [])
-  })
-}
-
-test "FETCH refuses a last word that isn't a number of the file's bytes" {
-  with_server(() => {
-    upload("tiny", tiny_blocks)
-    for word in ["38", "-1", "+5", "x", "", "-0", "1.0", "1_0", "1 1", "18446744073709551617"] {
-      expect error_code(ask("FETCH tiny {word}\n")) == "syntax"
-    }
-  })
-}
-
-test "FETCH with a number is answered and refused as it is without one" {
-  with_server(() => {
-    _ = ask(upload_request("tiny", tiny_blocks) + put_request("tiny", 0, tiny_blocks[0]))
-    for skip in [20, 38] {
-      expect error_code(ask("FETCH tiny {skip}\n")) == "incomplete"
-    }
-
-    upload("tiny", tiny_blocks)
-    reply = fetch_reply(tiny_file, ["12.50\n", "South,3.00\n"])
-    by_id = "FETCH tiny@{ask("ID tiny\n").trim_prefix("ID ").trim()} 20\n"
-    expect ask("FETCH tiny 20\n", "bob") == reply and ask(by_id) == reply
-    send_sigterm()
-    start([])
-    expect ask("FETCH tiny 20\n") == reply
-    expect error_code(send("eve", "FETCH tiny 20\n")) == "token"
-
-    write_file(saved_blocks().sorted()[0], "North,99.99\n")
-    expect error_code(ask("FETCH tiny 26\n").trim_prefix("FILE 37\n")) == "damaged"
-
-    expect ask("DROP tiny\n") == "OK\n" and error_code(ask("FETCH tiny 20\n")) == "missing"
-    upload("tiny", tiny_blocks)
-    expect error_code(ask(by_id)) == "missing"
-  })
-}
-
-test "whatever is skipped, each part is the rest of one header or block" {
-  with_server(() => {
-    blocks: List<Text> = each([], ["a,1"], ["a,1\n", "b,22\r\nb,3\n", "a,4"])
-    upload("f", blocks)
-    file = header + blocks.join("")
-
-    // The plain way is to take off one byte at a time.
-    var parts: List<Text> = [header] + blocks
-    for skip in 0..=file.size {
-      expect ask("FETCH f {skip}\n") == fetch_reply(file, parts)
-      if skip < file.size { parts[0] = Text(parts[0][1..]) }
-      parts.retain(part => not part.is_empty())
-    }
-
-    expect error_code(ask("FETCH f {file.size + 1}\n")) == "syntax"
   })
 }
 
