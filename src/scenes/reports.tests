@@ -52,6 +52,25 @@ test "estimates grow in drawn order, have no overall figure until every region i
   })
 }
 
+test "short blocks give no margin, or one by the cutoff, even beside a full one" {
+  with_server(() => {
+    blocks: List<Text> = ["North,1.00\n".repeat(10)] + List.filled(3, Text("North,1.00\n"))
+    (cutoff, with_long, without_long) =
+      each((none, "unknown", "unknown"), (some("100.00"), "200.00", "2000.00"))
+    request = upload_request("f", blocks, cutoff, List.filled(4, Text("0 0.00")))
+    var outcomes = Set<Bool>()
+    while outcomes.size < 2 {
+      is_long_last = wanted(ask(request))[3] == 0
+      outcomes.add(is_long_last)
+      for _ in 0..3 { put_next("f", blocks) }
+      figures = if is_long_last { "3/13 13.00 {without_long}" } else { "12/13 13.00 {with_long}" }
+      expect estimates()[0] == "REGION 3/4 {figures} North"
+      put_next("f", blocks)
+      expect estimates()[0] == "REGION 4/4 13/13 13.00 0.00 North" and ask("DROP f\n") == "OK\n"
+    }
+  })
+}
+
 test "a watcher gets each new estimate, however long the upload stalls" {
   with_server(() => {
     blocks: List<Text> = ["North,2\n", "North,2\n"]

@@ -43,6 +43,22 @@ test "send lists nothing if a row is bad" {
   })
 }
 
+test "send takes a file of 1,000 regions, and names the line of one more" {
+  with_server(() => {
+    file = header + List.filled_by(1_000, i => "r{i},1\n").join("")
+    write_file("in.csv", file)
+    expect run_command("send f {at_server} --file in.csv").stdout
+      == "listed 1,000 blocks in 1,000 regions\nthe server has every block\n"
+    expect estimates().last() == "OVERALL 1000/1000 1000/1000 1000.00 0.00"
+
+    write_file("in.csv", file + "r1000,1\n")
+    result = run_command("send g {at_server} --file in.csv")
+    expect result.exit_code == 1
+    expect result.stderr.contains(`line 1002: "a file can have at most 1,000 regions"`)
+    expect error_code(ask("ID g\n")) == "missing"
+  })
+}
+
 // ## The cutoff
 
 const forty_rows = "North,3.00\n".repeat(37) + "North,20.00\nNorth,50.00\nNorth,-700.00\n"

@@ -1,10 +1,14 @@
 // The tables that the command `watch` prints. watch_out.tests covers how it saves the file.
-import server/scenarios { checkpoint, kill, read_file, start, start_command, wait }
+import server/scenarios {
+  checkpoint, kill, read_file, start, start_command, wait, run_command, write_file,
+}
 import ./helpers/commands {
-  at_server, bring_about, Fate, laptop, replacement, run_with_a_cut, start_on_laptop,
+  at_server, bring_about, Fate, laptop, replacement, run_with_a_cut, start_on_laptop, fake_id,
+  start_against_fake,
 }
 import ./helpers/requests {
-  ask, finish, hash, list_with_south, put, put_next, upload, upload_request, wanted, with_server,
+  ask, finish, hash, list_with_south, put, put_next, send, upload, upload_request, wanted,
+  with_server,
 }
 import ./helpers/samples { header, numbered_blocks, three_regions, with_south }
 
@@ -108,6 +112,54 @@ test "watch gives the upload's own cutoff in place of the caution" {
 
 
       """
+  })
+}
+
+test "watch keeps a region's name as it is, and its overall line is the last" {
+  with_server(() => {
+    write_file("in.csv", "{header}overall,1000\n,2\nNorth  East,-3.5\n")
+    expect run_command("send f {at_server} --file in.csv").exit_code == 0
+    expect run_command("watch f {at_server}").stdout == """
+      region       rows counted     total  margin
+      overall               1/1  1,000.00   exact
+      (blank)               1/1      2.00   exact
+      North  East           1/1     -3.50   exact
+      overall               3/3    998.50   exact
+
+
+      """
+  })
+}
+
+const partial_report = """
+  REGION 2/3 2/3 6000.00 1234.56 North
+  REGION 1/2 1/2 4.00 unknown South
+  OVERALL 3/5 3/5 6004.00 unknown
+
+  """
+
+test "watch gives its caution if any region has a margin" {
+  with_server(() => {
+    watching = start_against_fake("watch f")
+    _ = send("server", "OK\nID {fake_id}\nCUTOFF none\nEND\n{partial_report}")
+    expect watching.stdout() == """
+      region   rows counted     total    margin
+      North             2/3  6,000.00  1,234.56
+      South             1/2      4.00   unknown
+      overall           3/5  6,004.00   unknown
+      A huge payment that hasn't been drawn can put a total far outside its margin.
+
+
+      """
+  })
+}
+
+test "watch shows no table if a report has other regions than the large totals do" {
+  with_server(() => {
+    watching = start_against_fake("watch f")
+    _ = send("server", "OK\nID {fake_id}\nCUTOFF 5.00\nLISTED 1 12.50 North\nEND\n{partial_report}")
+    expect watching.wait_for_exit(1s) == 1 and watching.stdout().is_empty()
+    expect watching.stderr().contains("what came from the server is garbled")
   })
 }
 

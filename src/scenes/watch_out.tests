@@ -33,8 +33,8 @@ fn has_saved_tiny() -> Bool {
 }
 
 // Starts `watch` on a server that the test plays, which has reported that the upload is complete.
-fn start_watching_fake() -> scenarios.HostProcess {
-  watching = start_against_fake("watch tiny --out copy.csv")
+fn start_watching_fake(out: Str = "copy.csv") -> scenarios.HostProcess {
+  watching = start_against_fake("watch tiny --out {out}")
   _ = send("server", "OK\nID {fake_id}\nCUTOFF none\nEND\nOVERALL 2/2 2/2 15.50 0.00\nDONE\n")
   watching
 }
@@ -204,6 +204,20 @@ test "watch saves nothing if the file is damaged on its way" {
   })
 }
 
+test "watch names FILE.part when the hash is wrong, unless it keeps none" {
+  with_server(() => {
+    (out, message) = each(
+      ("/dev/null", "what came from the server is garbled"),
+      ("bad.csv", "the file was garbled on its way, or another program changed"),
+    )
+    watching = start_watching_fake(out)
+    _ = send("server", delivery_of(tiny_blocks).replace("12.50", "92.50"))
+    expect watching.wait_for_exit(1m) == 1 and watching.stderr().contains(message)
+    expect watching.stderr().contains("bad.csv.part") == (out == "bad.csv")
+    expect read_file("bad.csv") is none and read_file("{out}.part") is none
+  })
+}
+
 test "watch starts again if FILE.part isn't the start of the file" {
   with_server(() => {
     upload("tiny", tiny_blocks)
@@ -212,6 +226,28 @@ test "watch starts again if FILE.part isn't the start of the file" {
     result = run_command(watch_tiny)
     expect result.stdout == "{tiny_table}resuming after byte {stale.size}\n{saved_tiny}"
     expect result.exit_code == 0 and result.stderr.contains("starting again") and has_saved_tiny()
+  })
+}
+
+test "watch starts again on a new connection after a refusal, and on the same one otherwise" {
+  with_server(() => {
+    is_too_long = each(false, true)
+    write_file("copy.csv.part", if is_too_long { tiny_file + "x" } else { "x".repeat(37) })
+    watching = start_watching_fake()
+    reply = if is_too_long { "ERR syntax no\n" } else { fetch_reply(tiny_file, []) }
+    next = write_bytes("server", reply, 1s)
+    expect read_file("copy.csv.part") == "" and next.is_closed() == is_too_long
+    if is_too_long {
+      expect next.bytes().is_empty()
+      close("server")
+      wait(5s)
+      expect send("server", "OK\n").ends_with("FETCH tiny@{fake_id}\n")
+    } else {
+      expect next.bytes() == "FETCH tiny@{fake_id}\n"
+    }
+
+    _ = send("server", delivery_of(tiny_blocks))
+    expect watching.wait_for_exit(1m) == 0 and has_saved_tiny()
   })
 }
 
