@@ -1,6 +1,7 @@
 import ./estimate { Extent }
-import ./sample { Sample, Tally }
+import ./sample { Tally }
 import ./stratum { Stratum }
+import ./tallies { extent_of, tallies_of }
 
 // Each block has one row, and a region's amounts swing around 1,000 by the same distance.
 data Region { blocks: Size, swing: Int }
@@ -70,18 +71,7 @@ const cutoff = 10_000
 
 // Returns how many of the first `count` turns each region gets. `file` has each region's blocks.
 fn shares_with_cutoff(file: [List<List<Int>>], count: Size) -> List<Size> {
-  var strata = file.map(blocks => {
-    var all = Sample.empty()
-    for amounts in blocks { all = all.with_block(Tally.of(amounts, cutoff)) }
-    Stratum(Extent {
-      blocks: all.blocks,
-      rows: all.rows,
-      cutoff,
-      large: all.large,
-      all_large_blocks: all.all_large_blocks,
-    })
-  })
-
+  var strata = file.map(blocks => Stratum(extent_of(tallies_of(blocks, cutoff), cutoff)))
   for _ in 0..count {
     region = next_region(strata.map(each => each.standing())) else panic("blocks are left")
     edit stratum = strata[region]

@@ -1,52 +1,50 @@
 import ./sample { Tally }
+import ./tallies { extent_of, sample_of, tallies_of }
 
 fn largest_of(blocks: [List<Int>]) -> RowCount { blocks.map(block => block.size).max() else 1 }
 
-// Unless `largest` is given, one of these blocks is the region's largest.
-fn estimate_of(
+// The estimate for a region with these blocks, once the first `counted` of them are.
+fn estimate_after(
+  counted: Size,
   blocks: [List<Int>],
-  whole_blocks: Size,
-  whole_rows: Size,
+  cutoff: Cutoff? = none,
   largest: RowCount? = none,
 ) -> Estimate? {
-  var seen = Sample.empty()
-  for amounts in blocks { seen = seen.with_block(Tally.of(amounts)) }
-  of_region(
-    seen,
-    Extent { blocks: whole_blocks, rows: whole_rows },
-    largest else largest_of(blocks),
-  )
+  all = tallies_of(blocks, cutoff)
+  of_region(sample_of(all[..counted]), extent_of(all, cutoff), largest else largest_of(blocks))
 }
 
 fn known(total: i128, margin: i128) -> Estimate? { Estimate { total, margin } }
 
 test "an unsampled region has no estimate, and one block gives no margin" {
-  expect estimate_of([], 3, 10) is none
-  expect estimate_of([[100, 100, 101]], 3, 10) == Estimate { total: 1003, margin: none }
+  blocks: List<List<Int>> = [[100, 100, 101], [0, 0, 0], [0, 0, 0, 0]]
+  expect estimate_after(0, blocks) is none
+  expect estimate_after(1, blocks) == Estimate { total: 1003, margin: none }
 }
 
 // The standard deviation is 1,000, so the margin is 4.303 * 16 * 1,000 * sqrt(0.75 / 4), or
 // 29,812.06.
-expect estimate_of([[1_500], [1_500], [1_500], [3_500]], 16, 16) == known(32_000, 29_813)
+expect estimate_after(4, List.filled_by(16, i => [if i == 3 { 3_500 } else { 1_500 }]))
+  == known(32_000, 29_813)
 
 test "a block counts for as many rows as it has" {
-  expect estimate_of([[100], [500, 500, 500]], 5, 10)?.total == 4_000
+  expect estimate_after(2, [[100], [500, 500, 500], [0, 0], [0, 0], [0, 0]])?.total == 4_000
 }
 
 test "a sample is worth as many blocks as its rows would fill, to the nearest one" {
-  blocks = List.filled_by(21, i => List.filled(1, i * 100))
+  blocks = List.filled_by(100, i => List.filled(1, i * 100))
   (largest, degrees) = each((1, 7), (2, 4), (6, 2), (7, 1), (14, 1))
 
   // The standard error is 100 * 620.48 * sqrt(0.79 / 21).
-  margin = estimate_of(blocks, 100, 100, largest)?.margin else panic("it's worth two blocks")
+  margin = estimate_after(21, blocks, none, largest)?.margin else panic("it's worth two blocks")
   expect (F64(margin) - t_quantile(degrees) * 12_034.67).abs() < 1.1
-  expect estimate_of(blocks, 100, 100, 15) == Estimate { total: 100_000, margin: none }
+  expect estimate_after(21, blocks, none, 15) == Estimate { total: 100_000, margin: none }
 }
 
 test "identical blocks don't make a total exact, but the last block does" {
-  expect estimate_of([[5], [5]], 3, 3) == known(15, 1)
-  expect estimate_of([[5], [5], [-900]], 3, 3) == known(-890, 0)
-  expect estimate_of([[5, 6]], 1, 2) == known(11, 0)
+  expect estimate_after(2, [[5], [5], [-900]]) == known(15, 1)
+  expect estimate_after(3, [[5], [5], [-900]]) == known(-890, 0)
+  expect estimate_after(1, [[5, 6]]) == known(11, 0)
 }
 
 test "the largest amounts in the largest file stay in range" {
@@ -79,30 +77,6 @@ test "t's percentiles match the published ones" {
 }
 
 // ## With a cutoff
-
-// The estimate for a region with these blocks, once the first `counted` of them are.
-fn estimate_after(
-  counted: Size,
-  blocks: [List<Int>],
-  cutoff: Cutoff?,
-  largest: RowCount? = none,
-) -> Estimate? {
-  var seen = Sample.empty(), all = Sample.empty()
-  for i, amounts in blocks {
-    all = all.with_block(Tally.of(amounts, cutoff))
-    if i < counted { seen = all }
-  }
-
-  whole = Extent {
-    blocks: all.blocks,
-    rows: all.rows,
-    cutoff,
-    large: all.large,
-    all_large_blocks: all.all_large_blocks,
-  }
-
-  of_region(seen, whole, largest else largest_of(blocks))
-}
 
 test "large rows are in the total from the first block, and the margin is the ordinary rows'" {
   blocks: List<List<Int>> = [

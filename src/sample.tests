@@ -1,8 +1,4 @@
-fn sample_of(blocks: [List<Int>]) -> Sample {
-  var sample = Sample.empty()
-  for amounts in blocks { sample = sample.with_block(Tally.of(amounts)) }
-  sample
-}
+import ./tallies { sample_of, tallies_of }
 
 // The textbook's two passes over all the amounts.
 fn plain_spread(blocks: [List<Int>]) -> F64 {
@@ -26,26 +22,27 @@ test "the running sums match two passes over the amounts" (
   rest: List<Amounts>,
 ) {
   blocks = ([first, second] + rest).map(block => block.map(amount => Int(amount)))
-  sample = sample_of(blocks)
+  sample = sample_of(tallies_of(blocks))
   expect sample.cents == blocks.sum(block => block.sum())
   expected = plain_spread(blocks)
   expect sample.spread() is some(spread) and (spread - expected).abs() <= 1e-5 + 1e-9 * expected
 }
 
-test "one block has no spread" { expect sample_of([[1, 500, 9]]).spread() is none }
+test "one block has no spread" { expect sample_of(tallies_of([[1, 500, 9]])).spread() is none }
 
 test "blocks that agree by luck still show their rows' spread" {
-  expect sample_of([[0, 0, 600], [600, 0, 0]]).spread() is some(spread) and 178.8 < spread < 178.9
+  expect sample_of(tallies_of([[0, 0, 600], [600, 0, 0]])).spread() is some(spread)
+    and 178.8 < spread < 178.9
 }
 
 test "a small spread among huge amounts isn't lost" {
   base = 1_000_000_000_000
-  expect sample_of([[base - 2], [base], [base + 2]]).spread() == 2.0
+  expect sample_of(tallies_of([[base - 2], [base], [base + 2]])).spread() == 2.0
 }
 
 test "a total is exact beyond 64 bits" {
   most = Int.max_value()
-  expect sample_of([[most, most], [most, -1]]).cents == i128(most) * 3 - 1
+  expect sample_of(tallies_of([[most, most], [most, -1]])).cents == i128(most) * 3 - 1
 }
 
 test "a row is large from the cutoff up, whatever its sign" {
@@ -70,7 +67,7 @@ test "with a cutoff, the spread is just what the ordinary rows would have alone"
     if not kept.is_empty() { ordinary.push(kept) }
   }
 
-  alone = sample_of(ordinary)
+  alone = sample_of(tallies_of(ordinary))
   expect sample.spread() == alone.spread() and sample.ordinary_blocks() == alone.blocks
   expect sample.ordinary_rows() == alone.rows and sample.ordinary_cents() == alone.cents
 }

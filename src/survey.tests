@@ -1,21 +1,13 @@
 import random
-import ./large { Cutoff, Large }
+import ./large { Cutoff }
 import ./sizing { Sizes }
+import ./tallies { extent_of }
 
 // For each region, its blocks in their drawn order.
 type File = List<List<Tally>>
 
 fn survey_of(file: File, cutoff: Cutoff? = none) -> Survey {
-  Survey(file.map(blocks => Extent {
-    blocks: blocks.size,
-    rows: blocks.sum(block => block.rows),
-    cutoff,
-    large: Large {
-      rows: blocks.sum(block => block.large.rows),
-      cents: blocks.sum(block => block.large.cents),
-    },
-    all_large_blocks: blocks.count(block => block.large.rows == block.rows),
-  }))
+  Survey(file.map(blocks => extent_of(blocks, cutoff)))
 }
 
 fn Survey.deliver(edit self, file: File, turn: Turn) {
