@@ -7,7 +7,7 @@ import ./sample { Sample }
 // Both are in cents. The margin is none when too little is counted to measure it.
 pub data Estimate { total: i128, margin: i128? }
 
-// What was listed for a whole region. `rows` includes the large ones.
+// What a region's listed blocks add up to. `rows` includes the large ones.
 pub data Extent {
   blocks: Size,
   rows: Size,
@@ -19,75 +19,82 @@ pub data Extent {
 pub fn Extent.ordinary_blocks(self) -> Size { @blocks - @all_large_blocks }
 pub fn Extent.ordinary_rows(self) -> Size { @rows - @large.rows }
 
+// All that was listed for a region, and what's counted of it so far. A full block is one that has
+// as many rows as any of its others.
+//
+// `full_block_rows` isn't in Extent because that's stored, and the stores of earlier builds don't
+// have it. So `Survey.regions` takes it from the listing for each report.
+pub data Region { name: Str, whole: Extent, full_block_rows: RowCount, counted: Sample }
+  where counted.blocks <= whole.blocks
+
 // The large rows are taken as listed. The rest go by the ratio estimator: the sample's mean
-// ordinary amount, times the region's ordinary rows. `largest` is the rows in its largest block.
-pub fn of_region(sample: Sample, whole: Extent, largest: RowCount) -> Estimate? {
-  require sample.blocks <= whole.blocks
-  claim (result is none) == (sample.blocks == 0)
-  claim if result is some(found) { (found.margin == 0) == (sample.blocks == whole.blocks) }
-  claim if result is some(found) and sample.blocks == whole.blocks { found.total == sample.cents }
+// ordinary amount, times the region's ordinary rows.
+pub fn Region.estimate(self) -> Estimate? {
+  claim (result is none) == (@counted.blocks == 0)
+  claim if result is some(found) { (found.margin == 0) == (@counted.blocks == @whole.blocks) }
+  claim if result is some(found) and @counted.blocks == @whole.blocks {
+    found.total == @counted.cents
+  }
 
   // **Each payment once.** Until then, the large rows come only from the listing, and the rest of
   // the total is the nearest cent to what the ordinary rows come to at their counted mean.
-  spec seen = sample.rows - sample.large.rows
-  spec all = whole.rows - whole.large.rows
-  spec seen_cents = sample.cents - sample.large.cents
-  claim if result is some(found) and sample.blocks < whole.blocks {
-    rest = found.total - whole.large.cents
+  spec seen = @counted.rows - @counted.large.rows
+  spec all = @whole.rows - @whole.large.rows
+  spec seen_cents = @counted.cents - @counted.large.cents
+  claim if result is some(found) and @counted.blocks < @whole.blocks {
+    rest = found.total - @whole.large.cents
     if seen == 0 { rest == 0 } else { -seen <= 2 * (rest * seen - seen_cents * all) <= seen }
   }
 
   // So once every ordinary row is counted, nothing is added twice or left out.
-  claim if result is some(found) and sample.blocks < whole.blocks and seen > 0 and seen == all {
-    found.total == sample.cents + (whole.large.cents - sample.large.cents)
+  claim if result is some(found) and @counted.blocks < @whole.blocks and seen > 0 and seen == all {
+    found.total == @counted.cents + (@whole.large.cents - @counted.large.cents)
   }
 
   // **No margin from a few rows.** Until there's enough to measure one, a margin is unknown or goes
   // by the cutoff.
-  spec is_thin = sample.blocks - sample.all_large_blocks < 2 or 2 * sample.rows < 3 * largest
-  claim if result is some(found) and sample.blocks < whole.blocks {
-    (found.margin is none) == (sample.blocks == 1 or (is_thin and whole.cutoff is none))
+  spec is_thin =
+    @counted.blocks - @counted.all_large_blocks < 2 or 2 * @counted.rows < 3 * @full_block_rows
+  claim if result is some(found) and @counted.blocks < @whole.blocks {
+    (found.margin is none) == (@counted.blocks == 1 or (is_thin and @whole.cutoff is none))
   }
 
   claim if result is some(found)
-      and 1 < sample.blocks < whole.blocks
+      and 1 < @counted.blocks < @whole.blocks
       and is_thin
-      and whole.cutoff is some(cutoff) {
+      and @whole.cutoff is some(cutoff) {
     found.margin == max(2 * cutoff * (all - seen), 1)
   }
 
-  if sample.blocks == 0 { return none }
-  if sample.blocks == whole.blocks { return Estimate { total: sample.cents, margin: 0 } }
-  Estimate {
-    total: whole.large.cents + ordinary_total(sample, whole),
-    margin: margin_of(sample, whole, largest),
-  }
+  if @counted.blocks == 0 { return none }
+  if @counted.blocks == @whole.blocks { return Estimate { total: @counted.cents, margin: 0 } }
+  Estimate { total: @whole.large.cents + @ordinary_total(), margin: @margin() }
 }
 
-fn ordinary_total(sample: Sample, whole: Extent) -> i128 {
-  if sample.ordinary_rows() == 0 { return 0 }
-  sample.ordinary_cents().mul_div(whole.ordinary_rows(), sample.ordinary_rows(), :half_even)
+fn Region.ordinary_total(self) -> i128 {
+  if @counted.ordinary_rows() == 0 { return 0 }
+  @counted.ordinary_cents().mul_div(@whole.ordinary_rows(), @counted.ordinary_rows(), :half_even)
     else panic("the listing's limits keep a total within 128 bits")
 }
 
 // For a region that has blocks left to count.
-fn margin_of(sample: Sample, whole: Extent, largest: RowCount) -> i128? {
-  if sample.blocks < 2 { return none }
-  (blocks, rows) = (sample.ordinary_blocks(), sample.ordinary_rows())
+fn Region.margin(self) -> i128? {
+  if @counted.blocks < 2 { return none }
+  (blocks, rows) = (@counted.ordinary_blocks(), @counted.ordinary_rows())
 
   // Short blocks say little about full ones, however well they agree. So a sample is worth only as
   // many blocks as its rows would fill, to the nearest one.
-  full_blocks = min(blocks, (2 * sample.rows + largest) / (2 * largest))
+  full_blocks = min(blocks, (2 * @counted.rows + @full_block_rows) / (2 * @full_block_rows))
   if full_blocks < 2 {
     // An ordinary row and the mean that stands in for it are each within the cutoff of zero.
-    cutoff = try whole.cutoff
-    return max(2 * i128(cutoff) * (whole.ordinary_rows() - rows), 1)
+    cutoff = try @whole.cutoff
+    return max(2 * i128(cutoff) * (@whole.ordinary_rows() - rows), 1)
   }
 
-  spread = sample.spread() else panic("two blocks have ordinary rows")
+  spread = @counted.spread() else panic("two blocks have ordinary rows")
 
   // Blocks differ in size, so take whichever share is larger.
-  (all_blocks, all_rows) = (F64(whole.ordinary_blocks()), F64(whole.ordinary_rows()))
+  (all_blocks, all_rows) = (F64(@whole.ordinary_blocks()), F64(@whole.ordinary_rows()))
   unseen = 1.0 - min(F64(blocks) / all_blocks, F64(rows) / all_rows)
   standard_error = all_rows * spread * (unseen / F64(blocks)).sqrt()
 
@@ -97,8 +104,12 @@ fn margin_of(sample: Sample, whole: Extent, largest: RowCount) -> i128? {
   inexact_margin(t_quantile(degrees_of_freedom) * standard_error)
 }
 
+pub fn overall(regions: [Region]) -> Estimate? {
+  combined(regions.map(region => region.estimate()))
+}
+
 // Regions are sampled independently, so their margins add as squares.
-pub fn overall(regions: [Estimate?]) -> Estimate? {
+fn combined(regions: [Estimate?]) -> Estimate? {
   claim (result is none) == regions.any(region => region is none)
   claim if result is some(found) { found.total == regions.sum(region => region?.total else 0) }
   claim if result is some(found) {

@@ -1,17 +1,22 @@
 import ./sample { Tally }
 import ./tallies { extent_of, sample_of, tallies_of }
 
-fn largest_of(blocks: [List<Int>]) -> RowCount { blocks.map(block => block.size).max() else 1 }
+fn most_rows(blocks: [List<Int>]) -> RowCount { blocks.map(block => block.size).max() else 1 }
+
+fn estimate_from(counted: Sample, whole: Extent, full_block_rows: RowCount) -> Estimate? {
+  Region { name: "North", whole, full_block_rows, counted }.estimate()
+}
 
 // The estimate for a region with these blocks, once the first `counted` of them are.
 fn estimate_after(
   counted: Size,
   blocks: [List<Int>],
   cutoff: Cutoff? = none,
-  largest: RowCount? = none,
+  full_block_rows: RowCount? = none,
 ) -> Estimate? {
   all = tallies_of(blocks, cutoff)
-  of_region(sample_of(all[..counted]), extent_of(all, cutoff), largest else largest_of(blocks))
+  whole = extent_of(all, cutoff)
+  estimate_from(sample_of(all[..counted]), whole, full_block_rows else most_rows(blocks))
 }
 
 fn known(total: i128, margin: i128) -> Estimate? { Estimate { total, margin } }
@@ -33,10 +38,10 @@ test "a block counts for as many rows as it has" {
 
 test "a sample is worth as many blocks as its rows would fill, to the nearest one" {
   blocks = List.filled_by(100, i => List.filled(1, i * 100))
-  (largest, degrees) = each((1, 7), (2, 4), (6, 2), (7, 1), (14, 1))
+  (full_rows, degrees) = each((1, 7), (2, 4), (6, 2), (7, 1), (14, 1))
 
   // The standard error is 100 * 620.48 * sqrt(0.79 / 21).
-  margin = estimate_after(21, blocks, none, largest)?.margin else panic("it's worth two blocks")
+  margin = estimate_after(21, blocks, none, full_rows)?.margin else panic("it's worth two blocks")
   expect (F64(margin) - t_quantile(degrees) * 12_034.67).abs() < 1.1
   expect estimate_after(21, blocks, none, 15) == Estimate { total: 100_000, margin: none }
 }
@@ -52,23 +57,23 @@ test "the largest amounts in the largest file stay in range" {
   extreme = Tally { rows, cents: i128(Int.max_value()) * rows, scatter: 0.0 }
   var seen = Sample.empty().with_block(extreme)
   whole = Extent { blocks: 100_000, rows: 100_000 * rows }
-  expect of_region(seen.with_block(extreme), whole, rows)?.total == extreme.cents * 100_000
-  opposite = of_region(seen.with_block(Tally { ..extreme, cents: -extreme.cents }), whole, rows)
+  expect estimate_from(seen.with_block(extreme), whole, rows)?.total == extreme.cents * 100_000
+  opposite = estimate_from(seen.with_block(Tally { ..extreme, cents: -extreme.cents }), whole, rows)
   expect opposite?.total == 0
     and opposite?.margin is some(margin)
     and margin > extreme.cents * 100_000
 
   for _ in 2..100_000 { seen = seen.with_block(extreme) }
-  expect of_region(seen, whole, rows)?.total == extreme.cents * 100_000
+  expect estimate_from(seen, whole, rows)?.total == extreme.cents * 100_000
 }
 
 test "the overall estimate is no better known than its regions" {
-  expect overall([known(10, 3), known(-4, 4), known(1, 0)]) == known(7, 5)
-  expect overall([known(10, 0), Estimate { total: 5, margin: none }])
+  expect combined([known(10, 3), known(-4, 4), known(1, 0)]) == known(7, 5)
+  expect combined([known(10, 0), Estimate { total: 5, margin: none }])
     == Estimate { total: 15, margin: none }
-  expect overall([known(10, 0), none]) is none
-  expect overall([known(10, 0), known(5, 0)]) == known(15, 0)
-  expect overall([]) == known(0, 0)
+  expect combined([known(10, 0), none]) is none
+  expect combined([known(10, 0), known(5, 0)]) == known(15, 0)
+  expect combined([]) == known(0, 0)
 }
 
 test "t's percentiles match the published ones" {
@@ -121,7 +126,7 @@ test "an estimate is the large total plus what the ordinary rows would give alon
   truth = blocks.sum(block => block.sum())
   large_total = truth - ordinary.sum(part => part.sum())
   for counted in 1..blocks.size {
-    // With 1 for the largest, every block counts as a full one, with its large rows or without.
+    // If a full block has one row, every block counts as full, with its large rows or without.
     found = estimate_after(counted, blocks, cutoff, 1) else panic("a block is counted")
     seen = parts[..counted].count(part => not part.is_empty())
     alone = estimate_after(seen, ordinary, none, 1)
@@ -137,7 +142,7 @@ test "an estimate is the large total plus what the ordinary rows would give alon
     // Short blocks change no total, and if they change a margin to that one, it can't miss either.
     real = estimate_after(counted, blocks, cutoff) else panic("a block is counted")
     expect real.total == found.total and (real.margin is none) == (counted == 1)
-    if 2 * blocks[..counted].sum(block => block.size) < 3 * largest_of(blocks)
+    if 2 * blocks[..counted].sum(block => block.size) < 3 * most_rows(blocks)
         and real.margin is some(margin) {
       expect (real.total - truth).abs() <= margin
     }

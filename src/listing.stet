@@ -155,18 +155,16 @@ pub fn Listing.extents(self) -> List<Extent> {
   extents
 }
 
-// The rows in each region's largest block.
-pub fn Listing.largest_blocks(self) -> List<RowCount> {
+// For each region, the most rows that any of its blocks has.
+pub fn Listing.full_block_rows(self) -> List<RowCount> {
   claim result.size == @regions.size
   claim every block in @blocks { block.rows <= result[block.region] }
   claim every region, rows in result {
     rows == 1 or @blocks.any(block => block.region == region and block.rows == rows)
   }
 
-  var largest: List<RowCount> = List.filled(@regions.size, 1)
-  for block in @blocks {
-    largest[block.region] = max(largest[block.region], block.rows)
-  }
+  var most: List<RowCount> = List.filled(@regions.size, 1)
+  for block in @blocks { most[block.region] = max(most[block.region], block.rows) }
 
-  largest
+  most
 }

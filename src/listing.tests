@@ -26,7 +26,7 @@ test "each region has its own largest block" {
     listing.add_block(region, rows, 100, [0; 32])
   }
 
-  expect listing.largest_blocks() == [7, 1]
+  expect listing.full_block_rows() == [7, 1]
 }
 
 test "a listing has at most 1,000 regions and 100,000 blocks" {

@@ -1,9 +1,7 @@
 // Words an upload's estimates for the protocol: a line for each region, and then one for them all.
-import ./estimate { Estimate }
-import ./listing { Listing, RegionName, RowCount }
+import ./estimate { Estimate, Region }
+import ./listing { Listing }
 import ./money
-import ./stratum { Stratum }
-import ./survey { Survey }
 
 // How a line shows an estimate: its total and its margin, each to the cent or else as unknown.
 spec fn shown(found: Estimate?) -> [u8] {
@@ -18,52 +16,40 @@ spec fn share(counted: Int, all: Int) -> [u8] {
   signed_decimal(counted) + "/" + signed_decimal(all)
 }
 
-spec fn region_line(name: [u8], stratum: Stratum, found: Estimate?) -> [u8] {
-  blocks = share(stratum.counted.blocks, stratum.whole.blocks)
-  rows = share(stratum.counted.rows, stratum.whole.rows)
-  "REGION " + blocks + " " + rows + " " + shown(found) + " " + name + "\n"
+spec fn region_line(region: Region) -> [u8] {
+  blocks = share(region.counted.blocks, region.whole.blocks)
+  rows = share(region.counted.rows, region.whole.rows)
+  "REGION " + blocks + " " + rows + " " + shown(region.estimate()) + " " + region.name + "\n"
 }
 
-spec fn overall_line(strata: [Stratum], found: Estimate?) -> [u8] {
-  blocks = share(strata.sum(each => each.counted.blocks), strata.sum(each => each.whole.blocks))
-  rows = share(strata.sum(each => each.counted.rows), strata.sum(each => each.whole.rows))
+spec fn overall_line(regions: [Region], found: Estimate?) -> [u8] {
+  blocks = share(regions.sum(each => each.counted.blocks), regions.sum(each => each.whole.blocks))
+  rows = share(regions.sum(each => each.counted.rows), regions.sum(each => each.whole.rows))
   "OVERALL " + blocks + " " + rows + " " + shown(found) + "\n"
 }
 
-spec fn region_lines(
-  regions: [RegionName],
-  strata: [Stratum],
-  found: [Estimate?],
-  count: Int,
-) -> [u8] {
-  if not 0 < count <= min(regions.size, min(strata.size, found.size)) { return [] }
-  region_lines(regions, strata, found, count - 1)
-    + region_line(regions[count - 1], strata[count - 1], found[count - 1])
+spec fn region_lines(regions: [Region], count: Int) -> [u8] {
+  if not 0 < count <= regions.size { return [] }
+  region_lines(regions, count - 1) + region_line(regions[count - 1])
 }
 
-// `largest` has the rows in each region's largest block.
-pub fn text(regions: [RegionName], largest: [RowCount], progress: Survey) -> Text {
-  require regions.size == progress.strata.size, largest.size == regions.size
-
+pub fn text(regions: [Region]) -> Text {
   // Each region's line has its own name and estimate, and the last line has the overall one.
   claim result
-    == region_lines(regions, progress.strata, progress.estimates(largest), regions.size)
-      + overall_line(progress.strata, progress.overall(largest))
+    == region_lines(regions, regions.size) + overall_line(regions, estimate.overall(regions))
 
-  estimates = progress.estimates(largest)
   var lines = ""
-  for i, stratum in progress.strata {
-    invariant lines == region_lines(regions, progress.strata, estimates, i)
+  for i, region in regions {
+    invariant lines == region_lines(regions, i)
 
-    blocks = "{stratum.counted.blocks}/{stratum.whole.blocks}"
-    rows = "{stratum.counted.rows}/{stratum.whole.rows}"
-    lines.add("REGION {blocks} {rows} {figures(estimates[i])} {regions[i]}\n")
+    blocks = "{region.counted.blocks}/{region.whole.blocks}"
+    rows = "{region.counted.rows}/{region.whole.rows}"
+    lines.add("REGION {blocks} {rows} {figures(region.estimate())} {region.name}\n")
   }
 
-  strata = progress.strata
-  blocks = "{progress.counted_blocks()}/{strata.sum(stratum => stratum.whole.blocks)}"
-  rows = "{strata.sum(stratum => stratum.counted.rows)}/{strata.sum(stratum => stratum.whole.rows)}"
-  lines + "OVERALL {blocks} {rows} {figures(progress.overall(largest))}\n"
+  blocks = "{regions.sum(each => each.counted.blocks)}/{regions.sum(each => each.whole.blocks)}"
+  rows = "{regions.sum(each => each.counted.rows)}/{regions.sum(each => each.whole.rows)}"
+  lines + "OVERALL {blocks} {rows} {figures(estimate.overall(regions))}\n"
 }
 
 fn figures(found: Estimate?) -> Text {

@@ -6,7 +6,8 @@ import server/store
 import ./block_files { UploadId }
 import ./checking { Checked, Expected }
 import ./deck { Deck }
-import ./listing { Listing, RowCount }
+import ./estimate
+import ./listing { Listing }
 import ./memory
 import ./protocol { Target, UploadName }
 import ./refusal { Refusal }
@@ -258,16 +259,16 @@ pub fn State.status(self, name: UploadName) -> Status {
     @uploads.row(name) is some(upload)
       and @surveys.row(name) is some(progress)
       and upload.listing.regions.size == progress.strata.size
-      and result.report
-        == report.text(upload.listing.regions, upload.listing.largest_blocks(), progress)
+      and result.report == report.text(progress.regions(upload.listing))
       and result.is_complete == progress.is_complete()
   }
 
-  progress = @survey(name)
-  @read_upload(name, upload => Status {
-    report: report.text(upload.listing.regions, upload.listing.largest_blocks(), progress),
-    counted_blocks: progress.counted_blocks(),
-    is_complete: progress.is_complete(),
+  @read_upload(name, upload => {
+    @surveys.read(name, progress => Status {
+      report: report.text(progress.regions(upload.listing)),
+      counted_blocks: progress.counted_blocks(),
+      is_complete: progress.is_complete(),
+    }) else fail Refusal.missing
   })
 }
 

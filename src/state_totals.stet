@@ -33,16 +33,16 @@ spec fn Upload.has_exact_totals(self, progress: Survey, cents: [i128]) -> Bool {
   cents.size == @listing.blocks.size
     and (every number, worth in cents { @is_worth(number, worth) })
     and progress.is_complete()
-    and (every region, stratum in progress.strata {
-      every largest: RowCount {
-        if stratum.estimate(largest) returns found {
-          found?.total == @listing.sum_in(region, cents, cents.size) and found?.margin == 0
-        }
-      }
-    })
-    and every largest: [RowCount] {
-      if largest.size == progress.strata.size and progress.overall(largest) returns found {
-        found?.total == cents.sum() and found?.margin == 0
+    and every listed: Listing {
+      if listed.regions.size == progress.strata.size and progress.regions(listed) returns regions {
+        (every i, region in regions {
+          if region.estimate() returns found {
+            found?.total == @listing.sum_in(i, cents, cents.size) and found?.margin == 0
+          }
+        })
+          and if estimate.overall(regions) returns found {
+            found?.total == cents.sum() and found?.margin == 0
+          }
       }
     }
 }

@@ -1,7 +1,6 @@
 // One region's progress. A block's rank is its place in the region's drawn order, counting from 0.
 import server/store
-import ./estimate { Estimate, Extent }
-import ./listing { RowCount }
+import ./estimate { Extent }
 import ./sample { Sample, Tally }
 
 pub type Stratum {
@@ -27,20 +26,6 @@ pub fn Stratum.standing(self) -> Standing {
 }
 
 pub fn Standing.can_draw(self) -> Bool { @drawn < @whole.blocks }
-
-// `largest` is the rows in the region's largest block.
-pub fn Stratum.estimate(self, largest: RowCount) -> Estimate? {
-  claim (result is none) == (@counted.blocks == 0)
-  claim if result is some(found) { (found.margin == 0) == (@counted.blocks == @whole.blocks) }
-  claim result == estimate.of_region(@counted, @whole, largest)  // So its claims hold here too.
-  claim every cents: [i128] {
-    if @agrees_with(cents) and result is some(found) and found.margin == 0 {
-      found.total == cents.sum()
-    }
-  }
-
-  estimate.of_region(@counted, @whole, largest)
-}
 
 // Whether this fits a region whose blocks, in their drawn order, are worth these amounts. What's
 // counted is then the first few of them, each once.

@@ -4,9 +4,9 @@
 // is, one more is drawn. So neither the draws nor the estimates depend on when blocks arrive.
 import server/store
 import ./allocation
-import ./estimate { Estimate, Extent }
+import ./estimate { Extent, Region }
 import ./in_order { Stage }
-import ./listing { RowCount }
+import ./listing { Listing }
 import ./sample { Tally }
 import ./stratum { Stratum }
 
@@ -248,31 +248,46 @@ pub fn Survey.is_complete(self) -> Bool {
   @strata.all(stratum => stratum.counted.blocks == stratum.whole.blocks)
 }
 
-// `largest` has the rows in each region's largest block.
-pub fn Survey.estimates(self, largest: [RowCount]) -> List<Estimate?> {
-  require largest.size == @strata.size
+// Puts each region's progress together with its listing, which is all that estimates need.
+pub fn Survey.regions(self, listed: Listing) -> List<Region> {
+  require listed.regions.size == @strata.size
   claim result.size == @strata.size
-  claim every region, stratum in @strata { result[region] == stratum.estimate(largest[region]) }
-
-  List.filled_by(@strata.size, region => @strata[region].estimate(largest[region]))
-}
-
-pub fn Survey.overall(self, largest: [RowCount]) -> Estimate? {
-  require largest.size == @strata.size
+  claim every i, region in result {
+    region.name == listed.regions[i]
+      and region.full_block_rows == listed.full_block_rows()[i]
+      and region.whole == @strata[i].whole
+      and identical(region.counted, @strata[i].counted)
+  }
 
   // **No early overall.** There's an overall estimate exactly when every region has been sampled.
-  claim (result is none) == @strata.any(stratum => stratum.counted.blocks == 0)
+  claim if estimate.overall(result) returns found {
+    (found is none) == @strata.any(stratum => stratum.counted.blocks == 0)
+  }
 
   // **Exact at the end.** Its margin is zero exactly when every block is counted, and it's then the
-  // sum of them all.
-  claim if result is some(found) { (found.margin == 0) == @is_complete() }
+  // sum of them all. So is a region's total, once its own margin is zero.
+  claim if estimate.overall(result) is some(found) { (found.margin == 0) == @is_complete() }
   claim every file: [List<i128>] {
-    if @agrees_with(file) and @is_complete() and result is some(found) {
+    if @agrees_with(file) and @is_complete() and estimate.overall(result) is some(found) {
       found.total == file.sum(cents => cents.sum())
     }
   }
 
-  estimate.overall(@estimates(largest))
+  claim every i, region in result {
+    every cents: [i128] {
+      if @strata[i].agrees_with(cents) and region.estimate() is some(found) and found.margin == 0 {
+        found.total == cents.sum()
+      }
+    }
+  }
+
+  full_block_rows = listed.full_block_rows()
+  List.filled_by(@strata.size, i => Region {
+    name: listed.regions[i],
+    whole: @strata[i].whole,
+    full_block_rows: full_block_rows[i],
+    counted: @strata[i].counted,
+  })
 }
 
 // Two surveys of one file that have counted as many blocks give the same estimates, and have drawn
@@ -282,21 +297,15 @@ pub proof fn arrival_changes_nothing(
   b: Survey,
   regions: [Extent],
   file: [List<Tally>],
-  largest: [RowCount],
+  listed: Listing,
 ) {
-  require a.follows(regions, file), b.follows(regions, file), largest.size == a.strata.size
+  require a.follows(regions, file), b.follows(regions, file), listed.regions.size == a.strata.size
   require a.strata.sum(each => each.counted.blocks) == b.strata.sum(each => each.counted.blocks)
   claim a.line == b.line and a.strata.size == b.strata.size
-  claim every region, stratum in a.strata {
-    stratum.drawn() == b.strata[region].drawn()
-      and stratum.estimate(largest[region]) == b.strata[region].estimate(largest[region])
-  }
+  claim every region, stratum in a.strata { stratum.drawn() == b.strata[region].drawn() }
 
-  claim if a.overall(largest) returns first and b.overall(largest) returns second {
-    first == second
-  }
-
-  prove if a.estimates(largest) returns first and b.estimates(largest) returns second {
+  // Every estimate, including the overall one, is worked out from these alone.
+  claim if a.regions(listed) returns first and b.regions(listed) returns second {
     identical(first, second)
   }
 }

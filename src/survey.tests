@@ -1,4 +1,5 @@
 import random
+import ./estimate { Estimate }
 import ./large { Cutoff }
 import ./sizing { Sizes }
 import ./tallies { extent_of }
@@ -14,9 +15,22 @@ fn Survey.deliver(edit self, file: File, turn: Turn) {
   @receive(turn, file[turn.region][turn.rank])
 }
 
-fn largest_in(file: File) -> List<RowCount> {
-  file.map(blocks => blocks.map(block => block.rows).max() else panic("a region has blocks"))
+// Estimates take only a name and the rows of a full block from a listing, so this has no more.
+fn listing_of(file: File) -> Listing {
+  var listed = Listing("a,b\n", 0, 1)
+  for region, blocks in file {
+    rows = blocks.map(block => block.rows).max() else panic("a region has blocks")
+    listed.add_block("{region}", rows, 1, [0; 32])
+  }
+
+  listed
 }
+
+fn Survey.estimates(self, listed: Listing) -> List<Estimate?> {
+  @regions(listed).map(region => region.estimate())
+}
+
+fn Survey.overall(self, listed: Listing) -> Estimate? { estimate.overall(@regions(listed)) }
 
 fn true_total(file: File) -> i128 { file.sum(blocks => blocks.sum(block => block.cents)) }
 
@@ -47,9 +61,10 @@ fn random_file(edit rng: random.Rng, region_sizes: [Int], cutoff: Cutoff? = none
 
 // Returns the estimates after each number of blocks, when they arrive one by one as they're drawn.
 fn estimates_in_order(file: File, cutoff: Cutoff?) -> List<List<Estimate?>> {
+  listed = listing_of(file)
   var survey = survey_of(file, cutoff), history = List<List<Estimate?>>()
   loop {
-    history.push(survey.estimates(largest_in(file)))
+    history.push(survey.estimates(listed))
     survey.deliver(file, survey.awaited().first() else return history)
   }
 }
@@ -63,22 +78,22 @@ test "however blocks arrive or repeat, the estimates are the same, and they end 
   var rng = random.new(seed)
   cutoff: Cutoff? = each(none, 500, 20_000)
   file = random_file(edit rng, sizes.first_items(20), cutoff)
-  expected = estimates_in_order(file, cutoff)
+  (listed, expected) = (listing_of(file), estimates_in_order(file, cutoff))
   var survey = survey_of(file, cutoff), arrived = List<Turn>()
   while rng.choice(survey.awaited()) is some(turn) {
-    expect not survey.is_complete() and survey.overall(largest_in(file))?.margin != 0
+    expect not survey.is_complete() and survey.overall(listed)?.margin != 0
     expect not arrived.has(turn)
     arrived.push(turn)
     survey.deliver(file, turn)
     if rng.choice(arrived) is some(repeat) { survey.deliver(file, repeat) }
 
-    expect survey.estimates(largest_in(file)) == expected[survey.counted_blocks()]
-    expect (survey.overall(largest_in(file)) is none)
+    expect survey.estimates(listed) == expected[survey.counted_blocks()]
+    expect (survey.overall(listed) is none)
       == survey.strata.any(stratum => stratum.counted.rows == 0)
   }
 
   expect survey.is_complete() and arrived.size == file.sum(blocks => blocks.size)
-  expect survey.overall(largest_in(file)) == Estimate { total: true_total(file), margin: 0 }
+  expect survey.overall(listed) == Estimate { total: true_total(file), margin: 0 }
 }
 
 test "one slow block holds back every later one, in any region" {
@@ -95,20 +110,20 @@ test "one slow block holds back every later one, in any region" {
 
 test "a file with no rows is complete at once" {
   survey = survey_of([])
-  expect survey.is_complete() and survey.overall([]) == Estimate { total: 0, margin: 0 }
+  expect survey.is_complete() and survey.overall(listing_of([])) == Estimate { total: 0, margin: 0 }
 }
 
 test "on mildly skewed amounts, the true total is within the margin about 95% of the time" {
   var rng = random.new(2027)
   var file = random_file(edit rng, [200, 100, 60, 40])
-  truth = true_total(file)
+  (listed, truth) = (listing_of(file), true_total(file))
   blocks_seen = each(12, 40, 80, 200)
   var shown = 0, hits = 0, error: i128 = 0, margins: i128 = 0
   for _ in 0..400 {
     for edit blocks in file { rng.shuffle(edit blocks) }
     var survey = survey_of(file)
     for _ in 0..blocks_seen { survey.deliver(file, survey.awaited()[0]) }
-    found = survey.overall(largest_in(file)) else panic("every region is sampled")
+    found = survey.overall(listed) else panic("every region is sampled")
     margin = found.margin else continue
     shown += 1
     error += found.total - truth
@@ -160,15 +175,16 @@ fn trial(recipe: Recipe) -> Text {
   for number in 0..hits.size {
     (made, cutoff) = lognormal_file(edit rng, recipe)
     var file = made
+    listed = listing_of(file)
     (truth, first_truth) = (true_total(file), file[0].sum(block => block.cents))
     for _ in 0..50 {
       for edit blocks in file { rng.shuffle(edit blocks) }
       var survey = survey_of(file, cutoff)
       for _ in 0..500 { survey.deliver(file, survey.awaited()[0]) }
-      found = survey.overall(largest_in(file)) else panic("every region is sampled")
+      found = survey.overall(listed) else panic("every region is sampled")
       margin = found.margin else panic("every region has two blocks")
       if (found.total - truth).abs() <= margin { hits[number] += 1 }
-      first = survey.estimates(largest_in(file))[0] else panic("every region is sampled")
+      first = survey.estimates(listed)[0] else panic("every region is sampled")
       if first.margin is some(own) and (first.total - first_truth).abs() <= own { first_hits += 1 }
       error += 100.0 * F64(found.total - truth) / F64(truth)
       margins.push(100.0 * F64(margin) / F64(truth))

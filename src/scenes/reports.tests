@@ -1,8 +1,7 @@
 // What the server answers to ESTIMATE, WATCH and LARGE.
 import server/scenarios { kill, power_loss, send_sigterm, start, wait }
-import ../estimate { Extent }
+import ../estimate { Extent, Region }
 import ../large { Cutoff, Large }
-import ../listing
 import ../report
 import ../sample { Tally }
 import ../survey { Survey }
@@ -188,6 +187,16 @@ fn region_of(number: Int) -> Size {
   if number < 14 { 0 } else if number < 24 { 1 } else { 2 }
 }
 
+// Each region has a block of four rows, and none that's longer.
+fn report_of(progress: Survey) -> Text {
+  report.text(List.filled_by(3, i => Region {
+    name: three_regions[i],
+    whole: progress.strata[i].whole,
+    full_block_rows: 4,
+    counted: progress.strata[i].counted,
+  }))
+}
+
 // Returns the report after each block, for a server that never stops and gets each block in turn.
 // It fails the test unless that server would have drawn the same regions as `drawn` has.
 fn reports_in_order(drawn: [Int], cutoff: Cutoff?) -> List<Text> {
@@ -205,13 +214,12 @@ fn reports_in_order(drawn: [Int], cutoff: Cutoff?) -> List<Text> {
     }
   }))
 
-  largest: List<listing.RowCount> = [4, 4, 4]
-  var reports: List<Text> = [report.text(three_regions, largest, progress)]
+  var reports: List<Text> = [report_of(progress)]
   for number in drawn {
     turn = progress.awaited()[0]
     expect turn.region == region_of(number)
     progress.receive(turn, Tally.of(amounts_of(number), cutoff))
-    reports.push(report.text(three_regions, largest, progress))
+    reports.push(report_of(progress))
   }
 
   reports
