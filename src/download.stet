@@ -4,7 +4,7 @@ import codec
 import file_details
 import io
 import sha256 { Sha256 }
-import server/listener { Connection, EndReason }
+import server/listener { Connection }
 import ./client { Failure }
 import ./listing { BlockSize }
 import ./protocol { Target }
@@ -29,45 +29,15 @@ fn Download.part_path(self) -> Path { "{@out}.part" }
 // Returns the file's hash, once it's saved.
 pub fn Download.finish(edit self, edit connection: Connection, target: Target) -> Text {
   if io.stat(@out) is some(found) and found.kind is not :file {
-    return fetch_without_part(edit connection, target, @out)
-  }
-
-  var part = @open_part()
-  loop {
-    is_resuming = part.size > 0
-    digest = fetch_rest(edit connection, target, edit part) catch Failure(failure) {
-      if not (is_resuming and failure is :refused(code, _) and code == Refusal.syntax.name) {
-        fail failure
-      }
-
-      @start_again(edit part)  // It's longer than the file.
-      fail EndReason.closed    // A refusal closes the connection.
-    }
-
-    part.sync()
-    if @hash_on_disk(part.file) == digest {
-      @publish()
-      return digest
-    }
-
-    // An earlier run's bytes may be another upload's. This run's were damaged or changed.
-    if not is_resuming or @has_started_again {
-      io.remove(@part_path())
-      fail Mismatch { part: "{@part_path()}" }
-    }
-
-    @start_again(edit part)
+    fetch_to_dev_null(edit connection, target, @out)
+  } else {
+    @fetch_to_file(edit connection, target)
   }
 }
 
-fn Download.start_again(edit self, edit part: io.Appender) {
-  Log.line("{@part_path()} doesn't match the file, so starting again from the first byte")
-  part.cut_to(0)
-  @has_started_again = true
-}
-
-// A rename mustn't replace a device or a pipe. This lets /dev/null through, and refuses the rest.
-fn fetch_without_part(edit connection: Connection, target: Target, out: Path) -> Text {
+// `--out /dev/null` checks the file as it arrives, and keeps no FILE.part. Anything else that isn't
+// a plain file comes here too, so that no rename replaces it, and `save_with` refuses it.
+fn fetch_to_dev_null(edit connection: Connection, target: Target, out: Path) -> Text {
   var hash = Sha256.new(), digest = ""
   io.save_with(out, add => {
     digest = fetch(edit connection, target, 0, bytes => {
@@ -79,6 +49,65 @@ fn fetch_without_part(edit connection: Connection, target: Target, out: Path) ->
   })
 
   digest
+}
+
+// What one FETCH shows of FILE.part.
+type Finding =
+  | whole(hash: Text)
+  | longer_than_file
+  | wrong_after_resuming  // The bytes that it began with may be another upload's.
+  | wrong_from_the_start
+
+// FILE.part is kept after any failure, such as a lost connection, apart from the Mismatch here.
+fn Download.fetch_to_file(edit self, edit connection: Connection, target: Target) -> Text {
+  var part = @open_part()
+  loop {
+    match @fill(edit connection, target, edit part) {
+      :whole(hash) => {
+        @publish()
+        return hash
+      }
+      :longer_than_file => @start_again(edit part)
+      :wrong_after_resuming if not @has_started_again => @start_again(edit part)
+      :wrong_after_resuming | :wrong_from_the_start => {
+        io.remove(@part_path())
+        fail Mismatch { part: "{@part_path()}" }
+      }
+    }
+  }
+}
+
+// Adds the rest of the file to FILE.part, and checks all of it.
+fn Download.fill(
+  self,
+  edit connection: Connection,
+  target: Target,
+  edit part: io.Appender,
+) -> Finding {
+  skip = part.size
+  if skip > 0 { Console.print("resuming after byte {skip.with_commas()}") }
+  digest = fetch(
+    edit connection,
+    target,
+    skip,
+    bytes => part.add(bytes),
+  ) catch Failure.refused(code, reason) {
+    if skip == 0 or code != Refusal.syntax.name { fail Failure.refused(code, reason) }
+
+    // A refusal ends its connection, so `Server.call` makes another for the next FETCH.
+    Net.close(connection.socket)
+    return :longer_than_file
+  }
+
+  part.sync()
+  if @hash_on_disk(part.file) == digest { return :whole(digest) }
+  if skip > 0 { :wrong_after_resuming } else { :wrong_from_the_start }
+}
+
+fn Download.start_again(edit self, edit part: io.Appender) {
+  Log.line("{@part_path()} doesn't match the file, so starting again from the first byte")
+  part.cut_to(0)
+  @has_started_again = true
 }
 
 // FILE.part gets the permissions of the file that it will replace. Any other run that wants it
@@ -96,13 +125,6 @@ fn Download.open_part(self) -> io.Appender {
   }
 
   part
-}
-
-// Returns the hash that follows END.
-fn fetch_rest(edit connection: Connection, target: Target, edit part: io.Appender) -> Text {
-  skip = part.size
-  if skip > 0 { Console.print("resuming after byte {skip.with_commas()}") }
-  fetch(edit connection, target, skip, bytes => part.add(bytes))
 }
 
 // Another program can change FILE.part at any time. So it's read back last of all, and this fails
