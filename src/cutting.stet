@@ -1,7 +1,7 @@
 // Cuts a sender's file into blocks and lists them. Every row is checked here, so that a bad one is
 // found now and not hours into the upload.
 import csv
-import sha256 { Sha256 }
+import sha256
 import ./checking
 import ./large { Cutoff, is_large, Large }
 import ./listing { BlockSize, Listing, max_block_size, RegionName }
@@ -25,12 +25,34 @@ pub fn row_reader() -> csv.LineReader {
   csv.line_reader_with(csv.Options { max_row_bytes: max_block_size })
 }
 
+// A block that isn't listed yet. A row's size includes any blank lines before it.
 type OpenBlock {
   region: RegionName,
-  rows: Int = 0,
-  size: Int = 0,
-  large: Large = Large {},
-  hash: Sha256 = Sha256.new(),
+  size: Size = 0,
+  amounts: List<Int> = [],  // One for each row.
+  last_row_at: Size = 0,
+}
+
+fn OpenBlock.add_row(edit self, size: Size, amount: Int) {
+  @last_row_at = @size
+  @size += size
+  @amounts.push(amount)
+}
+
+// Moves the last row to a block of its own.
+fn OpenBlock.split_off_last_row(edit self) -> OpenBlock {
+  size = @size - @last_row_at
+  @size = @last_row_at
+  OpenBlock { region: @region, size, amounts: @amounts.split_off(@amounts.size - 1) }
+}
+
+fn OpenBlock.large(self, cutoff: Cutoff?) -> Large {
+  var found = Large {}
+  for amount in @amounts {
+    if is_large(amount, cutoff) { found.add(amount) }
+  }
+
+  found
 }
 
 pub unique type Cutter {
@@ -38,13 +60,9 @@ pub unique type Cutter {
   block_size: BlockSize,
   cutoff: Cutoff?,
   reader: csv.LineReader,
-  unplaced: List<u8> = [],  // The lines since the last whole row.
-  listed: Listing? = none,  // This is none until the header has been read.
-  block: OpenBlock? = none,
-
-  // The latest row. It's added to `block` only once it's known whether blank lines go with it.
-  held: List<u8> = [],
-  held_amount: Int = 0,
+  unlisted: List<u8> = [],   // The bytes of `block`, and then the lines since its last row.
+  listed: Listing? = none,   // This is none until the header has been read.
+  block: OpenBlock? = none,  // This is none until a row has been read.
 }
 
 pub fn Cutter.new(names: ColumnNames, block_size: BlockSize, cutoff: Cutoff?) -> Cutter {
@@ -53,26 +71,25 @@ pub fn Cutter.new(names: ColumnNames, block_size: BlockSize, cutoff: Cutoff?) ->
 
 // The line comes with its ending.
 pub fn Cutter.add_line(edit self, line: [u8]) {
-  @unplaced.extend(line)
+  @unlisted.extend(line)
   @follow(@reader.add_line(line))
 }
 
 pub fn Cutter.finish(edit self) -> Listing {
   @follow(@reader.end())
-  listed = @listed else fail BadFile { line: 1, problem: "the file has no header" }
-
-  // Blank lines at the end go with whatever came before them.
-  block = @block else {
-    header = listed.header + @unplaced.utf8_lossy()
-    return @listing_for(header, listed.columns.region, listed.columns.amount)
-  }
-
-  // If they'd overfill the last block, its last row starts another, since a block needs a row.
-  @held.extend(@unplaced)
-  if block.rows > 0 and block.size + @held.size > max_block_size { @start_block(block.region) }
-  @place_held_row()
+  @place_last_blank_lines()
   @close_block()
-  @listed else panic("the header has been read")
+  @listed else fail BadFile { line: 1, problem: "the file has no header" }
+}
+
+// No row follows them, so they go with what came before: the last row, or else the header.
+fn Cutter.place_last_blank_lines(edit self) {
+  if edit @block is some(block) {
+    block.size = @unlisted.size
+  } else if @listed is some(listed) {
+    header = listed.header + @unlisted.utf8_lossy()
+    @listed = @listing_for(header, listed.columns.region, listed.columns.amount)
+  }
 }
 
 fn Cutter.follow(edit self, outcome: csv.LineResult) {
@@ -86,8 +103,8 @@ fn Cutter.follow(edit self, outcome: csv.LineResult) {
 fn Cutter.bad(self, problem: Str) -> BadFile { BadFile { line: @reader.line, problem } }
 
 fn Cutter.add_header(edit self) {
-  @listed = @listing_for(@unplaced.utf8_lossy(), @column(@names.region), @column(@names.amount))
-  @unplaced.clear()
+  @listed = @listing_for(@unlisted.utf8_lossy(), @column(@names.region), @column(@names.amount))
+  @unlisted.clear()
 }
 
 fn Cutter.listing_for(self, header: Str, region: Size, amount: Size) -> Listing {
@@ -102,45 +119,47 @@ fn Cutter.column(self, name: Str) -> Size {
 
 fn Cutter.add_row(edit self, columns: listing.Columns) {
   amount = checking.cents_in(@reader.row, columns) catch refusal { fail @bad(refusal.message) }
-  if @unplaced.starts_with(checking.byte_order_mark) {
+  row_at = @block?.size else 0
+  row_size = @unlisted.size - row_at
+  if @unlisted[row_at..].starts_with(checking.byte_order_mark) {
     fail @bad("a row begins with a byte-order mark")
   }
 
-  @place_held_row()
   fits = @block is some(block)
     and block.region == @reader.row[columns.region]
-    and block.size + @unplaced.size <= @block_size
+    and block.size + row_size <= @block_size
   if not fits {
     region = RegionName.of(@reader.row[columns.region])
       else fail @bad("a region's name is over 200 bytes, or has a control character")
-    @start_block(region)
+    @close_block()
+    @block = OpenBlock { region }
   }
 
-  swap(edit @held, edit @unplaced)
-  @held_amount = amount
-}
-
-fn Cutter.place_held_row(edit self) {
-  edit block = @block else return  // No row has been read yet.
-  block.hash.add(@held)
-  block.size += @held.size
-  block.rows += 1
-  if is_large(@held_amount, @cutoff) { block.large.add(@held_amount) }
-  @held.clear()
-}
-
-fn Cutter.start_block(edit self, region: RegionName) {
-  @close_block()
-  @block = OpenBlock { region }
+  edit block = @block else panic("a block is open by now")
+  block.add_row(row_size, amount)
 }
 
 fn Cutter.close_block(edit self) {
-  block = @block.take() else return
+  var block = @block.take() else return
+
+  // The file's last blank lines can overfill a block. They can't start another without a row.
+  if block.size > max_block_size and block.amounts.size > 1 {
+    last = block.split_off_last_row()
+    @list(block)
+    block = last
+  }
+
+  @list(block)
+}
+
+fn Cutter.list(edit self, block: OpenBlock) {
   line = @reader.line
   size = BlockSize.of(block.size)
     else fail BadFile { line, problem: "a block would be over 16 MiB" }
+  (hash, large) = (sha256.sha256(@unlisted[..size]), block.large(@cutoff))
+  @unlisted.remove_range(0, size)
   edit listed = @listed else panic("the header comes before any block")
-  listed.add_block(block.region, block.rows, size, block.hash.digest(), block.large) catch refusal {
+  listed.add_block(block.region, block.amounts.size, size, hash, large) catch refusal {
     advice = if refusal is :too_many_blocks {
       ", so sort it by region or use larger blocks"
     } else {
