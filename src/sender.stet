@@ -9,7 +9,7 @@ import ./listing { BlockSize, Listing }
 import ./money
 import ./protocol { Target, UploadName }
 import ./refusal { Refusal }
-import ./sizing { Sizer }
+import ./default_cutoff { Chooser }
 
 pub data FileChanged {}
 
@@ -45,7 +45,7 @@ pub fn send(
 ) {
   file = io.open(path)
   settled = choice else stored_cutoff(edit server, name)
-  cutoff = if settled is some(known) { known.cutoff } else { default_cutoff(file, columns) }
+  cutoff = if settled is some(known) { known.cutoff } else { choose_cutoff(file, columns) }
   listed = list_file(file, columns, block_size else cutting.usual_block_size(file.size()), cutoff)
   blocks = listed.blocks.size.with_noun("block", "blocks")
   Console.print("listed {blocks} in {listed.regions.size.with_noun("region", "regions")}")
@@ -82,11 +82,11 @@ fn stored_cutoff(edit server: Server, name: UploadName) -> CutoffChoice? {
   CutoffChoice { cutoff }
 }
 
-fn default_cutoff(file: io.File, columns: ColumnNames) -> Cutoff? {
-  var sizer = Sizer(columns.amount)
+fn choose_cutoff(file: io.File, columns: ColumnNames) -> Cutoff? {
+  var chooser = Chooser(columns.amount)
   var lines = streams.LineReader.new_fail_fast(listing.max_block_size)
-  while file.next_line(edit lines) and sizer.add_line(lines.line_with_ending()) {}
-  sizer.finish()
+  while file.next_line(edit lines) and chooser.add_line(lines.line_with_ending()) {}
+  chooser.finish()
 }
 
 fn list_file(

@@ -1,7 +1,7 @@
 import random
 import ./estimate { Estimate }
 import ./large { Cutoff }
-import ./sizing { Sizes }
+import ./default_cutoff { Histogram }
 import ./tallies { extent_of }
 
 // For each region, its blocks in their drawn order.
@@ -149,7 +149,7 @@ test "on mildly skewed amounts, the true total is within the margin about 95% of
 data Recipe { sigma: F64, is_sorted: Bool, has_cutoff: Bool, first_median: F64 = 10_000.0 }
 
 fn lognormal_file(edit rng: random.Rng, recipe: Recipe) -> (File, Cutoff?) {
-  var regions = List<List<Int>>(), sizes = Sizes()
+  var regions = List<List<Int>>(), histogram = Histogram()
   for region in 0..10 {
     median = if region == 0 { recipe.first_median } else { 10_000.0 }
     var amounts = List<Int>()
@@ -157,12 +157,12 @@ fn lognormal_file(edit rng: random.Rng, recipe: Recipe) -> (File, Cutoff?) {
       amounts.push((median * (recipe.sigma * rng.normal()).exp()).to_int() else panic("too large"))
     }
 
-    for amount in amounts { sizes.add(amount) }
+    for amount in amounts { histogram.add(amount) }
     if recipe.is_sorted { amounts.sort_by_int(amount => amount) }
     regions.push(amounts)
   }
 
-  cutoff = if recipe.has_cutoff { sizes.cutoff() } else { none }
+  cutoff = if recipe.has_cutoff { histogram.cutoff() } else { none }
   (regions.map(amounts => amounts.chunks(200).map(block => Tally.of(block, cutoff))), cutoff)
 }
 

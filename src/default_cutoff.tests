@@ -1,7 +1,7 @@
 fn cutoff_of(amounts: [Int]) -> Cutoff? {
-  var sizes = Sizes()
-  for amount in amounts { sizes.add(amount) }
-  sizes.cutoff()
+  var histogram = Histogram()
+  for amount in amounts { histogram.add(amount) }
+  histogram.cutoff()
 }
 
 // The rule as README.md words it, with no limit on how high it looks.
@@ -42,12 +42,12 @@ test "the highest cutoff is the last that an amount can reach" {
 
 data Row { note: Text, cents: i32, is_quoted: Bool, ends_in_crlf: Bool, has_blank_line: Bool }
 
-test "each row is sized once, however it's written" (
+test "each row is counted once, however it's written" (
   rows: List<Row>,
   is_last: Bool,
   is_trimmed: Bool,
 ) {
-  var file = "\u{feff}{if is_last { "note,cost" } else { "cost,note" }}\n", expected = Sizes()
+  var file = "\u{feff}{if is_last { "note,cost" } else { "cost,note" }}\n", expected = Histogram()
   for row in rows {
     note = if row.is_quoted { "\"{row.note.replace("\"", "\"\"")}\n9,9\n\"" } else { "9" }
     amount = money.text(row.cents)
@@ -56,12 +56,12 @@ test "each row is sized once, however it's written" (
     expected.add(row.cents)
   }
 
-  var sizer = Sizer("cost"), rest = if is_trimmed { file.trim_end() } else { file[..] }
+  var chooser = Chooser("cost"), rest = if is_trimmed { file.trim_end() } else { file[..] }
   while not rest.is_empty() {
     size = (rest.find('\n') else rest.size - 1) + 1
-    expect sizer.add_line(rest[..size])
+    expect chooser.add_line(rest[..size])
     rest = rest[size..]
   }
 
-  expect sizer.finish() == expected.cutoff() and sizer.sizes == expected
+  expect chooser.finish() == expected.cutoff() and chooser.amounts == expected
 }

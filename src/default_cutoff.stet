@@ -15,13 +15,13 @@ const narrower: List<Size> =
   List.filled_by(64, width => candidates.count(cutoff => cutoff.bit_width() < width))
 
 // At position n, how many amounts are large under just the first n candidates.
-pub type Sizes { counts: List<Size> = List.filled(candidates.size + 1, 0) }
+pub type Histogram { counts: List<Size> = List.filled(candidates.size + 1, 0) }
 
-pub fn Sizes.new() -> Sizes { Sizes {} }
+pub fn Histogram.new() -> Histogram { Histogram {} }
 
 // Each candidate is at least twice the last, so only one can be as wide as the amount. A search
 // here would make listing take over twice as long as it does in one pass.
-pub fn Sizes.add(edit self, amount: Int) {
+pub fn Histogram.add(edit self, amount: Int) {
   // The lowest amount has no absolute value, but it's large under the same candidates as the next.
   size = max(amount, -Int.max_value()).abs()
   passed = narrower[size.bit_width()]
@@ -29,7 +29,7 @@ pub fn Sizes.add(edit self, amount: Int) {
 }
 
 // Returns the smallest candidate that makes few enough rows large, unless it makes none large.
-pub fn Sizes.cutoff(self) -> Cutoff? {
+pub fn Histogram.cutoff(self) -> Cutoff? {
   rows = @counts.sum()
   for i, candidate in candidates {
     large_rows = @counts[i + 1..].sum()
@@ -43,17 +43,19 @@ pub fn Sizes.cutoff(self) -> Cutoff? {
 
 // Reads only the amounts, so that it's quicker than a Cutter. It stops at one that it can't read,
 // and leaves it to the Cutter to refuse the file and say why.
-pub unique type Sizer {
+pub unique type Chooser {
   amount_name: Text,
   reader: csv.LineReader,
   column: Size? = none,  // This is none until the header has been read.
-  sizes: Sizes = Sizes.new(),
+  amounts: Histogram = Histogram.new(),
 }
 
-pub fn Sizer.new(amount_name: Str) -> Sizer { Sizer { amount_name, reader: cutting.row_reader() } }
+pub fn Chooser.new(amount_name: Str) -> Chooser {
+  Chooser { amount_name, reader: cutting.row_reader() }
+}
 
 // The line comes with its ending. Returns false if the file is bad.
-pub fn Sizer.add_line(edit self, line: [u8]) -> Bool {
+pub fn Chooser.add_line(edit self, line: [u8]) -> Bool {
   // Most rows have no quotes, and so needn't have all their cells copied out by the CSV reader.
   if @column is some(column) and not @reader.is_mid_row() and not line.has('"') {
     row = line.trim_end()
@@ -64,12 +66,12 @@ pub fn Sizer.add_line(edit self, line: [u8]) -> Bool {
   @follow(@reader.add_line(line))
 }
 
-pub fn Sizer.finish(edit self) -> Cutoff? {
+pub fn Chooser.finish(edit self) -> Cutoff? {
   _ = @follow(@reader.end())
-  @sizes.cutoff()
+  @amounts.cutoff()
 }
 
-fn Sizer.follow(edit self, outcome: csv.LineResult) -> Bool {
+fn Chooser.follow(edit self, outcome: csv.LineResult) -> Bool {
   if outcome is not :row { return outcome is :need_input }
   column = @column else {
     @column = @reader.row.find_where(cell => cell == @amount_name)
@@ -79,7 +81,7 @@ fn Sizer.follow(edit self, outcome: csv.LineResult) -> Bool {
   @add_cents(money.cents_of(@reader.row.get(column) else return false))
 }
 
-fn Sizer.add_cents(edit self, amount: Int?) -> Bool {
-  @sizes.add(amount else return false)
+fn Chooser.add_cents(edit self, amount: Int?) -> Bool {
+  @amounts.add(amount else return false)
   true
 }
