@@ -9,11 +9,13 @@ import server/listener
 import server/saved_state
 import ./block_files { BlockFiles }
 import ./client { Server }
+import ./cutoff_choice { CutoffChoice }
 import ./cutting { ColumnNames }
+import ./dropper
 import ./listing { BlockSize }
 import ./protocol { UploadName }
 import ./reporter
-import ./sender { CutoffChoice }
+import ./sender
 import ./state { database }
 import ./talk
 import ./uploading
@@ -90,6 +92,6 @@ pub fn main() {
       )
     }
     :watch(name, options) => reporter.watch(Server(options.server), name, options.out?.path())
-    :drop(name, options) => sender.drop(Server(options.server), name)
+    :drop(name, options) => dropper.drop(Server(options.server), name)
   }
 }

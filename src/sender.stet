@@ -3,36 +3,18 @@ import io
 import streams
 import server/listener { Connection }
 import ./client { Failure, Server }
+import ./cutoff_choice { CutoffChoice }
 import ./cutting { ColumnNames, Cutter }
+import ./default_cutoff { Chooser }
 import ./large { Cutoff }
 import ./listing { BlockSize, Listing }
-import ./money
 import ./protocol { Target, UploadName }
 import ./refusal { Refusal }
-import ./default_cutoff { Chooser }
 
 pub data FileChanged {}
 
 pub FileChanged is Shown {
   fn text(self) -> LogLine { "the file has changed since it was listed" }
-}
-
-// The value of `--large`.
-pub data CutoffChoice { cutoff: Cutoff? }
-
-pub CutoffChoice is Shown {
-  fn text(self) -> Text {
-    if @cutoff is some(cents) { money.text(cents) } else { "none" }
-  }
-}
-
-pub CutoffChoice is FromText {
-  misfit = "has to be a positive amount, or none"
-
-  fn read(text: Str) -> CutoffChoice? {
-    if text == "none" { return CutoffChoice { cutoff: none } }
-    CutoffChoice { cutoff: try protocol.parse_cutoff(text) }
-  }
 }
 
 pub fn send(
@@ -58,16 +40,6 @@ pub fn send(
   Console.print("the server has every block")
 }
 
-pub fn drop(take server: Server, name: UploadName) {
-  server.call(name, work: (connection, target) => {
-    connection.send("DROP {target.word()}\n")
-    client.expect_reply(edit connection, "OK") catch Failure.refused(code, reason) {
-      // The upload was there when it was found, so an earlier try may have dropped it.
-      if code != Refusal.missing.name { fail Failure.refused(code, reason) }
-    }
-  })
-}
-
 // Returns what the upload with this name was listed with, or none if there's no such upload.
 fn stored_cutoff(edit server: Server, name: UploadName) -> CutoffChoice? {
   var cutoff: Cutoff? = none
@@ -84,8 +56,7 @@ fn stored_cutoff(edit server: Server, name: UploadName) -> CutoffChoice? {
 
 fn choose_cutoff(file: io.File, columns: ColumnNames) -> Cutoff? {
   var chooser = Chooser(columns.amount)
-  var lines = streams.LineReader.new_fail_fast(listing.max_block_size)
-  while file.next_line(edit lines) and chooser.add_line(lines.line_with_ending()) {}
+  read_lines(file, line => chooser.add_line(line))
   chooser.finish()
 }
 
@@ -96,9 +67,18 @@ fn list_file(
   cutoff: Cutoff?,
 ) -> Listing {
   var cutter = Cutter(columns, block_size, cutoff)
-  var lines = streams.LineReader.new_fail_fast(listing.max_block_size)
-  while file.next_line(edit lines) { cutter.add_line(lines.line_with_ending()) }
+  read_lines(file, line => {
+    cutter.add_line(line)
+    true
+  })
+
   cutter.finish()
+}
+
+// Gives `add` each line with its ending, until it returns false.
+fn read_lines<E>(file: io.File, add: fn([u8]) -> Bool fails E | io.Error) {
+  var lines = streams.LineReader.new_fail_fast(listing.max_block_size)
+  while file.next_line(edit lines) and add(lines.line_with_ending()) {}
 }
 
 // Each reply names all the blocks that are still wanted, including those that are on their way.

@@ -1,7 +1,7 @@
 import random
+import ./default_cutoff { Histogram }
 import ./estimate { Estimate }
 import ./large { Cutoff }
-import ./default_cutoff { Histogram }
 import ./tallies { extent_of }
 
 // For each region, its blocks in their drawn order.
