@@ -8,9 +8,17 @@ import ./money
 import ./protocol { Target, UploadName }
 
 // One line of a report, with its figures as the server wrote them.
-data Line { label: Text, counted_blocks: Size, blocks: Size, rows: Text, total: Text, margin: Text }
+data Line {
+  region: Text?,  // This is none for the overall line.
+  counted_blocks: Size,
+  blocks: Size,
+  rows: Text,
+  total: Text,
+  margin: Text,
+}
 
 fn Line.is_exact(self) -> Bool { @counted_blocks == @blocks }
+fn Line.has_margin(self) -> Bool { not @is_exact() and @margin != "unknown" }
 
 data Printed { counted_blocks: Size, at: MonotonicTime }
 
@@ -35,9 +43,7 @@ fn show_reports(edit connection: Connection, target: Target) {
     overall = lines[lines.size - 1]
     now = Clock.monotonic()
     if is_worth_showing(overall, last_shown, now) {
-      Console.print(
-        if large is some(listed) { table_with_large(lines, listed) } else { table_of(lines) }
-      )
+      Console.print(table_of(lines, large) + note_under(lines, large))
       last_shown = Printed { counted_blocks: overall.counted_blocks, at: now }
     }
 
@@ -60,59 +66,59 @@ fn is_worth_showing(overall: Line, last_shown: Printed?, now: MonotonicTime) -> 
 fn read_report(edit connection: Connection) -> List<Line> {
   var lines = List<Line>()
   while lines.size <= listing.max_regions {
-    reply = client.read_reply(edit connection)
-    [kind, blocks, rows, total, margin, ..] = reply.split(' ').list()[..] else fail Failure.garbled
-    [counted, all] =
-      blocks.split('/').filter_map(word => Size.of(try word.to_int()))[..] else fail Failure.garbled
-    region = reply.split(' ').list()[5..].join(" ")
-    label = if kind == "OVERALL" {
-      "overall"
-    } else if region.is_empty() {
-      "(blank)"
-    } else {
-      region[..]
-    }
-
-    lines.push(Line { label, counted_blocks: counted, blocks: all, rows, total, margin })
-    if kind == "OVERALL" { return lines }
+    line = parse_line(client.read_reply(edit connection)) else fail Failure.garbled
+    is_overall = line.region is none
+    lines.push(line)
+    if is_overall { return lines }
   }
 
   fail Failure.garbled
+}
+
+// Reads "REGION blocks rows total margin region", or "OVERALL" and the same figures.
+fn parse_line(reply: Str) -> Line? {
+  words = reply.split(' ').list()
+  [kind, share, rows, total, margin, ..] = words[..] else return none
+  [counted_blocks, blocks] =
+    share.split('/').filter_map(word => Size.of(try word.to_int()))[..] else return none
+  region: Text? = if kind == "OVERALL" { none } else { words[5..].join(" ") }
+  Line { region, counted_blocks, blocks, rows, total, margin }
+}
+
+// ## The table
+
+// An upload with a cutoff has a column for its large totals.
+fn table_of(lines: [Line], large: LargePayments?) -> Text {
+  var headings: List<Text> = ["region", "rows counted", "total", "margin"]
+  if large is not none { headings.push("of which large") }
+  large_totals = large.map(listed => listed.totals + [listed.totals.sum()])
+  rows = List.filled_by(lines.size, i => lines[i].cells(large_totals.map(totals => totals[i])))
+  unicode.format_table([headings] + rows, [:left, :right, :right, :right, :right])
+}
+
+fn Line.cells(self, large_total: i128?) -> List<Text> {
+  margin = if @is_exact() { "exact" } else { @margin.with_commas() }
+  var cells: List<Text> = [@label(), @rows, @total.with_commas(), margin]
+  if large_total is some(cents) {
+    cells.push(if @total == "unknown" { "unknown" } else { money.text(cents).with_commas() })
+  }
+
+  cells
+}
+
+fn Line.label(self) -> Text {
+  name = @region else return "overall"
+  if name.is_empty() { "(blank)" } else { name }
 }
 
 // Skewed amounts miss their margins far more often than one time in twenty, and the server can't
 // tell when they will (README.md). So the table promises no level of confidence.
 const caution = "A huge payment that hasn't been drawn can put a total far outside its margin.\n"
 
-fn cells_of(lines: [Line]) -> List<List<Text>> {
-  var rows: List<List<Text>> = [["region", "rows counted", "total", "margin"]]
-  for line in lines {
-    margin = if line.margin == "0.00" { "exact" } else { line.margin.with_commas() }
-    rows.push([line.label, line.rows, line.total.with_commas(), margin])
-  }
-
-  rows
-}
-
-fn table_of(lines: [Line]) -> Text {
-  aligned = unicode.format_table(cells_of(lines), [:left, :right, :right, :right])
-  has_margin = lines.any(line => line.margin is not "0.00" | "unknown")
-  if has_margin { aligned + caution } else { aligned }
-}
-
-fn table_with_large(lines: [Line], large: LargePayments) -> Text {
-  var rows = cells_of(lines)
-  rows[0].push("of which large")
-  totals = large.totals + [large.totals.sum()]
-  for i, line in lines {
-    rows[i + 1].push(
-      if line.total == "unknown" { "unknown" } else { money.text(totals[i]).with_commas() }
-    )
-  }
-
-  aligned = unicode.format_table(rows, [:left, :right, :right, :right, :right])
-  if lines[lines.size - 1].is_exact() { return aligned }
-  cutoff = money.text(large.cutoff).with_commas()
-  aligned
-    + "Payments of {cutoff} or more are on the sender's word until their blocks are counted.\n"
+// Returns the line that goes under a table, or nothing.
+fn note_under(lines: [Line], large: LargePayments?) -> Text {
+  listed = large else return if lines.any(line => line.has_margin()) { caution } else { "" }
+  if lines[lines.size - 1].is_exact() { return "" }
+  cutoff = money.text(listed.cutoff).with_commas()
+  "Payments of {cutoff} or more are on the sender's word until their blocks are counted.\n"
 }
