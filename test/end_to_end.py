@@ -16,66 +16,7 @@ import tarfile
 import tempfile
 import time
 
-PROGRAM, PORT = os.environ["PROGRAM"], int(os.environ["PORT"])
-ADDRESS = f"127.0.0.1:{PORT}"
-TOKEN = "a-token-just-for-this-test"
-ENV = dict(os.environ, TOKENS=f"ann:{TOKEN}", TOKEN=TOKEN)
-HEADER = b"region,amount\n"
-
-
-def start_server(data="data"):
-    server = subprocess.Popen([PROGRAM, "serve", "--listen", ADDRESS, "--data", data], env=ENV, stdout=subprocess.PIPE)
-    assert server.stdout.readline().startswith(b"listening")
-    return server
-
-
-def start_command(*words):
-    return subprocess.Popen([PROGRAM, *words, "--server", ADDRESS], env=ENV, stdout=subprocess.DEVNULL)
-
-
-class Client:
-    def __init__(self):
-        self.stream = socket.create_connection(("127.0.0.1", PORT), timeout=60).makefile("rwb")
-        assert self.ask(f"SIGNIN {TOKEN}") == "OK"
-
-    def ask(self, line, body=b""):
-        self.stream.write(line.encode() + b"\n" + body)
-        self.stream.flush()
-        return self.line()
-
-    def line(self):
-        return self.stream.readline().decode().removesuffix("\n")
-
-    def upload(self, name, blocks, cutoff=None, figures=None):
-        """With a cutoff, `figures` has each block's large rows and total."""
-        lines = []
-        for i, block in enumerate(blocks):
-            start = b"%d %d %s" % (block.count(b"\n"), len(block), hashlib.sha256(block).hexdigest().encode())
-            large = [figures[i].encode()] if cutoff else []
-            lines.append(b" ".join([start, *large, block.split(b",", 1)[0]]) + b"\n")
-        request = f"UPLOAD {name} 0 1 {len(HEADER)} {len(blocks)}" + (f" {cutoff}" if cutoff else "")
-        return self.ask(request, HEADER + b"".join(lines))
-
-    def put(self, name, number, block):
-        return self.ask(f"PUT {name} {number} {len(block)}", block)
-
-    def large(self, name):
-        """Returns the lines before END."""
-        lines = [self.ask(f"LARGE {name}")]
-        while (line := self.line()) != "END":
-            assert line.startswith("LISTED"), (lines[0], line)
-            lines.append(line)
-        return lines
-
-    def estimate(self, name):
-        """Returns each line's words, or none if there's no such upload."""
-        lines = [self.ask(f"ESTIMATE {name}")]
-        if lines[0].startswith("ERR missing"):
-            return None
-        while not lines[-1].startswith("OVERALL"):
-            assert lines[-1].startswith("REGION"), lines[-1]
-            lines.append(self.line())
-        return [line.split(" ", 5) for line in lines]
+from harness import HEADER, PORT, Client, Listing, Server
 
 
 def write_spending(path):
@@ -111,23 +52,20 @@ def true_large(path):
     return [f"CUTOFF {cutoff}.00"] + [f"LISTED {len(each)} {sum(each):.2f} {region}" for region, each in large.items()]
 
 
-def check_upload_that_is_cut_off():
-    global server
+def check_upload_that_is_cut_off(server):
     write_spending("spending.csv")
-    children.append(start_command("send", "spending", "--file", "spending.csv"))
+    first = server.start_command("send", "spending", "--file", "spending.csv")
     deadline = time.monotonic() + 60
     while (report := Client().estimate("spending")) is None or report[-1][3] == "unknown":
         assert time.monotonic() < deadline
         time.sleep(0.01)
 
-    server.kill()
-    server.wait()
-    server = start_server()
+    server.crash_and_restart()
 
     # The first sender reconnects by itself, and then races a second one.
-    children.append(start_command("send", "spending", "--file", "spending.csv"))
-    children.append(start_command("watch", "spending", "--out", "copy.csv"))
-    assert [child.wait(120) for child in children] == [0, 0, 0]
+    second = server.start_command("send", "spending", "--file", "spending.csv")
+    watch = server.start_command("watch", "spending", "--out", "copy.csv")
+    assert [command.wait(120) for command in (first, second, watch)] == [0, 0, 0]
     assert filecmp.cmp("spending.csv", "copy.csv", shallow=False)
 
     totals = true_totals("spending.csv")
@@ -137,13 +75,13 @@ def check_upload_that_is_cut_off():
     assert Client().large("spending") == true_large("spending.csv")
 
 
-def check_download_on_a_poor_line(name, file):
+def check_download_on_a_poor_line(server, name, file):
     """Passes on only the first 12 MB of each connection's replies, which is less than a part."""
     limit, passed = 12_000_000, 0
     with socket.create_server(("127.0.0.1", 0)) as listener:
         listener.settimeout(60)
-        words = ["watch", name, "--out", "poor.csv", "--server", f"127.0.0.1:{listener.getsockname()[1]}"]
-        children.append(subprocess.Popen([PROGRAM, *words], env=ENV, stdout=subprocess.PIPE, text=True))
+        port = listener.getsockname()[1]
+        watch = server.start_command("watch", name, "--out", "poor.csv", port=port, stdout=subprocess.PIPE)
         for _ in range(len(file) // limit + 1):
             with listener.accept()[0] as near, socket.create_connection(("127.0.0.1", PORT)) as far:
                 left = limit
@@ -154,52 +92,48 @@ def check_download_on_a_poor_line(name, file):
                     (near if source is far else far).sendall(data)
                     left -= len(data) if source is far else 0
                 passed += limit - left
-    said = children[-1].communicate(timeout=60)[0].splitlines()
-    assert children[-1].returncode == 0 and pathlib.Path("poor.csv").read_bytes() == file
+    said = watch.communicate(timeout=60)[0].splitlines()
+    assert watch.returncode == 0 and pathlib.Path("poor.csv").read_bytes() == file
     assert passed < len(file) + 1_000 and not os.path.exists("poor.csv.part")
     assert [line[:26] for line in said[-3:-1]] == ["resuming after byte 11,999", "resuming after byte 23,999"]
     assert said[-1] == f"saved the file, whose SHA-256 is {hashlib.sha256(file).hexdigest()}"
 
 
-def check_largest_blocks():
+def check_largest_blocks(server):
     rows = (16 << 20) // 4
     blocks = [b"a,7\n" * rows, b"b," + b"0" * ((16 << 20) - 4) + b"1\n"]
     client = Client()
-    assert client.upload("wide", blocks) == "WANT 0 1"
+    assert client.upload("wide", Listing(blocks)) == "WANT 0 1"
     assert [client.put("wide", i, block) for i, block in enumerate(blocks)] == ["WANT 1", "DONE"]
     assert client.estimate("wide")[-1][3:] == [f"{7 * rows + 1}.00", "0.00"]
 
-    children.append(start_command("watch", "wide", "--out", "wide.csv"))
-    assert children[-1].wait(60) == 0
+    assert server.run_command("watch", "wide", "--out", "wide.csv") == 0
     with open("wide.csv", "rb") as file:
         assert file.read() == HEADER + b"".join(blocks)
 
-    check_download_on_a_poor_line("wide", HEADER + b"".join(blocks))
+    check_download_on_a_poor_line(server, "wide", HEADER + b"".join(blocks))
 
     commas = b"a" + b"," * ((16 << 20) - 2) + b"\n"
-    assert client.upload("commas", [commas]) == "WANT 0"
+    assert client.upload("commas", Listing([commas])) == "WANT 0"
     assert client.put("commas", 0, commas).startswith("ERR csv")
 
 
-def check_last_blank_line():
+def check_last_blank_line(server):
     rows = (b"N," + b"0" * 1_017 + b"1.00\n") * 16_384
     for name, file, blocks in [("full", HEADER + rows, "1/1"), ("blank", HEADER + rows + b"\n", "2/2")]:
         pathlib.Path("in.csv").write_bytes(file)
-        children.append(start_command("send", name, "--file", "in.csv", "--block-bytes", "16777216"))
-        assert children[-1].wait(60) == 0
+        assert server.run_command("send", name, "--file", "in.csv", "--block-bytes", "16777216") == 0
         assert Client().estimate(name)[-1][1:] == [blocks, "16384/16384", "16384.00", "0.00"]
-        children.append(start_command("watch", name, "--out", "out.csv"))
-        assert children[-1].wait(60) == 0 and pathlib.Path("out.csv").read_bytes() == file
+        assert server.run_command("watch", name, "--out", "out.csv") == 0 and pathlib.Path("out.csv").read_bytes() == file
 
 
-def check_kinds_of_out():
+def check_kinds_of_out(server):
     """Limits, modes, links and devices are real only here."""
     client, file = Client(), HEADER + b"a,5\n"
-    assert client.upload("kinds", [b"a,5\n"]) == "WANT 0" and client.put("kinds", 0, b"a,5\n") == "DONE"
+    assert client.upload("kinds", Listing([b"a,5\n"])) == "WANT 0" and client.put("kinds", 0, b"a,5\n") == "DONE"
 
     def watch(out):
-        children.append(start_command("watch", "kinds", "--out", out))
-        return children[-1].wait(60)
+        return server.run_command("watch", "kinds", "--out", out)
 
     private, link = pathlib.Path("private.csv"), pathlib.Path("link.csv")
     private.touch(0o600)
@@ -232,10 +166,10 @@ def check_kinds_of_out():
             folder.mkdir()
 
 
-def check_largest_listing():
+def check_largest_listing(server):
     blocks = [b"%0200d,%d\n" % (i % 1_000, i) for i in range(100_000)]
     client = Client()
-    reply = client.upload("long", blocks)
+    reply = client.upload("long", Listing(blocks))
     for _ in range(50):
         number = int(reply.split()[1])
         reply = client.put("long", number, blocks[number])
@@ -245,11 +179,11 @@ def check_largest_listing():
     assert client.ask("DROP long") == "OK"
 
 
-def check_largest_with_a_cutoff():
+def check_largest_with_a_cutoff(server):
     client = Client()
     rows = (16 << 20) // 8
     block = b"a,7\na,2\n" * rows
-    assert client.upload("mixed", [block], "5.00", [f"{rows} {7 * rows}.00"]) == "WANT 0"
+    assert client.upload("mixed", Listing([block], "5.00", [f"{rows} {7 * rows}.00"])) == "WANT 0"
     assert client.put("mixed", 0, block) == "DONE"
     assert client.estimate("mixed")[-1][3:] == [f"{9 * rows}.00", "0.00"]
 
@@ -261,17 +195,16 @@ def check_largest_with_a_cutoff():
     total = -(2**63) * 2**24
     assert client.large("vast") == [f"CUTOFF {highest}"] + [f"LISTED {100 << 24} {total}.00 {i:0200}" for i in range(1_000)]
 
-    watch = subprocess.Popen([PROGRAM, "watch", "vast", "--server", ADDRESS], env=ENV, stdout=subprocess.PIPE, text=True)
-    children.append(watch)
+    watch = server.start_command("watch", "vast", stdout=subprocess.PIPE)
     table = [watch.stdout.readline() for _ in range(1_003)]
     assert table[-1].startswith("Payments of 92,233,720,368,547,758.07 or more")
     watch.kill()
     assert client.ask("DROP vast") == "OK"
 
 
-def check_many_watchers():
+def check_many_watchers(server):
     sender = Client()
-    assert sender.upload("news", [b"a,5\n"]) == "WANT 0"
+    assert sender.upload("news", Listing([b"a,5\n"])) == "WANT 0"
     watchers = [Client() for _ in range(100)]
     for watcher in watchers:
         assert watcher.ask("WATCH news") == "REGION 0/1 0/1 unknown unknown a"
@@ -283,7 +216,7 @@ def check_many_watchers():
         assert watcher.line() == "DONE"
 
 
-def refused_midway(file, replies, refusal):
+def refused_midway(server, file, replies, refusal):
     """Plays a server that refuses `send` partway through a long request, and then closes without
     reading the rest, as the real one does on a slow link. Returns the first thing that `send` says."""
     with open("refused.csv", "wb") as out:
@@ -291,20 +224,19 @@ def refused_midway(file, replies, refusal):
     with socket.create_server(("127.0.0.1", 0)) as listener:
         listener.settimeout(60)
         listener.setsockopt(socket.SOL_SOCKET, socket.SO_RCVBUF, 4096)
-        address = f"127.0.0.1:{listener.getsockname()[1]}"
-        words = ["send", "f", "--file", "refused.csv", "--block-bytes", "1", "--large", "none", "--server", address]
-        children.append(subprocess.Popen([PROGRAM, *words], env=ENV, stdout=subprocess.DEVNULL, stderr=subprocess.PIPE))
+        words = ["send", "f", "--file", "refused.csv", "--block-bytes", "1", "--large", "none"]
+        send = server.start_command(*words, port=listener.getsockname()[1], stderr=subprocess.PIPE)
         with listener.accept()[0] as peer, peer.makefile("rb") as stream:
             peer.sendall(replies.encode())
             stream.read(10_000)
             peer.sendall(f"ERR {refusal}\n".encode())
             time.sleep(0.5)
-    said = children[-1].stderr.readline().decode()
-    children[-1].kill()
+    said = send.stderr.readline()
+    send.kill()
     return said
 
 
-def check_refusal_while_sending():
+def check_refusal_while_sending(server):
     one_block = HEADER + b"a," + b"0" * (15 << 20) + b"\n"
     long_listing = HEADER + (b"a" * 100 + b",1\n") * 100_000
     found = f"OK\nWANT 0\nID {'0f' * 16}\n"
@@ -314,7 +246,7 @@ def check_refusal_while_sending():
         (one_block, found + "WANT 0\n" * 16),  # The refusal is behind replies that aren't read yet.
     ]:
         for code, start in [("checksum", "error: the server refused"), ("down", "the server says")]:
-            said = refused_midway(file, replies, f"{code} the reason")
+            said = refused_midway(server, file, replies, f"{code} the reason")
             assert said == f'{start}: "the reason"\n', (replies, code, said)
 
 
@@ -330,7 +262,7 @@ BEGUN_BLOCKS = [
 
 def finish_begun(client):
     """Returns each WANT and each report."""
-    lines = [client.upload("begun", BEGUN_BLOCKS)]
+    lines = [client.upload("begun", Listing(BEGUN_BLOCKS))]
     while lines[-1] != "DONE":
         number = int(lines[-1].split()[1])
         lines.append(" | ".join(" ".join(words[1:5]) for words in client.estimate("begun")))
@@ -354,24 +286,23 @@ def check_against_earlier_report(report, earlier):
         assert words[3] == "unknown" if margin is None else abs(float(words[3]) - margin) <= 0.05, (report, earlier)
 
 
-def check_data_from_before_cutoffs():
-    global server
-    server.terminate()
-    assert server.wait(10) == 0
+def check_data_from_before_cutoffs(server):
+    server.stop()
     with tarfile.open(BEFORE_CUTOFFS / "data.tar.gz") as archive:
         archive.extractall("earlier")
-    server = start_server("earlier")
+    server.data = "earlier"
+    server.start()
     replies, earlier = finish_begun(Client()), (BEFORE_CUTOFFS / "replies.txt").read_text().splitlines()
     assert len(replies) == len(earlier) and replies[::2] == earlier[::2]
     for report, earlier_report in zip(replies[1::2], earlier[1::2]):
         check_against_earlier_report(report, earlier_report)
 
     pathlib.Path("forty.csv").write_bytes(HEADER + FORTY_ROWS)
-    children.append(start_command("send", "forty", "--file", "forty.csv"))
-    assert children[-1].wait(60) == 0
+    assert server.run_command("send", "forty", "--file", "forty.csv") == 0
     assert Client().large("forty") == ["CUTOFF none"]
-    shown = subprocess.check_output([PROGRAM, "watch", "forty", "--server", ADDRESS], env=ENV, text=True, timeout=60)
-    assert shown.splitlines() == [
+    watch = server.start_command("watch", "forty", stdout=subprocess.PIPE)
+    shown = watch.communicate(timeout=60)[0]
+    assert watch.returncode == 0 and shown.splitlines() == [
         "region   rows counted    total  margin",
         "North           40/40  -519.00   exact",
         "overall         40/40  -519.00   exact",
@@ -379,26 +310,24 @@ def check_data_from_before_cutoffs():
     ]
 
 
-children = []
-server = start_server()
-try:
-    for check in [
-        check_upload_that_is_cut_off,
-        check_largest_blocks,
-        check_last_blank_line,
-        check_kinds_of_out,
-        check_largest_listing,
-        check_largest_with_a_cutoff,
-        check_many_watchers,
-        check_refusal_while_sending,
-        check_data_from_before_cutoffs,
-    ]:
-        began = time.monotonic()
-        check()
-        print(f"{check.__name__}: {time.monotonic() - began:.1f} s")
+def main():
+    with Server("data") as server:
+        for check in [
+            check_upload_that_is_cut_off,
+            check_largest_blocks,
+            check_last_blank_line,
+            check_kinds_of_out,
+            check_largest_listing,
+            check_largest_with_a_cutoff,
+            check_many_watchers,
+            check_refusal_while_sending,
+            check_data_from_before_cutoffs,
+        ]:
+            began = time.monotonic()
+            check(server)
+            print(f"{check.__name__}: {time.monotonic() - began:.1f} s")
 
-    server.terminate()
-    assert server.wait(10) == 0
-finally:
-    for child in [server, *children]:
-        child.kill()
+        server.stop()
+
+
+main()
